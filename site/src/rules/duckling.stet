@@ -1,0 +1,45 @@
+// One duckling, and the rule by which it jumps.
+
+// A song is worked out for one day. Its bars are counted from 1, and bar 0 is the moment before.
+pub const last_bar = 480
+pub const longest_stay = 8
+pub const largest_crowd = 7
+
+pub type Bar = Int where 1 <= it <= last_bar
+pub type Stay = Int where 1 <= it <= longest_stay
+pub type Crowd = Int where 0 <= it <= largest_crowd
+pub type Courage = Int where 1 <= it <= largest_crowd
+
+pub table Name | label: Str {
+  pip          | "Pip"
+  otis         | "Otis"
+  mabel        | "Mabel"
+  juno         | "Juno"
+  fen          | "Fen"
+  biscuit      | "Biscuit"
+  wren         | "Wren"
+  moss         | "Moss"
+}
+
+pub data Duckling {
+  key name: Name,
+  watches: List<Name> = [],
+  // How many of those it watches must be in the pond before it jumps.
+  needs: Crowd = 0,
+  swim_bars: Stay = 4,
+  rest_bars: Stay = 2,
+  // A boost stands in for that many swimmers, for a jump in that one bar.
+  boosts: Map<Bar, Courage> = Map(),
+}
+
+pub fn Duckling.boost_in(self, bar: Bar) -> Crowd { @boosts.get(bar) else 0 }
+
+pub fn find(ducklings: [Duckling], name: Name) -> read Duckling? {
+  ducklings.first_where(duckling => duckling.name == name)
+}
+
+pub spec fn have_own_names(ducklings: [Duckling]) -> Bool {
+  every i in 0..ducklings.size {
+    every j in 0..ducklings.size { i == j or ducklings[i].name != ducklings[j].name }
+  }
+}
