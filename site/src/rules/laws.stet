@@ -1,0 +1,60 @@
+// What's true of every song. Nothing here runs: `stet prove` checks it for all broods.
+import ./duckling { Bar, Duckling, Name, find, have_own_names, last_bar }
+import ./scene { Place }
+import ./song { scene_at }
+
+spec fn place_at(ducklings: [Duckling], name: Name, bar: Int) -> Place {
+  scene_at(ducklings, bar).place_of(name)
+}
+
+proof fn finds_the_same(listed: [Duckling], shuffled: [Duckling], name: Name) {
+  require have_own_names(listed) and is_permutation(listed, shuffled)
+  claim identical(find(listed, name), find(shuffled, name))
+}
+
+// The brood may be listed in any order, and every bar comes out the same.
+pub proof fn order_never_matters(listed: [Duckling], shuffled: [Duckling], bar: Int) {
+  require have_own_names(listed) and is_permutation(listed, shuffled)
+  claim scene_at(listed, bar) == scene_at(shuffled, bar)
+
+  if 0 < bar <= last_bar {
+    order_never_matters(listed, shuffled, bar - 1)
+    prove every name: Name { place_at(listed, name, bar) == place_at(shuffled, name, bar) } by {
+      finds_the_same(listed, shuffled, name)
+    }
+  }
+}
+
+// A duckling jumps exactly when it's rested, and saw enough of the others in the bar before.
+pub proof fn jumps_when_dared(ducklings: [Duckling], duckling: Duckling, bar: Bar) {
+  require find(ducklings, duckling.name) == duckling
+
+  spec was = place_at(ducklings, duckling.name, bar - 1)
+  spec is_rested = was == :waiting or (was is :resting(bars) and bars >= duckling.rest_bars)
+  spec seen = duckling.watches.count(name => place_at(ducklings, name, bar - 1) is :swimming(_))
+  spec boost = duckling.boosts.get(bar) else 0
+  claim (place_at(ducklings, duckling.name, bar) == :swimming(1))
+    == (is_rested and seen + boost >= duckling.needs)
+}
+
+// After a jump come exactly the set bars of swimming, then exactly the set bars of rest, and then
+// the duckling is waiting or has jumped again.
+pub proof fn stays_are_exact(ducklings: [Duckling], duckling: Duckling, jump: Bar, later: Size) {
+  require find(ducklings, duckling.name) == duckling
+  require place_at(ducklings, duckling.name, jump) == :swimming(1) and jump + later <= last_bar
+
+  spec place = place_at(ducklings, duckling.name, jump + later)
+  spec swim = duckling.swim_bars
+  spec rest = duckling.rest_bars
+  claim if later < swim { place is :swimming(bars) and bars == later + 1 }
+  claim if swim <= later < swim + rest { place is :resting(bars) and bars == later - swim + 1 }
+  claim if later == swim + rest { place is :waiting | :swimming(1) }
+
+  if later > 0 { stays_are_exact(ducklings, duckling, jump, later - 1) }
+}
+
+// Nobody gets into the pond without a jump, or rests without a swim.
+pub proof fn waiting_ends_with_a_jump(ducklings: [Duckling], name: Name, bar: Bar) {
+  require place_at(ducklings, name, bar - 1) == :waiting
+  claim place_at(ducklings, name, bar) is :waiting | :swimming(1)
+}
