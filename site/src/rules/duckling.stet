@@ -6,6 +6,7 @@ pub const longest_stay = 8
 pub const largest_crowd = 7
 
 pub type Bar = Int where 1 <= it <= last_bar
+pub type BarOrStart = Int where 0 <= it <= last_bar
 pub type Stay = Int where 1 <= it <= longest_stay
 pub type Crowd = Int where 0 <= it <= largest_crowd
 pub type Courage = Int where 1 <= it <= largest_crowd

@@ -23,6 +23,10 @@ pub fn Scene.swimmers(self) -> List<Name> { Name.all.filter(name => @is_swimming
 
 pub fn Scene.jumpers(self) -> List<Name> { Name.all.filter(name => @has_jumped(name)) }
 
+pub fn Scene.has_sound(self) -> Bool { Name.all.any(name => @is_swimming(name)) }
+
+pub fn Scene.has_jump(self) -> Bool { Name.all.any(name => @has_jumped(name)) }
+
 // How many of those that the duckling watches are in the pond.
 pub fn Scene.seen_by(self, duckling: Duckling) -> Size {
   duckling.watches.count(name => @is_swimming(name))

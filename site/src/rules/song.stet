@@ -1,5 +1,5 @@
 // A brood's whole day, bar by bar. The sound, the picture and the timeline are all read from this.
-import ./duckling { Duckling, last_bar }
+import ./duckling { BarOrStart, Duckling, Name, last_bar }
 import ./scene { Scene, all_waiting }
 
 // There's a scene for each bar, and one for bar 0.
@@ -22,4 +22,28 @@ pub fn forecast(ducklings: [Duckling]) -> Song {
   for bar in 1..=last_bar { scenes.push(scenes[bar - 1].next(ducklings, bar)) }
 
   Song { scenes }
+}
+
+pub fn Song.last_bar_with_jump(self) -> BarOrStart {
+  claim result == 0 or @scenes[result].has_jump()
+  claim every bar in result + 1..=last_bar { not @scenes[bar].has_jump() }
+
+  @scenes.find_last_where(scene => scene.has_jump()) else 0
+}
+
+pub fn Song.last_bar_with_sound(self) -> BarOrStart {
+  claim result == 0 or @scenes[result].has_sound()
+  claim every bar in result + 1..=last_bar { not @scenes[bar].has_sound() }
+
+  @scenes.find_last_where(scene => scene.has_sound()) else 0
+}
+
+pub fn Song.has_jump_from(self, from: Size, name: Name) -> Bool {
+  claim result == any bar in from..=last_bar { @scenes[bar].has_jumped(name) }
+
+  for bar in from..=last_bar {
+    if @scenes[bar].has_jumped(name) { return true }
+  }
+
+  false
 }

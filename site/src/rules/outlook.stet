@@ -1,0 +1,58 @@
+// What becomes of a song in the end.
+import ./duckling { Bar, BarOrStart, Duckling, last_bar }
+import ./song { Song }
+
+pub type Outlook =
+  // `last_jump` is 0 if nobody ever jumps.
+  | stalls(last_jump: BarOrStart, last_sound: BarOrStart)
+  | repeats(from: Bar, period: Bar)
+  // It's still finding new patterns when the day ends.
+  | wanders
+
+pub fn of(ducklings: [Duckling], song: Song) -> Outlook {
+  claim (result is :stalls(..)) == has_stalled(ducklings, song)
+  claim if result is :stalls(last_jump, last_sound) {
+    last_jump == song.last_bar_with_jump() and last_sound == song.last_bar_with_sound()
+  }
+
+  if has_stalled(ducklings, song) {
+    return :stalls(song.last_bar_with_jump(), song.last_bar_with_sound())
+  }
+
+  for period in 1..=last_bar / 3 {
+    from = repeats_from(song, period)
+
+    // A pattern counts once it has been heard three times.
+    if from + 3 * period <= last_bar + 1 { return :repeats(from, period) }
+  }
+
+  :wanders
+}
+
+// An empty pond is only a pause if some duckling needs nobody.
+pub fn has_stalled(ducklings: [Duckling], song: Song) -> Bool {
+  not song.scenes[last_bar].has_sound() and ducklings.all(duckling => duckling.needs > 0)
+}
+
+// The first bar from which each scene comes round again after `period` bars.
+fn repeats_from(song: Song, period: Bar) -> Bar {
+  for bar in reverse 1..=last_bar - period {
+    if song.scenes[bar] != song.scenes[bar + period] { return bar + 1 }
+  }
+
+  1
+}
+
+// From this bar on, the song is in its final state.
+pub fn Outlook.settles_in(self) -> Size {
+  match self {
+    :stalls(last_jump, _) => last_jump + 1
+    :repeats(from, _) => from
+    :wanders => 1
+  }
+}
+
+// The ducklings that never jump once the song has settled. After a stall, that's all of them.
+pub fn Outlook.stuck(self, ducklings: [Duckling], song: Song) -> List<Duckling> {
+  ducklings.filter(duckling => not song.has_jump_from(@settles_in(), duckling.name))
+}

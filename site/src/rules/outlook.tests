@@ -1,0 +1,44 @@
+import ./song { forecast }
+
+fn outlook_of(ducklings: [Duckling]) -> Outlook { of(ducklings, forecast(ducklings)) }
+
+fn stuck_names(ducklings: [Duckling]) -> List<Text> {
+  outlook_of(ducklings).stuck(ducklings, forecast(ducklings)).map(duckling => duckling.name.label)
+}
+
+// Pip and Otis watch each other, and Pip is boosted into the first bar.
+fn pair(rest_bars: Int) -> List<Duckling> {
+  var pip = Duckling { name: :pip, watches: [:otis], needs: 1, swim_bars: 2, rest_bars }
+  pip.boosts[1] = 1
+  [pip, Duckling { name: :otis, watches: [:pip], needs: 1, swim_bars: 2, rest_bars: 1 }]
+}
+
+test "a pair keeps going only if one has rested while the other still swims" {
+  expect outlook_of(pair(1)) == :repeats(from: 2, period: 3)
+  expect stuck_names(pair(1)).is_empty()
+  expect outlook_of(pair(2)) == :stalls(last_jump: 2, last_sound: 3)
+  expect stuck_names(pair(2)) == ["Pip", "Otis"]
+}
+
+test "a brood in which nobody goes first stalls at once" {
+  var brood = pair(1)
+  brood[0].boosts = Map()
+  expect outlook_of(brood) == :stalls(last_jump: 0, last_sound: 0)
+}
+
+test "a fearless duckling's rest isn't a stall, though others may be stuck" {
+  brood = [
+    Duckling { name: :pip, swim_bars: 2, rest_bars: 8 },
+    Duckling { name: :fen, watches: [:pip, :otis], needs: 2 },
+  ]
+  expect outlook_of(brood) == :repeats(from: 1, period: 10)
+  expect stuck_names(brood) == ["Fen"]
+}
+
+test "a pattern too long to hear three times in a day isn't called a repeat" {
+  brood = [
+    Duckling { name: :pip, swim_bars: 8, rest_bars: 5 },
+    Duckling { name: :fen, swim_bars: 8, rest_bars: 7 },
+  ]
+  expect outlook_of(brood) == :wanders
+}
