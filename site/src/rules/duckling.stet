@@ -44,3 +44,19 @@ pub spec fn have_own_names(ducklings: [Duckling]) -> Bool {
     every j in 0..ducklings.size { i == j or ducklings[i].name != ducklings[j].name }
   }
 }
+
+pub data Boost { name: Name, bar: Bar, courage: Courage }
+
+// The same ducklings, with one more boost. It adds to any that's already in its bar.
+pub fn boosted(ducklings: [Duckling], boost: Boost) -> List<Duckling> {
+  ducklings.map(duckling => duckling.after(boost))
+}
+
+pub fn Duckling.after(self, boost: Boost) -> Duckling {
+  var boosts = @boosts
+  if boost.name == @name {
+    boosts[boost.bar] = min(@boost_in(boost.bar) + boost.courage, largest_crowd)
+  }
+
+  Duckling { ..self, boosts }
+}

@@ -1,0 +1,59 @@
+import ./duckling { Name }
+import ./helpers { lane }
+import ./song { forecast }
+
+fn advice_for(ducklings: [Duckling]) -> Boost? { suggest(ducklings, forecast(ducklings)) }
+
+test "in an empty pond, the least timid duckling gets all that it needs" {
+  brood = [
+    Duckling { name: :pip, watches: [:otis, :fen, :wren], needs: 3 },
+    Duckling { name: :otis, watches: [:pip, :fen, :wren], needs: 2 },
+  ]
+  expect advice_for(brood) == Boost { name: :otis, bar: 1, courage: 2 }
+}
+
+test "a boost is smaller while the last swimmer is still there to be seen" {
+  var pip = Duckling { name: :pip, watches: [:otis, :fen], needs: 2, swim_bars: 3 }
+  pip.boosts[1] = 2
+  brood = [pip, Duckling { name: :otis, watches: [:pip, :fen], needs: 2 }]
+  boost = advice_for(brood) else panic("a stall has a suggestion")
+  expect boost.name == :otis and boost.courage == 1 and 2 <= boost.bar <= 4
+}
+
+test "of two boosts that are as small, the one that starts a chain wins" {
+  brood = [
+    Duckling { name: :pip, watches: [:otis], needs: 1 },
+    Duckling { name: :otis, watches: [:fen], needs: 1 },
+  ]
+  boost = advice_for(brood) else panic("a stall has a suggestion")
+  expect boost == Boost { name: :otis, bar: 1, courage: 1 }
+  expect lane(boosted(brood, boost), :pip, 3) == ".Js"
+}
+
+test "a song in which everyone keeps jumping needs no boost" {
+  expect advice_for([Duckling { name: :pip }]) is none
+}
+
+test "a boost is added to one that fell short" {
+  var pip = Duckling { name: :pip, watches: [:otis, :fen, :wren], needs: 3 }
+  pip.boosts[5] = 2
+  expect advice_for([pip]) == Boost { name: :pip, bar: 5, courage: 1 }
+  expect lane(boosted([pip], Boost { name: :pip, bar: 5, courage: 1 }), :pip, 6) == "....Js"
+}
+
+fn jumps(ducklings: [Duckling]) -> Int {
+  forecast(ducklings).scenes.sum(scene => scene.jumpers().size)
+}
+
+test "a stall gets a suggestion that adds to its jumps" (drawn: List<Duckling>) {
+  ducklings = Map
+    .of(drawn, duckling => (duckling.name, duckling))
+    .values()
+    .map(duckling => Duckling { ..duckling, needs: max(1, duckling.needs) })
+  if ducklings.is_empty() { return }
+  if outlook.of(ducklings, forecast(ducklings)) is :stalls(_, last_sound)
+      and last_sound < last_bar - 8 {
+    boost = advice_for(ducklings) else panic("a stall has a suggestion")
+    expect jumps(boosted(ducklings, boost)) > jumps(ducklings)
+  }
+}

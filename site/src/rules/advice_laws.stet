@@ -1,0 +1,104 @@
+// What's true of every boost, and of every suggestion. Nothing here runs.
+import ./advice { just_enough, suggest }
+import ./duckling {
+  Bar, Boost, Duckling, Name, boosted, find, have_own_names, last_bar, longest_stay,
+}
+import ./outlook
+import ./scene { Scene }
+import ./song { Song, scene_at }
+
+proof fn finds_the_boosted(ducklings: [Duckling], boost: Boost, name: Name) {
+  claim identical(
+    find(boosted(ducklings, boost), name),
+    find(ducklings, name).map(duckling => duckling.after(boost)),
+  )
+}
+
+// A boost changes nothing before its own bar.
+pub proof fn past_is_kept(ducklings: [Duckling], boost: Boost, bar: Size) {
+  require bar < boost.bar
+  claim scene_at(boosted(ducklings, boost), bar) == scene_at(ducklings, bar)
+
+  if bar > 0 {
+    past_is_kept(ducklings, boost, bar - 1)
+    prove every name: Name {
+      scene_at(boosted(ducklings, boost), bar).place_of(name)
+        == scene_at(ducklings, bar).place_of(name)
+    } by {
+      finds_the_boosted(ducklings, boost, name)
+    }
+  }
+}
+
+// A boost makes a new jump in its bar exactly when it's at least what `just_enough` gives. So the
+// search, which only looks at those, can't miss a smaller boost that would work.
+pub proof fn works_when_enough(
+  ducklings: [Duckling],
+  song: Song,
+  duckling: Duckling,
+  boost: Boost,
+) {
+  require song.is_sung_by(ducklings) and identical(find(ducklings, boost.name), some(duckling))
+  claim causes_a_jump(ducklings, boost)
+    == (just_enough(song, duckling, boost.bar) is some(least) and boost.courage >= least.courage)
+
+  past_is_kept(ducklings, boost, boost.bar - 1)
+  finds_the_boosted(ducklings, boost, boost.name)
+}
+
+spec fn causes_a_jump(ducklings: [Duckling], boost: Boost) -> Bool {
+  scene_at(boosted(ducklings, boost), boost.bar).has_jumped(boost.name)
+    and not scene_at(ducklings, boost.bar).has_jumped(boost.name)
+}
+
+// A suggested boost always causes a jump that wouldn't have happened without it.
+pub proof fn suggestion_causes_a_jump(ducklings: [Duckling], song: Song, boost: Boost) {
+  require have_own_names(ducklings) and song.is_sung_by(ducklings)
+  require suggest(ducklings, song) == boost
+  claim causes_a_jump(ducklings, boost)
+
+  if find(ducklings, boost.name) is some(duckling) {
+    works_when_enough(ducklings, song, duckling, boost)
+  }
+}
+
+// After a stall, the suggestion comes later than every jump, so taking it can't undo one.
+pub proof fn suggestion_spoils_nothing(ducklings: [Duckling], song: Song, boost: Boost) {
+  require outlook.has_stalled(ducklings, song) and suggest(ducklings, song) == boost
+  claim every bar in boost.bar..=last_bar { not song.scenes[bar].has_jump() }
+}
+
+proof fn rest_follows_a_swim(ducklings: [Duckling], name: Name, bar: Size) {
+  claim if scene_at(ducklings, bar).place_of(name) is :resting(bars) {
+    bar > bars and scene_at(ducklings, bar - bars).is_swimming(name)
+  }
+
+  if bar > 0 { rest_follows_a_swim(ducklings, name, bar - 1) }
+}
+
+// Every stall gets a suggestion, unless the day ends before the last swimmer could have rested.
+pub proof fn stall_gets_a_suggestion(ducklings: [Duckling], song: Song) {
+  require song.is_sung_by(ducklings) and not ducklings.is_empty()
+  require outlook.has_stalled(ducklings, song)
+  require song.last_bar_with_sound() < last_bar - 1 - longest_stay
+  claim suggest(ducklings, song) is not none
+
+  spec first = ducklings[0]
+  rest_follows_a_swim(ducklings, first.name, last_bar - 1)
+  prove song.scenes[last_bar - 1].is_ready(first)
+  prove just_enough(song, first, last_bar) is not none
+  prove outlook.of(ducklings, song).stuck(ducklings, song).has(first)
+}
+
+// What's called a stall really is the end: without a boost, nobody would ever swim again.
+pub proof fn silence_lasts(ducklings: [Duckling], scene: Scene, bar: Bar) {
+  require not scene.has_sound()
+  require every duckling in ducklings { duckling.needs > 0 and duckling.boost_in(bar) == 0 }
+  claim not scene.next(ducklings, bar).has_sound()
+
+  prove every name: Name { not scene.is_swimming(name) }
+  prove every duckling in ducklings { scene.seen_by(duckling) == 0 }
+  prove every name: Name {
+    scene.next_place_of(ducklings, name, bar) is not :swimming(_)
+  }
+}
