@@ -1,4 +1,7 @@
 // One duckling, and the rule by which it jumps.
+import json { Json }
+import ../music/part { Part }
+import ../music/voice { Voice }
 
 // A song is worked out for one day. Its bars are counted from 1, and bar 0 is the moment before.
 pub const last_bar = 480
@@ -31,7 +34,12 @@ pub data Duckling {
   rest_bars: Stay = 2,
   // A boost stands in for that many swimmers, for a jump in that one bar.
   boosts: Map<Bar, Courage> = Map(),
+  voice: Voice = :marimba,
+  part: Part = part.silence,
 }
+
+pub Name is Json
+pub Duckling is Json
 
 pub fn Duckling.boost_in(self, bar: Bar) -> Crowd { @boosts.get(bar) else 0 }
 
