@@ -68,3 +68,13 @@ pub fn Duckling.after(self, boost: Boost) -> Duckling {
 
   Duckling { ..self, boosts }
 }
+
+// A duckling that starts to watch its first needs that one, or watching would change nothing.
+pub fn Duckling.toggle_watch(edit self, other: Name) {
+  if @watches.has(other) {
+    @watches.retain(name => name != other)
+  } else {
+    if @watches.is_empty() { @needs = 1 }
+    @watches.push(other)
+  }
+}

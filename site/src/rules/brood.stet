@@ -1,0 +1,85 @@
+// The whole document: the ducklings, and what they sing in.
+import json { Json }
+import ../music/mood { Mood }
+import ./duckling { Boost, Duckling, Name, boosted, find, have_own_names }
+
+pub const slowest = 70
+pub const fastest = 160
+
+pub type Tempo = Int where slowest <= it <= fastest
+
+pub type Brood { pub readonly ducklings: List<Duckling>, pub mood: Mood, pub tempo: Tempo }
+  // allow(slow-guard): there are eight names, so a longer list is soon found to repeat one.
+  claim not @ducklings.is_empty() and have_own_names(@ducklings)
+  // allow(slow-guard): the claim above leaves at most eight ducklings.
+  claim every duckling in @ducklings { can_be_dared(duckling, @ducklings) }
+
+pub Brood is Json
+
+// A duckling watches others who are really there, each once, and needs no more than it watches.
+fn can_be_dared(duckling: Duckling, ducklings: [Duckling]) -> Bool {
+  duckling.needs <= duckling.watches.size
+    and duckling.watches.all(name => name != duckling.name and has_name(ducklings, name))
+    and Name.all.all(name => duckling.watches.count(other => other == name) <= 1)
+}
+
+fn has_name(ducklings: [Duckling], name: Name) -> Bool {
+  ducklings.any(duckling => duckling.name == name)
+}
+
+// Each rule is trimmed to suit the ducklings that are there.
+pub fn Brood.new(ducklings: [Duckling], mood: Mood, tempo: Tempo) -> Brood {
+  proved require not ducklings.is_empty() and have_own_names(ducklings)
+
+  Brood { ducklings: ducklings.map(duckling => trimmed(duckling, ducklings)), mood, tempo }
+}
+
+fn trimmed(duckling: Duckling, ducklings: [Duckling]) -> Duckling {
+  claim result.name == duckling.name and can_be_dared(result, ducklings)
+
+  watches = Name.all.filter(name => {
+    name != duckling.name and duckling.watches.has(name) and has_name(ducklings, name)
+  })
+
+  Duckling { ..duckling, watches, needs: min(duckling.needs, watches.size) }
+}
+
+pub fn Brood.names(self) -> List<Name> { @ducklings.map(duckling => duckling.name) }
+
+pub fn Brood.get(self, name: Name) -> read Duckling? { find(@ducklings, name) }
+
+pub fn Brood.free_name(self) -> Name? {
+  Name.all.first_where(name => not has_name(@ducklings, name))
+}
+
+// Replaces the duckling of the same name, or else adds this one.
+pub fn Brood.put(edit self, duckling: Duckling) {
+  var ducklings = @ducklings
+  if ducklings.find_where(other => other.name == duckling.name) is some(at) {
+    ducklings[at] = duckling
+  } else {
+    ducklings.push(duckling)
+  }
+
+  self = Brood(ducklings, @mood, @tempo)
+}
+
+// The last duckling stays.
+pub fn Brood.remove(edit self, name: Name) {
+  others = @ducklings.filter(duckling => duckling.name != name)
+  if not others.is_empty() { self = Brood(others, @mood, @tempo) }
+}
+
+// Lists a duckling just before another, or else last.
+pub fn Brood.move(edit self, name: Name, before: Name?) {
+  var ducklings = copy @ducklings
+  moved = ducklings.remove(ducklings.find_where(duckling => duckling.name == name) else return)
+  ducklings.insert(ducklings.find_where(other => other.name == before) else ducklings.size, moved)
+  self = Brood(ducklings, @mood, @tempo)
+}
+
+pub fn Brood.boost(edit self, boost: Boost) {
+  claim @ducklings == boosted(old @ducklings, boost)
+
+  @ducklings = boosted(@ducklings, boost)
+}
