@@ -1,0 +1,40 @@
+import ./advice
+import ./helpers { lane }
+import ./outlook
+import ./song { forecast }
+
+fn outlook_of(brood: Brood) -> outlook.Outlook {
+  outlook.of(brood.ducklings, forecast(brood.ducklings))
+}
+
+fn stuck_in(brood: Brood) -> List<Name> {
+  outlook_of(brood).stuck(brood.ducklings, forecast(brood.ducklings)).map(duckling => duckling.name)
+}
+
+fn take_advice(edit brood: Brood) -> Boost {
+  boost = advice.suggest(brood.ducklings, forecast(brood.ducklings)) else panic("no suggestion")
+  brood.boost(boost)
+  boost
+}
+
+test "First light has two waves and stalls, and one boost brings it back" {
+  var brood = Preset.first_light.brood()
+  expect lane(brood.ducklings, :pip, 26) == "Jsssssssrrrrrr.Jsssssssrrr"
+  expect outlook_of(brood) == :stalls(last_jump: 18, last_sound: 25)
+  expect take_advice(edit brood) == Boost { name: :wren, bar: 25, courage: 1 }
+  expect outlook_of(brood) == :stalls(last_jump: 103, last_sound: 110)
+}
+
+test "Round the pond never stops" {
+  expect outlook_of(Preset.round.brood()) is :repeats(_, 6)
+  expect stuck_in(Preset.round.brood()).is_empty()
+}
+
+test "half of The big dare hangs back, and one boost brings two of them in for good" {
+  var brood = Preset.big_dare.brood()
+  expect stuck_in(brood) == [:fen, :biscuit, :wren, :moss]
+  expect take_advice(edit brood).courage == 1
+  expect stuck_in(brood) == [:wren, :moss]
+}
+
+test "everyone keeps joining Night tide" { expect stuck_in(Preset.night_tide.brood()).is_empty() }
