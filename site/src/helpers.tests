@@ -1,0 +1,41 @@
+import test_tabs { BrowserTab, css }
+
+// The numbers in one attribute of each shape that matches, without any percent sign.
+pub fn numbers(tab: BrowserTab, shapes: Str, attribute: Str) -> List<F64> {
+  List.filled_by(tab.count(css(shapes)), at => {
+    text = tab.attribute(css("{shapes}:nth-child({at + 1} of {shapes})"), attribute)
+      else panic("no {attribute}")
+    text.replace("%", "").to_float() else panic("{text} isn't a number")
+  })
+}
+
+// How many bars from the timeline's left edge each shape is. Forty are in view, so each is 2.5%.
+pub fn bars_across(tab: BrowserTab, shapes: Str, attribute: Str) -> List<F64> {
+  numbers(tab, shapes, attribute).map(percent => (percent / 2.5).round_to(2))
+}
+
+// Reads a lane back from its drawing: J for a jump, s for the rest of a swim, and r for rest.
+pub fn drawn_lane(tab: BrowserTab, name: Str) -> Text {
+  lane = ".lane.duck-{name}"
+  jumps = bars_across(tab, "{lane} .jump", "cx")
+  (swims, lengths) =
+    (bars_across(tab, "{lane} .swim", "x"), bars_across(tab, "{lane} .swim", "width"))
+  (rests, ends) = (bars_across(tab, "{lane} .rest", "x1"), bars_across(tab, "{lane} .rest", "x2"))
+
+  var marks = ""
+  for bar in 0..40 {
+    middle = F64(bar) + 0.5
+    var mark = "."
+    for at, start in swims {
+      if start < middle < start + lengths[at] { mark = "s" }
+    }
+
+    for at, start in rests {
+      if start < middle < ends[at] { mark = "r" }
+    }
+
+    marks.add(if jumps.has(middle) { "J" } else { mark })
+  }
+
+  marks
+}

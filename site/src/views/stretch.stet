@@ -1,0 +1,53 @@
+// What the timeline draws for a stretch of a song.
+import ../rules/duckling { Bar, Duckling, Name }
+import ../rules/song { Song }
+
+// The bars that are in view, including both ends.
+pub data Stretch { first: Bar, last: Bar } where first <= last
+
+pub fn Stretch.size(self) -> Int { @last - @first + 1 }
+
+pub fn Stretch.has(self, bar: Int) -> Bool { @first <= bar <= @last }
+
+// How far across the timeline a moment is, in percent. Bar 3.5 is the middle of bar 3.
+pub fn Stretch.percent(self, bar: F64) -> F64 {
+  ((bar - F64(@first)) * 100.0 / F64(@size())).round_to(3)
+}
+
+// One swim or one rest, or the part of it that's in view.
+pub data Run { key first: Int, last: Int, is_swim: Bool, starts_with_jump: Bool }
+
+pub fn runs(song: Song, name: Name, stretch: Stretch) -> List<Run> {
+  var found = List<Run>()
+  for bar in stretch.first..=stretch.last {
+    scene = song.scenes[bar]
+    match scene.place_of(name) {
+      :waiting => {}
+      :swimming(bars) | :resting(bars) if bars > 1 and not found.is_empty() =>
+        found[found.size - 1].last = bar
+      else => found.push(Run {
+        first: bar,
+        last: bar,
+        is_swim: scene.is_swimming(name),
+        starts_with_jump: scene.has_jumped(name),
+      })
+    }
+  }
+
+  found
+}
+
+// A swimmer whom the duckling saw in the bar before it jumped.
+pub data Dare { bar: Bar, swimmer: Name }
+
+pub fn dares(song: Song, duckling: Duckling, stretch: Stretch) -> List<Dare> {
+  var found = List<Dare>()
+  for bar in stretch.first + 1..=stretch.last {
+    if duckling.needs == 0 or not song.scenes[bar].has_jumped(duckling.name) { continue }
+    for swimmer in duckling.watches {
+      if song.scenes[bar - 1].is_swimming(swimmer) { found.push(Dare { bar, swimmer }) }
+    }
+  }
+
+  found
+}

@@ -1,0 +1,26 @@
+.timeline {
+  display: grid;
+  grid-template: 66px auto / 6rem minmax(0, 1fr);
+  column-gap: 0.5rem;
+}
+
+.pager { display: flex; flex-wrap: wrap; align-content: start; }
+.pager h2 { flex-basis: 100%; margin: 0; font-size: 1.05rem; }
+
+.names { grid-area: 2 / 1; gap: 0; margin: 0; padding: 0; }
+.names :global(li) { height: 24px; min-height: 0; gap: 2px; margin: 0; padding: 0; border: 0; background: none; }
+.names :global(button) { width: 24px; height: 24px; min-height: 0; padding: 0; }
+.lane-name { font-size: 0.85rem; color: var(--tint); }
+.lane-name.selected { font-weight: 700; }
+
+.chart { grid-area: 1 / 2 / 3; width: 100%; overflow: visible; user-select: none; }
+.bar-line { stroke: rgb(255 255 255 / 0.04); }
+.bar-line.strong { stroke: rgb(255 255 255 / 0.14); }
+.bar-number { fill: var(--muted-foreground); font-size: 11px; }
+.wave rect, .swim { fill: var(--tint); }
+.track { fill: transparent; }
+.selected .track { fill: rgb(255 255 255 / 0.06); }
+.rest { stroke: var(--tint); stroke-width: 2; stroke-dasharray: 2 3; opacity: 0.6; }
+.jump { fill: var(--ink); }
+.dares line { stroke: white; stroke-linecap: round; opacity: 0.16; }
+.dares.selected line { stroke-width: 1.5; opacity: 0.9; }
