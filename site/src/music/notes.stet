@@ -4,8 +4,8 @@ import ./mood { Mood }
 import ./part { Row, Step }
 import ./voice { Drum, Voice }
 
-// `pitch` is a MIDI note number, and `steps` is how long it's held.
-pub type Note = hit(Drum) | tone(voice: Voice, pitch: Int, steps: Int)
+// A plop is a duckling landing. `pitch` is a MIDI note number, and `steps` is how long it's held.
+pub type Note = plop | hit(Drum) | tone(voice: Voice, pitch: Int, steps: Int)
 
 // What a duckling sings on one step of a bar in which it swims.
 pub fn of(duckling: Duckling, mood: Mood, bar: Int, step: Step) -> List<Note> {
