@@ -1,8 +1,15 @@
+import widgets/tooltips
+import ./sound/speaker { BrowserSpeaker, Speaker }
 import ./views/timeline { Timeline }
+import ./views/transport { Transport }
+
+with Speaker = BrowserSpeaker {}
 
 view Page() {
   <main class="page dark">
     <header><h1>"Ducklings Dare Each Other"</h1></header>
+    <Transport/>
     <Timeline/>
+    <tooltips.Tooltips/>
   </main>
 }

@@ -24,3 +24,4 @@
 .jump { fill: var(--ink); }
 .dares line { stroke: white; stroke-linecap: round; opacity: 0.16; }
 .dares.selected line { stroke-width: 1.5; opacity: 0.9; }
+.playhead { stroke: white; stroke-width: 2; stroke-linecap: round; filter: drop-shadow(0 0 3px black); }

@@ -1,8 +1,10 @@
 // The forecast: a lane for each duckling, under a chart of who is in the pond.
 import icons { Icon }
 import extra/sortable { Sortable }
+import ../music/part { steps }
 import ../rules/duckling { Bar, Duckling, Name, last_bar }
 import ../state/nest
+import ../state/player
 import ./stretch { Stretch, dares, runs }
 
 // These heights are in pixels. timeline.css has to agree, for the names beside the lanes.
@@ -23,6 +25,25 @@ task fit_the_window {
     await Window.wait_for(["resize"])
   }
 }
+
+// The timeline turns its page ahead of the playhead, unless the person has paged away from it.
+task follow_the_playhead {
+  var last = player.bar, seeks = player.seeks
+  loop {
+    await until player.bar != last or player.seeks != seeks
+    is_lost = if player.seeks == seeks {
+      @shown.has(last) and player.bar >= @first + @span * 3 / 4
+    } else {
+      not @shown.has(player.bar)
+    }
+
+    if is_lost { bring_into_view(player.bar) }
+    (last, seeks) = (player.bar, player.seeks)
+  }
+}
+
+// The first bar is kept on a multiple of four, so that the ruler's numbers stay in their places.
+pub fn bring_into_view(bar: Int) { @wanted_first = (bar - 2).floor_div(4) * 4 + 1 }
 
 fn across(bar: F64) -> F64 { @shown.percent(bar) }
 
@@ -57,6 +78,7 @@ pub view Timeline() {
       <Waves/>
       for duckling in nest.brood.ducklings { <Lane duckling={duckling}/> }
       for duckling in nest.brood.ducklings { <Dares duckling={duckling}/> }
+      <Playhead/>
     </svg>
   </section>
 }
@@ -156,4 +178,12 @@ view Dares(duckling: Duckling) {
       />
     }
   </g>
+}
+
+view Playhead() {
+  live x = across(max(1.0, player.moment / F64(steps)))
+
+  if @shown.has(max(1, player.bar)) {
+    <line class="playhead" x1="{@x}%" x2="{@x}%" y1="0" y2={@height}/>
+  }
 }

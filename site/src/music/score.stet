@@ -1,0 +1,34 @@
+// What's heard at each step of a song. A position counts steps from the start of bar 0.
+import ../rules/brood { Brood }
+import ../rules/duckling { last_bar }
+import ../rules/outlook { Outlook }
+import ../rules/song { Song }
+import ./notes { Note }
+import ./part { steps }
+
+pub const last_position = (last_bar + 1) * steps - 1
+
+pub type Position = Int where 0 <= it <= last_position
+
+// Playing begins one beat before bar 1, which gives the first duckling time to fall.
+pub const opening: Position = steps - 4
+
+pub fn step_seconds(tempo: Int) -> F64 { 15.0 / F64(tempo) }
+
+pub fn notes_at(brood: Brood, song: Song, position: Position) -> List<Note> {
+  (bar, step) = (position / steps, position % steps)
+  scene = song.scenes[bar]
+  swimmers = brood.ducklings.filter(duckling => scene.is_swimming(duckling.name))
+  var heard = swimmers.flat_map(duckling => notes.of(duckling, brood.mood, bar, step))
+  if step == 0 and scene.has_jump() { heard.push(:plop) }
+  heard
+}
+
+// A song that stalls ends after one silent bar, and any other goes on until the day is over.
+pub fn ending(fate: Outlook) -> Position {
+  if fate is :stalls(_, last_sound) {
+    min((last_sound + 2) * steps - 1, last_position)
+  } else {
+    last_position
+  }
+}

@@ -1,0 +1,74 @@
+// Plays notes through the browser's audio, with an echo, and keeps the sum from clipping.
+import browser
+import ../music/notes { Note }
+import ../music/synth { sample_rate }
+
+// A few hundred notes cover any one brood, so more than this are left over from others.
+const most_kept = 400
+
+pub type Mixer {
+  context: BaseAudioContext,
+  // Notes go into the bus, and the bus into the room.
+  bus: GainNode,
+  room: GainNode,
+  step_seconds: F64 = 0.0,
+  kept: Map<Note, AudioBuffer> = Map(),
+}
+
+pub fn Mixer.new(context: BaseAudioContext) -> Mixer {
+  room = GainNode(context)
+  echo = ConvolverNode(context, buffer: buffer_of([synth.echo(1), synth.echo(2)]))
+  echo_level = GainNode(context, gain: 0.3)
+  limiter = DynamicsCompressorNode(context, threshold: -12, knee: 8, ratio: 10, attack: 0.002)
+  output = GainNode(context, gain: 0.85)
+  room.connect(limiter)
+  room.connect(echo)
+  echo.connect(echo_level)
+  echo_level.connect(limiter)
+  limiter.connect(output)
+  output.connect(context.destination)
+  Mixer { context, bus: bus_into(context, room), room }
+}
+
+fn bus_into(context: BaseAudioContext, room: GainNode) -> GainNode {
+  bus = GainNode(context)
+  bus.connect(room)
+  bus
+}
+
+// The old bus fades with all the notes that are on it, and later ones go on a new bus.
+pub fn Mixer.hush(edit self) {
+  @bus.gain.set_target_at_time(0, @context.current_time, 0.03)
+  @bus = bus_into(@context, @room)
+}
+
+// `time` is on the context's clock.
+pub fn Mixer.play(edit self, note: Note, step_seconds: F64, time: F64) {
+  source = AudioBufferSourceNode(@context, buffer: @sound_of(note, step_seconds))
+  panner = StereoPannerNode(@context, pan: if note is :tone(voice, ..) { voice.pan } else { 0.0 })
+  source.connect(panner)
+  panner.connect(@bus)
+  source.start(time)
+}
+
+fn Mixer.sound_of(edit self, note: Note, step_seconds: F64) -> AudioBuffer {
+  if step_seconds != @step_seconds or @kept.size > most_kept {
+    @kept = Map()
+    @step_seconds = step_seconds
+  }
+
+  if @kept.get(note) is some(buffer) { return buffer }
+  buffer = buffer_of([synth.render(note, step_seconds)])
+  @kept[note] = buffer
+  buffer
+}
+
+fn buffer_of(channels: [List<F32>]) -> AudioBuffer {
+  buffer = AudioBuffer(
+    length: channels[0].size,
+    number_of_channels: channels.size,
+    sample_rate: sample_rate,
+  )
+  for channel, samples in channels { buffer.copy_to_channel(samples, channel) }
+  buffer
+}

@@ -1,0 +1,65 @@
+// The page's way out to the loudspeaker. It's a port, so that tests can hear what's sung.
+import browser
+import ../music/notes { Note }
+import ../music/synth { sample_rate }
+import ./mixer { Mixer }
+
+// The audio clock moves in small jumps. It's only followed when it's this many seconds out, so that
+// the beat stays even.
+const largest_drift = 0.05
+
+pub port Speaker {
+  // Browsers only allow sound to start during a click or a key press, so call this from one.
+  wake()
+
+  // Sings the notes at `due`, which is on the clock of `now`.
+  sing(notes: List<Note>, step_seconds: F64, due: F64)
+
+  // Fades out whatever is sounding, or is about to.
+  hush()
+}
+
+// Seconds on the page's monotonic clock.
+pub fn now() -> F64 { F64(Clock.monotonic_micros()) / 1_000_000.0 }
+
+pub data BrowserSpeaker {}
+
+pub BrowserSpeaker is Speaker {
+  fn wake(self) { open_audio() }
+
+  fn sing(self, notes: List<Note>, step_seconds: F64, due: F64) { cue(notes, step_seconds, due) }
+
+  fn hush(self) {
+    if edit speaker.mixer is some(mixer) { mixer.hush() }
+  }
+}
+
+var audio: AudioContext? = none
+var mixer: Mixer? = none
+var clock_offset = 0.0
+
+fn open_audio() {
+  if @audio is none and window.supports("AudioContext") {
+    context = AudioContext(sample_rate: sample_rate)
+    @mixer = Mixer(context)
+    @audio = context
+  }
+
+  if @audio is some(audio) { resume(audio) }
+}
+
+fn cue(notes: [Note], step_seconds: F64, due: F64) {
+  offset = (@audio?.current_time else return) - now()
+  if (offset - @clock_offset).abs() > largest_drift { @clock_offset = offset }
+  time = max(0.0, due + @clock_offset)
+  if edit @mixer is some(mixer) {
+    for note in notes { mixer.play(note, step_seconds, time) }
+  }
+}
+
+action resume(context: AudioContext) {
+  overlap if running
+
+  // If the browser refuses, the ducklings go on in silence, and the next press tries again.
+  await context.resume() catch _ { return }
+}

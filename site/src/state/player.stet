@@ -1,0 +1,79 @@
+// The playhead, and the task that moves it and cues the notes.
+import ../music/part { steps }
+import ../music/score { Position, last_position, opening }
+import ../rules/duckling { last_bar }
+import ../sound/speaker { Speaker, now }
+import ./nest
+
+// The first notes are cued this many seconds ahead. After that, each step is cued during the last.
+const head_start = 0.1
+
+pub var is_playing = false
+pub var position: Position = opening
+pub var seeks = 0
+var stepped_at: F64? = none
+var glide = 0.0
+
+pub live bar = @position / steps
+pub live scene = nest.song.scenes[@bar]
+pub live has_ended = @position >= score.ending(nest.fate)
+
+// The position with its fraction, for whatever moves smoothly.
+pub live moment = F64(@position) + @glide
+live step_seconds = score.step_seconds(nest.brood.tempo)
+
+pub fn play() {
+  Speaker.wake()
+  if @has_ended { rewind() }
+  @is_playing = true
+}
+
+pub fn pause() {
+  Speaker.hush()
+  @is_playing = false
+  @stepped_at = none
+}
+
+pub fn toggle() {
+  if @is_playing { pause() } else { play() }
+}
+
+pub fn rewind() { go_to_bar(0) }
+
+pub fn go_to_bar(bar: Int) {
+  Speaker.hush()
+  @position = Position((bar * steps).clamp(opening, last_bar * steps))
+  @stepped_at = none
+  @glide = 0.0
+  @seeks += 1
+}
+
+task perform {
+  run while @is_playing
+  restart on @seeks
+
+  var next = @position, due = now() + head_start
+  loop {
+    Speaker.sing(score.notes_at(nest.brood, nest.song, next), @step_seconds, due)
+    await sleep(Duration.from_float_seconds(max(0.0, due - now())) else 0s)
+    @position = next
+    @stepped_at = due
+    @glide = 0.0
+    if @has_ended { break }
+    next += 1
+
+    // If the page was held up, it goes on from here, and doesn't rush through what it missed.
+    due = max(due + @step_seconds, now())
+  }
+
+  @is_playing = false
+}
+
+task follow_frames {
+  run while @is_playing and not Window.matches_media("(prefers-reduced-motion: reduce)")
+
+  loop {
+    _ = await Window.next_frame()
+    if @stepped_at is some(time) { @glide = ((now() - time) / @step_seconds).clamp(0.0, 0.99) }
+  }
+}

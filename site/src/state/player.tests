@@ -1,0 +1,98 @@
+import test_tabs { BrowserTab, css, open_tab, wait }
+import ../helpers { bars_across }
+import ../music/notes { Note }
+
+type QuietSpeaker {}
+
+QuietSpeaker is Speaker {
+  fn wake(self) {}
+  fn sing(self, _notes: List<Note>, _step_seconds: F64, _due: F64) {}
+  fn hush(self) {}
+}
+
+with test_tabs, Speaker = QuietSpeaker {}
+
+// The page opens at 112 beats a minute, so a bar lasts 2.143 seconds. Bar 1 begins after 0.636.
+fn start_playing() -> BrowserTab {
+  tab = open_tab("/")
+  tab.set_frame_rate(4)
+  tab.click("Play")
+  tab
+}
+
+fn now_shown(tab: BrowserTab) -> Text { tab.texts(css(".now"))[0] }
+
+test "nothing moves or sounds until Play is pressed" {
+  tab = open_tab("/")
+  wait(3s)
+  expect now_shown(tab) == "Ready 0 in the pond"
+  expect Speaker.sing.calls.is_empty()
+}
+
+test "the bars go by at the tempo, and the playhead with them" {
+  tab = start_playing()
+  wait(4900ms)
+  expect now_shown(tab) == "Bar 2 2 in the pond"
+  wait(50ms)
+  expect now_shown(tab) == "Bar 3 3 in the pond"
+  expect bars_across(tab, ".playhead", "x1")[0].is_near(2.0, 0.02)
+}
+
+test "only the swimmers sing, each step once and evenly" {
+  _ = start_playing()
+  wait(4s)
+  sung = Speaker.sing.calls.map(call => call.args)
+  expect sung[..4].all(step => step.notes.is_empty())
+  expect sung[4].notes == [:tone(:marimba, 65, 0), :plop]
+  expect sung[5].notes.is_empty()
+  expect sung[6].notes == [:tone(:marimba, 69, 0)]
+  expect sung[20].notes == [:tone(:marimba, 65, 0), :tone(:bass, 38, 3), :plop]
+  for at in 1..sung.size {
+    expect (sung[at].due - sung[at - 1].due).is_near(15.0 / 112.0, 0.0001)
+  }
+}
+
+test "a pause hushes the sound and keeps the place" {
+  tab = start_playing()
+  wait(3s)
+  tab.click("Pause")
+  cued = Speaker.sing.calls.size
+  wait(10s)
+  expect Speaker.sing.calls.size == cued and Speaker.hush.calls.size == 1
+  expect now_shown(tab) == "Bar 2 2 in the pond"
+  tab.click("Play")
+  wait(2200ms)
+  expect now_shown(tab) == "Bar 3 3 in the pond"
+}
+
+test "playing stops after a stall, and Play then starts again" {
+  tab = start_playing()
+  wait(70s)
+  expect now_shown(tab) == "Bar 26 0 in the pond"
+  tab.click("Play")
+  wait(1s)
+  expect now_shown(tab) == "Bar 1 1 in the pond"
+}
+
+test "stepping through the bars works while playing, and stops at the start" {
+  tab = start_playing()
+  for _ in 0..8 { tab.click("Next bar") }
+  wait(1s)
+  expect now_shown(tab) == "Bar 8 8 in the pond"
+  tab.click("Back to the start")
+  tab.click("Previous bar")
+  expect now_shown(tab) == "Ready 0 in the pond"
+}
+
+test "the timeline follows the playhead, unless it has been paged away" {
+  tab = start_playing()
+  tab.resize(390, 800)
+  wait(28s)
+  expect now_shown(tab) == "Bar 13 2 in the pond"
+  expect tab.texts(css(".bar-number"))[0] == "9"
+  tab.click("Later bars")
+  wait(3s)
+  expect tab.texts(css(".bar-number"))[0] == "17" and tab.count(css(".playhead")) == 0
+  tab.click("Back to the start")
+  expect tab.texts(css(".bar-number"))[0] == "1"
+}
