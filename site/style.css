@@ -13,11 +13,11 @@
 body { background: #0f1e1e; }
 
 /* Each duckling has one color, for its cap, its lane and its notes. */
-.duck-pip { --tint: #ff8a75; }
+.duck-pip { --tint: #ff7d73; }
 .duck-otis { --tint: #6fb4ff; }
 .duck-mabel { --tint: #c7a0ff; }
-.duck-juno { --tint: #ffb454; }
+.duck-juno { --tint: #ffa23e; }
 .duck-fen { --tint: #5fdcc4; }
-.duck-biscuit { --tint: #f3e27a; }
+.duck-biscuit { --tint: #f2ece0; }
 .duck-wren { --tint: #ff9ccb; }
 .duck-moss { --tint: #a3dc6e; }

@@ -1,0 +1,54 @@
+import test_tabs { BrowserTab, css, open_tab, wait }
+
+with test_tabs
+
+fn open_at_bar(bar: Int) -> BrowserTab {
+  tab = open_tab("/")
+  for _ in 0..bar { tab.click("Next bar") }
+  tab
+}
+
+fn doing(tab: BrowserTab, activity: Str) -> List<Text> {
+  tab.texts(css(".duckling:has(.duck.{activity}) .name"))
+}
+
+test "each duckling is drawn where the song has it" {
+  tab = open_at_bar(13)
+  expect doing(tab, "swimming") == ["Wren", "Moss"]
+  expect doing(tab, "waiting") == ["Mabel"]
+  expect doing(tab, "resting") == ["Pip", "Otis", "Juno", "Fen", "Biscuit"]
+  expect tab.attribute(css(".pond"), "aria-label") == "In the pond: Wren, Moss"
+}
+
+test "a waiting duckling has a light for each swimmer it needs, lit for each that it sees" {
+  tab = open_at_bar(2)
+  expect tab.count(css(".duck-juno .light")) == 3
+  expect tab.count(css(".duck-juno .light.lit")) == 2
+  expect tab.count(css(".gaze.seen.duck-juno")) == 2
+  expect tab.count(css(".duck-moss .light.lit")) == 1
+  expect tab.count(css(".duck-otis .light")) == 0
+}
+
+test "the mother calls in the bar before a boost" {
+  tab = open_at_bar(0)
+  expect tab.texts(css(".call")) == ["Go on, Pip!"]
+  expect tab.count(css(".duck-pip .light.boosted")) == 1
+  tab.click("Next bar")
+  expect tab.count(css(".call")) == 0
+}
+
+test "a duckling falls in the last beat before its jump, and flies home at the end of its swim" {
+  tab = open_at_bar(7)
+  tab.set_frame_rate(10)
+  tab.click("Play")
+  wait(1900ms)
+  expect doing(tab, "falling") == ["Moss"]
+  wait(2400ms)
+  expect doing(tab, "flying") == ["Pip", "Otis"]
+}
+
+test "clicking a duckling selects it" {
+  tab = open_at_bar(0)
+  tab.click(css(".duck-wren .plate"))
+  expect tab.texts(css(".lane-name.selected")) == ["Wren"]
+}
