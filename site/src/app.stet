@@ -3,6 +3,7 @@ import ./sound/speaker { BrowserSpeaker, Speaker }
 import ./views/pond { Pond }
 import ./views/timeline { Timeline }
 import ./views/transport { Transport }
+import ./views/verdict { Verdict }
 
 with Speaker = BrowserSpeaker {}
 
@@ -12,6 +13,7 @@ view Page() {
     <Pond/>
     <Transport/>
     <Timeline/>
+    <Verdict/>
     <tooltips.Tooltips/>
   </main>
 }

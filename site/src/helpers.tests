@@ -1,4 +1,6 @@
 import test_tabs { BrowserTab, css }
+import ./music/notes { Note }
+import ./sound/speaker { Speaker }
 
 // The numbers in one attribute of each shape that matches, without any percent sign.
 pub fn numbers(tab: BrowserTab, shapes: Str, attribute: Str) -> List<F64> {
@@ -39,3 +41,17 @@ pub fn drawn_lane(tab: BrowserTab, name: Str) -> Text {
 
   marks
 }
+
+pub data QuietSpeaker {}
+
+pub QuietSpeaker is Speaker {
+  fn wake(self) {}
+
+  fn sing(self, _notes: List<Note>, _step_seconds: F64, _due: F64) {}
+
+  fn hush(self) {}
+}
+
+pub fn now_shown(tab: BrowserTab) -> Text { tab.texts(css(".now"))[0] }
+
+pub fn verdict_shown(tab: BrowserTab) -> Text { tab.texts(css(".verdict p"))[0] }

@@ -1,14 +1,5 @@
 import test_tabs { BrowserTab, css, open_tab, wait }
-import ../helpers { bars_across }
-import ../music/notes { Note }
-
-type QuietSpeaker {}
-
-QuietSpeaker is Speaker {
-  fn wake(self) {}
-  fn sing(self, _notes: List<Note>, _step_seconds: F64, _due: F64) {}
-  fn hush(self) {}
-}
+import ../helpers { QuietSpeaker, bars_across, now_shown }
 
 with test_tabs, Speaker = QuietSpeaker {}
 
@@ -19,8 +10,6 @@ fn start_playing() -> BrowserTab {
   tab.click("Play")
   tab
 }
-
-fn now_shown(tab: BrowserTab) -> Text { tab.texts(css(".now"))[0] }
 
 test "nothing moves or sounds until Play is pressed" {
   tab = open_tab("/")

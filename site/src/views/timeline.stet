@@ -2,7 +2,7 @@
 import icons { Icon }
 import extra/sortable { Sortable }
 import ../music/part { steps }
-import ../rules/duckling { Bar, Duckling, Name, last_bar }
+import ../rules/duckling { Bar, Boost, Duckling, Name, last_bar }
 import ../state/nest
 import ../state/player
 import ./stretch { Stretch, dares, runs }
@@ -37,13 +37,17 @@ task follow_the_playhead {
       not @shown.has(player.bar)
     }
 
-    if is_lost { bring_into_view(player.bar) }
+    if is_lost { turn_to(player.bar) }
     (last, seeks) = (player.bar, player.seeks)
   }
 }
 
 // The first bar is kept on a multiple of four, so that the ruler's numbers stay in their places.
-pub fn bring_into_view(bar: Int) { @wanted_first = (bar - 2).floor_div(4) * 4 + 1 }
+fn turn_to(bar: Int) { @wanted_first = (bar - 2).floor_div(4) * 4 + 1 }
+
+pub fn bring_into_view(bar: Int) {
+  if not @shown.has(bar) { turn_to(bar) }
+}
 
 fn across(bar: F64) -> F64 { @shown.percent(bar) }
 
@@ -76,8 +80,10 @@ pub view Timeline() {
     <svg class="chart" height={@height} role="img" aria-label="Bars {@first} to {@shown.last}">
       <Ruler/>
       <Waves/>
+      <Silence/>
       for duckling in nest.brood.ducklings { <Lane duckling={duckling}/> }
       for duckling in nest.brood.ducklings { <Dares duckling={duckling}/> }
+      for duckling in nest.brood.ducklings { <Boosts duckling={duckling}/> }
       <Playhead/>
     </svg>
   </section>
@@ -177,6 +183,43 @@ view Dares(duckling: Duckling) {
         y2={lane_middle(duckling.name)}
       />
     }
+  </g>
+}
+
+view Silence() {
+  if nest.fate is :stalls(_, last_sound) and last_sound < @shown.last {
+    x = across(F64(max(last_sound + 1, @first)))
+    <rect class="silence" x="{x}%" width="{100.0 - x}%" height={waves_height} rx="6"/>
+    if x < 88.0 {
+      <text class="silence-label" x="{x}%" dx="10" y="27">"silence"</text>
+    }
+  }
+}
+
+// A boost that no longer leads to a jump is hollow, and the suggested one is a dashed ring.
+view Boosts(duckling: Duckling) {
+  for bar, courage in duckling.boosts {
+    if @shown.has(bar) {
+      is_idle = not nest.song.scenes[bar].has_jumped(duckling.name)
+      <Badge
+        kind={if is_idle { :idle } else { :given }}
+        boost={Boost { name: duckling.name, bar, courage }}
+      />
+    }
+  }
+  if nest.suggestion is some(boost) and boost.name == duckling.name and @shown.has(boost.bar) {
+    <Badge kind={:suggested} boost={boost}/>
+  }
+}
+
+type BadgeKind = given | idle | suggested
+
+view Badge(kind: BadgeKind, boost: Boost) {
+  live x = across(F64(boost.bar) + 0.5)
+
+  <g class="badge-{kind.name}">
+    <circle cx="{@x}%" cy={lane_middle(boost.name)} r="10"/>
+    <text x="{@x}%" y={lane_middle(boost.name) + 4}>"+{boost.courage}"</text>
   </g>
 }
 

@@ -1,0 +1,48 @@
+// What becomes of the song, and the boost that's suggested for it.
+import icons { Icon }
+import ../rules/duckling { Boost, boosted }
+import ../rules/outlook
+import ../rules/song { forecast }
+import ../state/nest
+import ../state/player
+import ./timeline
+import ./words
+
+live is_stalled = nest.fate is :stalls(..)
+
+live advice = nest.suggestion.map(boost => {
+  if not @is_stalled { return words.advice(boost) }
+  braver = boosted(nest.brood.ducklings, boost)
+  "{words.advice(boost)} {words.prospect(outlook.of(braver, forecast(braver)))}"
+})
+
+// If the playhead has gone past the boost, it goes back to play the new jump.
+fn accept(boost: Boost) {
+  nest.change(brood => brood.boost(boost))
+  nest.select(boost.name)
+  if player.bar >= boost.bar {
+    player.go_to_bar(boost.bar - 1)
+    player.play()
+  }
+
+  timeline.bring_into_view(boost.bar)
+}
+
+pub view Verdict() {
+  <div
+    class="verdict"
+    class.stalled={@is_stalled}
+    class.urgent={@is_stalled and player.has_ended}
+    tabindex="-1"
+  >
+    <p role="status">
+      <strong>{words.verdict(nest.fate, nest.stuck)}</strong>
+      if @advice is some(advice) { " " <span>{advice}</span> }
+    </p>
+    if nest.suggestion is some(boost) {
+      <button class="boost" on.click={accept(boost)}>
+        <Icon name={icons.sparkles}/>"Boost {boost.name.label} by {boost.courage}"
+      </button>
+    }
+  </div>
+}

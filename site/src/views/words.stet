@@ -1,0 +1,37 @@
+// The sentences that the page says about a brood.
+import ../rules/duckling { Boost, Name, last_bar }
+import ../rules/outlook { Outlook }
+
+// Such as "Pip, Otis and Fen".
+pub fn listed(names: [Name]) -> Text {
+  labels = names.map(name => name.label)
+  if labels.size < 2 { return labels.join("") }
+  "{labels[..labels.size - 1].join(", ")} and {labels[labels.size - 1]}"
+}
+
+pub fn bars(count: Int) -> Text { count.with_noun("bar", "bars") }
+
+pub fn verdict(fate: Outlook, stuck: [Name]) -> Text {
+  left_out = "{listed(stuck)} {if stuck.size == 1 { "is" } else { "are" }} left waiting"
+  match fate {
+    :stalls(0, _) => "Nobody dares to go first."
+    :stalls(_, last_sound) => "The music stalls after bar {last_sound}."
+    _ if not stuck.is_empty() => "The music goes on, but {left_out}."
+    :repeats(from, period) =>
+      "The music never stalls. From bar {from}, the same jumps come round every {bars(period)}."
+    :wanders => "The music goes on for all {last_bar} bars, with no short pattern."
+  }
+}
+
+pub fn advice(boost: Boost) -> Text {
+  "The smallest boost is {boost.courage} for {boost.name.label}, in bar {boost.bar}."
+}
+
+// What a boost would do for a song that stalls, given the outlook with that boost.
+pub fn prospect(after: Outlook) -> Text {
+  if after is :stalls(_, last_sound) {
+    "It keeps the music going to bar {last_sound}."
+  } else {
+    "It keeps the music going all day."
+  }
+}
