@@ -2,15 +2,21 @@
 
 @palette { color: #ffd25e }
 
-:root {
+:root, .dark {
   color-scheme: dark;
+  --background: #0f1e1e;
+  --card: #172a29;
+  --popover: #1c3231;
+  --muted: #223a38;
+  --secondary: #223a38;
+  --accent: #2b4745;
+  --border: #2b4745;
+  --muted-foreground: #a5bbb6;
   --font-heading: "Iowan Old Style", Georgia, "DejaVu Serif", serif;
   --font-size: 15px;
   --radius: 10px;
   --ink: #10201f;
 }
-
-body { background: #0f1e1e; }
 
 /* Each duckling has one color, for its cap, its lane and its notes. */
 .duck-pip { --tint: #ff7d73; }

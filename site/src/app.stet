@@ -1,5 +1,6 @@
 import widgets/tooltips
 import ./sound/speaker { BrowserSpeaker, Speaker }
+import ./views/editor { Editor }
 import ./views/pond { Pond }
 import ./views/timeline { Timeline }
 import ./views/transport { Transport }
@@ -9,11 +10,19 @@ with Speaker = BrowserSpeaker {}
 
 view Page() {
   <main class="page dark">
-    <header><h1>"Ducklings Dare Each Other"</h1></header>
-    <Pond/>
-    <Transport/>
-    <Timeline/>
-    <Verdict/>
+    <header class="top">
+      <hgroup>
+        <h1>"Ducklings Dare Each Other"</h1>
+        <p>"Swimmers sing. The others jump in when they see enough friends in the pond."</p>
+      </hgroup>
+    </header>
+    <div class="stage">
+      <Pond/>
+      <Transport/>
+      <Timeline/>
+      <Verdict/>
+    </div>
+    <Editor/>
     <tooltips.Tooltips/>
   </main>
 }

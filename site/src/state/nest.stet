@@ -20,3 +20,9 @@ pub live selected: Duckling = @brood.get(@chosen) else @brood.ducklings[0]
 pub fn select(name: Name) { @chosen = name }
 
 pub fn change(make_change: fn(edit Brood)) { make_change(edit @brood) }
+
+pub fn change_selected(make_change: fn(edit Duckling)) {
+  var duckling = copy @selected
+  make_change(edit duckling)
+  change(brood => brood.put(duckling))
+}

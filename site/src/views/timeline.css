@@ -9,7 +9,7 @@
 
 .names { grid-area: 2 / 1; gap: 0; margin: 0; padding: 0; }
 .names :global(li) { height: 24px; min-height: 0; gap: 2px; margin: 0; padding: 0; border: 0; background: none; }
-.names :global(button) { width: 24px; height: 24px; min-height: 0; padding: 0; }
+.names :global(button) { width: 24px; height: 24px; min-height: 0; padding: 4px 7px; opacity: 0.6; }
 .lane-name { font-size: 0.85rem; color: var(--tint); }
 .lane-name.selected { font-weight: 700; }
 

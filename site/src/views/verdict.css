@@ -15,7 +15,7 @@
 p { flex: 1 1 16rem; margin: 0; line-height: 1.35; }
 span { display: block; font-size: 0.9rem; color: var(--muted-foreground); }
 
-.boost { border-color: var(--primary); border-radius: 999px; background: none; color: var(--primary); font-weight: 700; }
+.boost { border: 1px solid var(--primary); border-radius: 999px; background: none; color: var(--primary); font-weight: 700; }
 .boost:hover, .urgent .boost { background: var(--primary); color: var(--ink); }
 
 @media (prefers-reduced-motion: no-preference) {

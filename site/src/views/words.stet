@@ -1,5 +1,5 @@
 // The sentences that the page says about a brood.
-import ../rules/duckling { Boost, Name, last_bar }
+import ../rules/duckling { Boost, Duckling, Name, last_bar }
 import ../rules/outlook { Outlook }
 
 // Such as "Pip, Otis and Fen".
@@ -34,4 +34,16 @@ pub fn prospect(after: Outlook) -> Text {
   } else {
     "It keeps the music going all day."
   }
+}
+
+pub fn rule(duckling: Duckling) -> Text {
+  "Jumps {trigger(duckling)}. Swims {bars(duckling.swim_bars)}, then rests {duckling.rest_bars}."
+}
+
+fn trigger(duckling: Duckling) -> Text {
+  (needs, watched) = (duckling.needs, listed(duckling.watches))
+  verb = if needs == 1 { "is" } else { "are" }
+  if needs == 0 { return "without waiting for anyone" }
+  if needs == duckling.watches.size { return "once {watched} {verb} in the pond" }
+  "once {needs} of {watched} {verb} in the pond"
 }

@@ -1,0 +1,35 @@
+// The panel in which one duckling at a time is given its rule and its part.
+import widgets/tabs
+import ../state/nest
+import ./figure { Duck }
+import ./rule_editor { RuleEditor }
+import ./words
+
+pub view Editor() {
+  <aside class="editor" aria-label="Ducklings">
+    <div class="roll">
+      <tabs.Tabs
+        id="ducklings"
+        class="faces"
+        aria-label="Ducklings"
+        items={nest.brood.names()}
+        selected={nest.selected.name}
+        on.select={nest.select(value)}
+      >
+        view label(name) {
+          <svg class="face duck-{name.name}" viewBox="-33 -73 74 76" aria-hidden="true">
+            <Duck activity={:waiting}/>
+          </svg>
+          <span class="sr-only">{name.label}</span>
+        }
+      </tabs.Tabs>
+    </div>
+    <tabs.Panel id="ducklings" class="sheet duck-{nest.selected.name.name}">
+      <header>
+        <h2>{nest.selected.name.label}</h2>
+      </header>
+      <p class="rule">{words.rule(nest.selected)}</p>
+      <RuleEditor duckling={nest.selected}/>
+    </tabs.Panel>
+  </aside>
+}
