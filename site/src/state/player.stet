@@ -1,7 +1,8 @@
 // The playhead, and the task that moves it and cues the notes.
-import ../music/part { steps }
+import ../music/notes
+import ../music/part { Step, steps }
 import ../music/score { Position, last_position, opening }
-import ../rules/duckling { last_bar }
+import ../rules/duckling { Duckling, last_bar }
 import ../sound/speaker { Speaker, now }
 import ./nest
 
@@ -24,6 +25,7 @@ live step_seconds = score.step_seconds(nest.brood.tempo)
 
 pub fn play() {
   Speaker.wake()
+  Speaker.hush()
   if @has_ended { rewind() }
   @is_playing = true
 }
@@ -75,5 +77,27 @@ task follow_frames {
   loop {
     _ = await Window.next_frame()
     if @stepped_at is some(time) { @glide = ((now() - time) / @step_seconds).clamp(0.0, 0.99) }
+  }
+}
+
+// Sounds one note of a part. While the song is playing, that would only get in its way.
+pub fn audition(duckling: Duckling, step: Step) {
+  if @is_playing { return }
+  Speaker.wake()
+  Speaker.sing(notes.of(duckling, nest.brood.mood, 1, step), @step_seconds, now())
+}
+
+// Sounds a whole part once, in the same way.
+pub fn audition_part(duckling: Duckling) {
+  if @is_playing { return }
+  Speaker.wake()
+  Speaker.hush()
+  start = now() + head_start
+  for step in 0..steps {
+    Speaker.sing(
+      notes.of(duckling, nest.brood.mood, 1, step),
+      @step_seconds,
+      start + F64(step) * @step_seconds,
+    )
   }
 }

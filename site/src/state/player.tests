@@ -44,10 +44,11 @@ test "only the swimmers sing, each step once and evenly" {
 test "a pause hushes the sound and keeps the place" {
   tab = start_playing()
   wait(3s)
+  hushes = Speaker.hush.calls.size
   tab.click("Pause")
   cued = Speaker.sing.calls.size
   wait(10s)
-  expect Speaker.sing.calls.size == cued and Speaker.hush.calls.size == 1
+  expect Speaker.sing.calls.size == cued and Speaker.hush.calls.size == hushes + 1
   expect now_shown(tab) == "Bar 2 2 in the pond"
   tab.click("Play")
   wait(2200ms)

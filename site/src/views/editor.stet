@@ -2,6 +2,7 @@
 import widgets/tabs
 import ../state/nest
 import ./figure { Duck }
+import ./part_editor { PartEditor }
 import ./rule_editor { RuleEditor }
 import ./words
 
@@ -30,6 +31,7 @@ pub view Editor() {
       </header>
       <p class="rule">{words.rule(nest.selected)}</p>
       <RuleEditor duckling={nest.selected}/>
+      <PartEditor duckling={nest.selected}/>
     </tabs.Panel>
   </aside>
 }
