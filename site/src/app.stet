@@ -3,6 +3,7 @@ import ./sound/speaker { BrowserSpeaker, Speaker }
 import ./views/editor { Editor }
 import ./views/pond { Pond }
 import ./views/timeline { Timeline }
+import ./views/toolbar { Toolbar }
 import ./views/transport { Transport }
 import ./views/verdict { Verdict }
 
@@ -15,6 +16,7 @@ view Page() {
         <h1>"Ducklings Dare Each Other"</h1>
         <p>"Swimmers sing. The others jump in when they see enough friends in the pond."</p>
       </hgroup>
+      <Toolbar/>
     </header>
     <div class="stage">
       <Pond/>

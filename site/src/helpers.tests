@@ -55,3 +55,8 @@ pub QuietSpeaker is Speaker {
 pub fn now_shown(tab: BrowserTab) -> Text { tab.texts(css(".now"))[0] }
 
 pub fn verdict_shown(tab: BrowserTab) -> Text { tab.texts(css(".verdict p"))[0] }
+
+pub fn open_brood(tab: BrowserTab, label: Str) {
+  tab.click("Broods")
+  tab.click(label)
+}

@@ -1,4 +1,6 @@
 // The brood that's being worked on, and everything that follows from it.
+import storage
+import extra/undo
 import ../rules/advice
 import ../rules/brood { Brood }
 import ../rules/duckling { Duckling, Name }
@@ -7,8 +9,14 @@ import ../rules/presets { Preset }
 import ../rules/song { forecast }
 
 var chosen = Name.pip
+var history = undo.History<Brood>.new(max_steps: 200)
 
-pub var brood = Preset.first_light.brood()
+// Undo is forgotten when another tab saves, or it would erase that tab's work.
+live saved = storage.slot("brood", Preset.first_light.brood(), on.outside_change: @history.clear())
+
+pub live brood = @saved.value
+pub live can_undo = @history.can_undo()
+pub live can_redo = @history.can_redo()
 pub live song = forecast(@brood.ducklings)
 pub live fate = outlook.of(@brood.ducklings, @song)
 pub live stuck = @fate.stuck(@brood.ducklings, @song).map(duckling => duckling.name)
@@ -19,7 +27,23 @@ pub live selected: Duckling = @brood.get(@chosen) else @brood.ducklings[0]
 
 pub fn select(name: Name) { @chosen = name }
 
-pub fn change(make_change: fn(edit Brood)) { make_change(edit @brood) }
+pub fn change(make_change: fn(edit Brood)) {
+  var changed = copy @brood
+  make_change(edit changed)
+  if changed == @brood { return }
+  @history.record(@brood)
+  @saved.set(changed)
+}
+
+pub fn undo_change() {
+  var earlier = copy @brood
+  if @history.undo(edit earlier) { @saved.set(earlier) }
+}
+
+pub fn redo_change() {
+  var later = copy @brood
+  if @history.redo(edit later) { @saved.set(later) }
+}
 
 pub fn change_selected(make_change: fn(edit Duckling)) {
   var duckling = copy @selected

@@ -1,0 +1,84 @@
+import test_tabs { css, open_blank_tab, open_tab, role }
+import ../helpers { drawn_lane, now_shown, open_brood, verdict_shown }
+
+with test_tabs
+
+test "each change can be undone and redone" {
+  tab = open_tab("/")
+  expect tab.is_disabled("Undo") and tab.is_disabled("Redo")
+  tab.click("Swims 2 bars")
+  tab.click("Rests 1 bar")
+  expect drawn_lane(tab, "pip").starts_with("Jsr.")
+  tab.click("Undo")
+  expect drawn_lane(tab, "pip").starts_with("Jsrrrrrr") and tab.is_checked("Rests 6 bars")
+  tab.click("Undo")
+  expect drawn_lane(tab, "pip").starts_with("Jsssssss") and tab.is_disabled("Undo")
+  tab.click("Redo")
+  expect tab.is_checked("Swims 2 bars")
+}
+
+test "a change that changes nothing isn't a step" {
+  tab = open_tab("/")
+  tab.click("Clear the part")
+  tab.click("Clear the part")
+  tab.click("Undo")
+  expect tab.is_disabled("Undo")
+}
+
+test "a ready-made brood starts from the top, and Undo brings back the old one" {
+  tab = open_tab("/")
+  tab.click(role(:tab, "Moss"))
+  tab.click("Next bar")
+  open_brood(tab, "Round the pond")
+  expect verdict_shown(tab)
+    == "The music never stalls. From bar 5, the same jumps come round every 6 bars."
+  expect now_shown(tab) == "Ready 0 in the pond" and tab.count(css("button.boost")) == 0
+  tab.click("Undo")
+  expect verdict_shown(tab).starts_with("The music stalls after bar 25.")
+}
+
+test "ducklings that are left out of an endless song get a suggestion too" {
+  tab = open_tab("/")
+  open_brood(tab, "The big dare")
+  expect verdict_shown(tab)
+    == "The music goes on, but Fen, Biscuit, Wren and Moss are left waiting. The smallest boost is 1 for Fen, in bar 9."
+  tab.click("Boost Fen by 1")
+  expect drawn_lane(tab, "fen").starts_with("........Js")
+}
+
+test "the brood is still there after a reload" {
+  tab = open_tab("/")
+  tab.click("Boost Wren by 1")
+  tab.reload()
+  expect verdict_shown(tab).starts_with("The music stalls after bar 110.")
+}
+
+test "two tabs share the brood, and one can't undo the other's work" {
+  (first, second) = (open_tab("/"), open_tab("/"))
+  first.click("Swims 2 bars")
+  second.click("Rests 1 bar")
+  expect drawn_lane(first, "pip").starts_with("Jsr.") and first.is_disabled("Undo")
+}
+
+test "a damaged save gives the first brood" {
+  tab = open_blank_tab()
+  tab.store(:local, "brood", `{"ducklings":[],"mood":"dusk","tempo":90}`)
+  tab.visit("/")
+  expect tab.count(css(".lane")) == 8
+}
+
+test "changes still work when they can't be saved" {
+  tab = open_tab("/")
+  tab.set_storage_full(true)
+  tab.click("Swims 2 bars")
+  expect drawn_lane(tab, "pip").starts_with("Jsr")
+}
+
+test "moving a lane changes nobody's jumps" {
+  tab = open_tab("/")
+  before = Name.all.map(name => drawn_lane(tab, name.name))
+  tab.focus("Move Pip")
+  for key in ["space", "down", "down", "space"] { tab.press(key) }
+  expect tab.texts(css(".lane-name"))[..4] == ["Otis", "Mabel", "Pip", "Juno"]
+  expect Name.all.map(name => drawn_lane(tab, name.name)) == before
+}

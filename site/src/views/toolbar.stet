@@ -1,0 +1,46 @@
+// The buttons that act on the whole brood.
+import icons { Icon }
+import widgets/menus
+import ../rules/brood { Brood }
+import ../rules/presets { Preset }
+import ../state/nest
+import ../state/player
+
+fn open(brood: Brood) {
+  nest.change(it => it = copy brood)
+  nest.select(brood.ducklings[0].name)
+  player.rewind()
+}
+
+pub view Toolbar() {
+  <div class="toolbar">
+    <menus.Menu>
+      view label() {
+        <Icon name={icons.bird}/>"Broods"<Icon name={icons.chevron_down}/>
+      }
+      for preset in Preset.all {
+        <menus.MenuItem aria-label={preset.label} on.click={open(preset.brood())}>
+          <span class="choice">{preset.label}<small>{preset.blurb}</small></span>
+        </menus.MenuItem>
+      }
+    </menus.Menu>
+    <button
+      class="ghost icon"
+      aria-label="Undo"
+      data-tip="Undo"
+      disabled={not nest.can_undo}
+      on.click={nest.undo_change()}
+    >
+      <Icon name={icons.undo_2}/>
+    </button>
+    <button
+      class="ghost icon"
+      aria-label="Redo"
+      data-tip="Redo"
+      disabled={not nest.can_redo}
+      on.click={nest.redo_change()}
+    >
+      <Icon name={icons.redo_2}/>
+    </button>
+  </div>
+}
