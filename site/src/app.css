@@ -13,6 +13,7 @@
 h1 { margin: 0; color: var(--primary); font-size: 1.5rem; line-height: 1.15; }
 hgroup p { margin: 0; font-size: 0.88rem; }
 .stage { display: grid; grid-template-columns: minmax(0, 1fr); gap: 0.55rem; }
+.controls { display: flex; flex-wrap: wrap; justify-content: space-between; gap: 0.5rem; }
 
 @media (max-width: 1000px) {
   .page { grid-template-columns: minmax(0, 1fr); padding-inline: 0.7rem; }

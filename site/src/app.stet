@@ -2,6 +2,7 @@ import widgets/tooltips
 import ./sound/speaker { BrowserSpeaker, Speaker }
 import ./views/editor { Editor }
 import ./views/pond { Pond }
+import ./views/settings { Settings }
 import ./views/timeline { Timeline }
 import ./views/toolbar { Toolbar }
 import ./views/transport { Transport }
@@ -20,7 +21,7 @@ view Page() {
     </header>
     <div class="stage">
       <Pond/>
-      <Transport/>
+      <div class="controls"><Transport/><Settings/></div>
       <Timeline/>
       <Verdict/>
     </div>

@@ -1,9 +1,11 @@
 // The brood that's being worked on, and everything that follows from it.
+import random
 import storage
 import extra/undo
 import ../rules/advice
 import ../rules/brood { Brood }
 import ../rules/duckling { Duckling, Name }
+import ../rules/hatchery
 import ../rules/outlook
 import ../rules/presets { Preset }
 import ../rules/song { forecast }
@@ -49,4 +51,13 @@ pub fn change_selected(make_change: fn(edit Duckling)) {
   var duckling = copy @selected
   make_change(edit duckling)
   change(brood => brood.put(duckling))
+}
+
+pub fn new_rng() -> random.Rng { random.new(Random.below(1 << 40)) }
+
+pub fn hatch() {
+  var rng = new_rng()
+  newcomer = hatchery.hatch(@brood, @selected.name, edit rng) else return
+  change(brood => brood.put(newcomer))
+  select(newcomer.name)
 }

@@ -1,4 +1,5 @@
 // The panel in which one duckling at a time is given its rule and its part.
+import icons { Icon }
 import widgets/tabs
 import ../state/nest
 import ./figure { Duck }
@@ -6,9 +7,14 @@ import ./part_editor { PartEditor }
 import ./rule_editor { RuleEditor }
 import ./words
 
+fn remove_selected() {
+  name = nest.selected.name
+  nest.change(brood => brood.remove(name))
+}
+
 pub view Editor() {
   <aside class="editor" aria-label="Ducklings">
-    <div class="roll">
+    <div class="roll" tabindex="-1">
       <tabs.Tabs
         id="ducklings"
         class="faces"
@@ -24,10 +30,27 @@ pub view Editor() {
           <span class="sr-only">{name.label}</span>
         }
       </tabs.Tabs>
+      if nest.brood.free_name() is not none {
+        <button
+          class="icon"
+          aria-label="Hatch a duckling"
+          data-tip="Hatch a duckling"
+          on.click={nest.hatch()}
+        >
+          <Icon name={icons.egg}/>
+        </button>
+      }
     </div>
     <tabs.Panel id="ducklings" class="sheet duck-{nest.selected.name.name}">
       <header>
         <h2>{nest.selected.name.label}</h2>
+        <button
+          class="ghost small"
+          disabled={nest.brood.ducklings.size == 1}
+          on.click={remove_selected()}
+        >
+          "Let {nest.selected.name.label} go"
+        </button>
       </header>
       <p class="rule">{words.rule(nest.selected)}</p>
       <RuleEditor duckling={nest.selected}/>

@@ -1,5 +1,5 @@
 import test_tabs { BrowserTab, css, open_tab, role }
-import ../helpers { drawn_lane, verdict_shown }
+import ../helpers { drawn_lane, open_brood, verdict_shown }
 
 with test_tabs
 
@@ -54,4 +54,28 @@ test "swapping the only one that's watched leaves the duckling needing one" {
   tab.click("Watches Pip")
   expect rule_shown(tab).starts_with("Jumps once Pip is in the pond.")
   expect drawn_lane(tab, "wren").starts_with(".Js")
+}
+
+test "a brood grows from one egg to eight, each watching the one before" {
+  tab = open_tab("/")
+  open_brood(tab, "One egg")
+  expect tab.is_disabled("Let Pip go")
+  for _ in 0..7 { tab.click("Hatch a duckling") }
+  expect tab.count("Hatch a duckling") == 0
+  expect rule_shown(tab).starts_with("Jumps once Wren is in the pond.")
+  expect drawn_lane(tab, "moss").starts_with(".......Jsssrr")
+}
+
+test "a duckling that goes is no longer watched" {
+  tab = open_on("Biscuit")
+  tab.click("Let Biscuit go")
+  expect tab.count(css(".lane")) == 7 and tab.count(css(".duckling")) == 7
+  expect rule_shown(tab).starts_with("Jumps once Fen is in the pond.")
+}
+
+test "a wild brood has music in it" {
+  tab = open_tab("/")
+  before = drawn_lane(tab, "otis")
+  open_brood(tab, "A wild brood")
+  expect drawn_lane(tab, "otis").starts_with(".Js") and drawn_lane(tab, "otis") != before
 }

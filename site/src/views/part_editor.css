@@ -1,5 +1,5 @@
 .tools { display: flex; align-items: center; gap: 0.1rem; padding-top: 0.6rem; border-top: 1px solid var(--border); }
-.tools label { flex: 1; grid-template-columns: 4.4rem minmax(0, 1fr); align-items: center; gap: 0; margin-right: 0.4rem; font-size: 0.9rem; font-weight: 700; }
+.tools label { flex: 1; display: grid; grid-template-columns: 4.4rem minmax(0, 1fr); align-items: center; gap: 0; margin-right: 0.4rem; font-size: 0.9rem; font-weight: 700; }
 
 .grid { display: grid; grid-template-columns: 2.6rem repeat(16, minmax(0, 1fr)); gap: 2px; }
 .grid span { align-self: center; color: var(--muted-foreground); font-size: 0.72rem; line-height: 1; }

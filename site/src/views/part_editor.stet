@@ -1,6 +1,5 @@
 // The grid in which a duckling's one-bar part is written.
 import icons { Icon }
-import random
 import ../music/composer
 import ../music/notes
 import ../music/part { Row, Step, rows, steps }
@@ -38,7 +37,7 @@ fn set_voice(voice: Voice) {
 }
 
 fn make_up_a_part() {
-  var rng = random.new(Random.below(1 << 40))
+  var rng = nest.new_rng()
   made_up = composer.compose(nest.selected.voice, edit rng)
   nest.change_selected(it => it.part = made_up)
   player.audition_part(nest.selected)

@@ -2,6 +2,7 @@
 import icons { Icon }
 import widgets/menus
 import ../rules/brood { Brood }
+import ../rules/hatchery
 import ../rules/presets { Preset }
 import ../state/nest
 import ../state/player
@@ -10,6 +11,11 @@ fn open(brood: Brood) {
   nest.change(it => it = copy brood)
   nest.select(brood.ducklings[0].name)
   player.rewind()
+}
+
+fn open_wild_brood() {
+  var rng = nest.new_rng()
+  open(hatchery.wild_brood(edit rng))
 }
 
 pub view Toolbar() {
@@ -23,6 +29,9 @@ pub view Toolbar() {
           <span class="choice">{preset.label}<small>{preset.blurb}</small></span>
         </menus.MenuItem>
       }
+      <menus.MenuItem aria-label="A wild brood" on.click={open_wild_brood()}>
+        <span class="choice">"A wild brood"<small>"New rules and parts every time"</small></span>
+      </menus.MenuItem>
     </menus.Menu>
     <button
       class="ghost icon"
