@@ -5,7 +5,7 @@ import ../rules/outlook
 import ../rules/song { forecast }
 import ../state/nest
 import ../state/player
-import ./timeline
+import ./viewport
 import ./words
 
 live is_stalled = nest.fate is :stalls(..)
@@ -25,7 +25,7 @@ fn accept(boost: Boost) {
     player.play()
   }
 
-  timeline.bring_into_view(boost.bar)
+  viewport.bring_into_view(boost.bar)
 }
 
 pub view Verdict() {

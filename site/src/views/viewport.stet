@@ -1,0 +1,60 @@
+// Which bars the timeline has in view, and where it draws them.
+import ../rules/duckling { Bar, Name, last_bar }
+import ../state/nest
+import ../state/player
+import ./stretch { Stretch }
+
+// These heights are in pixels. timeline.css has to agree, for the names beside the lanes.
+pub const waves_height = 44
+pub const lanes_top = 66
+pub const lane_height = 24
+
+var span = 40
+var wanted_first = 1
+
+live first = Bar(@wanted_first.clamp(1, last_bar - @span + 1))
+pub live shown = Stretch { first: @first, last: @first + @span - 1 }
+pub live height = lanes_top + lane_height * nest.brood.ducklings.size
+
+task fit_the_window {
+  loop {
+    @span = if Window.size().0 < 700 { 16 } else { 40 }
+    await Window.wait_for(["resize"])
+  }
+}
+
+// The timeline turns its page ahead of the playhead, unless the person has paged away from it.
+task follow_the_playhead {
+  var last = player.bar, seeks = player.seeks
+  loop {
+    await until player.bar != last or player.seeks != seeks
+    is_lost = if player.seeks == seeks {
+      @shown.has(last) and player.bar >= @first + @span * 3 / 4
+    } else {
+      not @shown.has(player.bar)
+    }
+
+    if is_lost { turn_to(player.bar) }
+    (last, seeks) = (player.bar, player.seeks)
+  }
+}
+
+// The first bar is kept on a multiple of four, so that the ruler's numbers stay in their places.
+fn turn_to(bar: Int) { @wanted_first = (bar - 2).floor_div(4) * 4 + 1 }
+
+pub fn bring_into_view(bar: Int) {
+  if not @shown.has(bar) { turn_to(bar) }
+}
+
+pub fn turn_back() { @wanted_first = @first - @span / 2 }
+
+pub fn turn_on() { @wanted_first = @first + @span / 2 }
+
+// These two give percentages of the timeline's width.
+pub fn across(bar: F64) -> F64 { @shown.percent(bar) }
+
+pub fn width_of(bars: F64) -> F64 { across(F64(@first) + bars) }
+
+pub fn lane_middle(name: Name) -> Int {
+  lanes_top + lane_height * (nest.brood.names().find(name) else 0) + lane_height / 2
+}
