@@ -78,3 +78,5 @@ pub fn Duckling.toggle_watch(edit self, other: Name) {
     @watches.push(other)
   }
 }
+
+pub fn Duckling.take_back_boost(edit self, bar: Bar) { @boosts.retain((other, _) => other != bar) }

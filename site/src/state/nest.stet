@@ -4,7 +4,7 @@ import storage
 import extra/undo
 import ../rules/advice
 import ../rules/brood { Brood }
-import ../rules/duckling { Duckling, Name }
+import ../rules/duckling { Boost, Duckling, Name }
 import ../rules/hatchery
 import ../rules/outlook
 import ../rules/presets { Preset }
@@ -60,4 +60,9 @@ pub fn hatch() {
   newcomer = hatchery.hatch(@brood, @selected.name, edit rng) else return
   change(brood => brood.put(newcomer))
   select(newcomer.name)
+}
+
+pub fn give(boost: Boost) {
+  change(brood => brood.boost(boost))
+  select(boost.name)
 }

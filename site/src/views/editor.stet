@@ -2,6 +2,7 @@
 import icons { Icon }
 import widgets/tabs
 import ../state/nest
+import ./boost_editor { BoostEditor }
 import ./figure { Duck }
 import ./part_editor { PartEditor }
 import ./rule_editor { RuleEditor }
@@ -54,6 +55,7 @@ pub view Editor() {
       </header>
       <p class="rule">{words.rule(nest.selected)}</p>
       <RuleEditor duckling={nest.selected}/>
+      <BoostEditor duckling={nest.selected}/>
       <PartEditor duckling={nest.selected}/>
     </tabs.Panel>
   </aside>

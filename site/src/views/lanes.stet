@@ -62,7 +62,7 @@ pub view Boosts(duckling: Duckling) {
   }
 }
 
-pub type BadgeKind = given | idle | suggested
+pub type BadgeKind = given | idle | suggested | offered
 
 pub view Badge(kind: BadgeKind, boost: Boost) {
   live x = across(F64(boost.bar) + 0.5)

@@ -13,7 +13,8 @@
 .lane-name { font-size: 0.85rem; color: var(--tint); }
 .lane-name.selected { font-weight: 700; }
 
-.chart { grid-area: 1 / 2 / 3; width: 100%; overflow: visible; user-select: none; }
+.chart { grid-area: 1 / 2 / 3; width: 100%; overflow: visible; user-select: none; cursor: pointer; }
+.hint { grid-area: 1 / 2; place-self: start end; margin: 0.4rem; padding: 0.2rem 0.7rem; border-radius: 999px; background: var(--accent); font-size: 0.85rem; pointer-events: none; }
 .bar-line { stroke: rgb(255 255 255 / 0.04); }
 .bar-line.strong { stroke: rgb(255 255 255 / 0.14); }
 .bar-number { fill: var(--muted-foreground); font-size: 11px; }

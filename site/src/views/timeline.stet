@@ -5,8 +5,9 @@ import ../music/part { steps }
 import ../rules/duckling { last_bar }
 import ../state/nest
 import ../state/player
-import ./lanes { Boosts, Dares, Lane }
-import ./viewport { across, lanes_top, waves_height, width_of }
+import ./gesture { Gesture }
+import ./lanes { Badge, Boosts, Dares, Lane }
+import ./viewport { Spot, across, lanes_top, waves_height, width_of }
 
 pub view Timeline() {
   <section class="timeline" aria-label="Forecast">
@@ -28,21 +29,48 @@ pub view Timeline() {
         </span>
       }
     </Sortable>
-    <svg
-      class="chart"
-      height={viewport.height}
-      role="img"
-      aria-label="Bars {viewport.shown.first} to {viewport.shown.last}"
-    >
-      <Ruler/>
-      <Waves/>
-      <Silence/>
-      for duckling in nest.brood.ducklings { <Lane duckling={duckling}/> }
-      for duckling in nest.brood.ducklings { <Dares duckling={duckling}/> }
-      for duckling in nest.brood.ducklings { <Boosts duckling={duckling}/> }
-      <Playhead/>
-    </svg>
+    <Chart/>
   </section>
+}
+
+view Chart() {
+  // The pointer is kept, and not its spot, since the page may turn under it.
+  var pointer: PointerEvent? = none
+  live aim = @pointer.map(event => gesture_at(viewport.spot_under(event)))
+
+  <svg
+    class="chart"
+    height={viewport.height}
+    role="img"
+    aria-label="Bars {viewport.shown.first} to {viewport.shown.last}"
+    on.pointermove={@pointer = if event.touch { none } else { event }}
+    on.pointerleave={@pointer = none}
+    on.click={click(viewport.spot_under(event))}
+  >
+    <Ruler/>
+    <Waves/>
+    <Silence/>
+    for duckling in nest.brood.ducklings { <Lane duckling={duckling}/> }
+    for duckling in nest.brood.ducklings { <Dares duckling={duckling}/> }
+    <Playhead/>
+    for duckling in nest.brood.ducklings { <Boosts duckling={duckling}/> }
+    if @aim is some(:give(boost)) { <Badge kind={:offered} boost={boost}/> }
+  </svg>
+  if @aim is some(aim) { <p class="hint">{aim.hint()}</p> }
+}
+
+fn gesture_at(spot: Spot) -> Gesture {
+  lane = if spot.lane is some(at) { nest.brood.ducklings.get(at) } else { none }
+  gesture.at(nest.song, lane, spot.bar)
+}
+
+fn click(spot: Spot) {
+  if spot.lane is some(at) { nest.select(nest.brood.ducklings[at].name) }
+  match gesture_at(spot) {
+    :go_to(bar) => player.go_to_bar(bar)
+    :give(boost) => nest.give(boost)
+    :take_back(boost) => nest.change_selected(it => it.take_back_boost(boost.bar))
+  }
 }
 
 view Pager() {

@@ -1,5 +1,5 @@
-import test_tabs { css, open_tab }
-import ../helpers { bars_across, drawn_lane, numbers }
+import test_tabs { BrowserTab, css, open_tab }
+import ../helpers { bars_across, drawn_lane, now_shown, numbers, verdict_shown }
 
 with test_tabs
 
@@ -39,4 +39,54 @@ test "a narrow window shows fewer bars" {
   tab = open_tab("/")
   tab.resize(390, 800)
   expect tab.texts(css(".bar-number")) == ["1", "5", "9", "13"]
+}
+
+// Lanes are counted from 0, and -1 is the ruler.
+fn point_at(tab: BrowserTab, bar: Int, lane: Int) {
+  width = tab.bounding_box(css(".chart")).width
+  tab.point_at(css(".chart"), (F64(bar) - 0.5) * width / 40.0, 78.0 + 24.0 * F64(lane))
+}
+
+fn click_at(tab: BrowserTab, bar: Int, lane: Int) {
+  point_at(tab, bar, lane)
+  tab.pointer_down()
+  tab.pointer_up()
+}
+
+test "a click on a waiting duckling's lane boosts it by just enough, and another takes that back" {
+  tab = open_tab("/")
+  point_at(tab, 3, 7)
+  expect tab.texts(css(".hint")) == ["Boost Moss by 3 in bar 3"]
+  click_at(tab, 3, 7)
+  expect drawn_lane(tab, "moss").starts_with("..Js")
+  expect tab.texts(css(".hint")) == ["Take back Moss's boost in bar 3"]
+  click_at(tab, 3, 7)
+  expect drawn_lane(tab, "moss").starts_with(".......Js")
+  tab.hover("Play")
+  expect tab.count(css(".hint")) == 0
+}
+
+test "a click on the ruler, a swim or a rest goes to that bar" {
+  tab = open_tab("/")
+  click_at(tab, 8, -1)
+  expect now_shown(tab) == "Bar 8 8 in the pond"
+  click_at(tab, 12, 1)
+  expect now_shown(tab) == "Bar 12 2 in the pond"
+  expect tab.texts(css(".lane-name.selected")) == ["Otis"] and tab.is_disabled("Undo")
+}
+
+test "with its first boost taken back, nobody goes first" {
+  tab = open_tab("/")
+  tab.click("Take back the boost in bar 1")
+  expect verdict_shown(tab).starts_with("Nobody dares to go first. The smallest boost is 1 for")
+  expect tab.count(css(".swim")) == 0
+  tab.click("Jump next bar")
+  expect verdict_shown(tab).starts_with("The music stalls after bar 25.")
+    and tab.is_disabled("Jump next bar")
+}
+
+test "a boost that has become too small is drawn faintly" {
+  tab = open_tab("/")
+  tab.click("Needs 2 swimmers")
+  expect tab.texts(css(".badge-idle")) == ["+1"] and tab.count(css(".badge-given")) == 0
 }

@@ -18,8 +18,7 @@ live advice = nest.suggestion.map(boost => {
 
 // If the playhead has gone past the boost, it goes back to play the new jump.
 fn accept(boost: Boost) {
-  nest.change(brood => brood.boost(boost))
-  nest.select(boost.name)
+  nest.give(boost)
   if player.bar >= boost.bar {
     player.go_to_bar(boost.bar - 1)
     player.play()

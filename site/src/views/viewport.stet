@@ -58,3 +58,12 @@ pub fn width_of(bars: F64) -> F64 { across(F64(@first) + bars) }
 pub fn lane_middle(name: Name) -> Int {
   lanes_top + lane_height * (nest.brood.names().find(name) else 0) + lane_height / 2
 }
+
+// A place on the timeline. `lane` counts from the top, and is none above the lanes.
+pub data Spot { bar: Bar, lane: Size? }
+
+pub fn spot_under(pointer: PointerEvent) -> Spot {
+  bars_in = (pointer.x / pointer.width * F64(@span)).floor().to_int_clamped(0, @span - 1)
+  lane = (pointer.y.to_int_clamped(0, @height - 1) - lanes_top).floor_div(lane_height)
+  Spot { bar: @first + bars_in, lane: Size.of(lane) }
+}
