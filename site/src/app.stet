@@ -1,8 +1,10 @@
+import widgets/toasts
 import widgets/tooltips
 import ./sound/speaker { BrowserSpeaker, Speaker }
 import ./views/editor { Editor }
 import ./views/pond { Pond }
 import ./views/settings { Settings }
+import ./views/sharing
 import ./views/timeline { Timeline }
 import ./views/toolbar { Toolbar }
 import ./views/transport { Transport }
@@ -26,6 +28,8 @@ view Page() {
       <Verdict/>
     </div>
     <Editor/>
+    <sharing.Offer/>
+    <toasts.ToastList/>
     <tooltips.Tooltips/>
   </main>
 }

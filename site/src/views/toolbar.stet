@@ -1,21 +1,15 @@
 // The buttons that act on the whole brood.
 import icons { Icon }
 import widgets/menus
-import ../rules/brood { Brood }
 import ../rules/hatchery
 import ../rules/presets { Preset }
 import ../state/nest
 import ../state/player
-
-fn open(brood: Brood) {
-  nest.change(it => it = copy brood)
-  nest.select(brood.ducklings[0].name)
-  player.rewind()
-}
+import ./sharing
 
 fn open_wild_brood() {
   var rng = nest.new_rng()
-  open(hatchery.wild_brood(edit rng))
+  player.open(hatchery.wild_brood(edit rng))
 }
 
 pub view Toolbar() {
@@ -25,7 +19,7 @@ pub view Toolbar() {
         <Icon name={icons.bird}/>"Broods"<Icon name={icons.chevron_down}/>
       }
       for preset in Preset.all {
-        <menus.MenuItem aria-label={preset.label} on.click={open(preset.brood())}>
+        <menus.MenuItem aria-label={preset.label} on.click={player.open(preset.brood())}>
           <span class="choice">{preset.label}<small>{preset.blurb}</small></span>
         </menus.MenuItem>
       }
@@ -50,6 +44,14 @@ pub view Toolbar() {
       on.click={nest.redo_change()}
     >
       <Icon name={icons.redo_2}/>
+    </button>
+    <button
+      class="ghost icon"
+      aria-label="Copy a link"
+      data-tip="Copy a link to this brood"
+      on.click={sharing.copy_link()}
+    >
+      <Icon name={icons.link}/>
     </button>
   </div>
 }

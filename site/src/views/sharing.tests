@@ -1,0 +1,43 @@
+import test_tabs { open_tab }
+import ../helpers { open_brood, verdict_shown }
+
+with test_tabs
+
+fn link_to_the_round() -> Text {
+  tab = open_tab("/", browser: "sender")
+  open_brood(tab, "Round the pond")
+  tab.click("Copy a link")
+  expect tab.is_visible("Copied a link to this brood.")
+  copied = tab.copied() else panic("nothing was copied")
+  expect copied.starts_with("http")
+  "/#{copied.cut('#').1 else ""}"
+}
+
+test "a friend who opens the link gets the brood, and keeps their changes to it" {
+  tab = open_tab(link_to_the_round())
+  expect verdict_shown(tab).starts_with("The music never stalls. From bar 5")
+  expect not tab.address().contains("brood")
+  tab.click("Swims 2 bars")
+  tab.reload()
+  expect tab.is_checked("Swims 2 bars") and not tab.is_visible("Open it")
+}
+
+test "a link asks before it replaces somebody's own brood" {
+  address = link_to_the_round()
+  tab = open_tab("/")
+  tab.click("Swims 2 bars")
+  tab.visit(address)
+  tab.click("Keep mine")
+  expect tab.is_checked("Swims 2 bars")
+  tab.visit(address)
+  tab.click("Open it")
+  expect tab.is_checked("Swims 4 bars")
+  tab.click("Undo")
+  expect tab.is_checked("Swims 2 bars")
+}
+
+test "a damaged link says so, and changes nothing" {
+  tab = open_tab(link_to_the_round()[..200])
+  expect tab.is_visible("That link is damaged, so its brood can't be opened.")
+  expect verdict_shown(tab).starts_with("The music stalls after bar 25.")
+}
