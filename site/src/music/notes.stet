@@ -27,3 +27,8 @@ pub fn row_label(voice: Voice, mood: Mood, row: Row) -> Text {
   pitch = mood.pitch(row - 1) + 12 * voice.octave
   "{letters[pitch % 12]}{pitch / 12 - 1}"
 }
+
+// From -1 in the left ear to 1 in the right.
+pub fn Note.pan(self) -> F64 {
+  if self is :tone(voice, ..) { voice.pan } else { 0.0 }
+}

@@ -54,11 +54,11 @@ fn tone(voice: Voice, time: F64, hertz: F64, held: F64, noise: F64) -> F64 {
   cycles = time * hertz
   release = (1.0 - (time - held) / ring(voice)).clamp(0.0, 1.0)
   match voice {
-    :bass => 0.24 * release * bass(time, cycles)
+    :bass => 0.22 * release * bass(time, cycles)
     :hum => 0.04 * release * min(1.0, time / 0.3) * hum(cycles)
     :harp => 0.11 * harp(time, cycles)
     :marimba => 0.22 * marimba(time, cycles)
-    :quack => 0.08 * release * quack(time, hertz)
+    :quack => 0.12 * release * quack(time, hertz)
     :flute => 0.11 * release * min(1.0, time / 0.05) * flute(time, cycles, noise)
     :bells => 0.08 * bell(time, cycles)
     :drips => 0.14 * drip(time, hertz)

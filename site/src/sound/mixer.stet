@@ -1,6 +1,7 @@
 // Plays notes through the browser's audio, with an echo, and keeps the sum from clipping.
 import browser
 import ../music/notes { Note }
+import ../music/recording { Stereo }
 import ../music/synth { sample_rate }
 
 // A few hundred notes cover any one brood, so more than this are left over from others.
@@ -19,7 +20,7 @@ pub fn Mixer.new(context: BaseAudioContext) -> Mixer {
   room = GainNode(context)
   echo = ConvolverNode(context, buffer: buffer_of([synth.echo(1), synth.echo(2)]))
   echo_level = GainNode(context, gain: 0.3)
-  limiter = DynamicsCompressorNode(context, threshold: -12, knee: 8, ratio: 10, attack: 0.002)
+  limiter = DynamicsCompressorNode(context, threshold: -7, knee: 5, ratio: 10, attack: 0.002)
   output = GainNode(context, gain: 0.85)
   room.connect(limiter)
   room.connect(echo)
@@ -45,10 +46,16 @@ pub fn Mixer.hush(edit self) {
 // `time` is on the context's clock.
 pub fn Mixer.play(edit self, note: Note, step_seconds: F64, time: F64) {
   source = AudioBufferSourceNode(@context, buffer: @sound_of(note, step_seconds))
-  panner = StereoPannerNode(@context, pan: if note is :tone(voice, ..) { voice.pan } else { 0.0 })
+  panner = StereoPannerNode(@context, pan: note.pan())
   source.connect(panner)
   panner.connect(@bus)
   source.start(time)
+}
+
+pub fn Mixer.play_mix(self, mix: Stereo) {
+  source = AudioBufferSourceNode(@context, buffer: buffer_of([mix.left, mix.right]))
+  source.connect(@bus)
+  source.start(0)
 }
 
 fn Mixer.sound_of(edit self, note: Note, step_seconds: F64) -> AudioBuffer {

@@ -1,8 +1,10 @@
 // The buttons that act on the whole brood.
 import icons { Icon }
 import widgets/menus
+import ../music/recording { most_bars }
 import ../rules/hatchery
 import ../rules/presets { Preset }
+import ../sound/recorder
 import ../state/nest
 import ../state/player
 import ./sharing
@@ -52,6 +54,16 @@ pub view Toolbar() {
       on.click={sharing.copy_link()}
     >
       <Icon name={icons.link}/>
+    </button>
+    <button
+      class="ghost icon"
+      aria-label="Download the song"
+      data-tip="Download up to {most_bars} bars as a WAV file"
+      aria-busy={recorder.download.running}
+      disabled={nest.fate is :stalls(0, _)}
+      on.click={recorder.download(nest.brood)}
+    >
+      <Icon name={icons.download}/>
     </button>
   </div>
 }
