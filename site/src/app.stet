@@ -2,6 +2,7 @@ import widgets/toasts
 import widgets/tooltips
 import ./sound/speaker { BrowserSpeaker, Speaker }
 import ./views/editor { Editor }
+import ./views/help
 import ./views/pond { Pond }
 import ./views/settings { Settings }
 import ./views/sharing
@@ -13,7 +14,7 @@ import ./views/verdict { Verdict }
 with Speaker = BrowserSpeaker {}
 
 view Page() {
-  <main class="page dark">
+  <main class="page dark" on.keydown={help.press(event)}>
     <header class="top">
       <hgroup>
         <h1>"Ducklings Dare Each Other"</h1>
@@ -28,6 +29,7 @@ view Page() {
       <Verdict/>
     </div>
     <Editor/>
+    <help.Help/>
     <sharing.Offer/>
     <toasts.ToastList/>
     <tooltips.Tooltips/>

@@ -2,8 +2,9 @@
 import ../music/notes
 import ../music/part { Step, steps }
 import ../music/score { Position, last_position, opening }
+import ../rules/advice
 import ../rules/brood { Brood }
-import ../rules/duckling { Duckling, last_bar }
+import ../rules/duckling { Bar, Duckling, last_bar }
 import ../sound/speaker { Speaker, now }
 import ./nest
 
@@ -23,6 +24,17 @@ pub live has_ended = @position >= score.ending(nest.fate)
 // The position with its fraction, for whatever moves smoothly.
 pub live moment = F64(@position) + @glide
 live step_seconds = score.step_seconds(nest.brood.tempo)
+
+// What would make the selected duckling jump in the coming bar.
+pub live next_bar_boost = if Bar.of(@bar + 1) is some(coming) {
+  advice.just_enough(nest.song, nest.selected, coming)
+} else {
+  none
+}
+
+pub fn boost_into_next_bar() {
+  if @next_bar_boost is some(boost) { nest.give(boost) }
+}
 
 pub fn play() {
   Speaker.wake()

@@ -1,24 +1,17 @@
 // A duckling's boosts, and a button that gives it one for the coming bar.
 import icons { Icon }
-import ../rules/advice
-import ../rules/duckling { Bar, Duckling }
+import ../rules/duckling { Duckling }
 import ../state/nest
 import ../state/player
 
 pub view BoostEditor(duckling: Duckling) {
-  live offer = if Bar.of(player.bar + 1) is some(bar) {
-    advice.just_enough(nest.song, duckling, bar)
-  } else {
-    none
-  }
-
   <div class="boosts" role="group" aria-label="Boosts" tabindex="-1">
     <span>"Boosts"</span>
     <div class="chips">
       <button
         class="small"
-        disabled={@offer is none}
-        on.click={if @offer is some(boost) { nest.give(boost) }}
+        disabled={player.next_bar_boost is none}
+        on.click={player.boost_into_next_bar()}
       >
         <Icon name={icons.sparkles}/>"Jump next bar"
       </button>

@@ -7,6 +7,7 @@ import ../rules/presets { Preset }
 import ../sound/recorder
 import ../state/nest
 import ../state/player
+import ./help
 import ./sharing
 
 fn open_wild_brood() {
@@ -64,6 +65,14 @@ pub view Toolbar() {
       on.click={recorder.download(nest.brood)}
     >
       <Icon name={icons.download}/>
+    </button>
+    <button
+      class="ghost icon"
+      aria-label="How it works"
+      data-tip="How it works"
+      on.click={help.open()}
+    >
+      <Icon name={icons.circle_question_mark}/>
     </button>
   </div>
 }
