@@ -47,6 +47,8 @@ pub data QuietSpeaker {}
 pub QuietSpeaker is Speaker {
   fn wake(self) {}
 
+  fn prepare(self, _notes: List<Note>, _step_seconds: F64) {}
+
   fn sing(self, _notes: List<Note>, _step_seconds: F64, _due: F64) {}
 
   fn hush(self) {}

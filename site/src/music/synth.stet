@@ -1,5 +1,4 @@
 // Makes the sound of each note, sample by sample.
-import math { tau }
 import random
 import ./notes { Note }
 import ./voice { Drum, Voice }
@@ -66,7 +65,12 @@ fn tone(voice: Voice, time: F64, hertz: F64, held: F64, noise: F64) -> F64 {
   }
 }
 
-fn wave(cycles: F64) -> F64 { (tau * (cycles - cycles.floor())).sin() }
+// A parabola with one correction is within a thousandth of a sine, and several times as quick.
+fn wave(cycles: F64) -> F64 {
+  phase = 1.0 - 2.0 * (cycles - cycles.floor())
+  parabola = 4.0 * phase * (1.0 - phase.abs())
+  parabola * (0.776 + 0.224 * parabola.abs())
+}
 
 fn fade(time: F64, rate: F64) -> F64 { (-rate * time).exp() }
 

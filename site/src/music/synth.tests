@@ -1,3 +1,5 @@
+import math { tau }
+
 // How much of this frequency the samples hold.
 fn strength(samples: [F32], hertz: F64) -> F64 {
   var (sines, cosines) = (0.0, 0.0)
@@ -37,4 +39,10 @@ test "every note can be heard, and begins and ends in silence" {
 
 test "a held note lasts for its steps, and then its release" {
   expect render(:tone(:hum, 60, 16), 0.125).size == 80_000
+}
+
+test "the quick wave is a sine" {
+  for at in 0..300 {
+    expect wave(F64(at) / 97.0).is_near((tau * F64(at) / 97.0).sin(), 0.001)
+  }
 }

@@ -12,8 +12,7 @@ pub type Mixer {
   // Notes go into the bus, and the bus into the room.
   bus: GainNode,
   room: GainNode,
-  step_seconds: F64 = 0.0,
-  kept: Map<Note, AudioBuffer> = Map(),
+  kept: Map<(Note, u64), AudioBuffer> = Map(),
 }
 
 pub fn Mixer.new(context: BaseAudioContext) -> Mixer {
@@ -58,16 +57,31 @@ pub fn Mixer.play_mix(self, mix: Stereo) {
   source.start(0)
 }
 
+// A note that hasn't been prepared is rendered on the spot.
 fn Mixer.sound_of(edit self, note: Note, step_seconds: F64) -> AudioBuffer {
-  if step_seconds != @step_seconds or @kept.size > most_kept {
-    @kept = Map()
-    @step_seconds = step_seconds
-  }
+  if @kept.get(key_of(note, step_seconds)) is some(buffer) { return buffer }
+  @keep(note, step_seconds, synth.render(note, step_seconds))
+}
 
-  if @kept.get(note) is some(buffer) { return buffer }
-  buffer = buffer_of([synth.render(note, step_seconds)])
-  @kept[note] = buffer
+pub fn Mixer.has(self, note: Note, step_seconds: F64) -> Bool {
+  @kept.has(key_of(note, step_seconds))
+}
+
+pub fn Mixer.keep(
+  edit self,
+  note: Note,
+  step_seconds: F64,
+  samples: List<F32>,
+) -> ignorable AudioBuffer {
+  if @kept.size >= most_kept { @kept = Map() }
+  buffer = buffer_of([samples])
+  @kept[key_of(note, step_seconds)] = buffer
   buffer
+}
+
+// Only a held note's sound depends on the tempo.
+fn key_of(note: Note, step_seconds: F64) -> (Note, u64) {
+  (note, if note is :tone(_, _, steps) and steps > 0 { step_seconds.bits() } else { 0 })
 }
 
 fn buffer_of(channels: [List<F32>]) -> AudioBuffer {

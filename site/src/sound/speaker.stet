@@ -1,5 +1,6 @@
 // The page's way out to the loudspeaker. It's a port, so that tests can hear what's sung.
 import browser
+import worker
 import ../music/notes { Note }
 import ../music/synth { sample_rate }
 import ./mixer { Mixer }
@@ -11,6 +12,9 @@ const largest_drift = 0.05
 pub port Speaker {
   // Browsers only allow sound to start during a click or a key press, so call this from one.
   wake()
+
+  // Says that these notes are coming, so that their sounds can be made in good time.
+  prepare(notes: List<Note>, step_seconds: F64)
 
   // Sings the notes at `due`, which is on the clock of `now`.
   sing(notes: List<Note>, step_seconds: F64, due: F64)
@@ -26,6 +30,10 @@ pub data BrowserSpeaker {}
 
 pub BrowserSpeaker is Speaker {
   fn wake(self) { open_audio() }
+
+  fn prepare(self, notes: List<Note>, step_seconds: F64) {
+    for note in notes { render_ahead(note, step_seconds) }
+  }
 
   fn sing(self, notes: List<Note>, step_seconds: F64, due: F64) { cue(notes, step_seconds, due) }
 
@@ -55,6 +63,16 @@ fn cue(notes: [Note], step_seconds: F64, due: F64) {
   if edit @mixer is some(mixer) {
     for note in notes { mixer.play(note, step_seconds, time) }
   }
+}
+
+// A long note takes tens of milliseconds to make, which on the page's own core would hold up the
+// beat.
+action render_ahead(note: Note, step_seconds: F64) {
+  queue if running
+
+  if @mixer?.has(note, step_seconds) else true { return }
+  samples = await worker.run(() => synth.render(note, step_seconds)) else return
+  if edit @mixer is some(mixer) { mixer.keep(note, step_seconds, samples) }
 }
 
 action resume(context: AudioContext) {

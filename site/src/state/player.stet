@@ -75,7 +75,14 @@ task perform {
   restart on @seeks
 
   var next = @position, due = now() + head_start
+  var prepared = next
   loop {
+    // Sounds are made a bar before they're needed.
+    while prepared < min(next + steps, last_position) {
+      prepared += 1
+      Speaker.prepare(score.notes_at(nest.brood, nest.song, prepared), @step_seconds)
+    }
+
     Speaker.sing(score.notes_at(nest.brood, nest.song, next), @step_seconds, due)
     await sleep(Duration.from_float_seconds(max(0.0, due - now())) else 0s)
     @position = next

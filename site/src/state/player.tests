@@ -86,3 +86,11 @@ test "the timeline follows the playhead, unless it has been paged away" {
   tab.click("Back to the start")
   expect tab.texts(css(".bar-number"))[0] == "1"
 }
+
+test "each note is announced before it's sung" {
+  _ = start_playing()
+  wait(3s)
+  announced = Speaker.prepare.calls.map(call => call.args.notes)
+  sung = Speaker.sing.calls.map(call => call.args.notes)
+  expect announced.size == sung.size + 15 and announced[..sung.size - 1] == sung[1..]
+}
