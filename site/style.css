@@ -2,7 +2,8 @@
 
 @palette { color: #ffd25e }
 
-:root, .dark {
+/* The page is always dark, like the shade by a pond. */
+.dark {
   color-scheme: dark;
   --background: #0f1e1e;
   --card: #172a29;
@@ -11,7 +12,6 @@
   --secondary: #223a38;
   --accent: #2b4745;
   --border: #2b4745;
-  --muted-foreground: #a5bbb6;
   --font-heading: "Iowan Old Style", Georgia, "DejaVu Serif", serif;
   --font-size: 15px;
   --radius: 10px;

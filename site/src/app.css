@@ -1,10 +1,10 @@
 .page {
   display: grid;
-  grid-template-columns: minmax(0, 1fr) 24rem;
+  grid-template-columns: minmax(0, 1fr) clamp(24rem, 25vw, 29rem);
   align-items: start;
   gap: 0.6rem 1.1rem;
   /* The picture's height follows its width, so a short window gets a narrower page. */
-  max-width: clamp(1240px, 240vh - 560px, 1700px);
+  max-width: clamp(1240px, 240vh - 620px, 1760px);
   margin: 0 auto;
   padding: 0.6rem 1.1rem 1rem;
 }

@@ -14,7 +14,7 @@ import ./views/verdict { Verdict }
 with Speaker = BrowserSpeaker {}
 
 view Page() {
-  <main class="page dark" on.keydown={help.press(event)}>
+  <main class="page" on.keydown={help.press(event)}>
     <header class="top">
       <hgroup>
         <h1>"Ducklings Dare Each Other"</h1>

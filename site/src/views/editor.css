@@ -2,7 +2,7 @@
 
 .roll { display: flex; align-items: center; gap: 0.25rem; outline: none; }
 .faces { flex: 1; gap: 0; min-width: 0; border: 0; box-shadow: none; }
-.faces :global([role="tab"]) { flex: 0 1 2.75rem; min-width: 0; height: auto; margin: 0; padding: 0.3rem 0.1rem; opacity: 0.72; }
+.faces :global([role="tab"]) { flex: 0 1 2.75rem; min-width: 0; height: auto; margin: 0; padding: 0.3rem 0.1rem; opacity: 0.85; }
 .faces :global([role="tab"]:is(:hover, [aria-selected="true"])) { opacity: 1; }
 .face { display: block; width: 100%; height: auto; }
 

@@ -19,6 +19,8 @@
 .resting .head { transform: translate(-2px, 9px) rotate(14deg); }
 .resting .eye, .resting .feet { display: none; }
 .resting .lid { display: inline; }
+.waking { opacity: 0.8; }
+.waking .head { transform: translate(-1px, 4px) rotate(8deg); }
 
 .swimming { clip-path: url(#waterline); }
 .falling .wing, .flying .wing { transform: rotate(65deg) scale(1.25); }

@@ -37,6 +37,6 @@ pub view Mother() {
     class="plumage"
     d="M 6 -60 Q 14 -84 34 -82 Q 48 -79 47 -63 Q 42 -52 26 -54 Q 16 -62 6 -60 Z"
   />
-  <ellipse class="eye-ring" cx="33" cy="-70" rx="7" ry="4.2"/>
+  <ellipse class="eye-ring" cx="34" cy="-70" rx="5.4" ry="4.6"/>
   <circle class="eye" cx="35" cy="-70" r="2.5"/>
 }

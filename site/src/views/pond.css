@@ -40,3 +40,9 @@ text { text-anchor: middle; }
 
 .call path { fill: #fffdf6; }
 .call text { fill: var(--ink); font-size: 15px; font-weight: 700; }
+
+/* A phone loses the picture's sides, so that the ducklings are larger. */
+@media (max-width: 700px) {
+  .pond { aspect-ratio: 2.2; }
+  .name { font-size: 17px; }
+}

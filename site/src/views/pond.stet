@@ -26,6 +26,7 @@ pub view Pond() {
   <svg
     class="pond {nest.brood.mood.name}"
     viewBox="0 0 960 400"
+    preserveAspectRatio="xMidYMid slice"
     role="img"
     aria-label={@description}
   >

@@ -18,6 +18,8 @@ test "each duckling is drawn where the song has it" {
   expect doing(tab, "waiting") == ["Mabel"]
   expect doing(tab, "resting") == ["Pip", "Otis", "Juno", "Fen", "Biscuit"]
   expect tab.attribute(css(".pond"), "aria-label") == "In the pond: Wren, Moss"
+  tab.click("Next bar")
+  expect doing(tab, "waking") == ["Pip", "Biscuit"]
 }
 
 test "a waiting duckling has a light for each swimmer it needs, lit for each that it sees" {
@@ -37,7 +39,9 @@ test "the mother calls in the bar before a boost" {
   expect tab.count(css(".call")) == 0
 }
 
+// This test plays through the real speaker, so it runs in Chromium.
 test "a duckling falls in the last beat before its jump, and flies home at the end of its swim" {
+  set_time_limit(120s)
   tab = open_at_bar(7)
   tab.set_frame_rate(10)
   tab.click("Play")

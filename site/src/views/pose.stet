@@ -11,7 +11,8 @@ const seat_gap = 84.0
 const falling_steps = 4.0
 const flying_steps = 3.0
 
-pub type Activity = waiting | resting | falling | swimming | flying
+// A duckling wakes in the last bar of its rest, to see who is in the pond.
+pub type Activity = waiting | resting | waking | falling | swimming | flying
 
 // `swum` counts the steps since it landed.
 pub data Pose { activity: Activity, x: F64, y: F64, tilt: F64 = 0.0, swum: F64 = 0.0 }
@@ -39,7 +40,8 @@ pub fn of(song: Song, duckling: Duckling, seat: Int, seats: Int, moment: F64) ->
     return falling(home, swimming(home, seat, 0.0), 1.0 - steps_left / falling_steps)
   }
 
-  if place == :waiting { home } else { Pose { ..home, activity: :resting } }
+  if place == :waiting { return home }
+  Pose { ..home, activity: if song.scenes[bar].is_ready(duckling) { :waking } else { :resting } }
 }
 
 // Neighbors swim in different rows, so that they don't bump.

@@ -38,6 +38,7 @@ view Chart() {
   var pointer: PointerEvent? = none
   live aim = @pointer.map(event => gesture_at(viewport.spot_under(event)))
 
+  // allow(a11y): the playback buttons and the Boosts row do the same things from the keyboard.
   <svg
     class="chart"
     height={viewport.height}

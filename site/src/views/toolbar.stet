@@ -19,7 +19,7 @@ pub view Toolbar() {
   <div class="toolbar">
     <menus.Menu>
       view label() {
-        <Icon name={icons.bird}/>"Broods"<Icon name={icons.chevron_down}/>
+        "Broods"<Icon name={icons.chevron_down}/>
       }
       for preset in Preset.all {
         <menus.MenuItem aria-label={preset.label} on.click={player.open(preset.brood())}>

@@ -23,6 +23,5 @@ span { display: block; font-size: 0.9rem; color: var(--muted-foreground); }
 }
 
 @keyframes beckon {
-  from { box-shadow: 0 0 0 0 rgb(255 210 94 / 0.6); }
-  to { box-shadow: 0 0 0 12px transparent; }
+  50% { transform: scale(1.06); }
 }
