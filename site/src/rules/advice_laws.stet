@@ -62,6 +62,20 @@ pub proof fn suggestion_causes_a_jump(ducklings: [Duckling], song: Song, boost: 
   }
 }
 
+// After a stall, no smaller boost than the suggested one makes anybody jump, in any bar that
+// follows the last jump.
+pub proof fn suggestion_is_smallest(ducklings: [Duckling], song: Song, other: Boost) {
+  require song.is_sung_by(ducklings) and outlook.has_stalled(ducklings, song)
+  require other.bar > song.last_bar_with_jump() and causes_a_jump(ducklings, other)
+  claim suggest(ducklings, song) is some(boost) and boost.courage <= other.courage
+
+  finds_the_boosted(ducklings, other, other.name)
+  if find(ducklings, other.name) is some(duckling) {
+    works_when_enough(ducklings, song, duckling, other)
+    prove outlook.of(ducklings, song).stuck(ducklings, song).has(duckling)
+  }
+}
+
 // After a stall, the suggestion comes later than every jump, so taking it can't undo one.
 pub proof fn suggestion_spoils_nothing(ducklings: [Duckling], song: Song, boost: Boost) {
   require outlook.has_stalled(ducklings, song) and suggest(ducklings, song) == boost
