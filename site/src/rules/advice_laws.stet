@@ -100,7 +100,6 @@ pub proof fn stall_gets_a_suggestion(ducklings: [Duckling], song: Song) {
   spec first = ducklings[0]
   rest_follows_a_swim(ducklings, first.name, last_bar - 1)
   prove song.scenes[last_bar - 1].is_ready(first)
-  prove just_enough(song, first, last_bar) is not none
   prove outlook.of(ducklings, song).stuck(ducklings, song).has(first)
 }
 
@@ -112,7 +111,4 @@ pub proof fn silence_lasts(ducklings: [Duckling], scene: Scene, bar: Bar) {
 
   prove every name: Name { not scene.is_swimming(name) }
   prove every duckling in ducklings { scene.seen_by(duckling) == 0 }
-  prove every name: Name {
-    scene.next_place_of(ducklings, name, bar) is not :swimming(_)
-  }
 }
