@@ -42,3 +42,9 @@ test "a pattern too long to hear three times in a day isn't called a repeat" {
   ]
   expect outlook_of(brood) == :wanders
 }
+
+test "a duckling that has jumped once, and never will again, is stuck" {
+  var fen = Duckling { name: :fen, watches: [:pip, :otis], needs: 2 }
+  fen.boosts[20] = 2
+  expect stuck_names([Duckling { name: :pip }, fen]) == ["Fen"]
+}

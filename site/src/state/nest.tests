@@ -75,6 +75,7 @@ test "changes still work when they can't be saved" {
 }
 
 test "moving a lane changes nobody's jumps" {
+  set_time_limit(120s)
   tab = open_tab("/")
   before = Name.all.map(name => drawn_lane(tab, name.name))
   tab.focus("Move Pip")

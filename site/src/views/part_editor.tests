@@ -56,3 +56,13 @@ test "a part that's made up is heard at once" {
   written = part_shown(tab).replace(".", "").size
   expect written > 0 and heard().size == written
 }
+
+test "the grid lights the step that's being sung" {
+  tab = open_tab("/")
+  tab.set_frame_rate(2)
+  tab.click("Play")
+  wait(1200ms)
+  expect tab.attribute(css(".sung[aria-pressed=true]"), "aria-label") == "C5, step 5"
+  tab.click(role(:tab, "Otis"))
+  expect tab.count(css(".sung")) == 0
+}

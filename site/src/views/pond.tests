@@ -56,3 +56,12 @@ test "clicking a duckling selects it" {
   tab.click(css(".duck-wren .plate"))
   expect tab.texts(css(".lane-name.selected")) == ["Wren"]
 }
+
+test "the selected duckling's lines end under those it watches" {
+  tab = open_at_bar(0)
+  tab.click(css(".duck-wren .plate"))
+
+  // Wren has the seventh seat of eight, and Biscuit the sixth.
+  line = tab.attribute(css(".gaze"), "d") else ""
+  expect line.starts_with("M 720 ") and line.ends_with(" 636 202")
+}

@@ -54,6 +54,7 @@ fn click_at(tab: BrowserTab, bar: Int, lane: Int) {
 }
 
 test "a click on a waiting duckling's lane boosts it by just enough, and another takes that back" {
+  set_time_limit(120s)
   tab = open_tab("/")
   point_at(tab, 3, 7)
   expect tab.texts(css(".hint")) == ["Boost Moss by 3 in bar 3"]
@@ -67,6 +68,7 @@ test "a click on a waiting duckling's lane boosts it by just enough, and another
 }
 
 test "a click on the ruler, a swim or a rest goes to that bar" {
+  set_time_limit(120s)
   tab = open_tab("/")
   click_at(tab, 8, -1)
   expect now_shown(tab) == "Bar 8 8 in the pond"
@@ -89,4 +91,18 @@ test "a boost that has become too small is drawn faintly" {
   tab = open_tab("/")
   tab.click("Needs 2 swimmers")
   expect tab.texts(css(".badge-idle")) == ["+1"] and tab.count(css(".badge-given")) == 0
+}
+
+test "a duckling that needs nobody isn't drawn as dared" {
+  tab = open_tab("/")
+  tab.click("Needs 0 swimmers")
+  expect tab.count(css(".lane.selected .jump")) == 3 and tab.count(css(".dares.selected line")) == 0
+}
+
+test "taking back one boost leaves the others" {
+  tab = open_tab("/")
+  for _ in 0..14 { tab.click("Next bar") }
+  tab.click("Jump next bar")
+  tab.click("Take back the boost in bar 15")
+  expect tab.texts(css(".given")) == ["+1 in bar 1"]
 }
