@@ -96,7 +96,10 @@ test "a boost that has become too small is drawn faintly" {
 test "a duckling that needs nobody isn't drawn as dared" {
   tab = open_tab("/")
   tab.click("Needs 0 swimmers")
-  expect tab.count(css(".lane.selected .jump")) == 3 and tab.count(css(".dares.selected line")) == 0
+  tab.click("Rests 1 bar")
+
+  // Pip jumps again in bar 10, when Fen and Biscuit are both in the pond.
+  expect tab.count(css(".lane.selected .jump")) == 5 and tab.count(css(".dares.selected line")) == 0
 }
 
 test "taking back one boost leaves the others" {
