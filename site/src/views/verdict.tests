@@ -1,5 +1,8 @@
-import test_tabs { css, open_tab, wait }
-import ../helpers { QuietSpeaker, bars_across, drawn_lane, now_shown, verdict_shown }
+import test_tabs { BrowserTab, css, open_tab, role, wait }
+import ../helpers { QuietSpeaker, bars_across, drawn_lane, now_shown, open_brood, verdict_shown }
+import ../rules/brood { Brood }
+import ../rules/duckling { Duckling }
+import ../rules/link
 import ../sound/speaker { Speaker }
 
 with test_tabs, Speaker = QuietSpeaker {}
@@ -37,4 +40,58 @@ test "the timeline turns to a boost that's out of view" {
   tab.click(css("button.boost"))
   expect (tab.texts(css(".bar-number"))[0].to_int() else 0) > 100
   expect tab.count(css(".badge-given")) == 1
+}
+
+fn move_lane_down(tab: BrowserTab, label: Str) {
+  was_at = tab.texts(css(".lane-name")).find(label) else panic("{label} has no lane")
+  tab.focus("Move {label}")
+  for key in ["space", "down", "space"] { tab.press(key) }
+  expect tab.texts(css(".lane-name"))[was_at + 1] == label
+}
+
+test "moving a lane doesn't change the suggestion after a stall" {
+  set_time_limit(120s)
+  tab = open_tab("/")
+  tab.click(role(:tab, "Moss"))
+  tab.click("Needs 1 swimmer")
+  before = verdict_shown(tab)
+  expect before.starts_with("The music stalls after bar 96. The smallest boost is 1 for")
+  move_lane_down(tab, "Fen")
+  expect verdict_shown(tab) == before
+}
+
+test "moving a lane doesn't change who is asked to go first" {
+  set_time_limit(120s)
+  tab = open_tab("/")
+  open_brood(tab, "Round the pond")
+  tab.click("Take back the boost in bar 1")
+  verdict = "Nobody dares to go first. The smallest boost is 1 for Pip, in bar 1. It keeps the music going all day."
+  expect verdict_shown(tab) == verdict
+  move_lane_down(tab, "Pip")
+  expect verdict_shown(tab) == verdict
+}
+
+test "moving a lane doesn't change the suggestion for those left waiting" {
+  set_time_limit(120s)
+  tab = open_tab("/")
+  open_brood(tab, "The big dare")
+  move_lane_down(tab, "Fen")
+  expect verdict_shown(tab)
+    == "The music goes on, but Biscuit, Fen, Wren and Moss are left waiting. The smallest boost is 1 for Fen, in bar 9."
+}
+
+test "of two that would do as well, Pip is asked before Otis, though listed after" {
+  brood = Brood(
+    [
+      Duckling { name: :otis, watches: [:pip], needs: 1, swim_bars: 4, rest_bars: 2 },
+      Duckling { name: :pip, watches: [:otis], needs: 1, swim_bars: 4, rest_bars: 2 },
+    ],
+    :morning,
+    112,
+  )
+
+  tab = open_tab("/#{link.write(brood)}")
+  expect tab.texts(css(".lane-name")) == ["Otis", "Pip"]
+  expect verdict_shown(tab)
+    == "Nobody dares to go first. The smallest boost is 1 for Pip, in bar 1. It keeps the music going to bar 5."
 }
