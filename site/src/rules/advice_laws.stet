@@ -5,7 +5,7 @@ import ./duckling {
 }
 import ./outlook
 import ./scene { Scene }
-import ./song { Song, scene_at }
+import ./song { Song, forecast, scene_at }
 
 proof fn finds_the_boosted(ducklings: [Duckling], boost: Boost, name: Name) {
   claim identical(
@@ -80,6 +80,12 @@ pub proof fn suggestion_is_smallest(ducklings: [Duckling], song: Song, other: Bo
 pub proof fn suggestion_spoils_nothing(ducklings: [Duckling], song: Song, boost: Boost) {
   require outlook.has_stalled(ducklings, song) and suggest(ducklings, song) == boost
   claim every bar in boost.bar..=last_bar { not song.scenes[bar].has_jump() }
+}
+
+// The brood may be listed in any order, and it gets the same suggestion.
+pub proof fn suggestion_ignores_order(listed: [Duckling], shuffled: [Duckling]) {
+  require have_own_names(listed) and is_permutation(listed, shuffled)
+  claim suggest(listed, forecast(listed)) == suggest(shuffled, forecast(shuffled))
 }
 
 proof fn rest_follows_a_swim(ducklings: [Duckling], name: Name, bar: Size) {
