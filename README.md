@@ -30,7 +30,7 @@ The brief left these choices open.
 These hold for every brood. They're in [laws.stet](site/src/rules/laws.stet), [advice_laws.stet](site/src/rules/advice_laws.stet) and [brood.stet](site/src/rules/brood.stet).
 
 - A duckling jumps exactly when it has rested, and enough of those it watches were in the pond in the bar before, counting any boost.
-- Listing the ducklings in another order changes no bar of the song.
+- Listing the ducklings in another order changes no bar of the song, and gives the same suggestion: the same duckling, bar and size.
 - A jump is followed by exactly the set bars of swimming, and then exactly the set bars of rest, as far as the day goes.
 - A suggested boost always makes its duckling jump in a bar in which it wouldn't have, and changes nothing before that bar.
 - After a stall, the suggestion comes later than every jump, and no smaller boost after the last jump would make its duckling jump.

@@ -1,5 +1,5 @@
 // The search for the smallest boost that gets somebody moving.
-import ./duckling { Bar, Boost, Duckling, boosted, last_bar }
+import ./duckling { Bar, Boost, Duckling, boosted, in_fixed_order, last_bar }
 import ./outlook
 import ./song { Song }
 
@@ -51,11 +51,14 @@ pub fn suggest(ducklings: [Duckling], song: Song) -> Boost? {
     }
   }
 
-  fate = outlook.of(ducklings, song)
+  brood = in_fixed_order(ducklings)
+  fate = outlook.of(brood, song)
+  prove fate == ending
+  prove is_permutation(fate.stuck(brood, song), stuck)
   from = try Bar.of(fate.settles_in())
-  var ties = smallest(chances(song, fate.stuck(ducklings, song), from))
+  var ties = smallest(chances(song, fate.stuck(brood, song), from))
   ties.truncate(ties_tried)
-  ties.min_by(boost => -music_after(ducklings, song, boost))
+  ties.min_by(boost => -music_after(brood, song, boost))
 }
 
 fn smallest(boosts: [Boost]) -> List<Boost> {

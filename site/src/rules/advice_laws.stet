@@ -1,8 +1,9 @@
 // What's true of every boost, and of every suggestion. Nothing here runs.
 import ./advice { just_enough, suggest }
 import ./duckling {
-  Bar, Boost, Duckling, Name, boosted, find, have_own_names, last_bar, longest_stay,
+  Bar, Boost, Duckling, Name, boosted, find, have_own_names, in_fixed_order, last_bar, longest_stay,
 }
+import ./laws
 import ./outlook
 import ./scene { Scene }
 import ./song { Song, forecast, scene_at }
@@ -86,6 +87,15 @@ pub proof fn suggestion_spoils_nothing(ducklings: [Duckling], song: Song, boost:
 pub proof fn suggestion_ignores_order(listed: [Duckling], shuffled: [Duckling]) {
   require have_own_names(listed) and is_permutation(listed, shuffled)
   claim suggest(listed, forecast(listed)) == suggest(shuffled, forecast(shuffled))
+
+  prove every bar in 0..=last_bar {
+    identical(forecast(listed).scenes[bar], forecast(shuffled).scenes[bar])
+  } by {
+    laws.order_never_matters(listed, shuffled, bar)
+  }
+
+  prove identical(forecast(listed), forecast(shuffled))
+  prove identical(in_fixed_order(listed), in_fixed_order(shuffled))
 }
 
 proof fn rest_follows_a_swim(ducklings: [Duckling], name: Name, bar: Size) {

@@ -53,6 +53,16 @@ pub spec fn have_own_names(ducklings: [Duckling]) -> Bool {
   }
 }
 
+// Pip first and Moss last, as in the table of names, wherever their lanes are.
+pub fn in_fixed_order(ducklings: [Duckling]) -> List<Duckling> {
+  claim is_permutation(result, ducklings)
+  claim every later in 0..result.size {
+    every earlier in 0..later { Int(result[earlier].name) <= Int(result[later].name) }
+  }
+
+  ducklings.sorted_by(duckling => Int(duckling.name))
+}
+
 pub data Boost { name: Name, bar: Bar, courage: Courage }
 
 // The same ducklings, with one more boost. It adds to any that's already in its bar.

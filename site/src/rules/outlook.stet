@@ -15,9 +15,18 @@ pub fn of(ducklings: [Duckling], song: Song) -> Outlook {
     last_jump == song.last_bar_with_jump() and last_sound == song.last_bar_with_sound()
   }
 
+  claim if not has_stalled(ducklings, song) { result == pattern_of(song) }
+
   if has_stalled(ducklings, song) {
     return :stalls(song.last_bar_with_jump(), song.last_bar_with_sound())
   }
+
+  pattern_of(song)
+}
+
+// The outlook of a song that doesn't stall.
+pub fn pattern_of(song: Song) -> Outlook {
+  claim result is not :stalls(..)
 
   for period in 1..=last_bar / 3 {
     from = repeats_from(song, period)
