@@ -1,5 +1,6 @@
 import ./duckling { Name }
 import ./helpers { lane }
+import ./presets { Preset }
 import ./song { forecast }
 
 fn advice_for(ducklings: [Duckling]) -> Boost? { suggest(ducklings, forecast(ducklings)) }
@@ -56,4 +57,32 @@ test "a stall gets a suggestion that adds to its jumps" (drawn: List<Duckling>) 
     boost = advice_for(ducklings) else panic("a stall has a suggestion")
     expect jumps(boosted(ducklings, boost)) > jumps(ducklings)
   }
+}
+
+fn music_of(ducklings: [Duckling]) -> Int {
+  forecast(ducklings).scenes.sum(scene => scene.swimmers().size)
+}
+
+fn wren_in(bar: Bar) -> Boost { Boost { name: :wren, bar, courage: 1 } }
+
+test "the boost that gives the most music in the whole day wins, and then the earliest" {
+  first = Preset.first_light.brood().ducklings
+  expect music_of(boosted(first, wren_in(23))) == 574
+  expect music_of(boosted(first, wren_in(24))) == 566
+  expect music_of(boosted(first, wren_in(25))) == 448
+  expect advice_for(first) == wren_in(23)
+
+  second = boosted(first, wren_in(23))
+  expect music_of(boosted(second, wren_in(143))) == 914
+  expect music_of(boosted(second, wren_in(144))) == 914
+  expect advice_for(second) == wren_in(143)
+}
+
+test "with a bolder Moss, First light's best boost is Pip's, whichever way the lanes run" {
+  ducklings = Preset.first_light.brood().ducklings.map(duckling => {
+    if duckling.name == :moss { Duckling { ..duckling, needs: 1 } } else { duckling }
+  })
+
+  expect advice_for(ducklings) == Boost { name: :pip, bar: 101, courage: 1 }
+  expect advice_for(ducklings.reversed()) == Boost { name: :pip, bar: 101, courage: 1 }
 }

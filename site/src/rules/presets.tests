@@ -21,8 +21,8 @@ test "First light has two waves and stalls, and one boost brings it back" {
   var brood = Preset.first_light.brood()
   expect lane(brood.ducklings, :pip, 26) == "Jsssssssrrrrrr.Jsssssssrrr"
   expect outlook_of(brood) == :stalls(last_jump: 18, last_sound: 25)
-  expect take_advice(edit brood) == Boost { name: :wren, bar: 25, courage: 1 }
-  expect outlook_of(brood) == :stalls(last_jump: 103, last_sound: 110)
+  expect take_advice(edit brood) == Boost { name: :wren, bar: 23, courage: 1 }
+  expect outlook_of(brood) == :stalls(last_jump: 137, last_sound: 142)
 }
 
 test "Round the pond never stops" {

@@ -50,7 +50,7 @@ test "the brood is still there after a reload" {
   tab = open_tab("/")
   tab.click("Boost Wren by 1")
   tab.reload()
-  expect verdict_shown(tab).starts_with("The music stalls after bar 110.")
+  expect verdict_shown(tab).starts_with("The music stalls after bar 142.")
 }
 
 test "two tabs share the brood, and one can't undo the other's work" {

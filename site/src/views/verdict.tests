@@ -10,15 +10,16 @@ with test_tabs, Speaker = QuietSpeaker {}
 test "a stall is forecast, and its suggested boost causes the jump that it promised" {
   tab = open_tab("/")
   expect verdict_shown(tab)
-    == "The music stalls after bar 25. The smallest boost is 1 for Wren, in bar 25. It keeps the music going to bar 110."
+    == "The music stalls after bar 25. The smallest boost is 1 for Wren, in bar 23. It keeps the music going to bar 142."
   expect bars_across(tab, ".silence", "x") == [25.0]
-  expect bars_across(tab, ".badge-suggested circle", "cx") == [24.5]
+  expect bars_across(tab, ".badge-suggested circle", "cx") == [22.5]
   expect drawn_lane(tab, "wren")[..26] == "......Jsssssssrrrrrrrr...."
 
   tab.click("Boost Wren by 1")
-  expect drawn_lane(tab, "wren")[..26] == "......Jsssssssrrrrrrrr..Js"
+  expect drawn_lane(tab, "wren")[..26] == "......JsssssssrrrrrrrrJsss"
   expect tab.texts(css(".badge-given")) == ["+1", "+1"]
-  expect verdict_shown(tab).starts_with("The music stalls after bar 110.")
+  expect verdict_shown(tab)
+    == "The music stalls after bar 142. The smallest boost is 1 for Wren, in bar 143. It keeps the music going to bar 228."
   expect now_shown(tab) == "Ready 0 in the pond" and tab.is_visible("Play")
 }
 
@@ -29,9 +30,9 @@ test "a boost that's taken after the music has stopped goes back and plays its j
   wait(60s)
   expect tab.count(css(".verdict.urgent")) == 1
   tab.click("Boost Wren by 1")
-  expect now_shown(tab) == "Bar 24 2 in the pond" and tab.is_visible("Go on, Wren!")
+  expect now_shown(tab) == "Bar 22 5 in the pond" and tab.is_visible("Go on, Wren!")
   wait(3s)
-  expect tab.attribute(css(".pond"), "aria-label") == "In the pond: Juno, Wren"
+  expect tab.attribute(css(".pond"), "aria-label") == "In the pond: Pip, Otis, Mabel, Juno, Wren"
 }
 
 test "the timeline turns to a boost that's out of view" {
@@ -54,10 +55,10 @@ test "moving a lane doesn't change the suggestion after a stall" {
   tab = open_tab("/")
   tab.click(role(:tab, "Moss"))
   tab.click("Needs 1 swimmer")
-  before = verdict_shown(tab)
-  expect before.starts_with("The music stalls after bar 96. The smallest boost is 1 for")
+  verdict = "The music stalls after bar 96. The smallest boost is 1 for Pip, in bar 101. It keeps the music going to bar 196."
+  expect verdict_shown(tab) == verdict
   move_lane_down(tab, "Fen")
-  expect verdict_shown(tab) == before
+  expect verdict_shown(tab) == verdict
 }
 
 test "moving a lane doesn't change who is asked to go first" {
