@@ -37,6 +37,10 @@ pub spec fn is_chance(song: Song, stuck: [Duckling], from: Int, boost: Boost) ->
   boost.bar >= from and any duckling in stuck { just_enough(song, duckling, boost.bar) == boost }
 }
 
+pub spec fn comes_before(boost: Boost, other: Boost) -> Bool {
+  boost.bar < other.bar or (boost.bar == other.bar and Int(boost.name) < Int(other.name))
+}
+
 // The smallest boost for a stuck duckling, once the song has settled. Of several that are as
 // small, it prefers the one that brings the most music back.
 pub fn suggest(ducklings: [Duckling], song: Song) -> Boost? {

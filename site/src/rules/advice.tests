@@ -1,4 +1,6 @@
-import ./duckling { Name }
+import random
+import ./duckling { Crowd, Name, find }
+import ./hatchery { wild_brood }
 import ./helpers { lane }
 import ./presets { Preset }
 import ./song { forecast }
@@ -85,4 +87,45 @@ test "with a bolder Moss, First light's best boost is Pip's, whichever way the l
 
   expect advice_for(ducklings) == Boost { name: :pip, bar: 101, courage: 1 }
   expect advice_for(ducklings.reversed()) == Boost { name: :pip, bar: 101, courage: 1 }
+}
+
+// The rule for ties, played out in full for each boost.
+fn model_advice(ducklings: [Duckling]) -> Boost? {
+  song = forecast(ducklings)
+  fate = outlook.of(ducklings, song)
+  stuck = fate.stuck(ducklings, song)
+  names: List<Name> = [:pip, :otis, :mabel, :juno, :fen, :biscuit, :wren, :moss]
+  for courage in 1..=7 {
+    var best: Boost? = none, most = -1, tried = 0
+    for bar in fate.settles_in()..=480 {
+      for name in names {
+        boost = Boost { name, bar: Bar(bar), courage }
+        if tried == 32 or just_enough(song, find(stuck, name) else continue, boost.bar) != boost {
+          continue
+        }
+
+        tried += 1
+        music = music_of(boosted(ducklings, boost))
+        if music > most { (best, most) = (boost, music) }
+      }
+    }
+
+    if best is not none { return best }
+  }
+
+  none
+}
+
+test "the suggestion agrees with a plain model, in any order" (seed: Int, boosts: List<Boost>) {
+  var rng = random.new(seed)
+  var brood = wild_brood(edit rng)
+
+  // Most wild broods leave nobody waiting until one of them is made more timid.
+  timid = brood.ducklings[rng.below(brood.ducklings.size)]
+  brood.put(Duckling { ..timid, watches: copy Name.all, needs: Crowd(rng.below(8)) })
+  for boost in boosts { brood.boost(boost) }
+
+  var shuffled = copy brood.ducklings
+  rng.shuffle(edit shuffled)
+  expect advice_for(shuffled) == model_advice(brood.ducklings)
 }

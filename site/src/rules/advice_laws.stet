@@ -1,12 +1,12 @@
 // What's true of every boost, and of every suggestion. Nothing here runs.
-import ./advice { just_enough, suggest }
+import ./advice { comes_before, is_chance, just_enough, suggest }
 import ./duckling {
   Bar, Boost, Duckling, Name, boosted, find, have_own_names, in_fixed_order, last_bar, longest_stay,
 }
 import ./laws
 import ./outlook
 import ./scene { Scene }
-import ./song { Song, forecast, scene_at }
+import ./song { Song, forecast, music, scene_at }
 
 proof fn finds_the_boosted(ducklings: [Duckling], boost: Boost, name: Name) {
   claim identical(
@@ -81,6 +81,35 @@ pub proof fn suggestion_is_smallest(ducklings: [Duckling], song: Song, other: Bo
 pub proof fn suggestion_spoils_nothing(ducklings: [Duckling], song: Song, boost: Boost) {
   require outlook.has_stalled(ducklings, song) and suggest(ducklings, song) == boost
   claim every bar in boost.bar..=last_bar { not song.scenes[bar].has_jump() }
+}
+
+// `ties` has every boost of this size that may be suggested, by bar and then by name.
+spec fn are_the_ties(ducklings: [Duckling], song: Song, courage: Int, ties: [Boost]) -> Bool {
+  fate = outlook.of(ducklings, song)
+  ties.strictly_sorted(comes_before) and every boost: Boost {
+    ties.has(boost)
+      == (boost.courage == courage
+        and is_chance(song, fate.stuck(ducklings, song), fate.settles_in(), boost))
+  }
+}
+
+// The suggestion is one of the first 32 boosts that are as small. None of those gives more music,
+// and none before it gives as much.
+pub proof fn suggestion_gives_most_music(
+  ducklings: [Duckling],
+  song: Song,
+  boost: Boost,
+  ties: [Boost],
+) {
+  require have_own_names(ducklings) and song.is_sung_by(ducklings)
+  require suggest(ducklings, song) == boost and are_the_ties(ducklings, song, boost.courage, ties)
+
+  spec most = music(boosted(ducklings, boost))
+  claim ties.first_items(32).has(boost)
+  claim every other in ties.first_items(32) { music(boosted(ducklings, other)) <= most }
+  claim every other in ties {
+    if comes_before(other, boost) { music(boosted(ducklings, other)) < most }
+  }
 }
 
 // The brood may be listed in any order, and it gets the same suggestion.

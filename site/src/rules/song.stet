@@ -11,6 +11,12 @@ pub spec fn scene_at(ducklings: [Duckling], bar: Int) -> Scene {
   scene_at(ducklings, bar - 1).next(ducklings, bar)
 }
 
+// The bars that each duckling swims in the whole day, added up over the brood.
+pub spec fn music(ducklings: [Duckling]) -> Int {
+  range_list(0, last_bar + 1)
+    .sum(bar => Name.all.count(name => scene_at(ducklings, bar).is_swimming(name)))
+}
+
 pub spec fn Song.is_sung_by(self, ducklings: [Duckling]) -> Bool {
   every bar in 0..=last_bar { identical(@scenes[bar], scene_at(ducklings, bar)) }
 }
