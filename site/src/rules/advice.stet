@@ -1,11 +1,10 @@
 // The search for the smallest boost that gets somebody moving.
-import ./duckling { Bar, Boost, Duckling, boosted, in_fixed_order, last_bar }
+import ./duckling { Bar, Boost, Duckling, Name, boosted, have_own_names, in_fixed_order, last_bar }
 import ./outlook
-import ./song { Song }
+import ./song { Song, forecast, music, swimmers_at }
 
-// Boosts of the same size are told apart by playing this many of them, for this many bars.
-const ties_tried = 32
-const bars_tried = 48
+// Boosts of the same size are told apart by playing the whole day with each of the first so many.
+pub const ties_tried = 32
 
 // The boost that's just enough for a jump in `bar`. There's none if the duckling isn't free to
 // jump then, or will jump anyway.
@@ -25,9 +24,17 @@ fn chances(song: Song, stuck: [Duckling], from: Bar) -> List<Boost> {
     }
   }
 
+  claim if is_in_order(stuck) { result.strictly_sorted(comes_before) }
+
   var found = List<Boost>()
   for bar in from..=last_bar {
-    found.append(stuck.filter_map(duckling => just_enough(song, duckling, bar)))
+    invariant every boost in found { boost.bar < bar }
+    invariant if is_in_order(stuck) { found.strictly_sorted(comes_before) }
+
+    in_bar = stuck.filter_map(duckling => just_enough(song, duckling, bar))
+    prove every boost in in_bar { boost.bar == bar }
+    prove if is_in_order(stuck) { in_bar.strictly_sorted(comes_before) }
+    found.append(in_bar)
   }
 
   found
@@ -37,12 +44,57 @@ pub spec fn is_chance(song: Song, stuck: [Duckling], from: Int, boost: Boost) ->
   boost.bar >= from and any duckling in stuck { just_enough(song, duckling, boost.bar) == boost }
 }
 
+spec fn is_in_order(ducklings: [Duckling]) -> Bool {
+  ducklings.strictly_sorted((first, second) => Int(first.name) < Int(second.name))
+}
+
 pub spec fn comes_before(boost: Boost, other: Boost) -> Bool {
   boost.bar < other.bar or (boost.bar == other.bar and Int(boost.name) < Int(other.name))
 }
 
-// The smallest boost for a stuck duckling, once the song has settled. Of several that are as
-// small, it prefers the one that brings the most music back.
+// The smallest boosts for a stuck duckling, once the song has settled, by bar and then by name.
+pub fn ties(ducklings: [Duckling], song: Song) -> List<Boost> {
+  spec ending = outlook.of(ducklings, song)
+  spec stuck = ending.stuck(ducklings, song)
+  claim every boost in result { is_chance(song, stuck, ending.settles_in(), boost) }
+  claim every bar in max(1, ending.settles_in())..=last_bar {
+    every duckling in stuck {
+      if just_enough(song, duckling, bar) is some(other) {
+        not result.is_empty() and every boost in result {
+          boost.courage < other.courage or (boost.courage == other.courage and result.has(other))
+        }
+      }
+    }
+  }
+
+  claim if have_own_names(ducklings) { result.strictly_sorted(comes_before) }
+
+  brood = in_fixed_order(ducklings)
+  fate = outlook.of(brood, song)
+  prove fate == ending
+  prove is_permutation(fate.stuck(brood, song), stuck)
+  prove if have_own_names(ducklings) { have_own_names(brood) and is_in_order(brood) }
+  prove if have_own_names(ducklings) { is_in_order(fate.stuck(brood, song)) }
+  from = Bar.of(fate.settles_in()) else return []
+  smallest(chances(song, fate.stuck(brood, song), from))
+}
+
+fn smallest(boosts: [Boost]) -> List<Boost> {
+  claim result.is_empty() == boosts.is_empty()
+  claim every boost in result { boosts.has(boost) }
+  claim every boost in result {
+    every other in boosts {
+      boost.courage < other.courage or (boost.courage == other.courage and result.has(other))
+    }
+  }
+
+  claim if boosts.strictly_sorted(comes_before) { result.strictly_sorted(comes_before) }
+
+  least = boosts.min_by(boost => boost.courage) else return []
+  boosts.filter(boost => boost.courage == least.courage)
+}
+
+// Of the smallest boosts that are tried, the first that gives the most music.
 pub fn suggest(ducklings: [Duckling], song: Song) -> Boost? {
   spec ending = outlook.of(ducklings, song)
   spec stuck = ending.stuck(ducklings, song)
@@ -55,35 +107,30 @@ pub fn suggest(ducklings: [Duckling], song: Song) -> Boost? {
     }
   }
 
-  brood = in_fixed_order(ducklings)
-  fate = outlook.of(brood, song)
-  prove fate == ending
-  prove is_permutation(fate.stuck(brood, song), stuck)
-  from = try Bar.of(fate.settles_in())
-  var ties = smallest(chances(song, fate.stuck(brood, song), from))
-  ties.truncate(ties_tried)
-  ties.min_by(boost => -music_after(brood, song, boost))
-}
-
-fn smallest(boosts: [Boost]) -> List<Boost> {
-  claim result.is_empty() == boosts.is_empty()
-  claim every boost in result { boosts.has(boost) }
-  claim every boost in result {
-    every other in boosts { boost.courage <= other.courage }
+  spec tried = ties(ducklings, song).first_items(ties_tried)
+  claim if result is some(boost) {
+    is_first_best(ducklings, tried, boost)
+  } else {
+    tried.is_empty()
   }
 
-  least = boosts.min_by(boost => boost.courage) else return []
-  boosts.filter(boost => boost.courage == least.courage)
+  ties(ducklings, song).first_items(ties_tried).max_by(boost => music_with(ducklings, boost))
 }
 
-// How many parts would be sung in the bars after a boost.
-fn music_after(ducklings: [Duckling], song: Song, boost: Boost) -> Int {
+pub spec fn is_first_best(ducklings: [Duckling], tried: [Boost], boost: Boost) -> Bool {
+  most = music(boosted(ducklings, boost))
+  any at in 0..tried.size {
+    tried[at] == boost
+      and (every other in tried { music(boosted(ducklings, other)) <= most })
+      and (every i in 0..at { music(boosted(ducklings, tried[i])) < most })
+  }
+}
+
+fn music_with(ducklings: [Duckling], boost: Boost) -> Int {
+  claim result == music(boosted(ducklings, boost))
+
   braver = boosted(ducklings, boost)
-  var scene = song.scenes[boost.bar - 1], parts = 0
-  for bar in boost.bar..=min(boost.bar + bars_tried, last_bar) {
-    scene = scene.next(braver, bar)
-    parts += scene.swimmers().size
-  }
-
-  parts
+  swimmers = forecast(braver).scenes.map(scene => Name.all.count(name => scene.is_swimming(name)))
+  prove swimmers == range_list(0, last_bar + 1).map(bar => swimmers_at(braver, bar))
+  swimmers.sum()
 }

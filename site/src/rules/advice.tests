@@ -75,8 +75,8 @@ test "the boost that gives the most music in the whole day wins, and then the ea
   expect advice_for(first) == wren_in(23)
 
   second = boosted(first, wren_in(23))
-  expect music_of(boosted(second, wren_in(143))) == 914
-  expect music_of(boosted(second, wren_in(144))) == 914
+  expect music_of(boosted(second, wren_in(143))) == 922
+  expect music_of(boosted(second, wren_in(144))) == 922
   expect advice_for(second) == wren_in(143)
 }
 

@@ -6,7 +6,7 @@ import ./duckling {
 import ./laws
 import ./outlook
 import ./scene { Scene }
-import ./song { Song, forecast, music, scene_at }
+import ./song { Song, forecast, music, scene_at, swimmers_at }
 
 proof fn finds_the_boosted(ducklings: [Duckling], boost: Boost, name: Name) {
   claim identical(
@@ -110,6 +110,27 @@ pub proof fn suggestion_gives_most_music(
   claim every other in ties {
     if comes_before(other, boost) { music(boosted(ducklings, other)) < most }
   }
+
+  spec found = advice.ties(ducklings, song)
+  prove found.has(boost)
+  prove every other in found { ties.has(other) }
+  prove every other in ties { found.has(other) }
+  same_members_sorted(ties, found, comes_before)
+}
+
+proof fn music_ignores_order(listed: [Duckling], shuffled: [Duckling]) {
+  require have_own_names(listed) and is_permutation(listed, shuffled)
+  claim music(listed) == music(shuffled)
+
+  prove every bar in 0..=last_bar { identical(scene_at(listed, bar), scene_at(shuffled, bar)) } by {
+    laws.order_never_matters(listed, shuffled, bar)
+  }
+
+  sum_same(
+    range_list(0, last_bar + 1),
+    bar => swimmers_at(listed, bar),
+    bar => swimmers_at(shuffled, bar),
+  )
 }
 
 // The brood may be listed in any order, and it gets the same suggestion.
@@ -124,7 +145,17 @@ pub proof fn suggestion_ignores_order(listed: [Duckling], shuffled: [Duckling]) 
   }
 
   prove identical(forecast(listed), forecast(shuffled))
+
   prove identical(in_fixed_order(listed), in_fixed_order(shuffled))
+
+  spec first = advice.ties(listed, forecast(listed))
+  prove identical(first, advice.ties(shuffled, forecast(shuffled)))
+  prove every boost in first {
+    music(boosted(listed, boost)) == music(boosted(shuffled, boost))
+  } by {
+    permutation_map(listed, shuffled, duckling => duckling.after(boost))
+    music_ignores_order(boosted(listed, boost), boosted(shuffled, boost))
+  }
 }
 
 proof fn rest_follows_a_swim(ducklings: [Duckling], name: Name, bar: Size) {

@@ -13,8 +13,12 @@ pub spec fn scene_at(ducklings: [Duckling], bar: Int) -> Scene {
 
 // The bars that each duckling swims in the whole day, added up over the brood.
 pub spec fn music(ducklings: [Duckling]) -> Int {
-  range_list(0, last_bar + 1)
-    .sum(bar => Name.all.count(name => scene_at(ducklings, bar).is_swimming(name)))
+  range_list(0, last_bar + 1).sum(bar => swimmers_at(ducklings, bar))
+}
+
+pub spec fn swimmers_at(ducklings: [Duckling], bar: Int) -> Int {
+  opaque
+  Name.all.count(name => scene_at(ducklings, bar).is_swimming(name))
 }
 
 pub spec fn Song.is_sung_by(self, ducklings: [Duckling]) -> Bool {
