@@ -129,3 +129,25 @@ test "the suggestion agrees with a plain model, in any order" (seed: Int, boosts
   rng.shuffle(edit shuffled)
   expect advice_for(shuffled) == model_advice(brood.ducklings)
 }
+
+// Pip can be boosted by 1 in any bar, and swims for just that bar. Otis only follows if he's been
+// given half his courage in the next.
+fn with_otis_half_dared(bar: Bar) -> List<Duckling> {
+  var otis = Duckling { name: :otis, watches: [:pip, :fen], needs: 2 }
+  otis.boosts[bar] = 1
+  [otis, Duckling { name: :pip, watches: [:fen], needs: 1, swim_bars: 1 }]
+}
+
+test "the 32nd tie is tried, and the 33rd isn't" {
+  expect advice_for(with_otis_half_dared(33)) == Boost { name: :pip, bar: 32, courage: 1 }
+  expect advice_for(with_otis_half_dared(34)) == Boost { name: :pip, bar: 1, courage: 1 }
+}
+
+test "of those left waiting, the one that gives the most music is boosted" {
+  brood = [
+    Duckling { name: :pip },
+    Duckling { name: :otis, watches: [:pip, :wren], needs: 2, swim_bars: 2 },
+    Duckling { name: :moss, watches: [:pip, :wren], needs: 2, swim_bars: 3 },
+  ]
+  expect advice_for(brood) == Boost { name: :moss, bar: 2, courage: 1 }
+}
