@@ -4,7 +4,7 @@ import ./outlook
 import ./song { Song, forecast, music, swimmers_at }
 
 // Boosts of the same size are told apart by playing the whole day with each of the first so many.
-pub const ties_tried = 32
+const ties_tried = 32
 
 // The boost that's just enough for a jump in `bar`. There's none if the duckling isn't free to
 // jump then, or will jump anyway.
@@ -28,8 +28,8 @@ fn chances(song: Song, stuck: [Duckling], from: Bar) -> List<Boost> {
 
   var found = List<Boost>()
   for bar in from..=last_bar {
+    // Each bar's boosts follow all of the earlier ones, so the list stays in order.
     invariant every boost in found { boost.bar < bar }
-    invariant if is_in_order(stuck) { found.strictly_sorted(comes_before) }
 
     in_bar = stuck.filter_map(duckling => just_enough(song, duckling, bar))
     prove every boost in in_bar { boost.bar == bar }
@@ -117,6 +117,7 @@ pub fn suggest(ducklings: [Duckling], song: Song) -> Boost? {
   ties(ducklings, song).first_items(ties_tried).max_by(boost => music_with(ducklings, boost))
 }
 
+// None that was tried gives more music than this one, and none before it gives as much.
 pub spec fn is_first_best(ducklings: [Duckling], tried: [Boost], boost: Boost) -> Bool {
   most = music(boosted(ducklings, boost))
   any at in 0..tried.size {

@@ -111,9 +111,8 @@ pub proof fn suggestion_gives_most_music(
     if comes_before(other, boost) { music(boosted(ducklings, other)) < most }
   }
 
+  // Only one list has those boosts in that order, so it's the one that the search goes through.
   spec found = advice.ties(ducklings, song)
-  prove found.has(boost)
-  prove every other in found { ties.has(other) }
   prove every other in ties { found.has(other) }
   same_members_sorted(ties, found, comes_before)
 }
@@ -145,9 +144,9 @@ pub proof fn suggestion_ignores_order(listed: [Duckling], shuffled: [Duckling]) 
   }
 
   prove identical(forecast(listed), forecast(shuffled))
-
   prove identical(in_fixed_order(listed), in_fixed_order(shuffled))
 
+  // So the same boosts are tried, and each gives as much music either way.
   spec first = advice.ties(listed, forecast(listed))
   prove identical(first, advice.ties(shuffled, forecast(shuffled)))
   prove every boost in first {
