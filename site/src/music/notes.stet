@@ -1,5 +1,5 @@
 // Turns the swimmers' parts into notes.
-import ../rules/duckling { Duckling }
+import ../rules/duckling { BarOrStart, Duckling }
 import ./mood { Mood }
 import ./part { Row, Step }
 import ./voice { Drum, Voice }
@@ -7,8 +7,22 @@ import ./voice { Drum, Voice }
 // A plop is a duckling landing. `pitch` is a MIDI note number, and `steps` is how long it's held.
 pub type Note = plop | hit(Drum) | tone(voice: Voice, pitch: Int, steps: Int)
 
+// A plop is nobody's.
+pub fn Note.voice(self) -> Voice? {
+  match self {
+    :plop => none
+    :hit(_) => :drums
+    :tone(voice, ..) => voice
+  }
+}
+
 // What a duckling sings on one step of a bar in which it swims.
-pub fn of(duckling: Duckling, mood: Mood, bar: Int, step: Step) -> List<Note> {
+pub fn of(duckling: Duckling, mood: Mood, bar: BarOrStart, step: Step) -> List<Note> {
+  // It sings on every step that has a mark, on no other, and only in its own voice.
+  claim result.is_empty() == (duckling.part[step] == '.')
+  claim every note in result { note.voice() == duckling.voice }
+  claim never panics
+
   row = part.row_at(duckling.part, step) else return []
   voice = duckling.voice
   if voice == :drums { return [:hit(Drum.all[row - 1])] }

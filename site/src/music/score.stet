@@ -16,6 +16,8 @@ pub const opening: Position = steps - 4
 pub fn step_seconds(tempo: Int) -> F64 { 15.0 / F64(tempo) }
 
 pub fn notes_at(brood: Brood, song: Song, position: Position) -> List<Note> {
+  claim never panics
+
   (bar, step) = (position / steps, position % steps)
   scene = song.scenes[bar]
   swimmers = brood.ducklings.filter(duckling => scene.is_swimming(duckling.name))

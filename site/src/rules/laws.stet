@@ -3,7 +3,7 @@ import ./duckling { Bar, Duckling, Name, find, have_own_names, last_bar }
 import ./scene { Place }
 import ./song { scene_at }
 
-spec fn place_at(ducklings: [Duckling], name: Name, bar: Int) -> Place {
+pub spec fn place_at(ducklings: [Duckling], name: Name, bar: Int) -> Place {
   scene_at(ducklings, bar).place_of(name)
 }
 

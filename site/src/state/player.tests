@@ -1,5 +1,7 @@
-import test_tabs { BrowserTab, css, open_tab, wait }
-import ../helpers { QuietSpeaker, bars_across, now_shown }
+import test_tabs { BrowserTab, css, open_tab, role, wait }
+import ../helpers { QuietSpeaker, bars_across, drawn_lane, now_shown, open_brood }
+import ../rules/presets { Preset }
+import ../rules/song { forecast }
 
 with test_tabs, Speaker = QuietSpeaker {}
 
@@ -39,6 +41,43 @@ test "only the swimmers sing, each step once and evenly" {
   for at in 1..sung.size {
     expect (sung[at].due - sung[at - 1].due).is_near(15.0 / 112.0, 0.0001)
   }
+}
+
+test "every step is cued in turn, and the voices in each bar are those of the lanes' swimmers" {
+  set_time_limit(120s)
+  preset = each(Preset.all)
+  brood = preset.brood()
+  tab = open_tab("/")
+  open_brood(tab, preset.label)
+  tab.set_frame_rate(1)
+  tab.click("Play")
+
+  // The beat before bar 1, and then 26 bars, which is the whole of First light.
+  wait(1m * (1 + 26 * 4) / brood.tempo + 100ms)
+  sung = Speaker.sing.calls.map(call => call.args.notes)
+  song = forecast(brood.ducklings)
+  for at, notes in sung { expect notes == score.notes_at(brood, song, opening + at) }
+
+  // In these broods, no two ducklings have the same voice.
+  bars = sung[4..4 + 26 * 16].chunks(16).map(bar => bar.flat_map(notes => notes))
+  for duckling in brood.ducklings {
+    lane = drawn_lane(tab, duckling.name.name)
+    for at, notes in bars {
+      expect notes.any(note => note.voice() == duckling.voice) == (lane[at] is 'J' | 's')
+    }
+  }
+}
+
+test "while the song plays, editing a duckling that's at home doesn't make it sing" {
+  tab = start_playing()
+  wait(1s)
+  tab.click(role(:tab, "Moss"))
+  tab.click("G5, step 2")
+  tab.click("Make up a part")
+  tab.type("Sings", "Quack")
+  wait(1s)
+  heard = Speaker.sing.calls.flat_map(call => call.args.notes)
+  expect heard.size == 6 and heard.all(note => note is :plop | :tone(:marimba, ..))
 }
 
 test "a pause hushes the sound and keeps the place" {
