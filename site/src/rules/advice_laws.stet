@@ -137,13 +137,7 @@ pub proof fn suggestion_ignores_order(listed: [Duckling], shuffled: [Duckling]) 
   require have_own_names(listed) and is_permutation(listed, shuffled)
   claim suggest(listed, forecast(listed)) == suggest(shuffled, forecast(shuffled))
 
-  prove every bar in 0..=last_bar {
-    identical(forecast(listed).scenes[bar], forecast(shuffled).scenes[bar])
-  } by {
-    laws.order_never_matters(listed, shuffled, bar)
-  }
-
-  prove identical(forecast(listed), forecast(shuffled))
+  laws.forecast_ignores_order(listed, shuffled)
   prove identical(in_fixed_order(listed), in_fixed_order(shuffled))
 
   // So the same boosts are tried, and each gives as much music either way.

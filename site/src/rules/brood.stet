@@ -72,10 +72,42 @@ pub fn Brood.remove(edit self, name: Name) {
 
 // Lists a duckling just before another, or else last.
 pub fn Brood.move(edit self, name: Name, before: Name?) {
+  // Only the order changes, and the others keep theirs.
+  claim is_permutation(@ducklings, old @ducklings)
+  claim identical(self, Brood { ..old self, ducklings: @ducklings })
+  claim identical(without(@ducklings, name), without(old @ducklings, name))
+
+  // It lands where it was dropped.
+  claim every at, duckling in @ducklings {
+    if duckling.name == name {
+      if before is some(next) and next != name and has_name(old @ducklings, next) {
+        at + 1 < @ducklings.size and @ducklings[at + 1].name == next
+      } else {
+        at == @ducklings.size - 1
+      }
+    }
+  }
+
+  from = @ducklings.find_where(duckling => duckling.name == name) else return
   var ducklings = copy @ducklings
-  moved = ducklings.remove(ducklings.find_where(duckling => duckling.name == name) else return)
-  ducklings.insert(ducklings.find_where(other => other.name == before) else ducklings.size, moved)
-  self = Brood(ducklings, @mood, @tempo)
+  moved = ducklings.remove(from)
+  to = ducklings.find_where(other => other.name == before) else ducklings.size
+  spec others = ducklings
+  ducklings.insert(to, moved)
+  proof leaves_the_others(@ducklings, from, others)
+  proof leaves_the_others(ducklings, to, others)
+  @ducklings = ducklings
+}
+
+spec fn without(ducklings: [Duckling], name: Name) -> [Duckling] {
+  ducklings.filter(duckling => duckling.name != name)
+}
+
+proof fn leaves_the_others(all: [Duckling], at: Size, others: [Duckling]) {
+  require at < all.size and identical(others, all[..at] + all[at + 1..])
+  claim identical(without(all, all[at].name), without(others, all[at].name))
+
+  prove identical(all, all[..at] + [all[at]] + all[at + 1..])
 }
 
 pub fn Brood.boost(edit self, boost: Boost) {

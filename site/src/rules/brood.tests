@@ -38,6 +38,13 @@ test "a duckling can be listed anywhere" {
   expect brood.names() == [:fen, :otis, :pip]
 }
 
+test "a move leaves every rule as it was, even one that lists Otis before Pip" {
+  text = json.encode(trio()).replace(`["pip","otis"]`, `["otis","pip"]`)
+  var brood = json.try_decode<Brood>(text) else panic("a link may list them in any order")
+  brood.move(:otis, :pip)
+  expect brood.get(:fen) == Duckling { name: :fen, watches: [:otis, :pip], needs: 2 }
+}
+
 test "a brood is read back as it was written, and one that breaks a rule isn't read" {
   var brood = trio()
   brood.boost(Boost { name: :fen, bar: 9, courage: 2 })

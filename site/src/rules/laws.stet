@@ -1,7 +1,7 @@
 // What's true of every song. Nothing here runs: `stet prove` checks it for all broods.
 import ./duckling { Bar, Duckling, Name, find, have_own_names, last_bar }
 import ./scene { Place }
-import ./song { scene_at }
+import ./song { forecast, scene_at }
 
 pub spec fn place_at(ducklings: [Duckling], name: Name, bar: Int) -> Place {
   scene_at(ducklings, bar).place_of(name)
@@ -22,6 +22,17 @@ pub proof fn order_never_matters(listed: [Duckling], shuffled: [Duckling], bar: 
     prove every name: Name { place_at(listed, name, bar) == place_at(shuffled, name, bar) } by {
       finds_the_same(listed, shuffled, name)
     }
+  }
+}
+
+pub proof fn forecast_ignores_order(listed: [Duckling], shuffled: [Duckling]) {
+  require have_own_names(listed) and is_permutation(listed, shuffled)
+  claim identical(forecast(listed), forecast(shuffled))
+
+  prove every bar in 0..=last_bar {
+    identical(forecast(listed).scenes[bar], forecast(shuffled).scenes[bar])
+  } by {
+    order_never_matters(listed, shuffled, bar)
   }
 }
 

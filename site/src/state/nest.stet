@@ -54,6 +54,12 @@ pub fn change_selected(make_change: fn(edit Duckling)) {
   change(brood => brood.put(duckling))
 }
 
+pub fn move_lane(name: Name, before: Name?) {
+  // One that's selected only for being first would lose that when another took its place.
+  select(@selected.name)
+  change(brood => brood.move(name, before))
+}
+
 pub fn new_rng() -> random.Rng { random.new(Random.below(1 << 40)) }
 
 pub fn hatch() {

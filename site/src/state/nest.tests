@@ -1,4 +1,5 @@
-import test_tabs { css, open_blank_tab, open_tab, role }
+import json
+import test_tabs { BrowserTab, css, open_blank_tab, open_tab, role }
 import ../helpers { drawn_lane, now_shown, open_brood, verdict_shown }
 
 with test_tabs
@@ -82,4 +83,34 @@ test "moving a lane changes nobody's jumps" {
   for key in ["space", "down", "down", "space"] { tab.press(key) }
   expect tab.texts(css(".lane-name"))[..4] == ["Otis", "Mabel", "Pip", "Juno"]
   expect Name.all.map(name => drawn_lane(tab, name.name)) == before
+}
+
+test "a lane that's dragged lands where it's dropped, and nothing else in the brood changes" {
+  set_time_limit(120s)
+  tab = open_tab("/")
+  tab.drag("Move Juno", "Move Pip")
+  names: List<Name> = [:juno, :pip, :otis, :mabel, :fen, :biscuit, :wren, :moss]
+  expect tab.texts(css(".lane-name")) == names.map(name => copy name.label)
+
+  before = Preset.first_light.brood()
+  after = saved_brood(tab)
+  expect after.names() == names and (after.mood, after.tempo) == (before.mood, before.tempo)
+  expect names.all(name => after.get(name) == before.get(name))
+  tab.click("Undo")
+  expect saved_brood(tab) == before
+}
+
+fn saved_brood(tab: BrowserTab) -> Brood {
+  json.try_decode<Brood>(tab.stored(:local, "brood") else "") else panic("no brood is saved")
+}
+
+test "moving the first lane doesn't select another duckling, after the chosen one has gone" {
+  set_time_limit(120s)
+  tab = open_tab("/")
+  tab.click("Let Pip go")
+  expect tab.texts(css(".lane-name.selected")) == ["Otis"]
+  tab.focus("Move Otis")
+  for key in ["space", "down", "space"] { tab.press(key) }
+  expect tab.texts(css(".lane-name"))[..2] == ["Mabel", "Otis"]
+  expect tab.texts(css(".lane-name.selected")) == ["Otis"]
 }

@@ -18,7 +18,7 @@ pub view Timeline() {
       id={duckling => duckling.name}
       name={duckling => duckling.name.label}
       label="Lanes"
-      on.move={nest.change(brood => brood.move(value.id, value.before))}
+      on.move={nest.move_lane(value.id, value.before)}
     >
       view row(duckling) {
         <span
