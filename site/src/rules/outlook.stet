@@ -24,9 +24,29 @@ pub fn of(ducklings: [Duckling], song: Song) -> Outlook {
   pattern_of(song)
 }
 
+pub spec fn comes_round(song: Song, from: Int, period: Int) -> Bool {
+  every bar in from..=last_bar - period { song.scenes[bar] == song.scenes[bar + period] }
+}
+
+// The same bars come round from `from` to the end of the day, and are heard three times in full.
+pub spec fn is_pattern(song: Song, from: Bar, period: Bar) -> Bool {
+  last_bar - from + 1 >= 3 * period and comes_round(song, from, period)
+}
+
 // The outlook of a song that doesn't stall.
 pub fn pattern_of(song: Song) -> Outlook {
   claim result is not :stalls(..)
+  claim if result is :repeats(from, period) { is_pattern(song, from, period) }
+
+  // No pattern is missed, none is shorter, and none that's as short begins earlier.
+  claim every length: Bar {
+    every start: Bar {
+      if is_pattern(song, start, length) {
+        result is :repeats(from, period)
+          and (period < length or (period == length and from <= start))
+      }
+    }
+  }
 
   for period in 1..=last_bar / 3 {
     from = repeats_from(song, period)
@@ -45,6 +65,9 @@ pub fn has_stalled(ducklings: [Duckling], song: Song) -> Bool {
 
 // The first bar from which each scene comes round again after `period` bars.
 fn repeats_from(song: Song, period: Bar) -> Bar {
+  claim comes_round(song, result, period)
+  claim every start in 1..result { not comes_round(song, start, period) }
+
   for bar in reverse 1..=last_bar - period {
     if song.scenes[bar] != song.scenes[bar + period] { return bar + 1 }
   }

@@ -1,3 +1,5 @@
+import random
+import ./hatchery { wild_brood }
 import ./song { forecast }
 
 fn outlook_of(ducklings: [Duckling]) -> Outlook { of(ducklings, forecast(ducklings)) }
@@ -41,6 +43,44 @@ test "a pattern too long to hear three times in a day isn't called a repeat" {
     Duckling { name: :fen, swim_bars: 8, rest_bars: 7 },
   ]
   expect outlook_of(brood) == :wanders
+}
+
+// Pip goes round every 10 bars. Fen jumps once, and is back to waiting two bars later.
+fn with_fen_boosted_in(bar: Bar) -> List<Duckling> {
+  var fen = Duckling { name: :fen, watches: [:pip, :otis], needs: 2, swim_bars: 1, rest_bars: 1 }
+  fen.boosts[bar] = 2
+  [Duckling { name: :pip, swim_bars: 2, rest_bars: 8 }, fen]
+}
+
+test "a pattern counts if its third time ends with the day, but not if that's a bar short" {
+  expect outlook_of(with_fen_boosted_in(449)) == :repeats(from: 451, period: 10)
+  expect outlook_of(with_fen_boosted_in(450)) == :wanders
+}
+
+// Once the boosts are over, a scene decides all that follows it. So this model waits for one to
+// come up a second time, where the code tries each period in turn.
+fn model_pattern(song: Song, last_boost: Int) -> Outlook {
+  for again in last_boost + 1..=480 {
+    var from = last_boost + (song.scenes[last_boost..again].find(song.scenes[again]) else continue)
+    period = again - from
+    while from > 1 and song.scenes[from - 1] == song.scenes[from - 1 + period] { from -= 1 }
+    return if (481 - from) / period >= 3 { :repeats(Bar(from), Bar(period)) } else { :wanders }
+  }
+
+  :wanders
+}
+
+test "the pattern agrees with a plain model" (seed: Int) {
+  var rng = random.new(seed)
+  var brood = wild_brood(edit rng)
+
+  // A wild brood's only boost is in bar 1. With a duckling that needs nobody, it can't stall.
+  for _ in 0..=rng.below(2) {
+    fearless = brood.ducklings[rng.below(brood.ducklings.size)]
+    brood.put(Duckling { ..fearless, needs: 0 })
+  }
+
+  expect outlook_of(brood.ducklings) == model_pattern(forecast(brood.ducklings), 1)
 }
 
 test "a duckling that has jumped once, and never will again, is stuck" {
