@@ -24,7 +24,7 @@ pub fn of(ducklings: [Duckling], song: Song) -> Outlook {
   pattern_of(song)
 }
 
-pub spec fn comes_round(song: Song, from: Int, period: Int) -> Bool {
+pub spec fn comes_round(song: Song, from: Bar, period: Bar) -> Bool {
   every bar in from..=last_bar - period { song.scenes[bar] == song.scenes[bar + period] }
 }
 

@@ -83,6 +83,18 @@ test "the pattern agrees with a plain model" (seed: Int) {
   expect outlook_of(brood.ducklings) == model_pattern(forecast(brood.ducklings), 1)
 }
 
+test "with no pattern, only a duckling that never jumps at all is left waiting" {
+  var wren = Duckling { name: :wren, watches: [:otis], needs: 1 }
+  wren.boosts[1] = 1
+  brood = [
+    Duckling { name: :pip, swim_bars: 8, rest_bars: 5 },
+    Duckling { name: :fen, swim_bars: 8, rest_bars: 7 },
+    wren,
+    Duckling { name: :moss, watches: [:otis], needs: 1 },
+  ]
+  expect outlook_of(brood) == :wanders and stuck_names(brood) == ["Moss"]
+}
+
 test "a duckling that has jumped once, and never will again, is stuck" {
   var fen = Duckling { name: :fen, watches: [:pip, :otis], needs: 2 }
   fen.boosts[20] = 2

@@ -1,0 +1,142 @@
+// What's true of every outlook, and of those it leaves waiting. Nothing here runs.
+import ./duckling { Bar, Duckling, Name, find, have_own_names, last_bar, longest_stay }
+import ./laws { place_at }
+import ./outlook { Outlook }
+import ./song { Song }
+
+// From that bar to the end of the day, the duckling neither swims nor rests.
+pub spec fn waits_from(ducklings: [Duckling], name: Name, from: Int) -> Bool {
+  every bar in from..=last_bar { place_at(ducklings, name, bar) == :waiting }
+}
+
+// The bar in which a song's pattern begins, or bar 1 if it has none.
+pub spec fn pattern_start(fate: Outlook) -> Int {
+  if fate is :repeats(from, _) { from } else { 1 }
+}
+
+// A song stalls exactly when everyone needs somebody, and the pond stays empty from some bar on.
+pub proof fn stalls_when_silent(ducklings: [Duckling], song: Song) {
+  require song.is_sung_by(ducklings)
+
+  spec fate = outlook.of(ducklings, song)
+  claim (fate is :stalls(..))
+    == (is_empty_in(ducklings, last_bar) and every duckling in ducklings { duckling.needs > 0 })
+
+  // The bar that the page names is the last with a swimmer.
+  claim if fate is :stalls(_, last_sound) {
+    (last_sound == 0 or not is_empty_in(ducklings, last_sound))
+      and every bar in last_sound + 1..=last_bar { is_empty_in(ducklings, bar) }
+  }
+}
+
+spec fn is_empty_in(ducklings: [Duckling], bar: Int) -> Bool {
+  every name: Name { place_at(ducklings, name, bar) is not :swimming(_) }
+}
+
+// In a song that doesn't stall, a duckling is said to be left waiting exactly when it does wait, in
+// every bar of the pattern, or all day if there's none.
+pub proof fn stuck_ones_wait(ducklings: [Duckling], song: Song, duckling: Duckling) {
+  require song.is_sung_by(ducklings) and ducklings.has(duckling)
+  require not outlook.has_stalled(ducklings, song)
+
+  spec fate = outlook.of(ducklings, song)
+  claim fate.stuck(ducklings, song).has(duckling)
+    == waits_from(ducklings, duckling.name, pattern_start(fate))
+
+  spec name = duckling.name
+  spec from = fate.settles_in()
+  if not song.has_jump_from(from, name) {
+    // Without a jump it only gets staler, so if it's ever where it was, that's waiting.
+    if fate is :repeats(_, period) {
+      grows_stale(ducklings, name, from, from + period)
+      prove song.scenes[from] == song.scenes[from + period]
+    }
+
+    prove place_at(ducklings, name, from) == :waiting
+    prove waits_from(ducklings, name, from) by {
+      prove every bar in from..=last_bar { place_at(ducklings, name, bar) == :waiting } by {
+        grows_stale(ducklings, name, from, bar)
+      }
+    }
+  }
+}
+
+const stalest = 2 * longest_stay + 1
+
+// How far a duckling has come since its last jump.
+spec fn staleness(ducklings: [Duckling], name: Name, bar: Int) -> Int {
+  match place_at(ducklings, name, bar) {
+    :swimming(bars) => bars
+    :resting(bars) => longest_stay + bars
+    :waiting => stalest
+  }
+}
+
+proof fn grows_stale(ducklings: [Duckling], name: Name, from: Size, to: Size) {
+  require from <= to <= last_bar
+  require every bar in from + 1..=to { place_at(ducklings, name, bar) != :swimming(1) }
+  claim staleness(ducklings, name, to) >= min(staleness(ducklings, name, from) + to - from, stalest)
+
+  if to > from { grows_stale(ducklings, name, from, to - 1) }
+}
+
+// Anyone who isn't left waiting jumps in every round of the pattern.
+pub proof fn the_others_keep_jumping(
+  ducklings: [Duckling],
+  song: Song,
+  duckling: Duckling,
+  start: Bar,
+) {
+  spec fate = outlook.of(ducklings, song)
+
+  require ducklings.has(duckling) and not fate.stuck(ducklings, song).has(duckling)
+
+  claim if fate is :repeats(from, period) and from <= start and start + period - 1 <= last_bar {
+    jumps_within(song, duckling.name, start, period)
+  }
+
+  if fate is :repeats(from, period) and from <= start and start + period - 1 <= last_bar {
+    prove every bar in from..=last_bar {
+      if song.scenes[bar].has_jumped(duckling.name) {
+        jumps_within(song, duckling.name, start, period)
+      }
+    } by {
+      jump_comes_round(song, duckling.name, from, period, start, bar)
+    }
+  }
+}
+
+spec fn jumps_within(song: Song, name: Name, start: Int, bars: Int) -> Bool {
+  any bar in start..start + bars { song.scenes[bar].has_jumped(name) }
+}
+
+proof fn jump_comes_round(song: Song, name: Name, from: Bar, period: Bar, start: Bar, jump: Bar) {
+  require outlook.comes_round(song, from, period) and song.scenes[jump].has_jumped(name)
+  require from <= jump and from <= start and start + period - 1 <= last_bar
+  claim jumps_within(song, name, start, period)
+  decreases max(0, max(start - jump, jump - (start + period - 1)))
+
+  if jump < start {
+    jump_comes_round(song, name, from, period, start, jump + period)
+  } else if jump >= start + period {
+    jump_comes_round(song, name, from, period, start, jump - period)
+  }
+}
+
+// If the page says that the music goes on, somebody isn't left waiting.
+pub proof fn somebody_carries_on(ducklings: [Duckling], song: Song) {
+  require have_own_names(ducklings) and song.is_sung_by(ducklings)
+  require not outlook.has_stalled(ducklings, song)
+
+  spec stuck = outlook.of(ducklings, song).stuck(ducklings, song)
+  claim any duckling in ducklings { not stuck.has(duckling) }
+
+  prove every duckling in ducklings {
+    if stuck.has(duckling) {
+      place_at(ducklings, duckling.name, last_bar) == :waiting and duckling.needs > 0
+    }
+  } by {
+    stuck_ones_wait(ducklings, song, duckling)
+    prove identical(find(ducklings, duckling.name), some(duckling))
+  }
+}
