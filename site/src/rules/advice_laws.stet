@@ -5,6 +5,7 @@ import ./duckling {
 }
 import ./laws
 import ./outlook
+import ./outlook_laws { pattern_start, waits_from }
 import ./scene { Scene }
 import ./song { Song, forecast, music, scene_at, swimmers_at }
 
@@ -81,6 +82,87 @@ pub proof fn suggestion_is_smallest(ducklings: [Duckling], song: Song, other: Bo
 pub proof fn suggestion_spoils_nothing(ducklings: [Duckling], song: Song, boost: Boost) {
   require outlook.has_stalled(ducklings, song) and suggest(ducklings, song) == boost
   claim every bar in boost.bar..=last_bar { not song.scenes[bar].has_jump() }
+}
+
+// After a stall, a boost has to come later than every jump. In any other song it has to be for a
+// duckling that's left waiting, and no earlier than the pattern.
+spec fn is_wanted(ducklings: [Duckling], song: Song, boost: Boost) -> Bool {
+  if outlook.has_stalled(ducklings, song) { return boost.bar > song.last_bar_with_jump() }
+  from = pattern_start(outlook.of(ducklings, song))
+  boost.bar >= from and waits_from(ducklings, boost.name, from)
+}
+
+// The search looks at the boosts that are wanted and work, and of those only the ones with no
+// courage to spare.
+proof fn chances_are_wanted(ducklings: [Duckling], song: Song, boost: Boost) {
+  require have_own_names(ducklings) and song.is_sung_by(ducklings)
+
+  spec fate = outlook.of(ducklings, song)
+  spec stuck = fate.stuck(ducklings, song)
+  spec is_useful = is_wanted(ducklings, song, boost) and causes_a_jump(ducklings, boost)
+  claim if is_chance(song, stuck, fate.settles_in(), boost) { is_useful }
+  claim if is_useful {
+    boost.bar >= fate.settles_in() and any duckling in stuck {
+      duckling.name == boost.name
+        and just_enough(song, duckling, boost.bar) is some(least)
+        and least.courage <= boost.courage
+    }
+  }
+
+  finds_the_boosted(ducklings, boost, boost.name)
+  if find(ducklings, boost.name) is some(duckling) {
+    works_when_enough(ducklings, song, duckling, boost)
+    if not outlook.has_stalled(ducklings, song) {
+      outlook_laws.stuck_ones_wait(ducklings, song, duckling)
+    }
+
+    prove is_wanted(ducklings, song, boost)
+      == (stuck.has(duckling) and boost.bar >= fate.settles_in())
+    prove every other in stuck {
+      if other.name == boost.name { identical(other, duckling) }
+    }
+  }
+}
+
+// Whether or not the song stalls, the suggestion is wanted, and no smaller boost that's wanted
+// would make its duckling jump.
+pub proof fn suggestion_is_smallest_wanted(ducklings: [Duckling], song: Song, other: Boost) {
+  require have_own_names(ducklings) and song.is_sung_by(ducklings)
+  claim if suggest(ducklings, song) is some(boost) { is_wanted(ducklings, song, boost) }
+  claim if is_wanted(ducklings, song, other) and causes_a_jump(ducklings, other) {
+    suggest(ducklings, song) is some(boost) and boost.courage <= other.courage
+  }
+
+  chances_are_wanted(ducklings, song, other)
+  if suggest(ducklings, song) is some(boost) { chances_are_wanted(ducklings, song, boost) }
+}
+
+// If the music goes on and leaves anybody waiting, there's a suggestion.
+pub proof fn waiting_gets_a_suggestion(ducklings: [Duckling], song: Song, name: Name) {
+  require song.is_sung_by(ducklings) and not outlook.has_stalled(ducklings, song)
+  require find(ducklings, name) is not none
+  require waits_from(ducklings, name, pattern_start(outlook.of(ducklings, song)))
+  claim suggest(ducklings, song) is not none
+
+  if find(ducklings, name) is some(duckling) {
+    outlook_laws.stuck_ones_wait(ducklings, song, duckling)
+    prove song.scenes[last_bar - 1].place_of(name) == :waiting
+    prove song.scenes[last_bar].place_of(name) == :waiting
+    prove just_enough(song, duckling, last_bar) is not none
+  }
+}
+
+// The boosts that tie with the suggestion, as `are_the_ties` picks them, are all those of its size
+// that are wanted and work.
+pub proof fn ties_are_wanted(ducklings: [Duckling], song: Song, boost: Boost, other: Boost) {
+  require have_own_names(ducklings) and song.is_sung_by(ducklings)
+  require suggest(ducklings, song) == boost and other.courage == boost.courage
+
+  spec fate = outlook.of(ducklings, song)
+  claim is_chance(song, fate.stuck(ducklings, song), fate.settles_in(), other)
+    == (is_wanted(ducklings, song, other) and causes_a_jump(ducklings, other))
+
+  chances_are_wanted(ducklings, song, other)
 }
 
 // `ties` has every boost of this size that may be suggested, by bar and then by name.
