@@ -30,18 +30,50 @@ fn has_name(ducklings: [Duckling], name: Name) -> Bool {
 // Each rule is trimmed to suit the ducklings that are there.
 pub fn Brood.new(ducklings: [Duckling], mood: Mood, tempo: Tempo) -> Brood {
   proved require not ducklings.is_empty() and have_own_names(ducklings)
+  claim result.mood == mood and result.tempo == tempo and result.ducklings.size == ducklings.size
+  claim every at, duckling in ducklings {
+    is_trimmed_from(result.ducklings[at], duckling, ducklings)
+  }
 
   Brood { ducklings: ducklings.map(duckling => trimmed(duckling, ducklings)), mood, tempo }
 }
 
+// It loses only itself and strangers from those it watches, and needs as many as it still can.
+spec fn is_trimmed_from(after: Duckling, before: Duckling, ducklings: [Duckling]) -> Bool {
+  identical(after, Duckling { ..before, watches: after.watches, needs: after.needs })
+    and after.needs == min(before.needs, after.watches.size)
+    and every name: Name {
+      after.watches.has(name)
+        == (before.watches.has(name) and name != before.name and has_name(ducklings, name))
+    }
+}
+
 fn trimmed(duckling: Duckling, ducklings: [Duckling]) -> Duckling {
-  claim result.name == duckling.name and can_be_dared(result, ducklings)
+  claim can_be_dared(result, ducklings)
+  claim is_trimmed_from(result, duckling, ducklings)
+  claim if can_be_dared(duckling, ducklings) { result.needs == duckling.needs }
 
   watches = Name.all.filter(name => {
     name != duckling.name and duckling.watches.has(name) and has_name(ducklings, name)
   })
 
+  prove if can_be_dared(duckling, ducklings) { duckling.watches.size <= watches.size } by {
+    no_longer_than(duckling.watches, watches)
+  }
+
   Duckling { ..duckling, watches, needs: min(duckling.needs, watches.size) }
+}
+
+proof fn no_longer_than(names: [Name], others: [Name]) {
+  require every name in names {
+    others.has(name) and names.count(other => other == name) <= 1
+  }
+
+  claim names.size <= others.size
+
+  prove names.all_distinct(name => name)
+
+  pigeonhole(names, name => name, others)
 }
 
 pub fn Brood.names(self) -> List<Name> { @ducklings.map(duckling => duckling.name) }
@@ -54,6 +86,16 @@ pub fn Brood.free_name(self) -> Name? {
 
 // Replaces the duckling of the same name, or else adds this one.
 pub fn Brood.put(edit self, duckling: Duckling) {
+  claim @mood == old @mood and @tempo == old @tempo
+  claim @ducklings.size
+    == old @ducklings.size + if has_name(old @ducklings, duckling.name) { 0 } else { 1 }
+  claim any placed in @ducklings { is_trimmed_from(placed, duckling, @ducklings) }
+
+  // Everyone keeps their lane, and the others keep their rules and parts.
+  claim every at, was in old @ducklings {
+    @ducklings[at].name == was.name and (was.name == duckling.name or is_alike(@ducklings[at], was))
+  }
+
   var ducklings = @ducklings
   if ducklings.find_where(other => other.name == duckling.name) is some(at) {
     ducklings[at] = duckling
@@ -61,11 +103,28 @@ pub fn Brood.put(edit self, duckling: Duckling) {
     ducklings.push(duckling)
   }
 
+  prove every was in @ducklings { can_be_dared(was, ducklings) }
   self = Brood(ducklings, @mood, @tempo)
+}
+
+// They differ at most in the order in which they list those they watch.
+spec fn is_alike(one: Duckling, other: Duckling) -> Bool {
+  identical(one, Duckling { ..other, watches: one.watches })
+    and every name: Name { one.watches.has(name) == other.watches.has(name) }
 }
 
 // The last duckling stays.
 pub fn Brood.remove(edit self, name: Name) {
+  // The others stay in their lanes, and only stop counting on the one that has gone.
+  spec staying = without(old @ducklings, name)
+  claim @mood == old @mood and @tempo == old @tempo
+  claim if staying.is_empty() {
+    identical(self, old self)
+  } else {
+    @ducklings.size == staying.size
+      and every at, duckling in staying { is_trimmed_from(@ducklings[at], duckling, staying) }
+  }
+
   others = @ducklings.filter(duckling => duckling.name != name)
   if not others.is_empty() { self = Brood(others, @mood, @tempo) }
 }

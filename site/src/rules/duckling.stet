@@ -71,6 +71,16 @@ pub fn boosted(ducklings: [Duckling], boost: Boost) -> List<Duckling> {
 }
 
 pub fn Duckling.after(self, boost: Boost) -> Duckling {
+  // A boost changes nobody's rule or part, and adds courage for one duckling in one bar.
+  claim identical(result, Duckling { ..self, boosts: result.boosts })
+  claim every bar: Bar {
+    if boost.name == @name and bar == boost.bar {
+      result.boosts.get(bar) == min((@boosts.get(bar) else 0) + boost.courage, largest_crowd)
+    } else {
+      result.boosts.get(bar) == @boosts.get(bar)
+    }
+  }
+
   var boosts = @boosts
   if boost.name == @name {
     boosts[boost.bar] = min(@boost_in(boost.bar) + boost.courage, largest_crowd)
