@@ -1,5 +1,6 @@
 import widgets/toasts
 import widgets/tooltips
+import ./sound/metronome { BrowserMetronome, Metronome }
 import ./sound/speaker { BrowserSpeaker, Speaker }
 import ./views/editor { Editor }
 import ./views/help
@@ -11,6 +12,7 @@ import ./views/toolbar { Toolbar }
 import ./views/transport { Transport }
 import ./views/verdict { Verdict }
 
+with Metronome = BrowserMetronome {}
 with Speaker = BrowserSpeaker {}
 
 view Page() {

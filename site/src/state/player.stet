@@ -5,6 +5,7 @@ import ../music/score { Position, last_position, opening }
 import ../rules/advice
 import ../rules/brood { Brood }
 import ../rules/duckling { Bar, Duckling, last_bar }
+import ../sound/metronome { Metronome }
 import ../sound/speaker { Speaker, now }
 import ./nest
 
@@ -74,7 +75,7 @@ task perform {
   run while @is_playing
   restart on @seeks
 
-  var next = @position, due = now() + head_start
+  var next = @position, due = Metronome.now() + head_start
   var prepared = next
   loop {
     // Sounds are made a bar before they're needed.
@@ -84,7 +85,7 @@ task perform {
     }
 
     Speaker.sing(score.notes_at(nest.brood, nest.song, next), @step_seconds, due)
-    await sleep(Duration.from_float_seconds(max(0.0, due - now())) else 0s)
+    _ = await Metronome.wait_until(due)
     @position = next
     @stepped_at = due
     @glide = 0.0
@@ -92,7 +93,7 @@ task perform {
     next += 1
 
     // If the page was held up, it goes on from here, and doesn't rush through what it missed.
-    due = max(due + @step_seconds, now())
+    due = max(due + @step_seconds, Metronome.now())
   }
 
   @is_playing = false

@@ -1,5 +1,7 @@
 import test_tabs { BrowserTab, css, open_tab, role, wait }
 import ../helpers { QuietSpeaker, bars_across, drawn_lane, now_shown, open_brood }
+import ../rules/duckling { Boost }
+import ../rules/link
 import ../rules/presets { Preset }
 import ../rules/song { forecast }
 
@@ -132,4 +134,69 @@ test "each note is announced before it's sung" {
   announced = Speaker.prepare.calls.map(call => call.args.notes)
   sung = Speaker.sing.calls.map(call => call.args.notes)
   expect announced.size == sung.size + 15 and announced[..sung.size - 1] == sung[1..]
+}
+
+// Its time passes only in waits, and the page is held up after each by the next of `holds_ms`.
+data LateMetronome { holds_ms: List<u16>, time: F64 = 0.0 }
+
+LateMetronome is Metronome {
+  fn now(self) -> F64 { @time }
+
+  fn wait_until(edit self, time: F64) -> Metronome.wait_until {
+    hold = if @holds_ms.is_empty() { 0 } else { @holds_ms.remove(0) }
+    @time = max(@time, time) + F64(hold) / 1000.0
+    :woke
+  }
+}
+
+// A step lasts 125 ms. Pip sings on every step of bar 1, and the song ends after bar 2.
+fn short_song() -> Brood {
+  var brood = Brood(
+    [
+      Duckling { name: :pip, watches: [:otis], needs: 1, swim_bars: 1, part: "1234567887654321" },
+      Duckling { name: :otis, watches: [:fen], needs: 1 },
+      Duckling { name: :fen, watches: [:otis], needs: 1 },
+    ],
+    :morning,
+    120,
+  )
+
+  brood.boost(Boost { name: :pip, bar: 1, courage: 1 })
+  brood
+}
+
+// Plays the short song through, and gives the time of each step in milliseconds.
+fn play_short_song() -> List<Int> {
+  brood = short_song()
+  tab = open_tab("/#{link.write(brood)}")
+  tab.set_frame_rate(1)
+  tab.click("Play")
+  wait(1s)
+  expect now_shown(tab) == "Bar 2 0 in the pond" and tab.is_visible("Play")
+
+  // However it was held up, no step is left out or sung twice.
+  sung = Speaker.sing.calls.map(call => call.args)
+  song = forecast(brood.ducklings)
+  expect sung.map(step => step.notes)
+    == List.filled_by(36, at => score.notes_at(brood, song, opening + at))
+  sung.map(step => (1000.0 * step.due).round().to_int_clamped())
+}
+
+test "a hold-up that's shorter than a step doesn't move the beat"
+    with Metronome = LateMetronome { holds_ms: [0, 124, 60, 0, 0, 124, 124] } {
+  expect play_short_song() == List.filled_by(36, at => 100 + 125 * at)
+}
+
+test "after a long hold-up, the song goes on at once from where it was, at its tempo"
+    with Metronome = LateMetronome { holds_ms: [0, 0, 0, 0, 0, 60_000] } {
+  times = play_short_song()
+  expect times[..6] == [100, 225, 350, 475, 600, 725]
+  expect times[6..] == List.filled_by(30, at => 60_725 + 125 * at)
+}
+
+test "one hold-up after another never makes the song rush"
+    with Metronome = LateMetronome { holds_ms: [200, 125, 126, 0, 300, 300, 100] } {
+  times = play_short_song()
+  expect times[..7] == [100, 300, 425, 551, 676, 976, 1276]
+  expect times[7..] == List.filled_by(29, at => 1401 + 125 * at)
 }
