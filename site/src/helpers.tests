@@ -1,5 +1,7 @@
+import json
 import test_tabs { BrowserTab, css }
 import ./music/notes { Note }
+import ./rules/brood { Brood }
 import ./sound/speaker { Speaker }
 
 // The numbers in one attribute of each shape that matches, without any percent sign.
@@ -61,4 +63,8 @@ pub fn verdict_shown(tab: BrowserTab) -> Text { tab.texts(css(".verdict p"))[0] 
 pub fn open_brood(tab: BrowserTab, label: Str) {
   tab.click("Broods")
   tab.click(label)
+}
+
+pub fn saved_brood(tab: BrowserTab) -> Brood {
+  json.try_decode<Brood>(tab.stored(:local, "brood") else "") else panic("no brood is saved")
 }

@@ -1,6 +1,5 @@
-import json
-import test_tabs { BrowserTab, css, open_blank_tab, open_tab, role }
-import ../helpers { drawn_lane, now_shown, open_brood, verdict_shown }
+import test_tabs { css, open_blank_tab, open_tab, role }
+import ../helpers { drawn_lane, now_shown, open_brood, saved_brood, verdict_shown }
 
 with test_tabs
 
@@ -98,10 +97,6 @@ test "a lane that's dragged lands where it's dropped, and nothing else in the br
   expect names.all(name => after.get(name) == before.get(name))
   tab.click("Undo")
   expect saved_brood(tab) == before
-}
-
-fn saved_brood(tab: BrowserTab) -> Brood {
-  json.try_decode<Brood>(tab.stored(:local, "brood") else "") else panic("no brood is saved")
 }
 
 test "moving the first lane doesn't select another duckling, after the chosen one has gone" {

@@ -71,19 +71,29 @@ pub fn go_to_bar(bar: Int) {
   @seeks += 1
 }
 
+// Sounds are made a bar before they're cued. A change brings in other notes, so it starts over.
+task prepare_sounds {
+  run while @is_playing
+  restart on @seeks, nest.brood
+
+  var prepared = @position
+  loop {
+    position_seen = @position
+    while prepared < min(position_seen + 1 + steps, last_position) {
+      prepared += 1
+      Speaker.prepare(score.notes_at(nest.brood, nest.song, prepared), @step_seconds)
+    }
+
+    await until @position != position_seen
+  }
+}
+
 task perform {
   run while @is_playing
   restart on @seeks
 
   var next = @position, due = Metronome.now() + head_start
-  var prepared = next
   loop {
-    // Sounds are made a bar before they're needed.
-    while prepared < min(next + steps, last_position) {
-      prepared += 1
-      Speaker.prepare(score.notes_at(nest.brood, nest.song, prepared), @step_seconds)
-    }
-
     Speaker.sing(score.notes_at(nest.brood, nest.song, next), @step_seconds, due)
     _ = await Metronome.wait_until(due)
     @position = next

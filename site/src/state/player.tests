@@ -1,5 +1,6 @@
 import test_tabs { BrowserTab, css, open_tab, role, wait }
-import ../helpers { QuietSpeaker, bars_across, drawn_lane, now_shown, open_brood }
+import ../helpers { QuietSpeaker, bars_across, drawn_lane, now_shown, open_brood, saved_brood }
+import ../music/notes { Note }
 import ../rules/duckling { Boost }
 import ../rules/link
 import ../rules/presets { Preset }
@@ -134,6 +135,63 @@ test "each note is announced before it's sung" {
   announced = Speaker.prepare.calls.map(call => call.args.notes)
   sung = Speaker.sing.calls.map(call => call.args.notes)
   expect announced.size == sung.size + 15 and announced[..sung.size - 1] == sung[1..]
+}
+
+fn expect_even(times: [F64], tempo: F64) {
+  for at in 1..times.size {
+    expect (times[at] - times[at - 1]).is_near(15.0 / tempo, 0.000001)
+  }
+}
+
+test "the beat stays even while rules are changed, and each change is heard from the next cue" {
+  set_time_limit(120s)
+  tab = start_playing()
+  var brood = Preset.first_light.brood()
+  var expected = List<List<Note>>()
+  for at, label in [
+    "Rests 1 bar", "Swims 1 bar", "Undo", "Dusk", "Needs 0 swimmers", "Watches Moss", "Undo",
+  ] {
+    // The changes fall at different points in a step.
+    wait(700ms + 31ms * at)
+    song = forecast(brood.ducklings)
+    while expected.size < Speaker.sing.calls.size {
+      expected.push(score.notes_at(brood, song, opening + expected.size))
+    }
+
+    tab.click(label)
+    brood = saved_brood(tab)
+  }
+
+  sung = Speaker.sing.calls.map(call => call.args)
+  expect sung.size > 40 and sung.map(step => step.notes) == expected
+  expect_even(sung.map(step => step.due), 112.0)
+  expect Speaker.hush.calls.size == 1
+}
+
+test "a new tempo takes over from the step that has been cued, with no step lost" {
+  tab = start_playing()
+  wait(1s)
+  cued = Speaker.sing.calls.size
+  tab.type("Tempo", "70")
+  tab.press("tab")
+  wait(2s)
+  sung = Speaker.sing.calls.map(call => call.args)
+  times = sung.map(step => step.due)
+  expect_even(times[..cued], 112.0)
+  expect_even(times[cued - 1..], 70.0)
+  expect sung.size == cued + 10 and sung[cued..].all(step => step.step_seconds == 15.0 / 70.0)
+  expect sung[14].notes == [:tone(:marimba, 74, 0)]
+}
+
+test "notes that a change brings in are announced before they're sung too" {
+  tab = start_playing()
+  wait(3s)
+  (announcements, cued) = (Speaker.prepare.calls.size, Speaker.sing.calls.size)
+  tab.click("Night")
+  announced = Speaker.prepare.calls[announcements..].flat_map(call => call.args.notes)
+  wait(2s)
+  sung = Speaker.sing.calls[cued..].flat_map(call => call.args.notes)
+  expect sung.size > 10 and sung.all(note => announced.has(note))
 }
 
 // Its time passes only in waits, and the page is held up after each by the next of `holds_ms`.
