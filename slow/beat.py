@@ -1,0 +1,157 @@
+#!/usr/bin/env python3
+"""Plays the built page in Chromium, in real time, and checks when its notes begin.
+
+    stet build && slow/beat.py [SLOWDOWN]
+
+The gate's tests have a simulated clock, so they can't see the page being too slow for the beat. This
+can, but it needs a machine that's otherwise idle. SLOWDOWN makes the page that many times slower.
+"""
+import base64, fcntl, functools, http.server, json, os, pathlib, signal, subprocess, sys, tempfile
+import threading, time
+
+SITE = os.environ.get("SITE") or pathlib.Path(__file__).parent.parent / "site/tmp/site"
+TEMPO = 160
+STEP = 15 / TEMPO
+
+
+def duckling(name, voice, part, **rule):
+    return {"name": name, "voice": voice, "part": part, "swim_bars": 8, "rest_bars": 1, **rule}
+
+
+# The drummers rest in different bars, so every step has a note. Wren is left waiting, so each change
+# also looks for a suggestion. The hum's chords are the slowest notes to make.
+BROOD = {"mood": "morning", "tempo": TEMPO, "ducklings": [
+    duckling("moss", "hum", "3.......5.......", watches=["pip", "wren"], needs=2),
+    duckling("pip", "drums", "1777477717774777"),
+    duckling("otis", "drums", "6666666666666666", swim_bars=7),
+    duckling("mabel", "hum", "1..............."),
+    duckling("juno", "bells", "6..4..5.8...3..."),
+    duckling("fen", "harp", "1468146814681468"),
+    duckling("biscuit", "quack", "2.6...6...4.6..."),
+    duckling("wren", "flute", "6.....5.8...7.5.", watches=["pip", "otis", "moss", "fen"], needs=4),
+]}
+
+# For each note, keeps when it's to begin and when it was cued, on the audio's clock.
+LISTENER = """
+  window.cues = [];
+  const start = AudioBufferSourceNode.prototype.start;
+  AudioBufferSourceNode.prototype.start = function (when) {
+    cues.push([when, this.context.currentTime]);
+    return start.call(this, when);
+  };
+"""
+
+
+class Chromium:
+    def __init__(self, profile):
+        (commands, to_browser), (from_browser, replies) = os.pipe(), os.pipe()
+
+        # Chromium reads commands from descriptor 3, and replies on 4.
+        def connect():
+            ends = [fcntl.fcntl(end, fcntl.F_DUPFD, 10) for end in (commands, replies)]
+            os.dup2(ends[0], 3)
+            os.dup2(ends[1], 4)
+
+        self.process = subprocess.Popen(
+            [os.environ.get("CHROME_PATH", "chromium"), "--headless", "--remote-debugging-pipe",
+             "--window-size=1280,800", f"--user-data-dir={profile}"]
+            + ["--no-sandbox"] * (os.getuid() == 0),
+            preexec_fn=connect, close_fds=False, stderr=subprocess.DEVNULL)
+        self.commands, self.replies = open(to_browser, "wb", 0), open(from_browser, "rb", 0)
+        self.unread, self.session = b"", {}
+        tab = self.call("Target.createTarget", url="about:blank")
+        self.session = self.call("Target.attachToTarget", flatten=True, **tab)
+
+    def call(self, method, **params):
+        command = {"id": 1, "method": method, "params": params, **self.session}
+        self.commands.write(json.dumps(command).encode() + b"\0")
+        while True:
+            while b"\0" not in self.unread:
+                self.unread += self.replies.read(1 << 16)
+            message, self.unread = self.unread.split(b"\0", 1)
+            if "id" in (reply := json.loads(message)):
+                return reply["result"]
+
+    def run(self, code):
+        reply = self.call("Runtime.evaluate", expression=code, userGesture=True, returnByValue=True)
+        assert "exceptionDetails" not in reply, reply
+        return reply["result"].get("value")
+
+    def click(self, selector):
+        self.run(f"document.querySelector({json.dumps(selector)}).click()")
+
+
+def play(browser, address, meanwhile):
+    """Gives the gaps between the steps, and the least time by which a note was cued ahead."""
+    browser.call("Page.navigate", url="about:blank")
+    browser.call("Page.navigate", url=address)
+    time.sleep(2)
+    browser.run("document.querySelector('.confirm .primary')?.click()")
+    browser.click(".play")
+
+    # The audio's clock takes a moment to start.
+    time.sleep(3)
+    browser.run("cues.length = 0")
+    meanwhile(browser)
+    time.sleep(2)
+    cues = browser.run("cues")
+    steps = sorted({when for when, _ in cues})
+    assert len(steps) > 40, "too little was played"
+    return [b - a for a, b in zip(steps, steps[1:])], min(when - cued for when, cued in cues)
+
+
+def change_rules(browser):
+    for round in range(4):
+        for label in ["Needs 1 swimmer", "Swims 5 bars", "Dusk", "Needs 2 swimmers", "Night"]:
+            time.sleep(0.41 + 0.07 * round)
+            browser.click(f"[aria-label='{label}']")
+
+
+def hold_up(browser):
+    time.sleep(1)
+    browser.run("for (const end = performance.now() + 1500; performance.now() < end; );")
+    time.sleep(2)
+
+
+def report(title, is_good, gaps, lead):
+    print(f"{'ok' if is_good else 'FAILED'}: {title}. Steps were {min(gaps) * 1000:.1f} to "
+          f"{max(gaps) * 1000:.1f} ms apart, and the closest cue was {lead * 1000:.0f} ms ahead.")
+    return is_good
+
+
+def check(browser, address):
+    browser.call("Page.enable")
+    browser.call("Page.addScriptToEvaluateOnNewDocument", source=LISTENER)
+    browser.call("Emulation.setCPUThrottlingRate", rate=float(sys.argv[1]) if sys.argv[1:] else 1)
+
+    gaps, lead = play(browser, address, change_rules)
+    is_even = all(abs(gap - STEP) < 0.001 for gap in gaps) and lead >= 0
+    first = report("the beat stays even while rules are changed", is_even, gaps, lead)
+
+    gaps, lead = play(browser, address, hold_up)
+    odd = [gap for gap in gaps if abs(gap - STEP) >= 0.001]
+    is_resumed = len(odd) == 1 and 1.3 < odd[0] < 1.7
+    return report("a hold-up makes one gap, and no rush", is_resumed, gaps, lead) and first
+
+
+class Files(http.server.SimpleHTTPRequestHandler):
+    def log_message(self, *_):
+        pass
+
+
+def main():
+    signal.signal(signal.SIGALRM, lambda *_: sys.exit("FAILED: Chromium stopped answering."))
+    signal.alarm(180)
+    server = http.server.ThreadingHTTPServer(("127.0.0.1", 0), functools.partial(Files, directory=SITE))
+    link = base64.urlsafe_b64encode(json.dumps(BROOD).encode()).decode().rstrip("=")
+    with tempfile.TemporaryDirectory(ignore_cleanup_errors=True) as profile:
+        browser = Chromium(profile)
+        threading.Thread(target=server.serve_forever, daemon=True).start()
+        try:
+            return check(browser, f"http://127.0.0.1:{server.server_port}/#brood={link}")
+        finally:
+            browser.process.terminate()
+            browser.process.wait()
+
+
+sys.exit(0 if main() else 1)
