@@ -13,6 +13,9 @@ pub const most_bars = 64
 // This many seconds at the end leave room for the last notes and their echo.
 const tail = 3.0
 
+// No sample in a file is louder than this, out of 1.
+const ceiling = 0.97
+
 pub data Stereo { left: List<F32>, right: List<F32> } where left.size == right.size
 
 pub fn mix(brood: Brood) -> Stereo {
@@ -58,14 +61,21 @@ pub fn Stereo.wav(self) -> List<u8> {
   file.put_le16(16)               // Bits for one sample.
   file.extend("data")
   file.put_le32(data_size)
+
+  // Many voices in unison can get past the limiter, and then the whole song is turned down.
+  level = ceiling / max(ceiling, max(peak(@left), peak(@right)))
   for at, sample in @left {
-    file.put_le16(as_16_bits(sample))
-    file.put_le16(as_16_bits(@right[at]))
+    file.put_le16(as_16_bits(level * F64(sample)))
+    file.put_le16(as_16_bits(level * F64(@right[at])))
   }
 
   file
 }
 
-fn as_16_bits(sample: F32) -> u16 {
-  u16.wrap((F64(sample) * 32767.0).to_int_clamped(-32767, 32767))
+fn peak(samples: [F32]) -> F64 {
+  var loudest = 0.0
+  for sample in samples { loudest = max(loudest, F64(sample).abs()) }
+  loudest
 }
+
+fn as_16_bits(sample: F64) -> u16 { u16.wrap((sample * 32767.0).to_int_clamped(-32767, 32767)) }

@@ -11,3 +11,13 @@ test "a song that goes on is cut off, and each voice is on its own side" {
   // The second bar has no plop, which would be in the middle.
   expect energy(mixed.left[48_000..96_000]) > 3.0 * energy(mixed.right[48_000..96_000])
 }
+
+fn written(left: List<F32>, right: List<F32>) -> List<Int> {
+  Stereo { left, right }.wav()[44..].chunks(2).map(sample => Int(i16.wrap(sample.le16(0) else 0)))
+}
+
+test "a song that's too loud is turned down as a whole, and any other is left as it is" {
+  expect written([0.5, -0.25], [0.0, 0.75]) == [16383, 0, -8191, 24575]
+  expect written([0.5, -1.0], [0.0, -2.0]) == [7945, 0, -15891, -31783]
+  expect written([0.0], [0.0]) == [0, 0]
+}
