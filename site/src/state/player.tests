@@ -106,6 +106,26 @@ test "playing stops after a stall, and Play then starts again" {
   expect now_shown(tab) == "Bar 1 1 in the pond"
 }
 
+test "a song that goes on is played to the last step of bar 480, and no further" {
+  set_time_limit(120s)
+  tab = open_tab("/")
+  open_brood(tab, "Round the pond")
+  tab.set_frame_rate(1)
+  for _ in 0..22 { tab.click("Later bars") }
+
+  // That's the ruler, above the last of the forty bars in view.
+  tab.point_at(css(".chart"), tab.bounding_box(css(".chart")).width - 2.0, 54.0)
+  tab.pointer_down()
+  tab.pointer_up()
+  tab.click("Play")
+  wait(3s)
+  expect now_shown(tab).starts_with("Bar 480 ") and tab.is_visible("Play")
+  brood = Preset.round.brood()
+  song = forecast(brood.ducklings)
+  expect Speaker.sing.calls.map(call => call.args.notes)
+    == List.filled_by(16, step => score.notes_at(brood, song, 480 * 16 + step))
+}
+
 test "stepping through the bars works while playing, and stops at the start" {
   tab = start_playing()
   for _ in 0..8 { tab.click("Next bar") }
