@@ -47,8 +47,15 @@ pub proof fn plops_mark_jumps(brood: Brood, bar: BarOrStart, step: Step) {
   spec has_jump = any name: Name { place_at(brood.ducklings, name, bar) == :swimming(1) }
   claim heard(brood, bar, step).count_of(:plop) == if step == 0 and has_jump { 1 } else { 0 }
 
-  // With this said first, the proof is much quicker.
-  prove has_jump == forecast(brood.ducklings).scenes[bar].has_jump()
+  // No part has a plop in it, so the only one is the landing's.
+  spec scene = forecast(brood.ducklings).scenes[bar]
+  spec sung = brood.ducklings
+    .filter(duckling => scene.is_swimming(duckling.name))
+    .flat_map(duckling => notes.of(duckling, brood.mood, bar, step))
+  prove every note in sung { note != :plop }
+  prove sung.count_of(:plop) == 0
+  prove has_jump == scene.has_jump()
+  prove heard(brood, bar, step) == if step == 0 and has_jump { sung + [Note.plop] } else { sung }
 }
 
 // Stopping at a song's ending cuts off no note.

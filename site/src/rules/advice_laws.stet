@@ -75,6 +75,10 @@ pub proof fn suggestion_is_smallest(ducklings: [Duckling], song: Song, other: Bo
   if find(ducklings, other.name) is some(duckling) {
     works_when_enough(ducklings, song, duckling, other)
     prove outlook.of(ducklings, song).stuck(ducklings, song).has(duckling)
+
+    // That makes the least boost for this duckling in this bar one of those that were compared.
+    prove outlook.of(ducklings, song).settles_in() <= other.bar
+    prove just_enough(song, duckling, other.bar) is some(least) and least.courage <= other.courage
   }
 }
 
@@ -147,7 +151,6 @@ pub proof fn waiting_gets_a_suggestion(ducklings: [Duckling], song: Song, name: 
   if find(ducklings, name) is some(duckling) {
     outlook_laws.stuck_ones_wait(ducklings, song, duckling)
     prove song.scenes[last_bar - 1].place_of(name) == :waiting
-    prove song.scenes[last_bar].place_of(name) == :waiting
     prove just_enough(song, duckling, last_bar) is not none
   }
 }

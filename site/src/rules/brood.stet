@@ -71,8 +71,6 @@ proof fn no_longer_than(names: [Name], others: [Name]) {
 
   claim names.size <= others.size
 
-  prove names.all_distinct(name => name)
-
   pigeonhole(names, name => name, others)
 }
 
@@ -165,8 +163,6 @@ spec fn without(ducklings: [Duckling], name: Name) -> [Duckling] {
 proof fn leaves_the_others(all: [Duckling], at: Size, others: [Duckling]) {
   require at < all.size and identical(others, all[..at] + all[at + 1..])
   claim identical(without(all, all[at].name), without(others, all[at].name))
-
-  prove identical(all, all[..at] + [all[at]] + all[at + 1..])
 }
 
 pub fn Brood.boost(edit self, boost: Boost) {

@@ -3,7 +3,6 @@ import ./advice { suggest }
 import ./advice_laws
 import ./brood { Brood }
 import ./duckling { Name }
-import ./laws
 import ./song { forecast }
 
 fn moved(take brood: Brood, name: Name, before: Name?) -> Brood {
@@ -18,6 +17,5 @@ pub proof fn moving_a_lane_keeps_the_song(brood: Brood, name: Name, before: Name
   claim forecast(shuffled) == forecast(listed)
   claim suggest(shuffled, forecast(shuffled)) == suggest(listed, forecast(listed))
 
-  laws.forecast_ignores_order(listed, shuffled)
   advice_laws.suggestion_ignores_order(listed, shuffled)
 }

@@ -44,6 +44,13 @@ pub Duckling is Json
 pub fn Duckling.boost_in(self, bar: Bar) -> Crowd { @boosts.get(bar) else 0 }
 
 pub fn find(ducklings: [Duckling], name: Name) -> read Duckling? {
+  // The laws speak of a duckling by way of this, so they'd say nothing of one that it missed.
+  claim if result is some(found) {
+    found.name == name and ducklings.has(found)
+  } else {
+    every duckling in ducklings { duckling.name != name }
+  }
+
   ducklings.first_where(duckling => duckling.name == name)
 }
 

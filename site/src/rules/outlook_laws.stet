@@ -52,12 +52,7 @@ pub proof fn stuck_ones_wait(ducklings: [Duckling], song: Song, duckling: Duckli
       prove song.scenes[from] == song.scenes[from + period]
     }
 
-    prove place_at(ducklings, name, from) == :waiting
-    prove waits_from(ducklings, name, from) by {
-      prove every bar in from..=last_bar { place_at(ducklings, name, bar) == :waiting } by {
-        grows_stale(ducklings, name, from, bar)
-      }
-    }
+    prove waits_from(ducklings, name, from)
   }
 }
 
