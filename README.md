@@ -7,6 +7,10 @@ A musical toy. Up to eight ducklings sit in a tree hollow, each with a one-bar p
 
 It's written in Stet, whose pages are experimental, and it has only been tried in Chromium.
 
+## An open question
+
+In a song with no pattern, should a duckling that jumps early on and never again count as left waiting? Today it doesn't, so it gets no suggestion, though it would in a song that repeats.
+
 ## How to use it
 
 - Press **Play**. The first brood makes two waves, and stalls. Take the **boost** that the page suggests, and it comes back to life.
@@ -22,34 +26,71 @@ The brief left these choices open.
 - **Swims and rests are 1 to 8 bars.** A duckling may jump straight from the last bar of its rest.
 - **A boost** stands in for that many swimmers, for one duckling in one bar. It doesn't change the duckling's rule, and can't cut a rest short.
 - **The music stalls** when the pond stays empty for the rest of the day, and every duckling needs somebody. The page then looks for a boost in every bar after the last jump, since one can be smaller while the last swimmers are still in view.
-- **If the music goes on but leaves some ducklings waiting,** the page suggests a boost for one of those.
+- **A song repeats** if the same bars come round until the end of the day, and are heard at least three times in full. The page names the shortest such pattern, and the first bar from which it holds.
+- **If the music goes on but leaves some ducklings waiting,** the page suggests a boost for one of those, no earlier than the pattern's first bar. A duckling is left waiting if it waits all through the pattern, or all day if there's none.
 - **If several boosts are as small,** in either case, they're put in order of bar, earliest first. Within a bar the order is always Pip, Otis, Mabel, Juno, Fen, Biscuit, Wren, Moss, wherever their lanes are. Of the first 32, the page takes the one that gives the most music, which is the number of bars that each duckling swims in the whole day, added up over the brood. If several give as much, it takes the first of them.
 - **A duckling never needs more than it watches.** If it loses all of those, it needs nobody, and jumps whenever it has rested.
+- **Only swimmers sing,** and a bar in which anybody jumps begins with a plop. While the song is paused, editing a part sounds it, wherever its duckling is.
+- **A change doesn't move the beat.** It's heard from the first step that hasn't been cued yet, and steps are cued one ahead. A step is a sixteenth of a bar.
+- **If the page is held up** until a step is overdue, the song goes on from that step, at its tempo. Nothing is skipped or rushed.
+- **A recording that would clip** is turned down as a whole.
 
 ## What's proved
 
-These hold for every brood. They're in [laws.stet](site/src/rules/laws.stet), [advice_laws.stet](site/src/rules/advice_laws.stet) and [brood.stet](site/src/rules/brood.stet).
+These hold for every brood. They're in the files whose names end in laws.stet, in [rules/](site/src/rules) and [music/](site/src/music), and in the claims of the functions beside them.
+
+**The song**
 
 - A duckling jumps exactly when it has rested, and enough of those it watches were in the pond in the bar before, counting any boost.
 - Listing the ducklings in another order changes no bar of the song, and gives the same suggestion: the same duckling, bar and size.
 - A jump is followed by exactly the set bars of swimming, and then exactly the set bars of rest, as far as the day goes.
+- If every duckling needs somebody, an empty pond stays empty until there's a boost.
+
+**What's sung**
+
+- The notes of each step are those of the ducklings that are swimming, all of them, once each, and the plop if it's due.
+- A swimmer sings on every step that its part marks, on no other, and in its own voice.
+- No note comes after the point at which playing stops.
+
+**How it ends**
+
+- A song is said to stall, or to repeat, exactly when the rules above say so. A stall's bar is the last with a swimmer. A pattern is the shortest, from its earliest bar.
+- In a song that doesn't stall, those said to be left waiting are exactly those that wait all through the pattern, or all day if there's none. That's never the whole brood, and each of the others jumps in every round of a pattern.
+
+**The suggestion**
+
 - A suggested boost always makes its duckling jump in a bar in which it wouldn't have, and changes nothing before that bar.
 - After a stall, the suggestion comes later than every jump, and no smaller boost after the last jump would make its duckling jump.
-- The suggestion is one of the first 32 equally small boosts. None of those gives more music, and none before it gives as much.
-- Every stall gets a suggestion, unless the last swimmer is still there after bar 470.
-- If every duckling needs somebody, an empty pond stays empty until there's a boost.
-- A brood has at least one duckling, no two share a name, and each watches only others who are there and needs no more than it watches. A saved or linked brood is checked for this when it's read.
+- In any other song, it's for a duckling that's left waiting, and no earlier than the pattern. No smaller boost of that kind would make its duckling jump.
+- The suggestion is one of the first 32 equally small boosts that would work. None of those gives more music, and none before it gives as much.
+- Every stall gets a suggestion, unless the last swimmer is still there after bar 470. So does every song that goes on and leaves somebody waiting.
+
+**Changing a brood**
+
+- A brood has at least one duckling, no two share a name, and each watches only others who are there and needs no more than it watches.
+- Moving a lane puts it where it's told to go, and keeps the others in order. It changes nothing else in the brood, nor the song or the suggestion.
+- Changing or adding a duckling leaves the others' rules, parts and lanes as they were, though it may put the names that they watch in the fixed order. When one goes, the others only stop watching it, and need as many as they still can.
+- A boost adds courage for one duckling in one bar, up to 7 in all, and changes nothing else.
+
+The proofs stop at the functions in rules/ and music/. That the page calls them with the right values, and shows and plays their answers, is only tested.
+
+## What's checked as it runs
+
+A saved or linked brood is checked when it's read, against the first line of "Changing a brood" and the limits on its numbers and parts. One that fails isn't opened.
 
 ## What's only tested
 
-- That the timeline, the picture, the sentences and the notes that are played agree with the song.
-- Finding when a song repeats, and finding who is left waiting in one that doesn't stall. In such a song, those decide which boosts may be suggested.
-- The controls, including that dragging a lane changes only the order, and saving, undo, links and the layout.
-- The sound: that voices are in tune, that notes begin and end without a click, and that a recording follows the song and doesn't clip. Nobody has listened to it, so the voices were balanced by measuring them.
+- That the timeline, the picture and the sentences agree with the song, and that the player cues each step's notes in turn.
+- Which pitch or drum a mark stands for, and how long it's held.
+- The controls, including that a drag asks for the move that was made, and saving, undo, links and the layout.
+- The beat, on a simulated clock: that it stays even through changes of rule, follows a new tempo, and goes on properly after a hold-up.
+- The sound: that voices are in tune, that notes begin and end without a click, and that a recording follows the song and doesn't clip. Nobody has listened to it, so the voices were balanced by measuring them. Live sound isn't tested for clipping, and it isn't turned down as a recording is, so eight quacks in unison may clip.
+
+A simulated clock can't show whether the page is quick enough for the beat. `stet build && slow/beat.py` checks that in Chromium, in real time, with the real speaker. Run it on an idle machine after changing the player, the sound or the search, since `stet test` doesn't. At 160 beats a minute a change has 94 ms to finish. With the page slowed three times, that isn't always enough, and the beat slips.
 
 ## The code
 
-In site/src, rules/ has the ducklings, the song and the boosts, and music/ has the parts and the synthesizer. Neither has any state. sound/ reaches the browser's audio, state/ has the brood and the playhead, and views/ draws them.
+In site/src, rules/ has the ducklings, the song and the boosts, and music/ has the parts and the synthesizer. Neither has any state. sound/ reaches the browser's audio and keeps time, state/ has the brood and the playhead, and views/ draws them.
 
 The page uses Stet's look, icons, tabs, menus, dialogs, toasts, tooltips, shortcuts, sortable list and undo. It leaves out three parts that might have fitted:
 
