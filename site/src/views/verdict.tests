@@ -1,7 +1,7 @@
 import test_tabs { BrowserTab, css, open_tab, role, wait }
 import ../helpers { QuietSpeaker, bars_across, drawn_lane, now_shown, open_brood, verdict_shown }
 import ../rules/brood { Brood }
-import ../rules/duckling { Duckling }
+import ../rules/duckling { Boost, Duckling }
 import ../rules/link
 import ../sound/speaker { Speaker }
 
@@ -95,4 +95,55 @@ test "of two that would do as well, Pip is asked before Otis, though listed afte
   expect tab.texts(css(".lane-name")) == ["Otis", "Pip"]
   expect verdict_shown(tab)
     == "Nobody dares to go first. The smallest boost is 1 for Pip, in bar 1. It keeps the music going to bar 5."
+}
+
+fn open_with(ducklings: List<Duckling>, boosts: List<Boost>) -> BrowserTab {
+  var brood = Brood([ducklings[0]], :morning, 112)
+
+  // The first time round, those that a duckling watches may not be there yet.
+  for _ in 0..2 {
+    for duckling in ducklings { brood.put(duckling) }
+  }
+
+  for boost in boosts { brood.boost(boost) }
+  open_tab("/#{link.write(brood)}")
+}
+
+test "a boost that would end an endless song comes with a warning" {
+  tab = open_with(
+    [
+      Duckling { name: :pip, watches: [:otis, :fen], needs: 2, swim_bars: 8, rest_bars: 1 },
+      Duckling { name: :otis, watches: [:pip, :juno], needs: 1, swim_bars: 1, rest_bars: 6 },
+      Duckling {
+        name: :mabel,
+        watches: [:pip, :otis, :juno],
+        needs: 2,
+        swim_bars: 2,
+        rest_bars: 3,
+      },
+      Duckling { name: :juno, watches: [:pip, :mabel, :fen], needs: 1, swim_bars: 3, rest_bars: 1 },
+      Duckling { name: :fen, watches: [:mabel, :juno], needs: 2, swim_bars: 5, rest_bars: 1 },
+    ],
+    [Boost { name: :pip, bar: 1, courage: 2 }, Boost { name: :otis, bar: 1, courage: 1 }],
+  )
+
+  before = verdict_shown(tab)
+  tab.click("Boost Pip by 1")
+  expect verdict_shown(tab).starts_with("The music stalls after bar 89.")
+  expect before
+    == "The music goes on, but Pip is left waiting. The smallest boost is 1 for Pip, in bar 51. With it, the music would stall after bar 89."
+}
+
+test "a boost that leaves the stall where it is isn't said to keep the music going" {
+  tab = open_with(
+    [
+      Duckling { name: :pip, watches: [:otis, :mabel], needs: 2, swim_bars: 8 },
+      Duckling { name: :otis, watches: [:pip, :mabel], needs: 2, swim_bars: 1 },
+      Duckling { name: :mabel, watches: [:pip, :otis], needs: 2, swim_bars: 1 },
+    ],
+    [Boost { name: :pip, bar: 1, courage: 2 }],
+  )
+
+  expect verdict_shown(tab)
+    == "The music stalls after bar 8. The smallest boost is 1 for Otis, in bar 2. With it, the music would still stall after bar 8."
 }
