@@ -11,9 +11,10 @@ import ./words
 live is_stalled = nest.fate is :stalls(..)
 
 live advice = nest.suggestion.map(boost => {
-  if not @is_stalled { return words.advice(boost) }
   braver = boosted(nest.brood.ducklings, boost)
-  "{words.advice(boost)} {words.prospect(outlook.of(braver, forecast(braver)))}"
+  prospect =
+    words.prospect(nest.fate, outlook.of(braver, forecast(braver))) else return words.advice(boost)
+  "{words.advice(boost)} {prospect}"
 })
 
 // If the playhead has gone past the boost, it goes back to play the new jump.

@@ -27,13 +27,25 @@ pub fn advice(boost: Boost) -> Text {
   "The smallest boost is {boost.courage} for {boost.name.label}, in bar {boost.bar}."
 }
 
-// What a boost would do for a song that stalls, given the outlook with that boost.
-pub fn prospect(after: Outlook) -> Text {
+// What a boost would do to the song's ending, given the outlooks without it and with it.
+pub fn prospect(before: Outlook, after: Outlook) -> Text? {
+  // It never promises music that the boost doesn't add, or hides that the boost takes some away.
+  claim (result is some(said) and said.starts_with("It keeps the music going"))
+    == (last_music(after) > last_music(before))
+  claim if last_music(after) < last_music(before) {
+    result is some(said) and said.ends_with("stall after bar {last_music(after)}.")
+  }
+
+  if before is not :stalls(..) { return none }
   if after is :stalls(_, last_sound) {
     "It keeps the music going to bar {last_sound}."
   } else {
     "It keeps the music going all day."
   }
+}
+
+spec fn last_music(fate: Outlook) -> Int {
+  if fate is :stalls(_, last_sound) { last_sound } else { last_bar + 1 }
 }
 
 pub fn rule(duckling: Duckling) -> Text {

@@ -7,4 +7,4 @@ expect verdict(:wanders, [:pip, :fen, :moss])
 expect verdict(:repeats(5, 6), [])
   == "The music never stalls. From bar 5, the same jumps come round every 6 bars."
 
-expect prospect(:wanders) == "It keeps the music going all day."
+expect prospect(:stalls(3, 8), :wanders) == "It keeps the music going all day."
