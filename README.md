@@ -29,6 +29,7 @@ The brief left these choices open.
 - **A song repeats** if the same bars come round until the end of the day, and are heard at least three times in full. The page names the shortest such pattern, and the first bar from which it holds.
 - **If the music goes on but leaves some ducklings waiting,** the page suggests a boost for one of those, no earlier than the pattern's first bar. A duckling is left waiting if it waits all through the pattern, or all day if there's none.
 - **If several boosts are as small,** in either case, they're put in order of bar, earliest first. Within a bar the order is always Pip, Otis, Mabel, Juno, Fen, Biscuit, Wren, Moss, wherever their lanes are. Of the first 32, the page takes the one that gives the most music, which is the number of bars that each duckling swims in the whole day, added up over the brood. If several give as much, it takes the first of them.
+- **A suggestion may not make the song any longer,** and one for a duckling that's left waiting can even make it stall. The page says so beforehand.
 - **A duckling never needs more than it watches.** If it loses all of those, it needs nobody, and jumps whenever it has rested.
 - **Only swimmers sing,** and a bar in which anybody jumps begins with a plop. While the song is paused, editing a part sounds it, wherever its duckling is.
 - **A change doesn't move the beat.** It's heard from the first step that hasn't been cued yet, and steps are cued one ahead. A step is a sixteenth of a bar.
@@ -64,6 +65,7 @@ These hold for every brood. They're in the files whose names end in laws.stet, i
 - In any other song, it's for a duckling that's left waiting, and no earlier than the pattern. No smaller boost of that kind would make its duckling jump.
 - The suggestion is one of the first 32 equally small boosts that would work. None of those gives more music, and none before it gives as much.
 - Every stall gets a suggestion, unless the last swimmer is still there after bar 470. So does every song that goes on and leaves somebody waiting.
+- Given the endings without a boost and with it, the sentence about the boost says that it keeps the music going exactly when the music lasts longer, and names the stall if it ends sooner. That's claimed in [words.stet](site/src/views/words.stet).
 
 **Changing a brood**
 
@@ -72,7 +74,7 @@ These hold for every brood. They're in the files whose names end in laws.stet, i
 - Changing or adding a duckling leaves the others' rules, parts and lanes as they were, though it may put the names that they watch in the fixed order. When one goes, the others only stop watching it, and need as many as they still can.
 - A boost adds courage for one duckling in one bar, up to 7 in all, and changes nothing else.
 
-The proofs stop at the functions in rules/ and music/. That the page calls them with the right values, and shows and plays their answers, is only tested.
+The proofs stop at that sentence, and at the functions in rules/ and music/. That the page calls them with the right values, and shows and plays their answers, is only tested.
 
 ## What's checked as it runs
 

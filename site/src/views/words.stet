@@ -36,11 +36,15 @@ pub fn prospect(before: Outlook, after: Outlook) -> Text? {
     result is some(said) and said.ends_with("stall after bar {last_music(after)}.")
   }
 
-  if before is not :stalls(..) { return none }
-  if after is :stalls(_, last_sound) {
-    "It keeps the music going to bar {last_sound}."
-  } else {
-    "It keeps the music going all day."
+  match (before, after) {
+    (:stalls(_, was), :stalls(_, last_sound)) => if last_sound > was {
+      "It keeps the music going to bar {last_sound}."
+    } else {
+      "With it, the music would still stall after bar {last_sound}."
+    }
+    (:stalls(..), _) => "It keeps the music going all day."
+    (_, :stalls(_, last_sound)) => "With it, the music would stall after bar {last_sound}."
+    else => none
   }
 }
 
