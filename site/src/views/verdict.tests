@@ -3,6 +3,7 @@ import ../helpers { QuietSpeaker, bars_across, drawn_lane, now_shown, open_brood
 import ../rules/brood { Brood }
 import ../rules/duckling { Boost, Duckling }
 import ../rules/link
+import ../rules/presets { Preset }
 import ../sound/speaker { Speaker }
 
 with test_tabs, Speaker = QuietSpeaker {}
@@ -146,4 +147,21 @@ test "a boost that leaves the stall where it is isn't said to keep the music goi
 
   expect verdict_shown(tab)
     == "The music stalls after bar 8. The smallest boost is 1 for Otis, in bar 2. With it, the music would still stall after bar 8."
+}
+
+test "a stall isn't hidden by a boost that comes much later" {
+  tab = open_tab("/")
+  tab.click("Boost Wren by 1")
+  tab.click("Boost Wren by 1")
+  tab.click("Take back the boost in bar 23")
+  expect verdict_shown(tab)
+    .starts_with("The pond is empty from bar 26 to bar 142. The music stalls")
+}
+
+test "a song that's silent for most of the day isn't said to go on for all of it" {
+  tab = open_with(Preset.first_light.brood().ducklings, [
+    Boost { name: :pip, bar: 478, courage: 1 },
+  ])
+  expect verdict_shown(tab)
+    == "The pond is empty from bar 26 to bar 477. The music is still going when the day ends."
 }
