@@ -1,9 +1,12 @@
 import test_tabs { BrowserTab, css, open_tab, role, wait }
-import ../helpers { QuietSpeaker, bars_across, drawn_lane, now_shown, open_brood, verdict_shown }
+import ../helpers {
+  QuietSpeaker, bars_across, drawn_lane, now_shown, open_brood, saved_brood, verdict_shown,
+}
 import ../rules/brood { Brood }
 import ../rules/duckling { Boost, Duckling }
 import ../rules/link
 import ../rules/presets { Preset }
+import ../rules/song { forecast }
 import ../sound/speaker { Speaker }
 
 with test_tabs, Speaker = QuietSpeaker {}
@@ -164,4 +167,26 @@ test "a song that's silent for most of the day isn't said to go on for all of it
   ])
   expect verdict_shown(tab)
     == "The pond is empty from bar 26 to bar 477. The music is still going when the day ends."
+}
+
+test "whatever the boosts, the first silence that outlasts any rest is named" (
+  boosts: List<Boost>,
+  has_first_wave: Bool,
+) {
+  set_time_limit(120s)
+  var ducklings = copy Preset.first_light.brood().ducklings
+  if not has_first_wave { ducklings[0].take_back_boost(1) }
+  tab = open_with(ducklings, boosts.first_items(6))
+  said = verdict_shown(tab)
+
+  // There's an x for each bar with a swimmer, so nine dots in a row are more than a rest.
+  bars = forecast(saved_brood(tab).ducklings).scenes[1..]
+    .map(scene => if scene.swimmers().is_empty() { "." } else { "x" })
+    .join("")
+  if bars.find_bytes(".........") is some(start) and bars[start..].find('x') is some(length) {
+    expect said.starts_with("The pond is empty from bar {start + 1} to bar {start + length}. ")
+    expect not said.contains("never stalls") and not said.contains("for all 480 bars")
+  } else {
+    expect not said.contains("empty")
+  }
 }
