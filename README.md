@@ -26,6 +26,7 @@ The brief left these choices open.
 - **Swims and rests are 1 to 8 bars.** A duckling may jump straight from the last bar of its rest.
 - **A boost** stands in for that many swimmers, for one duckling in one bar. It doesn't change the duckling's rule, and can't cut a rest short.
 - **The music stalls** when the pond stays empty for the rest of the day, and every duckling needs somebody. The page then looks for a boost in every bar after the last jump, since one can be smaller while the last swimmers are still in view.
+- **A lull** is an empty pond for more than 8 bars, which a later boost ends. The page names the first one, but it isn't a stall, so it gets no suggestion.
 - **A song repeats** if the same bars come round until the end of the day, and are heard at least three times in full. The page names the shortest such pattern, and the first bar from which it holds.
 - **If the music goes on but leaves some ducklings waiting,** the page suggests a boost for one of those, no earlier than the pattern's first bar. A duckling is left waiting if it waits all through the pattern, or all day if there's none.
 - **If several boosts are as small,** in either case, they're put in order of bar, earliest first. Within a bar the order is always Pip, Otis, Mabel, Juno, Fen, Biscuit, Wren, Moss, wherever their lanes are. Of the first 32, the page takes the one that gives the most music, which is the number of bars that each duckling swims in the whole day, added up over the brood. If several give as much, it takes the first of them.
@@ -56,6 +57,7 @@ These hold for every brood. They're in the files whose names end in laws.stet, i
 **How it ends**
 
 - A song is said to stall, or to repeat, exactly when the rules above say so. A stall's bar is the last with a swimmer. A pattern is the shortest, from its earliest bar.
+- If a song has any lull, the first is found, from its first bar to its last. Nothing else is taken for one.
 - In a song that doesn't stall, those said to be left waiting are exactly those that wait all through the pattern, or all day if there's none. That's never the whole brood, and each of the others jumps in every round of a pattern.
 
 **The suggestion**

@@ -1,5 +1,5 @@
 // A brood's whole day, bar by bar. The sound, the picture and the timeline are all read from this.
-import ./duckling { BarOrStart, Duckling, Name, last_bar }
+import ./duckling { Bar, BarOrStart, Duckling, Name, last_bar, longest_stay }
 import ./scene { Scene, all_waiting }
 
 // There's a scene for each bar, and one for bar 0.
@@ -56,4 +56,35 @@ pub fn Song.has_jump_from(self, from: Size, name: Name) -> Bool {
   }
 
   false
+}
+
+// The pond is empty in these bars, which is longer than any rest, and then somebody jumps in.
+pub data Lull { first: Bar, last: Bar }
+
+pub fn Song.first_lull(self) -> Lull? {
+  claim if result is some(lull) {
+    @is_lull(lull.first, lull.last) and (lull.first == 1 or @scenes[lull.first - 1].has_sound())
+  }
+
+  claim every first: Bar {
+    every last: Bar {
+      if @is_lull(first, last) { result is some(lull) and lull.first <= first }
+    }
+  }
+
+  var empty_from = 1
+  for bar in 1..=last_bar {
+    if not @scenes[bar].has_sound() { continue }
+    if bar - empty_from > longest_stay { return Lull { first: empty_from, last: bar - 1 } }
+    empty_from = bar + 1
+  }
+
+  none
+}
+
+spec fn Song.is_lull(self, first: Bar, last: Bar) -> Bool {
+  last - first + 1 > longest_stay
+    and last < last_bar
+    and @scenes[last + 1].has_sound()
+    and every bar in first..=last { not @scenes[bar].has_sound() }
 }

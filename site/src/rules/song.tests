@@ -67,3 +67,14 @@ test "the song agrees with a plain model, in either order" (drawn: List<Duckling
 
   expect forecast(ducklings.reversed()) == song
 }
+
+// Pip swims in bar 1, and again in this bar.
+fn lull_before(bar: Bar) -> Lull? {
+  var pip = Duckling { name: :pip, watches: [:otis], needs: 1, swim_bars: 1 }
+  (pip.boosts[1], pip.boosts[bar]) = (1, 1)
+  forecast([pip]).first_lull()
+}
+
+expect lull_before(10) is none
+expect lull_before(11) == Lull { first: 2, last: 10 }
+expect lull_before(480) == Lull { first: 2, last: 479 }

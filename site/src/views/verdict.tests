@@ -1,9 +1,7 @@
 import test_tabs { BrowserTab, css, open_tab, role, wait }
-import ../helpers {
-  QuietSpeaker, bars_across, drawn_lane, now_shown, open_brood, saved_brood, verdict_shown,
-}
+import ../helpers { QuietSpeaker, bars_across, drawn_lane, now_shown, open_brood, verdict_shown }
 import ../rules/brood { Brood }
-import ../rules/duckling { Boost, Duckling }
+import ../rules/duckling { Boost, Duckling, boosted }
 import ../rules/link
 import ../rules/presets { Preset }
 import ../rules/song { forecast }
@@ -176,11 +174,11 @@ test "whatever the boosts, the first silence that outlasts any rest is named" (
   set_time_limit(120s)
   var ducklings = copy Preset.first_light.brood().ducklings
   if not has_first_wave { ducklings[0].take_back_boost(1) }
-  tab = open_with(ducklings, boosts.first_items(6))
-  said = verdict_shown(tab)
+  for boost in boosts.first_items(6) { ducklings = boosted(ducklings, boost) }
+  said = verdict_shown(open_with(ducklings, []))
 
   // There's an x for each bar with a swimmer, so nine dots in a row are more than a rest.
-  bars = forecast(saved_brood(tab).ducklings).scenes[1..]
+  bars = forecast(ducklings).scenes[1..]
     .map(scene => if scene.swimmers().is_empty() { "." } else { "x" })
     .join("")
   if bars.find_bytes(".........") is some(start) and bars[start..].find('x') is some(length) {

@@ -1,6 +1,7 @@
 // The sentences that the page says about a brood.
 import ../rules/duckling { Boost, Duckling, Name, last_bar }
 import ../rules/outlook { Outlook }
+import ../rules/song { Lull }
 
 // Such as "Pip, Otis and Fen".
 pub fn listed(names: [Name]) -> Text {
@@ -11,15 +12,24 @@ pub fn listed(names: [Name]) -> Text {
 
 pub fn bars(count: Int) -> Text { count.with_noun("bar", "bars") }
 
-pub fn verdict(fate: Outlook, stuck: [Name]) -> Text {
+pub fn verdict(fate: Outlook, stuck: [Name], lull: Lull?) -> Text {
+  empty = lull else return ending(fate, stuck, is_unbroken: true)
+  "The pond is empty from bar {empty.first} to bar {empty.last}. "
+    + ending(fate, stuck, is_unbroken: false)
+}
+
+fn ending(fate: Outlook, stuck: [Name], is_unbroken: Bool) -> Text {
   left_out = "{listed(stuck)} {if stuck.size == 1 { "is" } else { "are" }} left waiting"
   match fate {
     :stalls(0, _) => "Nobody dares to go first."
     :stalls(_, last_sound) => "The music stalls after bar {last_sound}."
     _ if not stuck.is_empty() => "The music goes on, but {left_out}."
-    :repeats(from, period) =>
-      "The music never stalls. From bar {from}, the same jumps come round every {bars(period)}."
-    :wanders => "The music goes on for all {last_bar} bars, with no short pattern."
+    :repeats(from, period) => {
+      pattern = "From bar {from}, the same jumps come round every {bars(period)}."
+      if is_unbroken { "The music never stalls. {pattern}" } else { pattern }
+    }
+    :wanders if is_unbroken => "The music goes on for all {last_bar} bars, with no short pattern."
+    :wanders => "The music is still going when the day ends."
   }
 }
 
