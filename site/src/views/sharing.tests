@@ -1,4 +1,4 @@
-import test_tabs { open_tab }
+import test_tabs { css, open_tab }
 import ../helpers { open_brood, verdict_shown }
 
 with test_tabs
@@ -40,4 +40,18 @@ test "a damaged link says so, and changes nothing" {
   tab = open_tab(link_to_the_round()[..200])
   expect tab.is_visible("That link is damaged, so its brood can't be opened.")
   expect verdict_shown(tab).starts_with("The music stalls after bar 25.")
+}
+
+test "the question doesn't promise an Undo that another tab can take away" {
+  address = link_to_the_round()
+  mine = open_tab("/")
+  mine.click("Swims 2 bars")
+  linked = open_tab(address)
+  expect linked.has_text(
+    css(".confirm"),
+    "until you leave the page or make a change in another tab",
+  )
+  linked.click("Open it")
+  mine.click("Night")
+  expect linked.is_disabled("Undo")
 }
