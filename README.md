@@ -16,7 +16,7 @@ In a song with no pattern, should a duckling that jumps early on and never again
 - Press **Play**. The first brood makes two waves, and stalls. Take the **boost** that the page suggests, and it comes back to life.
 - Click a duckling to set whom it **watches**, how many of those it **needs** in the pond, and how long it **swims** and **rests**. Write its part in the grid, or have one made up.
 - The **forecast** shows what's coming. Click its ruler to go to a bar, click a gap in a lane to give a boost there, and drag a name to reorder the lanes.
-- **Broods** has ready-made and random ones. The toolbar also undoes changes, copies a link, downloads up to 64 bars as a WAV file, and lists the keys. The brood is saved in the browser.
+- **Broods** has ready-made and random ones. The toolbar also undoes changes, copies a link, downloads up to 64 bars as a WAV file, and lists the keys. The brood is saved in the browser. Only one is, so the menu and links ask before they replace one that you've changed.
 
 ## The rules
 

@@ -4,9 +4,9 @@ import ./sound/metronome { BrowserMetronome, Metronome }
 import ./sound/speaker { BrowserSpeaker, Speaker }
 import ./views/editor { Editor }
 import ./views/help
+import ./views/opening { Offer }
 import ./views/pond { Pond }
 import ./views/settings { Settings }
-import ./views/sharing
 import ./views/timeline { Timeline }
 import ./views/toolbar { Toolbar }
 import ./views/transport { Transport }
@@ -32,7 +32,7 @@ view Page() {
     </div>
     <Editor/>
     <help.Help/>
-    <sharing.Offer/>
+    <Offer/>
     <toasts.ToastList/>
     <tooltips.Tooltips/>
   </main>

@@ -17,7 +17,6 @@ var history = undo.History<Brood>.new(max_steps: 200)
 live saved = storage.slot("brood", Preset.first_light.brood(), on.outside_change: @history.clear())
 
 pub live brood = @saved.value
-pub live has_own_brood = @saved.found is not none
 pub live can_undo = @history.can_undo()
 pub live can_redo = @history.can_redo()
 pub live song = forecast(@brood.ducklings)

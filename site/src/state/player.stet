@@ -3,7 +3,6 @@ import ../music/notes
 import ../music/part { Step, steps }
 import ../music/score { Position, last_position, opening }
 import ../rules/advice
-import ../rules/brood { Brood }
 import ../rules/duckling { Bar, Duckling, last_bar }
 import ../sound/metronome { Metronome }
 import ../sound/speaker { Speaker, now }
@@ -52,13 +51,6 @@ pub fn pause() {
 
 pub fn toggle() {
   if @is_playing { pause() } else { play() }
-}
-
-// Puts another brood in the hollow, and goes to the start of its song.
-pub fn open(brood: Brood) {
-  nest.change(it => it = copy brood)
-  nest.select(brood.ducklings[0].name)
-  rewind()
 }
 
 pub fn rewind() { go_to_bar(0) }

@@ -1,6 +1,7 @@
 import test_tabs { BrowserTab, css, open_tab, role, wait }
 import ../helpers { QuietSpeaker, bars_across, drawn_lane, now_shown, open_brood, saved_brood }
 import ../music/notes { Note }
+import ../rules/brood { Brood }
 import ../rules/duckling { Boost }
 import ../rules/link
 import ../rules/presets { Preset }

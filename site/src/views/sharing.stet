@@ -1,15 +1,10 @@
 // Copies a link to the brood, and opens one that somebody has sent.
 import browser
 import router
-import widgets/dialog
 import widgets/toasts
-import ../rules/brood { Brood }
 import ../rules/link
 import ../state/nest
-import ../state/player
-
-// A brood from a link, which is waiting for leave to replace the person's own.
-var offered: Brood? = none
+import ./opening
 
 pub action copy_link() {
   skip if running
@@ -28,38 +23,11 @@ task open_links {
   fragment = router.fragment()
   if not fragment.starts_with(link.prefix) { return }
   if link.parse(fragment) is some(shared) {
-    if nest.has_own_brood and shared != nest.brood {
-      @offered = shared
-    } else {
-      player.open(shared)
-    }
+    opening.offer(shared, "the shared brood")
   } else {
     toasts.show("That link is damaged, so its brood can't be opened.", kind: :error, duration: 0s)
   }
 
   // With the link gone from the address, a reload keeps any later changes.
   router.replace("?")
-}
-
-fn accept_offer() {
-  if @offered.take() is some(shared) { player.open(shared) }
-}
-
-// `dialog.confirm` won't do here. It takes a link that's pasted into an open tab for Back, and
-// declines.
-pub view Offer() {
-  if @offered is not none {
-    <dialog.AlertDialog
-      class="confirm"
-      aria-label="Open the shared brood?"
-      on.close={@offered = none}
-    >
-      <h2>"Open the shared brood?"</h2>
-      <p>"It takes the place of yours. Undo brings yours back until you leave the page."</p>
-      <div class="confirm-buttons">
-        <button on.click={@offered = none}>"Keep mine"</button>
-        <button class="primary" on.click={accept_offer()}>"Open it"</button>
-      </div>
-    </dialog.AlertDialog>
-  }
 }

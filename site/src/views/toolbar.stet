@@ -2,18 +2,12 @@
 import icons { Icon }
 import widgets/menus
 import ../music/recording { most_bars }
-import ../rules/hatchery
 import ../rules/presets { Preset }
 import ../sound/recorder
 import ../state/nest
-import ../state/player
 import ./help
+import ./opening
 import ./sharing
-
-fn open_wild_brood() {
-  var rng = nest.new_rng()
-  player.open(hatchery.wild_brood(edit rng))
-}
 
 pub view Toolbar() {
   <div class="toolbar">
@@ -22,11 +16,14 @@ pub view Toolbar() {
         "Broods"<Icon name={icons.chevron_down}/>
       }
       for preset in Preset.all {
-        <menus.MenuItem aria-label={preset.label} on.click={player.open(preset.brood())}>
+        <menus.MenuItem
+          aria-label={preset.label}
+          on.click={opening.offer(preset.brood(), preset.label)}
+        >
           <span class="choice">{preset.label}<small>{preset.blurb}</small></span>
         </menus.MenuItem>
       }
-      <menus.MenuItem aria-label="A wild brood" on.click={open_wild_brood()}>
+      <menus.MenuItem aria-label="A wild brood" on.click={opening.offer_wild_brood()}>
         <span class="choice">"A wild brood"<small>"New rules and parts every time"</small></span>
       </menus.MenuItem>
     </menus.Menu>

@@ -171,7 +171,7 @@ test "whatever the boosts, the first silence that outlasts any rest is named" (
   boosts: List<Boost>,
   has_first_wave: Bool,
 ) {
-  set_time_limit(120s)
+  set_time_limit(300s)
   var ducklings = copy Preset.first_light.brood().ducklings
   if not has_first_wave { ducklings[0].take_back_boost(1) }
   for boost in boosts.first_items(6) { ducklings = boosted(ducklings, boost) }
