@@ -279,3 +279,11 @@ test "one hold-up after another never makes the song rush"
   expect times[..7] == [100, 300, 425, 551, 676, 976, 1276]
   expect times[7..] == List.filled_by(29, at => 1401 + 125 * at)
 }
+
+test "the timeline still follows the playhead after a phone is turned upright" {
+  tab = start_playing()
+  for _ in 0..20 { tab.click("Next bar") }
+  tab.resize(390, 800)
+  wait(5s)
+  expect now_shown(tab).starts_with("Bar 22 ") and tab.count(css(".playhead")) == 1
+}
