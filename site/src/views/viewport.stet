@@ -18,7 +18,9 @@ pub live height = lanes_top + lane_height * nest.brood.ducklings.size
 
 task fit_the_window {
   loop {
+    was_following = @shown.has(player.bar)
     @span = if Window.size().0 < 700 { 16 } else { 40 }
+    if was_following { bring_into_view(player.bar) }
     await Window.wait_for(["resize"])
   }
 }
