@@ -75,3 +75,11 @@ test "a silent song can't be downloaded" {
   tab.click("Take back the boost in bar 1")
   expect tab.is_disabled("Download the song")
 }
+
+test "a song that begins too late to be recorded can't be downloaded" {
+  tab = open_tab("/")
+  tab.click("Take back the boost in bar 1")
+  for _ in 0..70 { tab.press(".") }
+  tab.click("Jump next bar")
+  expect tab.is_disabled("Download the song")
+}
