@@ -3,6 +3,7 @@ import ../music/part { Part }
 import ../music/voice { Voice }
 import ../rules/duckling { Boost, Duckling, Name }
 import ../rules/link
+import ../rules/presets { Preset }
 
 with test_tabs
 
@@ -82,4 +83,15 @@ test "a song that begins too late to be recorded can't be downloaded" {
   for _ in 0..70 { tab.press(".") }
   tab.click("Jump next bar")
   expect tab.is_disabled("Download the song")
+}
+
+test "a song can be downloaded exactly when its recording has a sound in it" {
+  set_time_limit(120s)
+  var brood = Preset.first_light.brood(), pip = copy brood.ducklings[0]
+  pip.boosts = Map()
+  brood.put(pip)
+  brood.boost(Boost { name: :pip, bar: each(1, 63, 64, 65, 480), courage: 1 })
+  tab = open_tab("/#{link.write(brood)}")
+  has_sound = recording.mix(brood).left.any(sample => sample != 0.0)
+  expect tab.is_enabled("Download the song") == has_sound
 }
