@@ -1,7 +1,7 @@
 // Mixes a song down to samples, and writes those as a WAV file.
 import math { pi }
 import ../rules/brood { Brood }
-import ../rules/song { forecast }
+import ../rules/song { Song, forecast }
 import ./notes { Note }
 import ./part { steps }
 import ./score
@@ -17,6 +17,9 @@ const tail = 3.0
 const ceiling = 0.97
 
 pub data Stereo { left: List<F32>, right: List<F32> } where left.size == right.size
+
+// Whether anybody swims before the recording is cut off.
+pub fn has_music(song: Song) -> Bool { song.scenes[1..=most_bars].any(scene => scene.has_sound()) }
 
 pub fn mix(brood: Brood) -> Stereo {
   song = forecast(brood.ducklings)

@@ -58,7 +58,7 @@ pub view Toolbar() {
       aria-label="Download the song"
       data-tip="Download up to {most_bars} bars as a WAV file"
       aria-busy={recorder.download.running}
-      disabled={nest.fate is :stalls(0, _)}
+      disabled={not recording.has_music(nest.song)}
       on.click={recorder.download(nest.brood)}
     >
       <Icon name={icons.download}/>
