@@ -6,10 +6,10 @@
 The gate's tests have a simulated clock, so they can't see the page being too slow for the beat. This
 can, but it needs a machine that's otherwise idle. SLOWDOWN makes the page that many times slower.
 """
-import base64, fcntl, functools, http.server, json, os, pathlib, signal, subprocess, sys, tempfile
-import threading, time
+import sys, time
 
-SITE = os.environ.get("SITE") or pathlib.Path(__file__).parent.parent / "site/tmp/site"
+import chromium
+
 TEMPO = 160
 STEP = 15 / TEMPO
 
@@ -42,51 +42,9 @@ LISTENER = """
 """
 
 
-class Chromium:
-    def __init__(self, profile):
-        (commands, to_browser), (from_browser, replies) = os.pipe(), os.pipe()
-
-        # Chromium reads commands from descriptor 3, and replies on 4.
-        def connect():
-            ends = [fcntl.fcntl(end, fcntl.F_DUPFD, 10) for end in (commands, replies)]
-            os.dup2(ends[0], 3)
-            os.dup2(ends[1], 4)
-
-        self.process = subprocess.Popen(
-            [os.environ.get("CHROME_PATH", "chromium"), "--headless", "--remote-debugging-pipe",
-             "--window-size=1280,800", f"--user-data-dir={profile}"]
-            + ["--no-sandbox"] * (os.getuid() == 0),
-            preexec_fn=connect, close_fds=False, stderr=subprocess.DEVNULL)
-        self.commands, self.replies = open(to_browser, "wb", 0), open(from_browser, "rb", 0)
-        self.unread, self.session = b"", {}
-        tab = self.call("Target.createTarget", url="about:blank")
-        self.session = self.call("Target.attachToTarget", flatten=True, **tab)
-
-    def call(self, method, **params):
-        command = {"id": 1, "method": method, "params": params, **self.session}
-        self.commands.write(json.dumps(command).encode() + b"\0")
-        while True:
-            while b"\0" not in self.unread:
-                self.unread += self.replies.read(1 << 16)
-            message, self.unread = self.unread.split(b"\0", 1)
-            if "id" in (reply := json.loads(message)):
-                return reply["result"]
-
-    def run(self, code):
-        reply = self.call("Runtime.evaluate", expression=code, userGesture=True, returnByValue=True)
-        assert "exceptionDetails" not in reply, reply
-        return reply["result"].get("value")
-
-    def click(self, selector):
-        self.run(f"document.querySelector({json.dumps(selector)}).click()")
-
-
-def play(browser, address, meanwhile):
+def play(browser, meanwhile):
     """Gives the gaps between the steps, and the least time by which a note was cued ahead."""
-    browser.call("Page.navigate", url="about:blank")
-    browser.call("Page.navigate", url=address)
-    time.sleep(2)
-    browser.run("document.querySelector('.confirm .primary')?.click()")
+    browser.open(BROOD)
     browser.click(".play")
 
     # The audio's clock takes a moment to start.
@@ -119,39 +77,18 @@ def report(title, is_good, gaps, lead):
     return is_good
 
 
-def check(browser, address):
-    browser.call("Page.enable")
-    browser.call("Page.addScriptToEvaluateOnNewDocument", source=LISTENER)
+def check(browser):
+    browser.on_each_page(LISTENER)
     browser.call("Emulation.setCPUThrottlingRate", rate=float(sys.argv[1]) if sys.argv[1:] else 1)
 
-    gaps, lead = play(browser, address, change_rules)
+    gaps, lead = play(browser, change_rules)
     is_even = all(abs(gap - STEP) < 0.001 for gap in gaps) and lead >= 0
     first = report("the beat stays even while rules are changed", is_even, gaps, lead)
 
-    gaps, lead = play(browser, address, hold_up)
+    gaps, lead = play(browser, hold_up)
     odd = [gap for gap in gaps if abs(gap - STEP) >= 0.001]
     is_resumed = len(odd) == 1 and 1.3 < odd[0] < 1.7
     return report("a hold-up makes one gap, and no rush", is_resumed, gaps, lead) and first
 
 
-class Files(http.server.SimpleHTTPRequestHandler):
-    def log_message(self, *_):
-        pass
-
-
-def main():
-    signal.signal(signal.SIGALRM, lambda *_: sys.exit("FAILED: Chromium stopped answering."))
-    signal.alarm(180)
-    server = http.server.ThreadingHTTPServer(("127.0.0.1", 0), functools.partial(Files, directory=SITE))
-    link = base64.urlsafe_b64encode(json.dumps(BROOD).encode()).decode().rstrip("=")
-    with tempfile.TemporaryDirectory(ignore_cleanup_errors=True) as profile:
-        browser = Chromium(profile)
-        threading.Thread(target=server.serve_forever, daemon=True).start()
-        try:
-            return check(browser, f"http://127.0.0.1:{server.server_port}/#brood={link}")
-        finally:
-            browser.process.terminate()
-            browser.process.wait()
-
-
-sys.exit(0 if main() else 1)
+chromium.run(check)

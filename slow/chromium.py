@@ -1,0 +1,76 @@
+"""Opens the built page in a real Chromium, for the scripts beside this one."""
+import base64, fcntl, functools, http.server, json, os, pathlib, signal, subprocess, sys, tempfile
+import threading, time
+
+SITE = os.environ.get("SITE") or pathlib.Path(__file__).parent.parent / "site/tmp/site"
+
+
+class Chromium:
+    def __init__(self, profile, address):
+        self.address = address
+        (commands, to_browser), (from_browser, replies) = os.pipe(), os.pipe()
+
+        # Chromium reads commands from descriptor 3, and replies on 4.
+        def connect():
+            ends = [fcntl.fcntl(end, fcntl.F_DUPFD, 10) for end in (commands, replies)]
+            os.dup2(ends[0], 3)
+            os.dup2(ends[1], 4)
+
+        self.process = subprocess.Popen(
+            [os.environ.get("CHROME_PATH", "chromium"), "--headless", "--remote-debugging-pipe",
+             "--window-size=1280,800", f"--user-data-dir={profile}"]
+            + ["--no-sandbox"] * (os.getuid() == 0),
+            preexec_fn=connect, close_fds=False, stderr=subprocess.DEVNULL)
+        self.commands, self.replies = open(to_browser, "wb", 0), open(from_browser, "rb", 0)
+        self.unread, self.session = b"", {}
+        tab = self.call("Target.createTarget", url="about:blank")
+        self.session = self.call("Target.attachToTarget", flatten=True, **tab)
+
+    def call(self, method, **params):
+        command = {"id": 1, "method": method, "params": params, **self.session}
+        self.commands.write(json.dumps(command).encode() + b"\0")
+        while True:
+            while b"\0" not in self.unread:
+                self.unread += self.replies.read(1 << 16)
+            message, self.unread = self.unread.split(b"\0", 1)
+            if "id" in (reply := json.loads(message)):
+                return reply["result"]
+
+    def run(self, code):
+        reply = self.call("Runtime.evaluate", expression=code, userGesture=True, returnByValue=True)
+        assert "exceptionDetails" not in reply, reply
+        return reply["result"].get("value")
+
+    def click(self, selector):
+        self.run(f"document.querySelector({json.dumps(selector)}).click()")
+
+    def on_each_page(self, code):
+        self.call("Page.enable")
+        self.call("Page.addScriptToEvaluateOnNewDocument", source=code)
+
+    def open(self, brood):
+        link = base64.urlsafe_b64encode(json.dumps(brood).encode()).decode().rstrip("=")
+        self.call("Page.navigate", url="about:blank")
+        self.call("Page.navigate", url=f"{self.address}/#brood={link}")
+        time.sleep(2)
+        self.run("document.querySelector('.confirm .primary')?.click()")
+
+
+class Files(http.server.SimpleHTTPRequestHandler):
+    def log_message(self, *_):
+        pass
+
+
+def run(check):
+    """Gives `check` a browser, and exits with 1 unless it returns true."""
+    signal.signal(signal.SIGALRM, lambda *_: sys.exit("FAILED: Chromium stopped answering."))
+    signal.alarm(180)
+    server = http.server.ThreadingHTTPServer(("127.0.0.1", 0), functools.partial(Files, directory=SITE))
+    with tempfile.TemporaryDirectory(ignore_cleanup_errors=True) as profile:
+        browser = Chromium(profile, f"http://127.0.0.1:{server.server_port}")
+        threading.Thread(target=server.serve_forever, daemon=True).start()
+        try:
+            sys.exit(0 if check(browser) else 1)
+        finally:
+            browser.process.terminate()
+            browser.process.wait()
