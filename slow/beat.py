@@ -36,6 +36,7 @@ LISTENER = """
   window.cues = [];
   const start = AudioBufferSourceNode.prototype.start;
   AudioBufferSourceNode.prototype.start = function (when) {
+    window.audio = this.context;
     cues.push([when, this.context.currentTime]);
     return start.call(this, when);
   };
@@ -71,6 +72,14 @@ def hold_up(browser):
     time.sleep(2)
 
 
+def stop_audio(browser):
+    time.sleep(1)
+    browser.run("audio.suspend()")
+    time.sleep(4)
+    browser.run("audio.resume()")
+    time.sleep(2)
+
+
 def report(title, is_good, gaps, lead):
     print(f"{'ok' if is_good else 'FAILED'}: {title}. Steps were {min(gaps) * 1000:.1f} to "
           f"{max(gaps) * 1000:.1f} ms apart, and the closest cue was {lead * 1000:.0f} ms ahead.")
@@ -88,7 +97,13 @@ def check(browser):
     gaps, lead = play(browser, hold_up)
     odd = [gap for gap in gaps if abs(gap - STEP) >= 0.001]
     is_resumed = len(odd) == 1 and 1.3 < odd[0] < 1.7
-    return report("a hold-up makes one gap, and no rush", is_resumed, gaps, lead) and first
+    second = report("a hold-up makes one gap, and no rush", is_resumed, gaps, lead)
+
+    # The step after the stop may come a little early, since the audio's clock is found afresh.
+    gaps, lead = play(browser, stop_audio)
+    is_spread = sum(gap < STEP - 0.001 for gap in gaps) <= 1
+    third = report("notes don't pile up while the browser stops the audio", is_spread, gaps, lead)
+    return first and second and third
 
 
 chromium.run(check)
