@@ -35,6 +35,7 @@ The brief left these choices open.
 - **Only swimmers sing,** and a bar in which anybody jumps begins with a plop. While the song is paused, editing a part sounds it, wherever its duckling is.
 - **A change doesn't move the beat.** It's heard from the first step that hasn't been cued yet, and steps are cued one ahead. A step is a sixteenth of a bar.
 - **If the page is held up** until a step is overdue, the song goes on from that step, at its tempo. Nothing is skipped or rushed.
+- **If the browser stops the audio,** as it may for a phone call, the song goes on in silence until the audio is back.
 - **A recording** has the first 64 bars, so there's none if nobody swims in those. One that would clip is turned down as a whole.
 
 ## What's proved

@@ -57,7 +57,12 @@ fn open_audio() {
 }
 
 fn cue(notes: [Note], step_seconds: F64, due: F64) {
-  offset = (@audio?.current_time else return) - now()
+  context = @audio else return
+
+  // The clock of audio that the browser has stopped stands still, so notes would pile up on one
+  // moment. Audio that has yet to start does take them, or the first would never be heard.
+  if context.state != :running and context.current_time > 0.0 { return }
+  offset = context.current_time - now()
   if (offset - @clock_offset).abs() > largest_drift { @clock_offset = offset }
   time = max(0.0, due + @clock_offset)
   if edit @mixer is some(mixer) {
