@@ -8,7 +8,7 @@ import time
 import chromium
 
 NAMES = ["pip", "otis", "mabel", "juno", "fen", "biscuit", "wren", "moss"]
-VOICES = ["quack"]
+VOICES = ["drums", "bass", "hum", "harp", "marimba", "quack", "flute", "bells", "drips"]
 
 # Keeps the loudest sample that reaches the loudspeaker, out of 1.
 LISTENER = """
