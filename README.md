@@ -36,7 +36,7 @@ The brief left these choices open.
 - **A change doesn't move the beat.** It's heard from the first step that hasn't been cued yet, and steps are cued one ahead. A step is a sixteenth of a bar.
 - **If the page is held up** until a step is overdue, the song goes on from that step, at its tempo. Nothing is skipped or rushed.
 - **If the browser stops the audio,** as it may for a phone call, the song goes on in silence until the audio is back.
-- **A recording** has the first 64 bars, so there's none if nobody swims in those. One that would clip is turned down as a whole.
+- **A recording** has the first 64 bars, so there's none if nobody swims in those. One that would clip is turned down as a whole. Live sound has its highest peaks rounded off instead.
 
 ## What's proved
 
@@ -89,9 +89,9 @@ A saved or linked brood is checked when it's read, against the first line of "Ch
 - Which pitch or drum a mark stands for, and how long it's held.
 - The controls, including that a drag asks for the move that was made, and saving, undo, links and the layout.
 - The beat, on a simulated clock: that it stays even through changes of rule, follows a new tempo, and goes on properly after a hold-up.
-- The sound: that voices are in tune, that notes begin and end without a click, and that a recording follows the song and doesn't clip. Nobody has listened to it, so the voices were balanced by measuring them. Live sound isn't tested for clipping, and it isn't turned down as a recording is, so eight quacks in unison may clip.
+- The sound: that voices are in tune, that notes begin and end without a click, and that a recording follows the song and doesn't clip. Nobody has listened to it, so the voices were balanced by measuring them.
 
-A simulated clock can't show whether the page is quick enough for the beat. `stet build && slow/beat.py` checks that in Chromium, in real time, with the real speaker. Run it on an idle machine after changing the player, the sound or the search, since `stet test` doesn't. At 160 beats a minute a change has 94 ms to finish. With the page slowed three times, that isn't always enough, and the beat slips.
+`stet test` has a simulated clock, and can't hear the real speaker. So after `stet build`, two scripts play the page in Chromium, in real time. slow/beat.py checks that the page is quick enough for the beat, and that notes don't pile up while the audio is stopped. slow/loudness.py checks that live sound doesn't clip. Run them on an idle machine after changing the player, the sound or the search, since `stet test` doesn't. At 160 beats a minute a change has 94 ms to finish. With the page slowed three times, that isn't always enough, and the beat slips.
 
 ## The code
 

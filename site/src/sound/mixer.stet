@@ -1,4 +1,4 @@
-// Plays notes through the browser's audio, with an echo, and keeps the sum from clipping.
+// Plays notes through the browser's audio, with an echo, and limits how loud their sum gets.
 import browser
 import ../music/notes { Note }
 import ../music/recording { Stereo }
@@ -15,7 +15,7 @@ pub type Mixer {
   kept: Map<(Note, u64), AudioBuffer> = Map(),
 }
 
-pub fn Mixer.new(context: BaseAudioContext) -> Mixer {
+pub fn Mixer.new(context: BaseAudioContext, destination: AudioNode) -> Mixer {
   room = GainNode(context)
   echo = ConvolverNode(context, buffer: buffer_of([synth.echo(1), synth.echo(2)]))
   echo_level = GainNode(context, gain: 0.3)
@@ -26,7 +26,7 @@ pub fn Mixer.new(context: BaseAudioContext) -> Mixer {
   echo.connect(echo_level)
   echo_level.connect(limiter)
   limiter.connect(output)
-  output.connect(context.destination)
+  output.connect(destination)
   Mixer { context, bus: bus_into(context, room), room }
 }
 

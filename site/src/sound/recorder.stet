@@ -22,7 +22,7 @@ pub action download(brood: Brood) {
 fn record(brood: Brood) -> List<u8>? {
   dry = try await worker.run(() => recording.mix(brood))
   context = OfflineAudioContext(2, dry.left.size, sample_rate)
-  Mixer(context).play_mix(dry)
+  Mixer(context, context.destination).play_mix(dry)
   rendered = await context.start_rendering()
   wet = Stereo {
     left: rendered.get_channel_data(0).list(),

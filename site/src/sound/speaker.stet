@@ -3,6 +3,7 @@ import browser
 import worker
 import ../music/notes { Note }
 import ../music/synth { sample_rate }
+import ./ceiling
 import ./mixer { Mixer }
 
 // The audio clock moves in small jumps. It's only followed when it's this many seconds out, so that
@@ -49,7 +50,7 @@ var clock_offset = 0.0
 fn open_audio() {
   if @audio is none and window.supports("AudioContext") {
     context = AudioContext(sample_rate: sample_rate)
-    @mixer = Mixer(context)
+    @mixer = Mixer(context, ceiling.of(context))
     @audio = context
   }
 
