@@ -168,5 +168,10 @@ proof fn leaves_the_others(all: [Duckling], at: Size, others: [Duckling]) {
 pub fn Brood.boost(edit self, boost: Boost) {
   claim @ducklings == boosted(old @ducklings, boost)
 
+  // The lanes, the tempo and the time of day stay as they were.
+  claim identical(self, Brood { ..old self, ducklings: @ducklings })
+  claim @ducklings.size == old @ducklings.size
+  claim every at, was in old @ducklings { identical(@ducklings[at], was.after(boost)) }
+
   @ducklings = boosted(@ducklings, boost)
 }

@@ -56,3 +56,22 @@ test "a brood is read back as it was written, and one that breaks a rule isn't r
   expect json.try_decode<Brood>(text.replace("................", "9")) is none
   expect json.try_decode<Brood>(`{"ducklings":[],"mood":"dusk","tempo":90}`) is none
 }
+
+test "a brood with a number just past its limit isn't read" {
+  (good, bad) = each(
+    ("[9,2]", "[0,2]"),
+    ("[9,2]", "[481,2]"),
+    ("[9,2]", "[9,0]"),
+    ("[9,2]", "[9,8]"),
+    (`"tempo":100`, `"tempo":69`),
+    (`"tempo":100`, `"tempo":161`),
+    (`"swim_bars":4`, `"swim_bars":0`),
+    (`"rest_bars":2`, `"rest_bars":9`),
+    (`"needs":1`, `"needs":-1`),
+  )
+
+  var brood = trio()
+  brood.boost(Boost { name: :fen, bar: 9, courage: 2 })
+  text = json.encode(brood)
+  expect text.contains(good) and json.try_decode<Brood>(text.replace(good, bad)) is none
+}
