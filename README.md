@@ -7,9 +7,13 @@ A musical toy. Up to eight ducklings sit in a tree hollow, each with a one-bar p
 
 It's written in Stet, whose pages are experimental, and it has only been tried in Chromium.
 
-## An open question
+## Open questions
 
-In a song with no pattern, should a duckling that jumps early on and never again count as left waiting? Today it doesn't, so it gets no suggestion, though it would in a song that repeats.
+- **Should a lull get a suggestion, as a stall does?** Take two suggestions in First light, and take back the first. The pond is then empty from bar 26 to bar 142. The page says so, but suggests a boost only for the stall at the very end.
+- **After a stall, should a boost be allowed before the last jump, or in the same bar?** Today it isn't, so "the smallest boost" can be 2 where 1 in an earlier bar would get somebody moving. An earlier boost could undo later jumps, but one in the last jump's own bar couldn't.
+- **Should a boost be suggested if it makes an endless song stall?** Today it is, with a warning, when it's the best for a duckling that's left waiting. The page could pass over it for a larger one, or suggest nothing.
+- **In a song with no pattern, should a duckling that jumps early on and never again count as left waiting?** Today it doesn't, so it gets no suggestion, though it would in a song that repeats.
+- **Should more than one brood be saved?** Today a brood that's replaced is kept only by Undo, or by a link that was copied.
 
 ## How to use it
 
@@ -87,7 +91,7 @@ A saved or linked brood is checked when it's read, against the first line of "Ch
 
 - That the timeline, the picture and the sentences agree with the song, and that the player cues each step's notes in turn.
 - Which pitch or drum a mark stands for, and how long it's held.
-- The controls, including that a drag asks for the move that was made, and saving, undo, links and the layout.
+- The controls, including that a drag asks for the move that was made, and saving, undo, links, asking before a brood is replaced, and the layout.
 - The beat, on a simulated clock: that it stays even through changes of rule, follows a new tempo, and goes on properly after a hold-up.
 - The sound: that voices are in tune, that notes begin and end without a click, and that a recording follows the song and doesn't clip. Nobody has listened to it, so the voices were balanced by measuring them.
 
