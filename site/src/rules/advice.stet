@@ -74,9 +74,13 @@ pub fn ties(ducklings: [Duckling], song: Song) -> List<Boost> {
   prove fate == ending
   prove is_permutation(fate.stuck(brood, song), stuck)
   prove if have_own_names(ducklings) { have_own_names(brood) and is_in_order(brood) }
-  prove if have_own_names(ducklings) { is_in_order(fate.stuck(brood, song)) }
+  proof stuck_keep_their_order(fate, brood, song)
   from = Bar.of(fate.settles_in()) else return []
   smallest(chances(song, fate.stuck(brood, song), from))
+}
+
+proof fn stuck_keep_their_order(fate: outlook.Outlook, ducklings: [Duckling], song: Song) {
+  claim if is_in_order(ducklings) { is_in_order(fate.stuck(ducklings, song)) }
 }
 
 fn smallest(boosts: [Boost]) -> List<Boost> {
