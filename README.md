@@ -10,10 +10,7 @@ It's written in Stet, whose pages are experimental, and it has only been tried i
 ## Open questions
 
 - **Should a lull get a suggestion, as a stall does?** Take two suggestions in First light, and take back the first. The pond is then empty from bar 26 to bar 142. The page says so, but suggests a boost only for the stall at the very end.
-- **After a stall, should a boost be allowed before the last jump, or in the same bar?** Today it isn't, so "the smallest boost" can be 2 where 1 in an earlier bar would get somebody moving. An earlier boost could undo later jumps, but one in the last jump's own bar couldn't.
-- **Should a boost be suggested if it makes an endless song stall?** Today it is, with a warning, when it's the best for a duckling that's left waiting. The page could pass over it for a larger one, or suggest nothing.
 - **In a song with no pattern, should a duckling that jumps early on and never again count as left waiting?** Today it doesn't, so it gets no suggestion, though it would in a song that repeats.
-- **Should more than one brood be saved?** Today a brood that's replaced is kept only by Undo, or by a link that was copied.
 
 ## How to use it
 
@@ -29,17 +26,19 @@ The brief left these choices open.
 - **A song is a day of 480 bars,** worked out from bar 1. Changing a rule rewrites the whole song, as editing a score would, so ducklings may change places at once if it's playing. A swim or a rest that's under way at bar 480 ends with the day.
 - **Swims and rests are 1 to 8 bars.** A duckling may jump straight from the last bar of its rest.
 - **A boost** stands in for that many swimmers, for one duckling in one bar. It doesn't change the duckling's rule, and can't cut a rest short.
-- **The music stalls** when the pond stays empty for the rest of the day, and every duckling needs somebody. The page then looks for a boost in every bar after the last jump, since one can be smaller while the last swimmers are still in view.
+- **The music stalls** when the pond stays empty for the rest of the day, and every duckling needs somebody. The page then looks for a boost in every bar after the last jump, since one can be smaller while the last swimmers are still in view. It never suggests one before that jump, or in its bar, even if a smaller one would work there.
 - **A lull** is an empty pond for more than 8 bars, which a later boost ends. The page names the first one, but it isn't a stall, so it gets no suggestion.
 - **A song repeats** if the same bars come round until the end of the day, and are heard at least three times in full. The page names the shortest such pattern, and the first bar from which it holds.
 - **If the music goes on but leaves some ducklings waiting,** the page suggests a boost for one of those, no earlier than the pattern's first bar. A duckling is left waiting if it waits all through the pattern, or all day if there's none.
 - **If several boosts are as small,** in either case, they're put in order of bar, earliest first. Within a bar the order is always Pip, Otis, Mabel, Juno, Fen, Biscuit, Wren, Moss, wherever their lanes are. Of the first 32, the page takes the one that gives the most music, which is the number of bars that each duckling swims in the whole day, added up over the brood. If several give as much, it takes the first of them.
-- **A suggestion may not make the song any longer,** and one for a duckling that's left waiting can even make it stall. The page says so beforehand.
+- **A suggestion may not make the song any longer,** and one for a duckling that's left waiting can even make an endless song stall. It's still suggested, and the page says so beforehand.
 - **A duckling never needs more than it watches.** If it loses all of those, it needs nobody, and jumps whenever it has rested.
 - **Only swimmers sing,** and a bar in which anybody jumps begins with a plop. While the song is paused, editing a part sounds it, wherever its duckling is.
 - **A change doesn't move the beat.** It's heard from the first step that hasn't been cued yet, and steps are cued one ahead. A step is a sixteenth of a bar.
+- **The beat stays even through a change of rule** at full speed. It may slip on a page that's slowed three times.
 - **If the page is held up** until a step is overdue, the song goes on from that step, at its tempo. Nothing is skipped or rushed.
 - **If the browser stops the audio,** as it may for a phone call, the song goes on in silence until the audio is back.
+- **One brood is saved.** One that's replaced is kept only by Undo, or by a link that was copied.
 - **A recording** has the first 64 bars, so there's none if nobody swims in those. One that would clip is turned down as a whole. Live sound has its highest peaks rounded off instead.
 
 ## What's proved
