@@ -1,7 +1,7 @@
 import test_tabs { BrowserTab, css, open_tab, role, wait }
 import ../helpers { QuietSpeaker, bars_across, drawn_lane, now_shown, open_brood, verdict_shown }
 import ../rules/brood { Brood }
-import ../rules/duckling { Boost, Duckling, boosted }
+import ../rules/duckling { Bar, Boost, Duckling, Name, boosted }
 import ../rules/link
 import ../rules/presets { Preset }
 import ../rules/song { forecast }
@@ -187,4 +187,29 @@ test "whatever the boosts, the first silence that outlasts any rest is named" (
   } else {
     expect not said.contains("empty")
   }
+}
+
+// Each needs both of the others. They all swim bars 1 to 4, and Otis is half dared in this bar.
+fn open_trio(bar: Bar) -> BrowserTab {
+  names: List<Name> = [:pip, :otis, :mabel]
+  open_with(
+    names.map(name => Duckling { name, watches: names, needs: 2, swim_bars: 4, rest_bars: 2 }),
+    names.map(name => Boost { name, bar: 1, courage: 2 })
+      + [Boost { name: :otis, bar, courage: 1 }],
+  )
+}
+
+test "a smaller boost isn't suggested if it comes after a long silence" {
+  expect verdict_shown(open_trio(40))
+    == "The music stalls after bar 4. The smallest boost is 2 for Pip, in bar 7. It keeps the music going to bar 10."
+}
+
+test "a boost is looked for in the ninth empty bar" {
+  expect verdict_shown(open_trio(13))
+    == "The music stalls after bar 4. The smallest boost is 1 for Otis, in bar 13. It keeps the music going to bar 16."
+}
+
+test "a boost isn't looked for in the tenth empty bar" {
+  expect verdict_shown(open_trio(14))
+    == "The music stalls after bar 4. The smallest boost is 2 for Pip, in bar 11. It keeps the music going to bar 20."
 }
