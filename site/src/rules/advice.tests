@@ -1,7 +1,7 @@
 import random
 import ./duckling { Crowd, Name, find }
 import ./hatchery { wild_brood }
-import ./helpers { lane }
+import ./helpers { lane, long_silence, pond, timid_brood }
 import ./presets { Preset }
 import ./song { forecast }
 
@@ -58,6 +58,18 @@ test "a stall gets a suggestion that adds to its jumps" (drawn: List<Duckling>) 
       and last_sound < last_bar - 8 {
     boost = advice_for(ducklings) else panic("a stall has a suggestion")
     expect jumps(boosted(ducklings, boost)) > jumps(ducklings)
+  }
+}
+
+test "after a stall, at most 8 empty bars lead up to the suggestion" (seed: Int) {
+  set_time_limit(120s)
+  var rng = random.new(seed)
+  for _ in 0..10 {
+    ducklings = timid_brood(edit rng)
+    if pond(ducklings).ends_with(long_silence) {
+      boost = advice_for(ducklings) else panic("a stall has a suggestion")
+      expect not pond(ducklings)[..boost.bar - 1].ends_with(long_silence)
+    }
   }
 }
 

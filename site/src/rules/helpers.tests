@@ -1,4 +1,5 @@
-import ./duckling { Duckling, Name }
+import random { Rng }
+import ./duckling { Bar, Boost, Courage, Crowd, Duckling, Name, Stay, boosted }
 import ./song { forecast }
 
 // A duckling's first bars, with J for a jump, s for the rest of a swim, r for rest and . for
@@ -12,4 +13,39 @@ pub fn lane(ducklings: [Duckling], name: Name, bars: Int) -> Text {
       :resting(_) => "r"
     })
     .join("")
+}
+
+// The whole day from bar 1, with an x for each bar that has a swimmer and a dot for each other.
+pub fn pond(ducklings: [Duckling]) -> Text {
+  forecast(ducklings).scenes[1..]
+    .map(scene => if scene.swimmers().is_empty() { "." } else { "x" })
+    .join("")
+}
+
+// In `pond`, this is an empty pond for longer than any rest.
+pub const long_silence = "........."
+
+// Everyone needs somebody, and there are boosts here and there, of which some fall short. So these
+// songs stall early and late, and many have a lull.
+pub fn timid_brood(edit rng: Rng) -> List<Duckling> {
+  names = rng.sample(Name.all, 2 + rng.below(7))
+  var ducklings = List<Duckling>()
+  for name in names {
+    watches = rng.sample(names.filter(other => other != name), 1 + rng.below(names.size - 1))
+    ducklings.push(Duckling {
+      name,
+      watches,
+      needs: Crowd(1 + rng.below(min(3, watches.size))),
+      swim_bars: Stay(1 + rng.below(8)),
+      rest_bars: Stay(1 + rng.below(8)),
+    })
+  }
+
+  for _ in 0..rng.below(8) {
+    bar = Bar([1, 1 + rng.below(30), 1 + rng.below(480), 480 - rng.below(20)][rng.below(4)])
+    boost = Boost { name: names[rng.below(names.size)], bar, courage: Courage(1 + rng.below(2)) }
+    ducklings = boosted(ducklings, boost)
+  }
+
+  ducklings
 }
