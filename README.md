@@ -26,7 +26,7 @@ The brief left these choices open.
 - **A song is a day of 480 bars,** worked out from bar 1. Changing a rule rewrites the whole song, as editing a score would, so ducklings may change places at once if it's playing. A swim or a rest that's under way at bar 480 ends with the day.
 - **Swims and rests are 1 to 8 bars.** A duckling may jump straight from the last bar of its rest.
 - **A boost** stands in for that many swimmers, for one duckling in one bar. It doesn't change the duckling's rule, and can't cut a rest short.
-- **The music stalls** when the pond stays empty for the rest of the day, and every duckling needs somebody. The page then looks for a boost in every bar after the last jump, since one can be smaller while the last swimmers are still in view. It never suggests one before that jump, or in its bar, even if a smaller one would work there.
+- **The music stalls** when the pond stays empty for the rest of the day, and every duckling needs somebody. The page then looks for a boost from the bar after the last jump, since one can be smaller while the last swimmers are still in view, through the ninth empty bar. It never suggests one before that jump, or in its bar, even if a smaller one would work there.
 - **A lull** is an empty pond for more than 8 bars, which a later boost ends. The page names the first one, but it isn't a stall, so it gets no suggestion.
 - **A song repeats** if the same bars come round until the end of the day, and are heard at least three times in full. The page names the shortest such pattern, and the first bar from which it holds.
 - **If the music goes on but leaves some ducklings waiting,** the page suggests a boost for one of those, no earlier than the pattern's first bar. A duckling is left waiting if it waits all through the pattern, or all day if there's none.

@@ -1,6 +1,6 @@
 // The search for the smallest boost that gets somebody moving.
 import ./duckling { Bar, Boost, Duckling, Name, boosted, have_own_names, in_fixed_order, last_bar }
-import ./outlook
+import ./outlook { Span }
 import ./song { Song, forecast, music, swimmers_at }
 
 // Boosts of the same size are told apart by playing the whole day with each of the first so many.
@@ -15,10 +15,10 @@ pub fn just_enough(song: Song, duckling: Duckling, bar: Bar) -> Boost? {
   Boost { name: duckling.name, bar, courage }
 }
 
-// Every boost that's just enough for one of these ducklings, from a bar on, earliest first.
-fn chances(song: Song, stuck: [Duckling], from: Bar) -> List<Boost> {
-  claim every boost in result { is_chance(song, stuck, from, boost) }
-  claim every bar in from..=last_bar {
+// Every boost that's just enough for one of these ducklings, in these bars, earliest first.
+fn chances(song: Song, stuck: [Duckling], bars: Span) -> List<Boost> {
+  claim every boost in result { is_chance(song, stuck, bars, boost) }
+  claim every bar in bars.first..=bars.last {
     every duckling in stuck {
       if just_enough(song, duckling, bar) is some(boost) { result.has(boost) }
     }
@@ -27,7 +27,7 @@ fn chances(song: Song, stuck: [Duckling], from: Bar) -> List<Boost> {
   claim if is_in_order(stuck) { result.strictly_sorted(comes_before) }
 
   var found = List<Boost>()
-  for bar in from..=last_bar {
+  for bar in bars.first..=bars.last {
     // Each bar's boosts follow all of the earlier ones, so the list stays in order.
     invariant every boost in found { boost.bar < bar }
 
@@ -40,8 +40,8 @@ fn chances(song: Song, stuck: [Duckling], from: Bar) -> List<Boost> {
   found
 }
 
-pub spec fn is_chance(song: Song, stuck: [Duckling], from: Int, boost: Boost) -> Bool {
-  boost.bar >= from and any duckling in stuck { just_enough(song, duckling, boost.bar) == boost }
+pub spec fn is_chance(song: Song, stuck: [Duckling], bars: Span, boost: Boost) -> Bool {
+  bars.has(boost.bar) and any duckling in stuck { just_enough(song, duckling, boost.bar) == boost }
 }
 
 spec fn is_in_order(ducklings: [Duckling]) -> Bool {
@@ -52,12 +52,13 @@ pub spec fn comes_before(boost: Boost, other: Boost) -> Bool {
   boost.bar < other.bar or (boost.bar == other.bar and Int(boost.name) < Int(other.name))
 }
 
-// The smallest boosts for a stuck duckling, once the song has settled, by bar and then by name.
+// The smallest boosts that may be suggested, by bar and then by name.
 pub fn ties(ducklings: [Duckling], song: Song) -> List<Boost> {
   spec ending = outlook.of(ducklings, song)
   spec stuck = ending.stuck(ducklings, song)
-  claim every boost in result { is_chance(song, stuck, ending.settles_in(), boost) }
-  claim every bar in max(1, ending.settles_in())..=last_bar {
+  spec bars = ending.boost_bars()
+  claim every boost in result { is_chance(song, stuck, bars, boost) }
+  claim every bar in bars.first..=bars.last {
     every duckling in stuck {
       if just_enough(song, duckling, bar) is some(other) {
         not result.is_empty() and every boost in result {
@@ -75,8 +76,7 @@ pub fn ties(ducklings: [Duckling], song: Song) -> List<Boost> {
   prove is_permutation(fate.stuck(brood, song), stuck)
   prove if have_own_names(ducklings) { have_own_names(brood) and is_in_order(brood) }
   proof stuck_keep_their_order(fate, brood, song)
-  from = Bar.of(fate.settles_in()) else return []
-  smallest(chances(song, fate.stuck(brood, song), from))
+  smallest(chances(song, fate.stuck(brood, song), fate.boost_bars()))
 }
 
 proof fn stuck_keep_their_order(fate: outlook.Outlook, ducklings: [Duckling], song: Song) {
@@ -102,8 +102,9 @@ fn smallest(boosts: [Boost]) -> List<Boost> {
 pub fn suggest(ducklings: [Duckling], song: Song) -> Boost? {
   spec ending = outlook.of(ducklings, song)
   spec stuck = ending.stuck(ducklings, song)
-  claim if result is some(boost) { is_chance(song, stuck, ending.settles_in(), boost) }
-  claim every bar in max(1, ending.settles_in())..=last_bar {
+  spec bars = ending.boost_bars()
+  claim if result is some(boost) { is_chance(song, stuck, bars, boost) }
+  claim every bar in bars.first..=bars.last {
     every duckling in stuck {
       if just_enough(song, duckling, bar) is some(other) {
         result is some(boost) and boost.courage <= other.courage

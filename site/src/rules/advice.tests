@@ -106,10 +106,11 @@ fn model_advice(ducklings: [Duckling]) -> Boost? {
   song = forecast(ducklings)
   fate = outlook.of(ducklings, song)
   stuck = fate.stuck(ducklings, song)
+  last = if fate is :stalls(_, last_sound) { min(last_sound + 9, 480) } else { 480 }
   names: List<Name> = [:pip, :otis, :mabel, :juno, :fen, :biscuit, :wren, :moss]
   for courage in 1..=7 {
     var best: Boost? = none, most = -1, tried = 0
-    for bar in fate.settles_in()..=480 {
+    for bar in fate.settles_in()..=last {
       for name in names {
         boost = Boost { name, bar: Bar(bar), courage }
         if tried == 32 or just_enough(song, find(stuck, name) else continue, boost.bar) != boost {
@@ -143,11 +144,11 @@ test "the suggestion agrees with a plain model, in any order" (seed: Int, boosts
 }
 
 // Pip can be boosted by 1 in any bar, and swims for just that bar. Otis only follows if he's been
-// given half his courage in the next.
+// given half his courage in the next. Moss keeps the music going, so that every bar is searched.
 fn with_otis_half_dared(bar: Bar) -> List<Duckling> {
   var otis = Duckling { name: :otis, watches: [:pip, :fen], needs: 2 }
   otis.boosts[bar] = 1
-  [otis, Duckling { name: :pip, watches: [:fen], needs: 1, swim_bars: 1 }]
+  [otis, Duckling { name: :pip, watches: [:fen], needs: 1, swim_bars: 1 }, Duckling { name: :moss }]
 }
 
 test "the 32nd tie is tried, and the 33rd isn't" {

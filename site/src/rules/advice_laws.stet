@@ -64,11 +64,11 @@ pub proof fn suggestion_causes_a_jump(ducklings: [Duckling], song: Song, boost: 
   }
 }
 
-// After a stall, no smaller boost than the suggested one makes anybody jump, in any bar that
-// follows the last jump.
+// After a stall, no smaller boost than the suggested one makes anybody jump, in any bar from
+// the one after the last jump through the ninth empty one.
 pub proof fn suggestion_is_smallest(ducklings: [Duckling], song: Song, other: Boost) {
   require song.is_sung_by(ducklings) and outlook.has_stalled(ducklings, song)
-  require other.bar > song.last_bar_with_jump() and causes_a_jump(ducklings, other)
+  require is_wanted(ducklings, song, other) and causes_a_jump(ducklings, other)
   claim suggest(ducklings, song) is some(boost) and boost.courage <= other.courage
 
   finds_the_boosted(ducklings, other, other.name)
@@ -77,7 +77,7 @@ pub proof fn suggestion_is_smallest(ducklings: [Duckling], song: Song, other: Bo
     prove outlook.of(ducklings, song).stuck(ducklings, song).has(duckling)
 
     // That makes the least boost for this duckling in this bar one of those that were compared.
-    prove outlook.of(ducklings, song).settles_in() <= other.bar
+    prove outlook.of(ducklings, song).boost_bars().has(other.bar)
     prove just_enough(song, duckling, other.bar) is some(least) and least.courage <= other.courage
   }
 }
@@ -88,10 +88,13 @@ pub proof fn suggestion_spoils_nothing(ducklings: [Duckling], song: Song, boost:
   claim every bar in boost.bar..=last_bar { not song.scenes[bar].has_jump() }
 }
 
-// After a stall, a boost has to come later than every jump. In any other song it has to be for a
-// duckling that's left waiting, and no earlier than the pattern.
+// After a stall, a boost has to come later than every jump, and by the ninth empty bar. In any
+// other song it has to be for a duckling that's left waiting, and no earlier than the pattern.
 spec fn is_wanted(ducklings: [Duckling], song: Song, boost: Boost) -> Bool {
-  if outlook.has_stalled(ducklings, song) { return boost.bar > song.last_bar_with_jump() }
+  if outlook.has_stalled(ducklings, song) {
+    return song.last_bar_with_jump() < boost.bar <= song.last_bar_with_sound() + 9
+  }
+
   from = pattern_start(outlook.of(ducklings, song))
   boost.bar >= from and waits_from(ducklings, boost.name, from)
 }
@@ -104,9 +107,9 @@ proof fn chances_are_wanted(ducklings: [Duckling], song: Song, boost: Boost) {
   spec fate = outlook.of(ducklings, song)
   spec stuck = fate.stuck(ducklings, song)
   spec is_useful = is_wanted(ducklings, song, boost) and causes_a_jump(ducklings, boost)
-  claim if is_chance(song, stuck, fate.settles_in(), boost) { is_useful }
+  claim if is_chance(song, stuck, fate.boost_bars(), boost) { is_useful }
   claim if is_useful {
-    boost.bar >= fate.settles_in() and any duckling in stuck {
+    fate.boost_bars().has(boost.bar) and any duckling in stuck {
       duckling.name == boost.name
         and just_enough(song, duckling, boost.bar) is some(least)
         and least.courage <= boost.courage
@@ -121,7 +124,7 @@ proof fn chances_are_wanted(ducklings: [Duckling], song: Song, boost: Boost) {
     }
 
     prove is_wanted(ducklings, song, boost)
-      == (stuck.has(duckling) and boost.bar >= fate.settles_in())
+      == (stuck.has(duckling) and fate.boost_bars().has(boost.bar))
     prove every other in stuck {
       if other.name == boost.name { identical(other, duckling) }
     }
@@ -162,7 +165,7 @@ pub proof fn ties_are_wanted(ducklings: [Duckling], song: Song, boost: Boost, ot
   require suggest(ducklings, song) == boost and other.courage == boost.courage
 
   spec fate = outlook.of(ducklings, song)
-  claim is_chance(song, fate.stuck(ducklings, song), fate.settles_in(), other)
+  claim is_chance(song, fate.stuck(ducklings, song), fate.boost_bars(), other)
     == (is_wanted(ducklings, song, other) and causes_a_jump(ducklings, other))
 
   chances_are_wanted(ducklings, song, other)
@@ -174,7 +177,7 @@ spec fn are_the_ties(ducklings: [Duckling], song: Song, courage: Int, ties: [Boo
   ties.strictly_sorted(comes_before) and every boost: Boost {
     ties.has(boost)
       == (boost.courage == courage
-        and is_chance(song, fate.stuck(ducklings, song), fate.settles_in(), boost))
+        and is_chance(song, fate.stuck(ducklings, song), fate.boost_bars(), boost))
   }
 }
 
@@ -252,8 +255,9 @@ pub proof fn stall_gets_a_suggestion(ducklings: [Duckling], song: Song) {
   claim suggest(ducklings, song) is not none
 
   spec first = ducklings[0]
-  rest_follows_a_swim(ducklings, first.name, last_bar - 1)
-  prove song.scenes[last_bar - 1].is_ready(first)
+  spec eighth_empty = song.last_bar_with_sound() + longest_stay
+  rest_follows_a_swim(ducklings, first.name, eighth_empty)
+  prove song.scenes[eighth_empty].is_ready(first)
   prove outlook.of(ducklings, song).stuck(ducklings, song).has(first)
 }
 

@@ -1,5 +1,5 @@
 // What becomes of a song in the end.
-import ./duckling { Bar, BarOrStart, Duckling, last_bar }
+import ./duckling { Bar, BarOrStart, Duckling, last_bar, longest_stay }
 import ./song { Song }
 
 pub type Outlook =
@@ -82,6 +82,18 @@ pub fn Outlook.settles_in(self) -> Size {
     :repeats(from, _) => from
     :wanders => 1
   }
+}
+
+// It has no bars if `first` is after `last`.
+pub data Span { first: Size, last: Bar } where first >= 1
+
+pub spec fn Span.has(self, bar: Int) -> Bool { @first <= bar <= @last }
+
+// The bars in which a boost may be suggested. After a stall they end with the ninth empty bar, by
+// which everyone has rested, and after which a boost would leave a lull.
+pub fn Outlook.boost_bars(self) -> Span {
+  last = if self is :stalls(_, last_sound) { last_sound + longest_stay + 1 } else { last_bar }
+  Span { first: @settles_in(), last: min(last, last_bar) }
 }
 
 // The ducklings that never jump once the song has settled. After a stall, that's all of them.

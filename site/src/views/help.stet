@@ -60,7 +60,7 @@ view Explanation() {
   <p>
     <strong>"Boosts. "</strong>
     "A boost stands in for missing swimmers, for one duckling in one bar. When the music stalls, the "
-    "page suggests the smallest that works after the last jump."
+    "page suggests the smallest that works after the last jump, and leaves at most 8 empty bars."
   </p>
   <p>
     <strong>"The forecast. "</strong>
