@@ -1,5 +1,5 @@
 import math
-import ../rules/duckling { Duckling }
+import ../rules/duckling { Boost, Duckling }
 
 fn energy(samples: [F32]) -> F64 { math.sum_of(samples, sample => F64(sample * sample)) }
 
@@ -10,6 +10,17 @@ test "a song that goes on is cut off, and each voice is on its own side" {
 
   // The second bar has no plop, which would be in the middle.
   expect energy(mixed.left[48_000..96_000]) > 3.0 * energy(mixed.right[48_000..96_000])
+}
+
+test "a recording goes on through a lull" {
+  pip = Duckling { name: :pip, watches: [:otis], needs: 1, swim_bars: 1, part: "1..............." }
+  var brood =
+    Brood([pip, Duckling { name: :otis, watches: [:pip], needs: 1, swim_bars: 1 }], :morning, 160)
+  for bar in [1, 21] { brood.boost(Boost { name: :pip, bar, courage: 1 }) }
+  mixed = mix(brood)
+  expect mixed.left.size == (22 * 3 / 2 + 3) * sample_rate
+  expect energy(mixed.left[10 * 48_000..20 * 48_000]) == 0.0
+  expect energy(mixed.left[20 * 48_000..21 * 48_000]) > 1.0
 }
 
 fn written(left: List<F32>, right: List<F32>) -> List<Int> {

@@ -107,6 +107,24 @@ test "playing stops after a stall, and Play then starts again" {
   expect now_shown(tab) == "Bar 1 1 in the pond"
 }
 
+test "playing goes on through a lull, and stops once the pond is empty for good" {
+  set_time_limit(120s)
+  var brood = Preset.first_light.brood()
+  brood.boost(Boost { name: :wren, bar: 143, courage: 1 })
+  tab = open_tab("/#{link.write(brood)}")
+  tab.set_frame_rate(1)
+  for _ in 0..25 { tab.press(".") }
+  tab.click("Play")
+  wait(1m * 4 * (143 - 25) / 112 + 1s)
+  expect now_shown(tab) == "Bar 143 1 in the pond" and tab.is_visible("Pause")
+  expect tab.attribute(css(".pond"), "aria-label") == "In the pond: Wren"
+
+  last_sound = forecast(brood.ducklings).last_bar_with_sound()
+  for _ in 143..last_sound { tab.press(".") }
+  wait(10s)
+  expect now_shown(tab) == "Bar {last_sound + 1} 0 in the pond" and tab.is_visible("Play")
+}
+
 test "a song that goes on is played to the last step of bar 480, and no further" {
   set_time_limit(120s)
   tab = open_tab("/")

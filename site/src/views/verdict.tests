@@ -1,5 +1,7 @@
 import test_tabs { BrowserTab, css, open_tab, role, wait }
-import ../helpers { QuietSpeaker, bars_across, drawn_lane, now_shown, open_brood, verdict_shown }
+import ../helpers {
+  QuietSpeaker, bars_across, drawn_lane, now_shown, open_brood, saved_brood, verdict_shown,
+}
 import ../rules/brood { Brood }
 import ../rules/duckling { Bar, Boost, Duckling, Name, boosted }
 import ../rules/link
@@ -111,8 +113,9 @@ fn open_with(ducklings: List<Duckling>, boosts: List<Boost>) -> BrowserTab {
   open_tab("/#{link.write(brood)}")
 }
 
-test "a boost that would end an endless song comes with a warning" {
-  tab = open_with(
+// The music goes on all day without Pip, and stalls after bar 89 if he's boosted in bar 51.
+fn open_fragile_round(more_boosts: List<Boost>) -> BrowserTab {
+  open_with(
     [
       Duckling { name: :pip, watches: [:otis, :fen], needs: 2, swim_bars: 8, rest_bars: 1 },
       Duckling { name: :otis, watches: [:pip, :juno], needs: 1, swim_bars: 1, rest_bars: 6 },
@@ -126,14 +129,26 @@ test "a boost that would end an endless song comes with a warning" {
       Duckling { name: :juno, watches: [:pip, :mabel, :fen], needs: 1, swim_bars: 3, rest_bars: 1 },
       Duckling { name: :fen, watches: [:mabel, :juno], needs: 2, swim_bars: 5, rest_bars: 1 },
     ],
-    [Boost { name: :pip, bar: 1, courage: 2 }, Boost { name: :otis, bar: 1, courage: 1 }],
+    [Boost { name: :pip, bar: 1, courage: 2 }, Boost { name: :otis, bar: 1, courage: 1 }]
+      + more_boosts,
   )
+}
 
+test "a boost that would end an endless song comes with a warning" {
+  tab = open_fragile_round([])
   before = verdict_shown(tab)
   tab.click("Boost Pip by 1")
   expect verdict_shown(tab).starts_with("The music stalls after bar 89.")
   expect before
     == "The music goes on, but Pip is left waiting. The smallest boost is 1 for Pip, in bar 51. With it, the music would stall after bar 89."
+}
+
+test "a boost that would bring on a lull comes with the same warning" {
+  tab = open_fragile_round([Boost { name: :juno, bar: 479, courage: 1 }])
+  expect verdict_shown(tab)
+    == "The music goes on, but Pip is left waiting. The smallest boost is 1 for Pip, in bar 51. With it, the music would stall after bar 89."
+  tab.click("Boost Pip by 1")
+  expect verdict_shown(tab).starts_with("The music stalls after bar 89, until bar 479.")
 }
 
 test "a boost that leaves the stall where it is isn't said to keep the music going" {
@@ -150,21 +165,67 @@ test "a boost that leaves the stall where it is isn't said to keep the music goi
     == "The music stalls after bar 8. The smallest boost is 1 for Otis, in bar 2. With it, the music would still stall after bar 8."
 }
 
-test "a stall isn't hidden by a boost that comes much later" {
+test "a change of rule that leaves a lull gets a suggestion for that lull" {
+  set_time_limit(120s)
+  tab = open_tab("/")
+  tab.click("Boost Wren by 1")
+  tab.click("Boost Wren by 1")
+  expect verdict_shown(tab)
+    == "The music stalls after bar 228. The smallest boost is 1 for Wren, in bar 229. It keeps the music going to bar 314."
+  tab.click(role(:tab, "Pip"))
+  tab.click("Swims 7 bars")
+  expect verdict_shown(tab)
+    == "The music stalls after bar 121, until bar 143. The smallest boost is 1 for Biscuit, in bar 121. It keeps the music going to bar 225."
+  expect tab.count(css(".verdict.stalled")) == 1 and tab.count(css(".badge-suggested")) == 1
+
+  tab.click("Boost Biscuit by 1")
+  expect verdict_shown(tab)
+    == "The music stalls after bar 225. The smallest boost is 1 for Wren, in bar 226. It keeps the music going to bar 327."
+  expect saved_brood(tab).get(:wren)?.boosts.keys() == [23, 143]
+}
+
+test "a stall isn't hidden by a boost that comes much later, whichever way the lanes run" {
+  set_time_limit(120s)
   tab = open_tab("/")
   tab.click("Boost Wren by 1")
   tab.click("Boost Wren by 1")
   tab.click("Take back the boost in bar 23")
-  expect verdict_shown(tab)
-    .starts_with("The pond is empty from bar 26 to bar 142. The music stalls")
+  verdict = "The music stalls after bar 25, until bar 143. The smallest boost is 1 for Wren, in bar 23. It keeps the music going to bar 228."
+  expect verdict_shown(tab) == verdict
+
+  reversed = Brood(saved_brood(tab).ducklings.reversed(), :morning, 112)
+  other = open_tab("/#{link.write(reversed)}", browser: "other")
+  expect other.texts(css(".lane-name"))[0] == "Moss" and verdict_shown(other) == verdict
+}
+
+fn first_light_with_wren_in(bar: Bar) -> BrowserTab {
+  open_with(Preset.first_light.brood().ducklings, [Boost { name: :wren, bar, courage: 1 }])
 }
 
 test "a song that's silent for most of the day isn't said to go on for all of it" {
-  tab = open_with(Preset.first_light.brood().ducklings, [
-    Boost { name: :pip, bar: 478, courage: 1 },
-  ])
+  expect verdict_shown(first_light_with_wren_in(478))
+    == "The music stalls after bar 25, until bar 478. The smallest boost is 1 for Wren, in bar 23. It keeps the music going to bar 142."
+}
+
+test "8 empty bars aren't a stall" {
+  expect verdict_shown(first_light_with_wren_in(34))
+    == "The music stalls after bar 104. The smallest boost is 1 for Wren, in bar 102. It keeps the music going to bar 221."
+}
+
+test "9 empty bars are a stall" {
+  tab = first_light_with_wren_in(35)
   expect verdict_shown(tab)
-    == "The pond is empty from bar 26 to bar 477. The music is still going when the day ends."
+    == "The music stalls after bar 25, until bar 35. The smallest boost is 1 for Wren, in bar 23. It keeps the music going to bar 142."
+
+  // The timeline still shows the swims that follow, and doesn't cover them with silence.
+  expect drawn_lane(tab, "wren")[34..] == "Jsssss" and tab.count(css(".silence")) == 0
+}
+
+test "a song that begins late gets a suggestion for its first bars" {
+  var ducklings = copy Preset.first_light.brood().ducklings
+  ducklings[0].take_back_boost(1)
+  expect verdict_shown(open_with(ducklings, [Boost { name: :pip, bar: 20, courage: 1 }]))
+    == "Nobody dares to go first until bar 20. The smallest boost is 1 for Wren, in bar 1. It keeps the music going to bar 71."
 }
 
 test "whatever the boosts, the first silence that outlasts any rest is named" (
