@@ -61,15 +61,17 @@ test "a stall gets a suggestion that adds to its jumps" (drawn: List<Duckling>) 
   }
 }
 
-test "after a stall, at most 8 empty bars lead up to the suggestion" (seed: Int) {
+test "the first long silence gets a suggestion that comes in time, and makes a jump" (seed: Int) {
   set_time_limit(120s)
   var rng = random.new(seed)
   for _ in 0..10 {
     ducklings = timid_brood(edit rng)
-    if pond(ducklings).ends_with(long_silence) {
-      boost = advice_for(ducklings) else panic("a stall has a suggestion")
-      expect not pond(ducklings)[..boost.bar - 1].ends_with(long_silence)
-    }
+    if not pond(ducklings).contains(long_silence) { continue }
+    boost = advice_for(ducklings) else panic("a stall has a suggestion")
+    braver = boosted(ducklings, boost)
+    expect not pond(braver)[..boost.bar].contains(long_silence)
+    expect lane(braver, boost.name, boost.bar).ends_with("J")
+    expect not lane(ducklings, boost.name, boost.bar).ends_with("J")
   }
 }
 

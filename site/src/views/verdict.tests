@@ -4,9 +4,9 @@ import ../helpers {
 }
 import ../rules/brood { Brood }
 import ../rules/duckling { Bar, Boost, Duckling, Name, boosted }
+import ../rules/helpers as songs { long_silence, pond }
 import ../rules/link
 import ../rules/presets { Preset }
-import ../rules/song { forecast }
 import ../sound/speaker { Speaker }
 
 with test_tabs, Speaker = QuietSpeaker {}
@@ -238,15 +238,18 @@ test "whatever the boosts, the first silence that outlasts any rest is named" (
   for boost in boosts.first_items(6) { ducklings = boosted(ducklings, boost) }
   said = verdict_shown(open_with(ducklings, []))
 
-  // There's an x for each bar with a swimmer, so nine dots in a row are more than a rest.
-  bars = forecast(ducklings).scenes[1..]
-    .map(scene => if scene.swimmers().is_empty() { "." } else { "x" })
-    .join("")
-  if bars.find_bytes(".........") is some(start) and bars[start..].find('x') is some(length) {
-    expect said.starts_with("The pond is empty from bar {start + 1} to bar {start + length}. ")
+  bars = pond(ducklings)
+  if bars.find_bytes(long_silence) is some(start) and bars[start..].find('x') is some(length) {
+    stall = if start == 0 {
+      "Nobody dares to go first"
+    } else {
+      "The music stalls after bar {start},"
+    }
+
+    expect said.starts_with("{stall} until bar {start + length + 1}. The smallest boost is ")
     expect not said.contains("never stalls") and not said.contains("for all 480 bars")
   } else {
-    expect not said.contains("empty")
+    expect not said.contains("until")
   }
 }
 

@@ -1,3 +1,10 @@
+import random
+import ../rules/advice { suggest }
+import ../rules/duckling { boosted }
+import ../rules/helpers { long_silence, pond, timid_brood }
+import ../rules/outlook
+import ../rules/song { forecast }
+
 expect verdict(:stalls(0, 0), [:pip], none) == "Nobody dares to go first."
 expect verdict(:repeats(4, 12), [:fen], none) == "The music goes on, but Fen is left waiting."
 
@@ -11,3 +18,23 @@ expect verdict(:repeats(40, 6), [], Lull { first: 26, last: 38 })
   == "The pond is empty from bar 26 to bar 38. From bar 40, the same jumps come round every 6 bars."
 
 expect prospect(:stalls(3, 8), :wanders) == "It keeps the music going all day."
+
+fn outlook_of(ducklings: [Duckling]) -> Outlook { outlook.of(ducklings, forecast(ducklings)) }
+
+test "a boost is never said to keep the music going past a long silence" (seed: Int) {
+  set_time_limit(120s)
+  var rng = random.new(seed)
+  for _ in 0..10 {
+    ducklings = timid_brood(edit rng)
+    braver = boosted(ducklings, suggest(ducklings, forecast(ducklings)) else continue)
+    said = prospect(outlook_of(ducklings), outlook_of(braver)) else continue
+    how_far = said.strip_prefix("It keeps the music going ") else continue
+    promised = if how_far == "all day." {
+      480
+    } else {
+      how_far.replace("to bar ", "").replace(".", "").to_int() else panic("no bar in {said}")
+    }
+
+    expect not pond(braver)[..promised].contains(long_silence)
+  }
+}
