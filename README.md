@@ -9,7 +9,6 @@ It's written in Stet, whose pages are experimental, and it has only been tried i
 
 ## Open questions
 
-- **Should a lull get a suggestion, as a stall does?** Take two suggestions in First light, and take back the first. The pond is then empty from bar 26 to bar 142. The page says so, but suggests a boost only for the stall at the very end.
 - **In a song with no pattern, should a duckling that jumps early on and never again count as left waiting?** Today it doesn't, so it gets no suggestion, though it would in a song that repeats.
 
 ## How to use it
@@ -26,12 +25,14 @@ The brief left these choices open.
 - **A song is a day of 480 bars,** worked out from bar 1. Changing a rule rewrites the whole song, as editing a score would, so ducklings may change places at once if it's playing. A swim or a rest that's under way at bar 480 ends with the day.
 - **Swims and rests are 1 to 8 bars.** A duckling may jump straight from the last bar of its rest.
 - **A boost** stands in for that many swimmers, for one duckling in one bar. It doesn't change the duckling's rule, and can't cut a rest short.
-- **The music stalls** when the pond stays empty for the rest of the day, and every duckling needs somebody. The page then looks for a boost from the bar after the last jump, since one can be smaller while the last swimmers are still in view, through the ninth empty bar. It never suggests one before that jump, or in its bar, even if a smaller one would work there.
-- **A lull** is an empty pond for more than 8 bars, which a later boost ends. The page names the first one, but it isn't a stall, so it gets no suggestion.
+- **A lull** is an empty pond for more than 8 bars, which a later boost ends. Playing and downloading go on through it.
+- **The music stalls** at its first lull. With no lull, it stalls if the pond stays empty for the rest of the day, and every duckling needs somebody. The page names the last bar with a swimmer and any jump that ends the silence, and says nothing of the song beyond that.
+- **After a stall,** the page suggests the smallest boost for any duckling, from the bar after the last jump before the silence through the ninth empty bar. It starts that early since a boost can be smaller while the last swimmers are still in view. It never suggests one before that jump, or in its bar, even if a smaller one would work there. Later boosts stay where they are.
 - **A song repeats** if the same bars come round until the end of the day, and are heard at least three times in full. The page names the shortest such pattern, and the first bar from which it holds.
 - **If the music goes on but leaves some ducklings waiting,** the page suggests a boost for one of those, no earlier than the pattern's first bar. A duckling is left waiting if it waits all through the pattern, or all day if there's none.
 - **If several boosts are as small,** in either case, they're put in order of bar, earliest first. Within a bar the order is always Pip, Otis, Mabel, Juno, Fen, Biscuit, Wren, Moss, wherever their lanes are. Of the first 32, the page takes the one that gives the most music, which is the number of bars that each duckling swims in the whole day, added up over the brood. If several give as much, it takes the first of them.
-- **A suggestion may not make the song any longer,** and one for a duckling that's left waiting can even make an endless song stall. It's still suggested, and the page says so beforehand.
+- **What a boost does** is told by where the song first stalls without it and with it, counting lulls. So "all day" means that no lull or stall is left.
+- **A suggestion may not make the song any longer,** and one for a duckling that's left waiting can even make an endless song stall, for good or in a lull. It's still suggested, and the page says so beforehand.
 - **A duckling never needs more than it watches.** If it loses all of those, it needs nobody, and jumps whenever it has rested.
 - **Only swimmers sing,** and a bar in which anybody jumps begins with a plop. While the song is paused, editing a part sounds it, wherever its duckling is.
 - **A change doesn't move the beat.** It's heard from the first step that hasn't been cued yet, and steps are cued one ahead. A step is a sixteenth of a bar.

@@ -1,7 +1,6 @@
 // What's heard at each step of a song. A position counts steps from the start of bar 0.
 import ../rules/brood { Brood }
-import ../rules/duckling { last_bar }
-import ../rules/outlook { Outlook }
+import ../rules/duckling { BarOrStart, last_bar }
 import ../rules/song { Song }
 import ./notes { Note }
 import ./part { steps }
@@ -26,9 +25,9 @@ pub fn notes_at(brood: Brood, song: Song, position: Position) -> List<Note> {
   heard
 }
 
-// A song that stalls ends after one silent bar, and any other goes on until the day is over.
-pub fn ending(fate: Outlook) -> Position {
-  if fate is :stalls(_, last_sound) {
+// A song that dies out ends after one silent bar, and any other goes on until the day is over.
+pub fn ending(dies_out_after: BarOrStart?) -> Position {
+  if dies_out_after is some(last_sound) {
     min((last_sound + 2) * steps - 1, last_position)
   } else {
     last_position

@@ -62,7 +62,7 @@ pub proof fn plops_mark_jumps(brood: Brood, bar: BarOrStart, step: Step) {
 pub proof fn nothing_follows_the_ending(brood: Brood, position: Position) {
   spec song = forecast(brood.ducklings)
 
-  require position > ending(outlook.of(brood.ducklings, song))
+  require position > ending(outlook.dies_out_after(brood.ducklings, song))
 
   claim notes_at(brood, song, position).is_empty()
 }

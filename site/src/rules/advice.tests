@@ -48,13 +48,13 @@ fn jumps(ducklings: [Duckling]) -> Int {
   forecast(ducklings).scenes.sum(scene => scene.jumpers().size)
 }
 
-test "a stall gets a suggestion that adds to its jumps" (drawn: List<Duckling>) {
+test "a stall that nothing ends gets a suggestion that adds to its jumps" (drawn: List<Duckling>) {
   ducklings = Map
     .of(drawn, duckling => (duckling.name, duckling))
     .values()
     .map(duckling => Duckling { ..duckling, needs: max(1, duckling.needs) })
   if ducklings.is_empty() { return }
-  if outlook.of(ducklings, forecast(ducklings)) is :stalls(_, last_sound)
+  if outlook.of(ducklings, forecast(ducklings)) is :stalls(_, last_sound, none)
       and last_sound < last_bar - 8 {
     boost = advice_for(ducklings) else panic("a stall has a suggestion")
     expect jumps(boosted(ducklings, boost)) > jumps(ducklings)
@@ -103,16 +103,36 @@ test "with a bolder Moss, First light's best boost is Pip's, whichever way the l
   expect advice_for(ducklings.reversed()) == Boost { name: :pip, bar: 101, courage: 1 }
 }
 
+// The first and last bars in which a boost may come, and whom it may be for.
+fn model_search(ducklings: [Duckling]) -> (Int, Int, List<Duckling>) {
+  lanes = ducklings.map(duckling => lane(ducklings, duckling.name, 480))
+  is_timid = ducklings.all(duckling => duckling.needs > 0)
+  heard = pond(ducklings) + if is_timid { "........" } else { "" }
+  if heard.find_bytes(long_silence) is some(last_sound) {
+    last_jump = last_jump_in(lanes.map(marks => marks[..last_sound]))
+    return (last_jump + 1, min(last_sound + 9, 480), ducklings)
+  }
+
+  from = if outlook.pattern_of(forecast(ducklings)) is :repeats(start, _) { start } else { 1 }
+  (
+    from,
+    480,
+    ducklings.filter(duckling => not lane(ducklings, duckling.name, 480)[from - 1..].has('J')),
+  )
+}
+
+fn last_jump_in(lanes: [Text]) -> Int {
+  lanes.filter_map(marks => marks.find_last('J').map(at => at + 1)).max() else 0
+}
+
 // The rule for ties, played out in full for each boost.
 fn model_advice(ducklings: [Duckling]) -> Boost? {
   song = forecast(ducklings)
-  fate = outlook.of(ducklings, song)
-  stuck = fate.stuck(ducklings, song)
-  last = if fate is :stalls(_, last_sound) { min(last_sound + 9, 480) } else { 480 }
+  (first, last, stuck) = model_search(ducklings)
   names: List<Name> = [:pip, :otis, :mabel, :juno, :fen, :biscuit, :wren, :moss]
   for courage in 1..=7 {
     var best: Boost? = none, most = -1, tried = 0
-    for bar in fate.settles_in()..=last {
+    for bar in first..=last {
       for name in names {
         boost = Boost { name, bar: Bar(bar), courage }
         if tried == 32 or just_enough(song, find(stuck, name) else continue, boost.bar) != boost {
@@ -143,6 +163,15 @@ test "the suggestion agrees with a plain model, in any order" (seed: Int, boosts
   var shuffled = copy brood.ducklings
   rng.shuffle(edit shuffled)
   expect advice_for(shuffled) == model_advice(brood.ducklings)
+}
+
+test "with lulls too, the suggestion agrees with the model, in any order" (seed: Int) {
+  set_time_limit(120s)
+  var rng = random.new(seed)
+  ducklings = timid_brood(edit rng)
+  var shuffled = copy ducklings
+  rng.shuffle(edit shuffled)
+  expect advice_for(shuffled) == model_advice(ducklings)
 }
 
 // Pip can be boosted by 1 in any bar, and swims for just that bar. Otis only follows if he's been

@@ -82,20 +82,22 @@ pub proof fn suggestion_is_smallest(ducklings: [Duckling], song: Song, other: Bo
   }
 }
 
-// After a stall, the suggestion comes later than every jump, so taking it can't undo one.
+// After a stall, the suggestion comes later than every jump before the silence, so taking it can't
+// undo one of those.
 pub proof fn suggestion_spoils_nothing(ducklings: [Duckling], song: Song, boost: Boost) {
-  require outlook.has_stalled(ducklings, song) and suggest(ducklings, song) == boost
-  claim every bar in boost.bar..=last_bar { not song.scenes[bar].has_jump() }
+  require song.is_sung_by(ducklings) and suggest(ducklings, song) == boost
+  claim if outlook.of(ducklings, song) is :stalls(_, _, next_jump) {
+    every bar in boost.bar..(next_jump else last_bar + 1) { not song.scenes[bar].has_jump() }
+  }
 }
 
-// After a stall, a boost has to come later than every jump, and by the ninth empty bar. In any
-// other song it has to be for a duckling that's left waiting, and no earlier than the pattern.
+// After a stall, a boost has to come later than the last jump before the silence, and by the ninth
+// empty bar. In any other song it has to be for a duckling that's left waiting, and no earlier than
+// the pattern.
 spec fn is_wanted(ducklings: [Duckling], song: Song, boost: Boost) -> Bool {
-  if outlook.has_stalled(ducklings, song) {
-    return song.last_bar_with_jump() < boost.bar <= song.last_bar_with_sound() + 9
-  }
-
-  from = pattern_start(outlook.of(ducklings, song))
+  fate = outlook.of(ducklings, song)
+  if fate is :stalls(last_jump, last_sound, _) { return last_jump < boost.bar <= last_sound + 9 }
+  from = pattern_start(fate)
   boost.bar >= from and waits_from(ducklings, boost.name, from)
 }
 
@@ -247,18 +249,21 @@ proof fn rest_follows_a_swim(ducklings: [Duckling], name: Name, bar: Size) {
   if bar > 0 { rest_follows_a_swim(ducklings, name, bar - 1) }
 }
 
-// Every stall gets a suggestion, unless the day ends before the last swimmer could have rested.
+// Every lull that's first in its song gets a suggestion. So does any other stall, unless the day
+// ends before the last swimmer could have rested.
 pub proof fn stall_gets_a_suggestion(ducklings: [Duckling], song: Song) {
   require song.is_sung_by(ducklings) and not ducklings.is_empty()
-  require outlook.has_stalled(ducklings, song)
-  require song.last_bar_with_sound() < last_bar - 1 - longest_stay
+  require outlook.of(ducklings, song) is :stalls(_, last_sound, next_jump)
+    and (next_jump is not none or last_sound + longest_stay < last_bar)
   claim suggest(ducklings, song) is not none
 
-  spec first = ducklings[0]
-  spec eighth_empty = song.last_bar_with_sound() + longest_stay
-  rest_follows_a_swim(ducklings, first.name, eighth_empty)
-  prove song.scenes[eighth_empty].is_ready(first)
-  prove outlook.of(ducklings, song).stuck(ducklings, song).has(first)
+  if outlook.of(ducklings, song) is :stalls(_, last_sound, _) {
+    spec first = ducklings[0]
+    spec eighth_empty = last_sound + longest_stay
+    rest_follows_a_swim(ducklings, first.name, eighth_empty)
+    prove song.scenes[eighth_empty].is_ready(first)
+    prove outlook.of(ducklings, song).stuck(ducklings, song).has(first)
+  }
 }
 
 // What's called a stall really is the end: without a boost, nobody would ever swim again.

@@ -1,27 +1,43 @@
-// What becomes of a song in the end.
+// What becomes of a song: where it first stalls, or else how it goes on.
 import ./duckling { Bar, BarOrStart, Duckling, last_bar, longest_stay }
 import ./song { Song }
 
 pub type Outlook =
-  // `last_jump` is 0 if nobody ever jumps.
-  | stalls(last_jump: BarOrStart, last_sound: BarOrStart)
+  // It stalls at its first lull, which `next_jump` ends, or else where it dies out. The other two
+  // bars are the last before that silence, and are 0 if nobody has jumped by then.
+  | stalls(last_jump: BarOrStart, last_sound: BarOrStart, next_jump: Bar?)
   | repeats(from: Bar, period: Bar)
   // It's still finding new patterns when the day ends.
   | wanders
 
 pub fn of(ducklings: [Duckling], song: Song) -> Outlook {
   claim (result is :stalls(..)) == has_stalled(ducklings, song)
-  claim if result is :stalls(last_jump, last_sound) {
-    last_jump == song.last_bar_with_jump() and last_sound == song.last_bar_with_sound()
-  }
-
   claim if not has_stalled(ducklings, song) { result == pattern_of(song) }
 
-  if has_stalled(ducklings, song) {
-    return :stalls(song.last_bar_with_jump(), song.last_bar_with_sound())
+  if song.first_lull() is some(lull) { return stall_after(song, lull.first - 1, lull.last + 1) }
+  if dies_out_after(ducklings, song) is some(last_sound) {
+    return stall_after(song, last_sound, none)
   }
 
   pattern_of(song)
+}
+
+fn stall_after(song: Song, last_sound: BarOrStart, next_jump: Bar?) -> Outlook {
+  :stalls(song.last_jump_up_to(last_sound), last_sound, next_jump)
+}
+
+pub spec fn has_stalled(ducklings: [Duckling], song: Song) -> Bool {
+  song.first_lull() is not none or dies_out_after(ducklings, song) is not none
+}
+
+// The last bar with a swimmer, if the pond is then empty for good. An empty pond is only a pause if
+// some duckling needs nobody.
+pub fn dies_out_after(ducklings: [Duckling], song: Song) -> BarOrStart? {
+  if song.scenes[last_bar].has_sound() or ducklings.any(duckling => duckling.needs == 0) {
+    return none
+  }
+
+  song.last_bar_with_sound()
 }
 
 pub spec fn comes_round(song: Song, from: Bar, period: Bar) -> Bool {
@@ -58,11 +74,6 @@ pub fn pattern_of(song: Song) -> Outlook {
   :wanders
 }
 
-// An empty pond is only a pause if some duckling needs nobody.
-pub fn has_stalled(ducklings: [Duckling], song: Song) -> Bool {
-  not song.scenes[last_bar].has_sound() and ducklings.all(duckling => duckling.needs > 0)
-}
-
 // The first bar from which each scene comes round again after `period` bars.
 fn repeats_from(song: Song, period: Bar) -> Bar {
   claim comes_round(song, result, period)
@@ -75,10 +86,10 @@ fn repeats_from(song: Song, period: Bar) -> Bar {
   1
 }
 
-// From this bar on, the song is in its final state.
+// From this bar on, the song does nothing new, as far as its outlook goes.
 pub fn Outlook.settles_in(self) -> Size {
   match self {
-    :stalls(last_jump, _) => last_jump + 1
+    :stalls(last_jump, ..) => last_jump + 1
     :repeats(from, _) => from
     :wanders => 1
   }
@@ -92,11 +103,13 @@ pub spec fn Span.has(self, bar: Int) -> Bool { @first <= bar <= @last }
 // The bars in which a boost may be suggested. After a stall they end with the ninth empty bar, by
 // which everyone has rested, and after which a boost would leave a lull.
 pub fn Outlook.boost_bars(self) -> Span {
-  last = if self is :stalls(_, last_sound) { last_sound + longest_stay + 1 } else { last_bar }
+  last = if self is :stalls(_, last_sound, _) { last_sound + longest_stay + 1 } else { last_bar }
   Span { first: @settles_in(), last: min(last, last_bar) }
 }
 
-// The ducklings that never jump once the song has settled. After a stall, that's all of them.
+// Those that a boost may be for: everyone after a stall, and otherwise those left waiting.
 pub fn Outlook.stuck(self, ducklings: [Duckling], song: Song) -> List<Duckling> {
-  ducklings.filter(duckling => not song.has_jump_from(@settles_in(), duckling.name))
+  ducklings.filter(
+    duckling => self is :stalls(..) or not song.has_jump_from(@settles_in(), duckling.name)
+  )
 }

@@ -18,14 +18,14 @@ fn pair(rest_bars: Int) -> List<Duckling> {
 test "a pair keeps going only if one has rested while the other still swims" {
   expect outlook_of(pair(1)) == :repeats(from: 2, period: 3)
   expect stuck_names(pair(1)).is_empty()
-  expect outlook_of(pair(2)) == :stalls(last_jump: 2, last_sound: 3)
+  expect outlook_of(pair(2)) == :stalls(last_jump: 2, last_sound: 3, next_jump: none)
   expect stuck_names(pair(2)) == ["Pip", "Otis"]
 }
 
 test "a brood in which nobody goes first stalls at once" {
   var brood = pair(1)
   brood[0].boosts = Map()
-  expect outlook_of(brood) == :stalls(last_jump: 0, last_sound: 0)
+  expect outlook_of(brood) == :stalls(last_jump: 0, last_sound: 0, next_jump: none)
 }
 
 test "a fearless duckling's rest isn't a stall, though others may be stuck" {

@@ -14,18 +14,36 @@ pub spec fn pattern_start(fate: Outlook) -> Int {
   if fate is :repeats(from, _) { from } else { 1 }
 }
 
-// A song stalls exactly when everyone needs somebody, and the pond stays empty from some bar on.
+// A song stalls exactly when it has a lull, or everyone needs somebody and the pond stays empty
+// from some bar on.
 pub proof fn stalls_when_silent(ducklings: [Duckling], song: Song) {
   require song.is_sung_by(ducklings)
 
   spec fate = outlook.of(ducklings, song)
-  claim (fate is :stalls(..))
-    == (is_empty_in(ducklings, last_bar) and every duckling in ducklings { duckling.needs > 0 })
+  spec has_lull = any first: Bar {
+    any last: Bar { song.is_lull(first, last) }
+  }
 
-  // The bar that the page names is the last with a swimmer.
-  claim if fate is :stalls(_, last_sound) {
+  spec dies_out = is_empty_in(ducklings, last_bar)
+    and every duckling in ducklings { duckling.needs > 0 }
+  claim (fate is :stalls(..)) == (has_lull or dies_out)
+  claim (fate is :stalls(_, _, some(_))) == has_lull
+
+  // The bars that the page names are the last with a swimmer before the silence, and the next jump.
+  claim if fate is :stalls(_, last_sound, next_jump) {
     (last_sound == 0 or not is_empty_in(ducklings, last_sound))
-      and every bar in last_sound + 1..=last_bar { is_empty_in(ducklings, bar) }
+      and every bar in last_sound + 1..(next_jump else last_bar + 1) { is_empty_in(ducklings, bar) }
+  }
+
+  claim if fate is :stalls(_, last_sound, some(next_jump)) {
+    next_jump > last_sound + 9 and song.scenes[next_jump].has_jump()
+  }
+
+  // The search starts from the last jump before the silence.
+  claim if fate is :stalls(last_jump, last_sound, _) {
+    last_jump <= last_sound
+      and (last_jump == 0 or song.scenes[last_jump].has_jump())
+      and every bar in last_jump + 1..=last_sound { not song.scenes[bar].has_jump() }
   }
 }
 

@@ -20,9 +20,9 @@ fn take_advice(edit brood: Brood) -> Boost {
 test "First light has two waves and stalls, and one boost brings it back" {
   var brood = Preset.first_light.brood()
   expect lane(brood.ducklings, :pip, 26) == "Jsssssssrrrrrr.Jsssssssrrr"
-  expect outlook_of(brood) == :stalls(last_jump: 18, last_sound: 25)
+  expect outlook_of(brood) == :stalls(last_jump: 18, last_sound: 25, next_jump: none)
   expect take_advice(edit brood) == Boost { name: :wren, bar: 23, courage: 1 }
-  expect outlook_of(brood) == :stalls(last_jump: 137, last_sound: 142)
+  expect outlook_of(brood) == :stalls(last_jump: 137, last_sound: 142, next_jump: none)
 }
 
 test "Round the pond never stops" {

@@ -34,11 +34,11 @@ pub fn forecast(ducklings: [Duckling]) -> Song {
   Song { scenes }
 }
 
-pub fn Song.last_bar_with_jump(self) -> BarOrStart {
-  claim result == 0 or @scenes[result].has_jump()
-  claim every bar in result + 1..=last_bar { not @scenes[bar].has_jump() }
+pub fn Song.last_jump_up_to(self, last: BarOrStart) -> BarOrStart {
+  claim result <= last and (result == 0 or @scenes[result].has_jump())
+  claim every bar in result + 1..=last { not @scenes[bar].has_jump() }
 
-  @scenes.find_last_where(scene => scene.has_jump()) else 0
+  @scenes[..=last].find_last_where(scene => scene.has_jump()) else 0
 }
 
 pub fn Song.last_bar_with_sound(self) -> BarOrStart {
@@ -82,7 +82,7 @@ pub fn Song.first_lull(self) -> Lull? {
   none
 }
 
-spec fn Song.is_lull(self, first: Bar, last: Bar) -> Bool {
+pub spec fn Song.is_lull(self, first: Bar, last: Bar) -> Bool {
   last - first + 1 > longest_stay
     and last < last_bar
     and @scenes[last + 1].has_sound()

@@ -21,6 +21,7 @@ pub live can_undo = @history.can_undo()
 pub live can_redo = @history.can_redo()
 pub live song = forecast(@brood.ducklings)
 pub live fate = outlook.of(@brood.ducklings, @song)
+pub live dies_out_after = outlook.dies_out_after(@brood.ducklings, @song)
 pub live stuck = @fate.stuck(@brood.ducklings, @song).map(duckling => duckling.name)
 pub live suggestion = advice.suggest(@brood.ducklings, @song)
 

@@ -19,7 +19,7 @@ var glide = 0.0
 
 pub live bar = @position / steps
 pub live scene = nest.song.scenes[@bar]
-pub live has_ended = @position >= score.ending(nest.fate)
+pub live has_ended = @position >= score.ending(nest.dies_out_after)
 
 // The position with its fraction, for whatever moves smoothly.
 pub live moment = F64(@position) + @glide

@@ -132,7 +132,7 @@ view Waves() {
 }
 
 view Silence() {
-  if nest.fate is :stalls(_, last_sound) and last_sound < viewport.shown.last {
+  if nest.dies_out_after is some(last_sound) and last_sound < viewport.shown.last {
     x = across(F64(max(last_sound + 1, viewport.shown.first)))
     <rect class="silence" x="{x}%" width="{100.0 - x}%" height={waves_height} rx="6"/>
     if x < 88.0 {

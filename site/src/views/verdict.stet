@@ -36,7 +36,7 @@ pub view Verdict() {
     tabindex="-1"
   >
     <p role="status">
-      <strong>{words.verdict(nest.fate, nest.stuck, nest.song.first_lull())}</strong>
+      <strong>{words.verdict(nest.fate, nest.stuck)}</strong>
       if @advice is some(advice) { " " <span>{advice}</span> }
     </p>
     if nest.suggestion is some(boost) {

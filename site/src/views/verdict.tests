@@ -176,7 +176,11 @@ test "a change of rule that leaves a lull gets a suggestion for that lull" {
   tab.click("Swims 7 bars")
   expect verdict_shown(tab)
     == "The music stalls after bar 121, until bar 143. The smallest boost is 1 for Biscuit, in bar 121. It keeps the music going to bar 225."
-  expect tab.count(css(".verdict.stalled")) == 1 and tab.count(css(".badge-suggested")) == 1
+  expect tab.count(css(".verdict.stalled")) == 1
+
+  // That turns the timeline from bar 141 back to bar 121.
+  tab.click("Earlier bars")
+  expect bars_across(tab, ".badge-suggested circle", "cx") == [0.5]
 
   tab.click("Boost Biscuit by 1")
   expect verdict_shown(tab)

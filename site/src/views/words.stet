@@ -1,7 +1,6 @@
 // The sentences that the page says about a brood.
 import ../rules/duckling { Boost, Duckling, Name, last_bar }
 import ../rules/outlook { Outlook }
-import ../rules/song { Lull }
 
 // Such as "Pip, Otis and Fen".
 pub fn listed(names: [Name]) -> Text {
@@ -12,24 +11,18 @@ pub fn listed(names: [Name]) -> Text {
 
 pub fn bars(count: Int) -> Text { count.with_noun("bar", "bars") }
 
-pub fn verdict(fate: Outlook, stuck: [Name], lull: Lull?) -> Text {
-  empty = lull else return ending(fate, stuck, is_unbroken: true)
-  "The pond is empty from bar {empty.first} to bar {empty.last}. "
-    + ending(fate, stuck, is_unbroken: false)
-}
-
-fn ending(fate: Outlook, stuck: [Name], is_unbroken: Bool) -> Text {
+pub fn verdict(fate: Outlook, stuck: [Name]) -> Text {
   left_out = "{listed(stuck)} {if stuck.size == 1 { "is" } else { "are" }} left waiting"
   match fate {
-    :stalls(0, _) => "Nobody dares to go first."
-    :stalls(_, last_sound) => "The music stalls after bar {last_sound}."
+    :stalls(0, _, none) => "Nobody dares to go first."
+    :stalls(0, _, some(next_jump)) => "Nobody dares to go first until bar {next_jump}."
+    :stalls(_, last_sound, none) => "The music stalls after bar {last_sound}."
+    :stalls(_, last_sound, some(next_jump)) =>
+      "The music stalls after bar {last_sound}, until bar {next_jump}."
     _ if not stuck.is_empty() => "The music goes on, but {left_out}."
-    :repeats(from, period) => {
-      pattern = "From bar {from}, the same jumps come round every {bars(period)}."
-      if is_unbroken { "The music never stalls. {pattern}" } else { pattern }
-    }
-    :wanders if is_unbroken => "The music goes on for all {last_bar} bars, with no short pattern."
-    :wanders => "The music is still going when the day ends."
+    :repeats(from, period) =>
+      "The music never stalls. From bar {from}, the same jumps come round every {bars(period)}."
+    :wanders => "The music goes on for all {last_bar} bars, with no short pattern."
   }
 }
 
@@ -37,7 +30,7 @@ pub fn advice(boost: Boost) -> Text {
   "The smallest boost is {boost.courage} for {boost.name.label}, in bar {boost.bar}."
 }
 
-// What a boost would do to the song's ending, given the outlooks without it and with it.
+// What a boost would do to the song's first stall, given the outlooks without it and with it.
 pub fn prospect(before: Outlook, after: Outlook) -> Text? {
   // It never promises music that the boost doesn't add, or hides that the boost takes some away.
   claim (result is some(said) and said.starts_with("It keeps the music going"))
@@ -47,19 +40,19 @@ pub fn prospect(before: Outlook, after: Outlook) -> Text? {
   }
 
   match (before, after) {
-    (:stalls(_, was), :stalls(_, last_sound)) => if last_sound > was {
+    (:stalls(_, was, _), :stalls(_, last_sound, _)) => if last_sound > was {
       "It keeps the music going to bar {last_sound}."
     } else {
       "With it, the music would still stall after bar {last_sound}."
     }
     (:stalls(..), _) => "It keeps the music going all day."
-    (_, :stalls(_, last_sound)) => "With it, the music would stall after bar {last_sound}."
+    (_, :stalls(_, last_sound, _)) => "With it, the music would stall after bar {last_sound}."
     else => none
   }
 }
 
 spec fn last_music(fate: Outlook) -> Int {
-  if fate is :stalls(_, last_sound) { last_sound } else { last_bar + 1 }
+  if fate is :stalls(_, last_sound, _) { last_sound } else { last_bar + 1 }
 }
 
 pub fn rule(duckling: Duckling) -> Text {
