@@ -281,3 +281,32 @@ test "a boost isn't looked for in the tenth empty bar" {
   expect verdict_shown(open_trio(14))
     == "The music stalls after bar 4. The smallest boost is 2 for Pip, in bar 11. It keeps the music going to bar 20."
 }
+
+// Pip and Otis need nobody, and make no short pattern. Mabel jumps in this bar and Juno in the
+// next, and neither does again.
+fn open_dropouts(bar: Bar) -> BrowserTab {
+  open_with(
+    [
+      Duckling { name: :pip, swim_bars: 7, rest_bars: 6 },
+      Duckling { name: :otis, swim_bars: 8, rest_bars: 7 },
+      Duckling { name: :mabel, watches: [:juno], needs: 1, swim_bars: 4, rest_bars: 2 },
+      Duckling { name: :juno, watches: [:mabel], needs: 1, swim_bars: 4, rest_bars: 2 },
+    ],
+    [Boost { name: :mabel, bar, courage: 1 }],
+  )
+}
+
+test "with no pattern, ducklings that drop out are left waiting, and get a suggestion" {
+  expect verdict_shown(open_dropouts(1))
+    == "The music goes on, but Mabel and Juno are left waiting. The smallest boost is 1 for Mabel, in bar 7."
+}
+
+test "a duckling whose last jump is in bar 240 is left waiting" {
+  expect verdict_shown(open_dropouts(240))
+    == "The music goes on, but Mabel is left waiting. The smallest boost is 1 for Mabel, in bar 246."
+}
+
+test "a duckling whose last jump is in bar 241 isn't left waiting" {
+  expect verdict_shown(open_dropouts(241))
+    == "The music goes on for all 480 bars, with no short pattern."
+}
