@@ -1,7 +1,7 @@
 import random
 import ./duckling { Crowd, Name, find }
 import ./hatchery { wild_brood }
-import ./helpers { lane, long_silence, pond, timid_brood }
+import ./helpers { drifting_brood, lane, long_silence, pond, timid_brood }
 import ./presets { Preset }
 import ./song { forecast }
 
@@ -72,6 +72,23 @@ test "the first long silence gets a suggestion that comes in time, and makes a j
     expect not pond(braver)[..boost.bar].contains(long_silence)
     expect lane(braver, boost.name, boost.bar).ends_with("J")
     expect not lane(ducklings, boost.name, boost.bar).ends_with("J")
+  }
+}
+
+test "while the music goes on, nobody sits out half the day overlooked" (seed: Int) {
+  set_time_limit(120s)
+  var rng = random.new(seed)
+  for ducklings in [drifting_brood(edit rng), timid_brood(edit rng)] {
+    song = forecast(ducklings)
+    fate = outlook.of(ducklings, song)
+    if fate is :stalls(..) { continue }
+    stuck = fate.stuck(ducklings, song)
+    for duckling in ducklings {
+      if not lane(ducklings, duckling.name, 480)[240..].has('J') { expect stuck.has(duckling) }
+    }
+
+    expect advice_for(ducklings).map(boost => find(stuck, boost.name) is not none)
+      == if stuck.is_empty() { none } else { some(true) }
   }
 }
 

@@ -49,3 +49,19 @@ pub fn timid_brood(edit rng: Rng) -> List<Duckling> {
 
   ducklings
 }
+
+// Two of these need nobody and drift out of step, so the song goes on with no pattern, and the
+// others drop out early, late or never.
+pub fn drifting_brood(edit rng: Rng) -> List<Duckling> {
+  var ducklings = timid_brood(edit rng)
+  ducklings[0] = Duckling { ..ducklings[0], needs: 0, swim_bars: 7, rest_bars: 6 }
+  ducklings[1] = Duckling { ..ducklings[1], needs: 0, swim_bars: 8, rest_bars: 7 }
+  for edit duckling in ducklings[2..] {
+    if rng.below(2) == 0 {
+      duckling.needs = Crowd(duckling.watches.size)
+      duckling.boosts[Bar([1 + rng.below(480), 238 + rng.below(6)][rng.below(2)])] = 7
+    }
+  }
+
+  ducklings
+}
