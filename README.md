@@ -7,10 +7,6 @@ A musical toy. Up to eight ducklings sit in a tree hollow, each with a one-bar p
 
 It's written in Stet, whose pages are experimental, and it has only been tried in Chromium.
 
-## Open questions
-
-- **In a song with no pattern, should a duckling that jumps early on and never again count as left waiting?** Today it doesn't, so it gets no suggestion, though it would in a song that repeats.
-
 ## How to use it
 
 - Press **Play**. The first brood makes two waves, and stalls. Take the **boost** that the page suggests, and it comes back to life.
@@ -29,7 +25,7 @@ The brief left these choices open.
 - **The music stalls** at its first lull. With no lull, it stalls if the pond stays empty for the rest of the day, and every duckling needs somebody. The page names the last bar with a swimmer and any jump that ends the silence, and says nothing of the song beyond that.
 - **After a stall,** the page suggests the smallest boost for any duckling, from the bar after the last jump before the silence through the ninth empty bar. It starts that early since a boost can be smaller while the last swimmers are still in view. It never suggests one before that jump, or in its bar, even if a smaller one would work there. Later boosts stay where they are.
 - **A song repeats** if the same bars come round until the end of the day, and are heard at least three times in full. The page names the shortest such pattern, and the first bar from which it holds.
-- **If the music goes on but leaves some ducklings waiting,** the page suggests a boost for one of those, no earlier than the pattern's first bar. A duckling is left waiting if it waits all through the pattern, or all day if there's none.
+- **If the music goes on but leaves some ducklings waiting,** the page suggests the smallest boost for one of those. In a song that repeats, a duckling is left waiting if it waits all through the pattern, and the boost comes no earlier than the pattern's first bar. With no pattern, it's left waiting if it makes no jump after bar 240, and the boost comes after the last jump that any of those makes, or from bar 1 if they make none.
 - **If several boosts are as small,** in either case, they're put in order of bar, earliest first. Within a bar the order is always Pip, Otis, Mabel, Juno, Fen, Biscuit, Wren, Moss, wherever their lanes are. Of the first 32, the page takes the one that gives the most music, which is the number of bars that each duckling swims in the whole day, added up over the brood. If several give as much, it takes the first of them.
 - **What a boost does** is told by where the song first stalls without it and with it, counting lulls. So "all day" means that no lull or stall is left.
 - **A suggestion may not make the song any longer,** and one for a duckling that's left waiting can even make an endless song stall, for good or in a lull. It's still suggested, and the page says so beforehand.

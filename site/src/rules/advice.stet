@@ -56,7 +56,7 @@ pub spec fn comes_before(boost: Boost, other: Boost) -> Bool {
 pub fn ties(ducklings: [Duckling], song: Song) -> List<Boost> {
   spec ending = outlook.of(ducklings, song)
   spec stuck = ending.stuck(ducklings, song)
-  spec bars = ending.boost_bars()
+  spec bars = ending.boost_bars(song)
   claim every boost in result { is_chance(song, stuck, bars, boost) }
   claim every bar in bars.first..=bars.last {
     every duckling in stuck {
@@ -76,7 +76,7 @@ pub fn ties(ducklings: [Duckling], song: Song) -> List<Boost> {
   prove is_permutation(fate.stuck(brood, song), stuck)
   prove if have_own_names(ducklings) { have_own_names(brood) and is_in_order(brood) }
   proof stuck_keep_their_order(fate, brood, song)
-  smallest(chances(song, fate.stuck(brood, song), fate.boost_bars()))
+  smallest(chances(song, fate.stuck(brood, song), fate.boost_bars(song)))
 }
 
 proof fn stuck_keep_their_order(fate: outlook.Outlook, ducklings: [Duckling], song: Song) {
@@ -102,7 +102,7 @@ fn smallest(boosts: [Boost]) -> List<Boost> {
 pub fn suggest(ducklings: [Duckling], song: Song) -> Boost? {
   spec ending = outlook.of(ducklings, song)
   spec stuck = ending.stuck(ducklings, song)
-  spec bars = ending.boost_bars()
+  spec bars = ending.boost_bars(song)
   claim if result is some(boost) { is_chance(song, stuck, bars, boost) }
   claim every bar in bars.first..=bars.last {
     every duckling in stuck {

@@ -130,12 +130,16 @@ fn model_search(ducklings: [Duckling]) -> (Int, Int, List<Duckling>) {
     return (last_jump + 1, min(last_sound + 9, 480), ducklings)
   }
 
-  from = if outlook.pattern_of(forecast(ducklings)) is :repeats(start, _) { start } else { 1 }
-  (
-    from,
-    480,
-    ducklings.filter(duckling => not lane(ducklings, duckling.name, 480)[from - 1..].has('J')),
-  )
+  if outlook.pattern_of(forecast(ducklings)) is :repeats(from, _) {
+    return (from, 480, without_jumps_after(ducklings, from - 1))
+  }
+
+  waiting = without_jumps_after(ducklings, 240)
+  (last_jump_in(waiting.map(duckling => lane(ducklings, duckling.name, 480))) + 1, 480, waiting)
+}
+
+fn without_jumps_after(ducklings: [Duckling], bar: Int) -> List<Duckling> {
+  ducklings.filter(duckling => not lane(ducklings, duckling.name, 480)[bar..].has('J'))
 }
 
 fn last_jump_in(lanes: [Text]) -> Int {
@@ -182,13 +186,14 @@ test "the suggestion agrees with a plain model, in any order" (seed: Int, boosts
   expect advice_for(shuffled) == model_advice(brood.ducklings)
 }
 
-test "with lulls too, the suggestion agrees with the model, in any order" (seed: Int) {
+test "with lulls and dropouts too, the suggestion agrees with the model, in any order" (seed: Int) {
   set_time_limit(120s)
   var rng = random.new(seed)
-  ducklings = timid_brood(edit rng)
-  var shuffled = copy ducklings
-  rng.shuffle(edit shuffled)
-  expect advice_for(shuffled) == model_advice(ducklings)
+  for ducklings in [timid_brood(edit rng), drifting_brood(edit rng)] {
+    var shuffled = copy ducklings
+    rng.shuffle(edit shuffled)
+    expect advice_for(shuffled) == model_advice(ducklings)
+  }
 }
 
 // Pip can be boosted by 1 in any bar, and swims for just that bar. Otis only follows if he's been

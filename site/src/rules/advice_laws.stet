@@ -5,7 +5,7 @@ import ./duckling {
 }
 import ./laws
 import ./outlook
-import ./outlook_laws { pattern_start, waits_from }
+import ./outlook_laws { is_left_waiting, never_jumps_from }
 import ./scene { Scene }
 import ./song { Song, forecast, music, scene_at, swimmers_at }
 
@@ -77,7 +77,7 @@ pub proof fn suggestion_is_smallest(ducklings: [Duckling], song: Song, other: Bo
     prove outlook.of(ducklings, song).stuck(ducklings, song).has(duckling)
 
     // That makes the least boost for this duckling in this bar one of those that were compared.
-    prove outlook.of(ducklings, song).boost_bars().has(other.bar)
+    prove outlook.of(ducklings, song).boost_bars(song).has(other.bar)
     prove just_enough(song, duckling, other.bar) is some(least) and least.courage <= other.courage
   }
 }
@@ -93,12 +93,15 @@ pub proof fn suggestion_spoils_nothing(ducklings: [Duckling], song: Song, boost:
 
 // After a stall, a boost has to come later than the last jump before the silence, and by the ninth
 // empty bar. In any other song it has to be for a duckling that's left waiting, and no earlier than
-// the pattern.
+// the pattern. With no pattern, it has to come after every jump by those left waiting.
 spec fn is_wanted(ducklings: [Duckling], song: Song, boost: Boost) -> Bool {
   fate = outlook.of(ducklings, song)
   if fate is :stalls(last_jump, last_sound, _) { return last_jump < boost.bar <= last_sound + 9 }
-  from = pattern_start(fate)
-  boost.bar >= from and waits_from(ducklings, boost.name, from)
+  if not is_left_waiting(ducklings, fate, boost.name) { return false }
+  if fate is :repeats(from, _) { return boost.bar >= from }
+  every name: Name {
+    if is_left_waiting(ducklings, fate, name) { never_jumps_from(ducklings, name, boost.bar) }
+  }
 }
 
 // The search looks at the boosts that are wanted and work, and of those only the ones with no
@@ -109,9 +112,9 @@ proof fn chances_are_wanted(ducklings: [Duckling], song: Song, boost: Boost) {
   spec fate = outlook.of(ducklings, song)
   spec stuck = fate.stuck(ducklings, song)
   spec is_useful = is_wanted(ducklings, song, boost) and causes_a_jump(ducklings, boost)
-  claim if is_chance(song, stuck, fate.boost_bars(), boost) { is_useful }
+  claim if is_chance(song, stuck, fate.boost_bars(song), boost) { is_useful }
   claim if is_useful {
-    fate.boost_bars().has(boost.bar) and any duckling in stuck {
+    fate.boost_bars(song).has(boost.bar) and any duckling in stuck {
       duckling.name == boost.name
         and just_enough(song, duckling, boost.bar) is some(least)
         and least.courage <= boost.courage
@@ -126,7 +129,7 @@ proof fn chances_are_wanted(ducklings: [Duckling], song: Song, boost: Boost) {
     }
 
     prove is_wanted(ducklings, song, boost)
-      == (stuck.has(duckling) and fate.boost_bars().has(boost.bar))
+      == (stuck.has(duckling) and fate.boost_bars(song).has(boost.bar))
     prove every other in stuck {
       if other.name == boost.name { identical(other, duckling) }
     }
@@ -150,12 +153,12 @@ pub proof fn suggestion_is_smallest_wanted(ducklings: [Duckling], song: Song, ot
 pub proof fn waiting_gets_a_suggestion(ducklings: [Duckling], song: Song, name: Name) {
   require song.is_sung_by(ducklings) and not outlook.has_stalled(ducklings, song)
   require find(ducklings, name) is not none
-  require waits_from(ducklings, name, pattern_start(outlook.of(ducklings, song)))
+  require is_left_waiting(ducklings, outlook.of(ducklings, song), name)
   claim suggest(ducklings, song) is not none
 
   if find(ducklings, name) is some(duckling) {
     outlook_laws.stuck_ones_wait(ducklings, song, duckling)
-    prove song.scenes[last_bar - 1].place_of(name) == :waiting
+    outlook_laws.waits_to_the_end(ducklings, song, name)
     prove just_enough(song, duckling, last_bar) is not none
   }
 }
@@ -167,7 +170,7 @@ pub proof fn ties_are_wanted(ducklings: [Duckling], song: Song, boost: Boost, ot
   require suggest(ducklings, song) == boost and other.courage == boost.courage
 
   spec fate = outlook.of(ducklings, song)
-  claim is_chance(song, fate.stuck(ducklings, song), fate.boost_bars(), other)
+  claim is_chance(song, fate.stuck(ducklings, song), fate.boost_bars(song), other)
     == (is_wanted(ducklings, song, other) and causes_a_jump(ducklings, other))
 
   chances_are_wanted(ducklings, song, other)
@@ -179,7 +182,7 @@ spec fn are_the_ties(ducklings: [Duckling], song: Song, courage: Int, ties: [Boo
   ties.strictly_sorted(comes_before) and every boost: Boost {
     ties.has(boost)
       == (boost.courage == courage
-        and is_chance(song, fate.stuck(ducklings, song), fate.boost_bars(), boost))
+        and is_chance(song, fate.stuck(ducklings, song), fate.boost_bars(song), boost))
   }
 }
 

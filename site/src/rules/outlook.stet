@@ -1,6 +1,9 @@
 // What becomes of a song: where it first stalls, or else how it goes on.
-import ./duckling { Bar, BarOrStart, Duckling, last_bar, longest_stay }
+import ./duckling { Bar, BarOrStart, Duckling, Name, last_bar, longest_stay }
 import ./song { Song }
+
+// In a song with no pattern, a duckling that makes no jump after this bar is left waiting.
+const midday = 240
 
 pub type Outlook =
   // It stalls at its first lull, which `next_jump` ends, or else where it dies out. The other two
@@ -86,12 +89,16 @@ fn repeats_from(song: Song, period: Bar) -> Bar {
   1
 }
 
-// From this bar on, the song does nothing new, as far as its outlook goes.
-pub fn Outlook.settles_in(self) -> Size {
+// Those that a boost may be for: everyone after a stall, and otherwise those left waiting.
+pub fn Outlook.stuck(self, ducklings: [Duckling], song: Song) -> List<Duckling> {
+  ducklings.filter(duckling => @is_stuck(duckling.name, song))
+}
+
+fn Outlook.is_stuck(self, name: Name, song: Song) -> Bool {
   match self {
-    :stalls(last_jump, ..) => last_jump + 1
-    :repeats(from, _) => from
-    :wanders => 1
+    :stalls(..) => true
+    :repeats(from, _) => not song.has_jump_from(from, name)
+    :wanders => not song.has_jump_from(midday + 1, name)
   }
 }
 
@@ -102,14 +109,16 @@ pub spec fn Span.has(self, bar: Int) -> Bool { @first <= bar <= @last }
 
 // The bars in which a boost may be suggested. After a stall they end with the ninth empty bar, by
 // which everyone has rested, and after which a boost would leave a lull.
-pub fn Outlook.boost_bars(self) -> Span {
-  last = if self is :stalls(_, last_sound, _) { last_sound + longest_stay + 1 } else { last_bar }
-  Span { first: @settles_in(), last: min(last, last_bar) }
-}
-
-// Those that a boost may be for: everyone after a stall, and otherwise those left waiting.
-pub fn Outlook.stuck(self, ducklings: [Duckling], song: Song) -> List<Duckling> {
-  ducklings.filter(
-    duckling => self is :stalls(..) or not song.has_jump_from(@settles_in(), duckling.name)
-  )
+pub fn Outlook.boost_bars(self, song: Song) -> Span {
+  match self {
+    :stalls(last_jump, last_sound, _) => Span {
+      first: last_jump + 1,
+      last: min(last_sound + longest_stay + 1, last_bar),
+    }
+    :repeats(from, _) => Span { first: from, last: last_bar }
+    :wanders => {
+      dropouts = Name.all.filter(name => @is_stuck(name, song))
+      Span { first: song.last_jump_by(dropouts) + 1, last: last_bar }
+    }
+  }
 }

@@ -83,7 +83,7 @@ test "the pattern agrees with a plain model" (seed: Int) {
   expect outlook_of(brood.ducklings) == model_pattern(forecast(brood.ducklings), 1)
 }
 
-test "with no pattern, only a duckling that never jumps at all is left waiting" {
+test "with no pattern, a duckling that drops out is left waiting, as is one that never jumps" {
   var wren = Duckling { name: :wren, watches: [:otis], needs: 1 }
   wren.boosts[1] = 1
   brood = [
@@ -92,7 +92,7 @@ test "with no pattern, only a duckling that never jumps at all is left waiting" 
     wren,
     Duckling { name: :moss, watches: [:otis], needs: 1 },
   ]
-  expect outlook_of(brood) == :wanders and stuck_names(brood) == ["Moss"]
+  expect outlook_of(brood) == :wanders and stuck_names(brood) == ["Wren", "Moss"]
 }
 
 test "a duckling that has jumped once, and never will again, is stuck" {

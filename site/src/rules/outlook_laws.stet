@@ -9,9 +9,14 @@ pub spec fn waits_from(ducklings: [Duckling], name: Name, from: Int) -> Bool {
   every bar in from..=last_bar { place_at(ducklings, name, bar) == :waiting }
 }
 
-// The bar in which a song's pattern begins, or bar 1 if it has none.
-pub spec fn pattern_start(fate: Outlook) -> Int {
-  if fate is :repeats(from, _) { from } else { 1 }
+pub spec fn never_jumps_from(ducklings: [Duckling], name: Name, from: Int) -> Bool {
+  every bar in from..=last_bar { place_at(ducklings, name, bar) != :swimming(1) }
+}
+
+// It waits in every bar of the pattern, or makes no jump after bar 240 if there's none.
+pub spec fn is_left_waiting(ducklings: [Duckling], fate: Outlook, name: Name) -> Bool {
+  if fate is :repeats(from, _) { return waits_from(ducklings, name, from) }
+  never_jumps_from(ducklings, name, 241)
 }
 
 // A song stalls exactly when it has a lull, or everyone needs somebody and the pond stays empty
@@ -51,26 +56,32 @@ spec fn is_empty_in(ducklings: [Duckling], bar: Int) -> Bool {
   every name: Name { place_at(ducklings, name, bar) is not :swimming(_) }
 }
 
-// In a song that doesn't stall, a duckling is said to be left waiting exactly when it does wait, in
-// every bar of the pattern, or all day if there's none.
+// In a song that doesn't stall, a duckling is said to be left waiting exactly when it is.
 pub proof fn stuck_ones_wait(ducklings: [Duckling], song: Song, duckling: Duckling) {
   require song.is_sung_by(ducklings) and ducklings.has(duckling)
   require not outlook.has_stalled(ducklings, song)
 
   spec fate = outlook.of(ducklings, song)
-  claim fate.stuck(ducklings, song).has(duckling)
-    == waits_from(ducklings, duckling.name, pattern_start(fate))
-
   spec name = duckling.name
-  spec from = fate.settles_in()
-  if not song.has_jump_from(from, name) {
-    // Without a jump it only gets staler, so if it's ever where it was, that's waiting.
-    if fate is :repeats(_, period) {
-      grows_stale(ducklings, name, from, from + period)
-      prove song.scenes[from] == song.scenes[from + period]
-    }
+  claim fate.stuck(ducklings, song).has(duckling) == is_left_waiting(ducklings, fate, name)
 
+  if fate is :repeats(from, period) and not song.has_jump_from(from, name) {
+    // Without a jump it only gets staler, so if it's ever where it was, that's waiting.
+    grows_stale(ducklings, name, from, from + period)
+    prove song.scenes[from] == song.scenes[from + period]
     prove waits_from(ducklings, name, from)
+  }
+}
+
+// Whoever is left waiting has long since rested when the day ends.
+pub proof fn waits_to_the_end(ducklings: [Duckling], song: Song, name: Name) {
+  require song.is_sung_by(ducklings)
+    and is_left_waiting(ducklings, outlook.of(ducklings, song), name)
+  claim waits_from(ducklings, name, last_bar - 1)
+
+  if outlook.of(ducklings, song) is not :repeats(..) {
+    grows_stale(ducklings, name, 241, last_bar - 1)
+    grows_stale(ducklings, name, 241, last_bar)
   }
 }
 
@@ -150,6 +161,7 @@ pub proof fn somebody_carries_on(ducklings: [Duckling], song: Song) {
     }
   } by {
     stuck_ones_wait(ducklings, song, duckling)
+    if stuck.has(duckling) { waits_to_the_end(ducklings, song, duckling.name) }
     prove identical(find(ducklings, duckling.name), some(duckling))
   }
 }

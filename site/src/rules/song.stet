@@ -41,6 +41,15 @@ pub fn Song.last_jump_up_to(self, last: BarOrStart) -> BarOrStart {
   @scenes[..=last].find_last_where(scene => scene.has_jump()) else 0
 }
 
+pub fn Song.last_jump_by(self, names: [Name]) -> BarOrStart {
+  claim result == 0 or any name in names { @scenes[result].has_jumped(name) }
+  claim every bar in result + 1..=last_bar {
+    every name in names { not @scenes[bar].has_jumped(name) }
+  }
+
+  @scenes.find_last_where(scene => names.any(name => scene.has_jumped(name))) else 0
+}
+
 pub fn Song.last_bar_with_sound(self) -> BarOrStart {
   claim result == 0 or @scenes[result].has_sound()
   claim every bar in result + 1..=last_bar { not @scenes[bar].has_sound() }
