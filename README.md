@@ -57,18 +57,19 @@ These hold for every brood. They're in the files whose names end in laws.stet, i
 
 **How it ends**
 
-- A song is said to stall, or to repeat, exactly when the rules above say so. A stall's bar is the last with a swimmer. A pattern is the shortest, from its earliest bar.
+- A song is said to stall, or to repeat, exactly when the rules above say so. A stall's bars are the last with a swimmer before the silence, and that of the jump that ends it, if it's a lull. A pattern is the shortest, from its earliest bar.
 - If a song has any lull, the first is found, from its first bar to its last. Nothing else is taken for one.
-- In a song that doesn't stall, those said to be left waiting are exactly those that wait all through the pattern, or all day if there's none. That's never the whole brood, and each of the others jumps in every round of a pattern.
+- Wherever the pond is empty for more than 8 bars, the song is said to stall there or earlier.
+- In a song that doesn't stall, those said to be left waiting are exactly those that wait all through the pattern, or make no jump after bar 240 if there's none. That's never the whole brood, and each of the others jumps in every round of a pattern.
 
 **The suggestion**
 
 - A suggested boost always makes its duckling jump in a bar in which it wouldn't have, and changes nothing before that bar.
-- After a stall, the suggestion comes later than every jump, and no smaller boost after the last jump would make its duckling jump.
-- In any other song, it's for a duckling that's left waiting, and no earlier than the pattern. No smaller boost of that kind would make its duckling jump.
+- After a stall, the suggestion comes later than every jump before the silence, and by the ninth empty bar. No smaller boost in those bars would make its duckling jump. Once it's taken, the pond is never empty for more than 8 bars before its jump.
+- In any other song, it's for a duckling that's left waiting. It's no earlier than the pattern, or with no pattern, later than every jump by those left waiting. No smaller boost of that kind would make its duckling jump.
 - The suggestion is one of the first 32 equally small boosts that would work. None of those gives more music, and none before it gives as much.
-- Every stall gets a suggestion, unless the last swimmer is still there after bar 470. So does every song that goes on and leaves somebody waiting.
-- Given the endings without a boost and with it, the sentence about the boost says that it keeps the music going exactly when the music lasts longer, and names the stall if it ends sooner. That's claimed in [words.stet](site/src/views/words.stet).
+- Every lull that's first in its song gets a suggestion, and so does every other stall, unless the last swimmer is still there after bar 471. So does every song that goes on and leaves somebody waiting.
+- Given the first stalls without a boost and with it, the sentence about the boost says that it keeps the music going exactly when the music lasts longer, and names the stall if that comes sooner. It never says that the music keeps going past more than 8 empty bars. That's claimed in [words.stet](site/src/views/words.stet).
 
 **Changing a brood**
 

@@ -5,7 +5,7 @@ import ./duckling {
 }
 import ./laws
 import ./outlook
-import ./outlook_laws { is_left_waiting, never_jumps_from }
+import ./outlook_laws { follows_the_dropouts, is_left_waiting, is_long_silence }
 import ./scene { Scene }
 import ./song { Song, forecast, music, scene_at, swimmers_at }
 
@@ -91,6 +91,22 @@ pub proof fn suggestion_spoils_nothing(ducklings: [Duckling], song: Song, boost:
   }
 }
 
+// Once a stall's suggestion is taken, no long silence comes before its jump.
+pub proof fn suggestion_comes_in_time(ducklings: [Duckling], song: Song, boost: Boost, first: Bar) {
+  require have_own_names(ducklings) and song.is_sung_by(ducklings)
+  require outlook.has_stalled(ducklings, song) and suggest(ducklings, song) == boost
+  require first <= boost.bar
+  claim not is_long_silence(boosted(ducklings, boost), first)
+
+  suggestion_causes_a_jump(ducklings, song, boost)
+  outlook_laws.long_silence_is_a_stall(ducklings, song, first)
+  prove every bar in 0..boost.bar {
+    scene_at(boosted(ducklings, boost), bar) == scene_at(ducklings, bar)
+  } by {
+    past_is_kept(ducklings, boost, bar)
+  }
+}
+
 // After a stall, a boost has to come later than the last jump before the silence, and by the ninth
 // empty bar. In any other song it has to be for a duckling that's left waiting, and no earlier than
 // the pattern. With no pattern, it has to come after every jump by those left waiting.
@@ -98,9 +114,10 @@ spec fn is_wanted(ducklings: [Duckling], song: Song, boost: Boost) -> Bool {
   fate = outlook.of(ducklings, song)
   if fate is :stalls(last_jump, last_sound, _) { return last_jump < boost.bar <= last_sound + 9 }
   if not is_left_waiting(ducklings, fate, boost.name) { return false }
-  if fate is :repeats(from, _) { return boost.bar >= from }
-  every name: Name {
-    if is_left_waiting(ducklings, fate, name) { never_jumps_from(ducklings, name, boost.bar) }
+  if fate is :repeats(from, _) {
+    boost.bar >= from
+  } else {
+    follows_the_dropouts(ducklings, boost.bar)
   }
 }
 
@@ -126,6 +143,7 @@ proof fn chances_are_wanted(ducklings: [Duckling], song: Song, boost: Boost) {
     works_when_enough(ducklings, song, duckling, boost)
     if not outlook.has_stalled(ducklings, song) {
       outlook_laws.stuck_ones_wait(ducklings, song, duckling)
+      outlook_laws.search_follows_the_dropouts(ducklings, song, boost.bar)
     }
 
     prove is_wanted(ducklings, song, boost)
@@ -159,6 +177,8 @@ pub proof fn waiting_gets_a_suggestion(ducklings: [Duckling], song: Song, name: 
   if find(ducklings, name) is some(duckling) {
     outlook_laws.stuck_ones_wait(ducklings, song, duckling)
     outlook_laws.waits_to_the_end(ducklings, song, name)
+    outlook_laws.search_follows_the_dropouts(ducklings, song, last_bar)
+    prove outlook.of(ducklings, song).boost_bars(song).has(last_bar)
     prove just_enough(song, duckling, last_bar) is not none
   }
 }
@@ -244,14 +264,6 @@ pub proof fn suggestion_ignores_order(listed: [Duckling], shuffled: [Duckling]) 
   }
 }
 
-proof fn rest_follows_a_swim(ducklings: [Duckling], name: Name, bar: Size) {
-  claim if scene_at(ducklings, bar).place_of(name) is :resting(bars) {
-    bar > bars and scene_at(ducklings, bar - bars).is_swimming(name)
-  }
-
-  if bar > 0 { rest_follows_a_swim(ducklings, name, bar - 1) }
-}
-
 // Every lull that's first in its song gets a suggestion. So does any other stall, unless the day
 // ends before the last swimmer could have rested.
 pub proof fn stall_gets_a_suggestion(ducklings: [Duckling], song: Song) {
@@ -263,9 +275,15 @@ pub proof fn stall_gets_a_suggestion(ducklings: [Duckling], song: Song) {
   if outlook.of(ducklings, song) is :stalls(_, last_sound, _) {
     spec first = ducklings[0]
     spec eighth_empty = last_sound + longest_stay
-    rest_follows_a_swim(ducklings, first.name, eighth_empty)
+    outlook_laws.rest_follows_a_swim(ducklings, first.name, eighth_empty)
     prove song.scenes[eighth_empty].is_ready(first)
     prove outlook.of(ducklings, song).stuck(ducklings, song).has(first)
+    prove outlook.of(ducklings, song).boost_bars(song).has(eighth_empty + 1)
+
+    // It's free to jump in the ninth empty bar and doesn't, so a boost would make it.
+    prove identical(find(ducklings, first.name), some(first))
+    prove not song.scenes[eighth_empty + 1].has_jumped(first.name)
+    prove just_enough(song, first, eighth_empty + 1) is not none
   }
 }
 

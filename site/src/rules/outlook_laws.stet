@@ -2,7 +2,7 @@
 import ./duckling { Bar, Duckling, Name, find, have_own_names, last_bar, longest_stay }
 import ./laws { place_at }
 import ./outlook { Outlook }
-import ./song { Song }
+import ./song { Song, scene_at }
 
 // From that bar to the end of the day, the duckling neither swims nor rests.
 pub spec fn waits_from(ducklings: [Duckling], name: Name, from: Int) -> Bool {
@@ -56,6 +56,49 @@ spec fn is_empty_in(ducklings: [Duckling], bar: Int) -> Bool {
   every name: Name { place_at(ducklings, name, bar) is not :swimming(_) }
 }
 
+// The pond is empty for 9 bars from this one, which a listener takes for a stall.
+pub spec fn is_long_silence(ducklings: [Duckling], first: Bar) -> Bool {
+  first + 8 <= last_bar and every bar in first..=first + 8 { is_empty_in(ducklings, bar) }
+}
+
+// No long silence is overlooked. The song is said to stall there, if it hasn't already.
+pub proof fn long_silence_is_a_stall(ducklings: [Duckling], song: Song, first: Bar) {
+  require have_own_names(ducklings) and song.is_sung_by(ducklings)
+  claim if is_long_silence(ducklings, first) {
+    outlook.of(ducklings, song) is :stalls(_, last_sound, _) and last_sound < first
+  }
+
+  if is_long_silence(ducklings, first) {
+    silence_is_a_lull_or_lasts(song, first, first + 8)
+
+    // One that needed nobody would have rested by the ninth bar, and jumped.
+    prove every duckling in ducklings { duckling.needs > 0 } by {
+      rest_follows_a_swim(ducklings, duckling.name, first + 7)
+      prove identical(find(ducklings, duckling.name), some(duckling))
+      laws.jumps_when_dared(ducklings, duckling, first + 8)
+    }
+  }
+}
+
+proof fn silence_is_a_lull_or_lasts(song: Song, first: Bar, last: Bar) {
+  require last >= first + 8 and every bar in first..=last { not song.scenes[bar].has_sound() }
+  claim song.last_bar_with_sound() < first
+    or (song.first_lull() is some(lull) and lull.first <= first)
+  decreases last_bar - last
+
+  if last < last_bar and not song.is_lull(first, last) {
+    silence_is_a_lull_or_lasts(song, first, last + 1)
+  }
+}
+
+pub proof fn rest_follows_a_swim(ducklings: [Duckling], name: Name, bar: Size) {
+  claim if scene_at(ducklings, bar).place_of(name) is :resting(bars) {
+    bar > bars and scene_at(ducklings, bar - bars).is_swimming(name)
+  }
+
+  if bar > 0 { rest_follows_a_swim(ducklings, name, bar - 1) }
+}
+
 // In a song that doesn't stall, a duckling is said to be left waiting exactly when it is.
 pub proof fn stuck_ones_wait(ducklings: [Duckling], song: Song, duckling: Duckling) {
   require song.is_sung_by(ducklings) and ducklings.has(duckling)
@@ -70,6 +113,23 @@ pub proof fn stuck_ones_wait(ducklings: [Duckling], song: Song, duckling: Duckli
     grows_stale(ducklings, name, from, from + period)
     prove song.scenes[from] == song.scenes[from + period]
     prove waits_from(ducklings, name, from)
+  }
+}
+
+// None of those that make no jump after bar 240 jumps in this bar, or later.
+pub spec fn follows_the_dropouts(ducklings: [Duckling], bar: Bar) -> Bool {
+  every name: Name {
+    if never_jumps_from(ducklings, name, 241) { never_jumps_from(ducklings, name, bar) }
+  }
+}
+
+// With no pattern, those are the bars in which a boost is looked for.
+pub proof fn search_follows_the_dropouts(ducklings: [Duckling], song: Song, bar: Bar) {
+  require song.is_sung_by(ducklings)
+  claim Outlook.wanders.boost_bars(song).has(bar) == follows_the_dropouts(ducklings, bar)
+
+  prove every name: Name {
+    song.has_jump_from(241, name) != never_jumps_from(ducklings, name, 241)
   }
 }
 

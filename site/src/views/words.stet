@@ -1,6 +1,8 @@
 // The sentences that the page says about a brood.
-import ../rules/duckling { Boost, Duckling, Name, last_bar }
+import ../rules/duckling { Bar, Boost, Duckling, Name, have_own_names, last_bar }
 import ../rules/outlook { Outlook }
+import ../rules/outlook_laws
+import ../rules/song { forecast }
 
 // Such as "Pip, Otis and Fen".
 pub fn listed(names: [Name]) -> Text {
@@ -35,6 +37,15 @@ pub fn prospect(before: Outlook, after: Outlook) -> Text? {
   // It never promises music that the boost doesn't add, or hides that the boost takes some away.
   claim (result is some(said) and said.starts_with("It keeps the music going"))
     == (last_music(after) > last_music(before))
+  claim if last_music(after) > last_music(before) {
+    result
+      == if after is :stalls(..) {
+        "It keeps the music going to bar {last_music(after)}."
+      } else {
+        "It keeps the music going all day."
+      }
+  }
+
   claim if last_music(after) < last_music(before) {
     result is some(said) and said.ends_with("stall after bar {last_music(after)}.")
   }
@@ -49,6 +60,14 @@ pub fn prospect(before: Outlook, after: Outlook) -> Text? {
     (_, :stalls(_, last_sound, _)) => "With it, the music would stall after bar {last_sound}."
     else => none
   }
+}
+
+// So the music is never said to keep going past a lull, or any other long silence.
+pub proof fn no_promise_spans_a_silence(braver: [Duckling], first: Bar) {
+  require have_own_names(braver) and outlook_laws.is_long_silence(braver, first)
+  claim last_music(outlook.of(braver, forecast(braver))) < first
+
+  outlook_laws.long_silence_is_a_stall(braver, forecast(braver), first)
 }
 
 spec fn last_music(fate: Outlook) -> Int {
