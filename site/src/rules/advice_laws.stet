@@ -146,6 +146,7 @@ proof fn chances_are_wanted(ducklings: [Duckling], song: Song, boost: Boost) {
       outlook_laws.search_follows_the_dropouts(ducklings, song, boost.bar)
     }
 
+    // So what's wanted is just what the search goes through.
     prove is_wanted(ducklings, song, boost)
       == (stuck.has(duckling) and fate.boost_bars(song).has(boost.bar))
     prove every other in stuck {
@@ -277,7 +278,6 @@ pub proof fn stall_gets_a_suggestion(ducklings: [Duckling], song: Song) {
     spec eighth_empty = last_sound + longest_stay
     outlook_laws.rest_follows_a_swim(ducklings, first.name, eighth_empty)
     prove song.scenes[eighth_empty].is_ready(first)
-    prove outlook.of(ducklings, song).stuck(ducklings, song).has(first)
     prove outlook.of(ducklings, song).boost_bars(song).has(eighth_empty + 1)
 
     // It's free to jump in the ninth empty bar and doesn't, so a boost would make it.

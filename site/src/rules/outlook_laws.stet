@@ -74,7 +74,6 @@ pub proof fn long_silence_is_a_stall(ducklings: [Duckling], song: Song, first: B
     // One that needed nobody would have rested by the ninth bar, and jumped.
     prove every duckling in ducklings { duckling.needs > 0 } by {
       rest_follows_a_swim(ducklings, duckling.name, first + 7)
-      prove identical(find(ducklings, duckling.name), some(duckling))
       laws.jumps_when_dared(ducklings, duckling, first + 8)
     }
   }
@@ -111,6 +110,8 @@ pub proof fn stuck_ones_wait(ducklings: [Duckling], song: Song, duckling: Duckli
   if fate is :repeats(from, period) and not song.has_jump_from(from, name) {
     // Without a jump it only gets staler, so if it's ever where it was, that's waiting.
     grows_stale(ducklings, name, from, from + period)
+
+    // A round later, it is where it was.
     prove song.scenes[from] == song.scenes[from + period]
     prove waits_from(ducklings, name, from)
   }
@@ -141,7 +142,6 @@ pub proof fn waits_to_the_end(ducklings: [Duckling], song: Song, name: Name) {
 
   if outlook.of(ducklings, song) is not :repeats(..) {
     grows_stale(ducklings, name, 241, last_bar - 1)
-    grows_stale(ducklings, name, 241, last_bar)
   }
 }
 
