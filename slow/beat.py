@@ -31,6 +31,18 @@ BROOD = {"mood": "morning", "tempo": TEMPO, "ducklings": [
     duckling("wren", "flute", "6.....5.8...7.5.", watches=["pip", "otis", "moss", "fen"], needs=4),
 ]}
 
+
+def with_rules(**rules):
+    return {**BROOD, "ducklings": [{**each, **rules.get(each["name"], {})} for each in BROOD["ducklings"]]}
+
+
+# With Mabel's longer rest there's no pattern, so every period is tried. Biscuit and Wren swim once
+# and drop out, which leaves more ties than are played out.
+DROPOUTS = with_rules(
+    mabel={"rest_bars": 3},
+    biscuit={"watches": ["wren"], "needs": 1, "rest_bars": 8},
+    wren={"watches": ["biscuit"], "needs": 1, "rest_bars": 8, "boosts": [[1, 1]]})
+
 # For each note, keeps when it's to begin and when it was cued, on the audio's clock.
 LISTENER = """
   window.cues = [];
@@ -43,9 +55,9 @@ LISTENER = """
 """
 
 
-def play(browser, meanwhile):
+def play(browser, meanwhile, brood=BROOD):
     """Gives the gaps between the steps, and the least time by which a note was cued ahead."""
-    browser.open(BROOD)
+    browser.open(brood)
     browser.click(".play")
 
     # The audio's clock takes a moment to start.
@@ -90,9 +102,11 @@ def check(browser):
     browser.on_each_page(LISTENER)
     browser.call("Emulation.setCPUThrottlingRate", rate=float(sys.argv[1]) if sys.argv[1:] else 1)
 
-    gaps, lead = play(browser, change_rules)
-    is_even = all(abs(gap - STEP) < 0.001 for gap in gaps) and lead >= 0
-    first = report("the beat stays even while rules are changed", is_even, gaps, lead)
+    first = True
+    for kind, brood in [("a pattern", BROOD), ("dropouts", DROPOUTS)]:
+        gaps, lead = play(browser, change_rules, brood)
+        is_even = all(abs(gap - STEP) < 0.001 for gap in gaps) and lead >= 0
+        first &= report(f"with {kind}, the beat stays even while rules are changed", is_even, gaps, lead)
 
     gaps, lead = play(browser, hold_up)
     odd = [gap for gap in gaps if abs(gap - STEP) >= 0.001]
