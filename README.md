@@ -21,7 +21,7 @@ The brief left these choices open.
 - **A song is a day of 480 bars,** worked out from bar 1. Changing a rule rewrites the whole song, as editing a score would, so ducklings may change places at once if it's playing. A swim or a rest that's under way at bar 480 ends with the day.
 - **Swims and rests are 1 to 8 bars.** A duckling may jump straight from the last bar of its rest.
 - **A boost** stands in for that many swimmers, for one duckling in one bar. It doesn't change the duckling's rule, and can't cut a rest short.
-- **A lull** is an empty pond for more than 8 bars, which a later boost ends. Playing and downloading go on through it.
+- **A lull** is an empty pond for more than 8 bars, which a later boost ends. Playing and downloading go on through it, and the timeline shades only a silence that nothing ends.
 - **The music stalls** at its first lull. With no lull, it stalls if the pond stays empty for the rest of the day, and every duckling needs somebody. The page names the last bar with a swimmer and any jump that ends the silence, and says nothing of the song beyond that.
 - **After a stall,** the page suggests the smallest boost for any duckling, from the bar after the last jump before the silence through the ninth empty bar. It starts that early since a boost can be smaller while the last swimmers are still in view. It never suggests one before that jump, or in its bar, even if a smaller one would work there. Later boosts stay where they are.
 - **A song repeats** if the same bars come round until the end of the day, and are heard at least three times in full. The page names the shortest such pattern, and the first bar from which it holds.

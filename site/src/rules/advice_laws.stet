@@ -64,8 +64,8 @@ pub proof fn suggestion_causes_a_jump(ducklings: [Duckling], song: Song, boost: 
   }
 }
 
-// After a stall, no smaller boost than the suggested one makes anybody jump, in any bar from
-// the one after the last jump through the ninth empty one.
+// After a stall, no smaller boost than the suggested one makes anybody jump, in any bar from the
+// one after the last jump through the ninth empty one.
 pub proof fn suggestion_is_smallest(ducklings: [Duckling], song: Song, other: Boost) {
   require song.is_sung_by(ducklings) and outlook.has_stalled(ducklings, song)
   require is_wanted(ducklings, song, other) and causes_a_jump(ducklings, other)
@@ -85,7 +85,7 @@ pub proof fn suggestion_is_smallest(ducklings: [Duckling], song: Song, other: Bo
 // After a stall, the suggestion comes later than every jump before the silence, so taking it can't
 // undo one of those.
 pub proof fn suggestion_spoils_nothing(ducklings: [Duckling], song: Song, boost: Boost) {
-  require song.is_sung_by(ducklings) and suggest(ducklings, song) == boost
+  require suggest(ducklings, song) == boost
   claim if outlook.of(ducklings, song) is :stalls(_, _, next_jump) {
     every bar in boost.bar..(next_jump else last_bar + 1) { not song.scenes[bar].has_jump() }
   }
@@ -287,7 +287,7 @@ pub proof fn stall_gets_a_suggestion(ducklings: [Duckling], song: Song) {
   }
 }
 
-// What's called a stall really is the end: without a boost, nobody would ever swim again.
+// Only a boost ends a stall: without one, nobody would ever swim again.
 pub proof fn silence_lasts(ducklings: [Duckling], scene: Scene, bar: Bar) {
   require not scene.has_sound()
   require every duckling in ducklings { duckling.needs > 0 and duckling.boost_in(bar) == 0 }

@@ -33,6 +33,7 @@ pub proof fn stalls_when_silent(ducklings: [Duckling], song: Song) {
     and every duckling in ducklings { duckling.needs > 0 }
   claim (fate is :stalls(..)) == (has_lull or dies_out)
   claim (fate is :stalls(_, _, some(_))) == has_lull
+  claim (outlook.dies_out_after(ducklings, song) is not none) == dies_out
 
   // The bars that the page names are the last with a swimmer before the silence, and the next jump.
   claim if fate is :stalls(_, last_sound, next_jump) {
