@@ -21,7 +21,7 @@ The brief left these choices open.
 - **A song is a day of 480 bars,** worked out from bar 1. Changing a rule rewrites the whole song, as editing a score would, so ducklings may change places at once if it's playing. A swim or a rest that's under way at bar 480 ends with the day.
 - **Swims and rests are 1 to 8 bars.** A duckling may jump straight from the last bar of its rest.
 - **A boost** stands in for that many swimmers, for one duckling in one bar. It doesn't change the duckling's rule, and can't cut a rest short.
-- **A lull** is an empty pond for more than 8 bars, which a later boost ends. Playing and downloading go on through it, and the timeline shades only a silence that nothing ends.
+- **A lull** is an empty pond for more than 8 bars, which a later boost ends. Playing and downloading go on through it. The forecast and the strip shade every lull, and a silence that nothing ends.
 - **The music stalls** at its first lull. With no lull, it stalls if the pond stays empty for the rest of the day, and every duckling needs somebody. The page names the last bar with a swimmer and any jump that ends the silence, and says nothing of the song beyond that.
 - **After a stall,** the page suggests the smallest boost for any duckling, from the bar after the last jump before the silence through the ninth empty bar. It starts that early since a boost can be smaller while the last swimmers are still in view. It never suggests one before that jump, or in its bar, even if a smaller one would work there. Later boosts stay where they are.
 - **A song repeats** if the same bars come round until the end of the day, and are heard at least three times in full. The page names the shortest such pattern, and the first bar from which it holds.
@@ -36,7 +36,17 @@ The brief left these choices open.
 - **If the page is held up** until a step is overdue, the song goes on from that step, at its tempo. Nothing is skipped or rushed.
 - **If the browser stops the audio,** as it may for a phone call, the song goes on in silence until the audio is back.
 - **One brood is saved.** One that's replaced is kept only by Undo, or by a link that was copied.
-- **A recording** has the first 64 bars, so there's none if nobody swims in those. One that would clip is turned down as a whole. Live sound has its highest peaks rounded off instead.
+- **A recording** has the passage, or the first 160 bars of a longer one, whether or not Loop is on. It has each bar once, even a silent one, and nothing from earlier bars. With no passage it has the song's first 64 bars, or up to its last swimmer. Three seconds follow, to ring out. There's none if nobody swims in its bars. One that would clip is turned down as a whole. Live sound has its highest peaks rounded off instead.
+
+**A passage, and Loop**
+
+- **A passage** is a first and a last bar, both included. A brood has one or none, which is saved, goes in links, and keeps its bars when rules change. Ready-made and wild broods have none. A link with an impossible one is damaged.
+- **A drag or a typed number** is one step of Undo. A number counts once Enter is pressed or its field is left. If there's no passage yet, the other end is 1 or 480, and an end that's typed past the other takes it along. Anything but a whole number from 1 to 480 is refused, even an empty field.
+- **Loop** needs a passage, and isn't saved. While it's on, the passage's first bar follows its last, on the beat, until you pause. Every round is the same bars of the same song, even silent ones. Playing never ends, so the Boost button doesn't pulse.
+- **A playhead that's left outside,** by switching Loop on or changing the passage, goes to the first bar at the next bar line, or as soon as the song is paused.
+- **While Loop is on,** "Back to the start" goes to the first bar, "Jump next bar" is for the bar that will be heard next, and taking a suggestion doesn't move the playhead.
+- **Loop is switched off** by going to a bar outside the passage, even with "Next bar" or "Previous bar", by losing the passage, and by opening a brood. If Undo, Redo or another tab brings a different passage, Loop stays on for that one.
+- **Neither a passage nor Loop** changes the song, what's said of it, or the suggestion.
 
 ## What's proved
 
