@@ -1,7 +1,10 @@
 import json
-import test_tabs { BrowserTab, css }
+import test_tabs { BrowserTab, css, open_tab }
 import ./music/notes { Note }
 import ./rules/brood { Brood }
+import ./rules/duckling { Bar, Boost }
+import ./rules/link
+import ./rules/presets { Preset }
 import ./sound/speaker { Speaker }
 
 // The numbers in one attribute of each shape that matches, without any percent sign.
@@ -63,6 +66,13 @@ pub fn verdict_shown(tab: BrowserTab) -> Text { tab.texts(css(".verdict p"))[0] 
 pub fn open_brood(tab: BrowserTab, label: Str) {
   tab.click("Broods")
   tab.click(label)
+}
+
+// First light, with a boost of 1 for Wren in this bar.
+pub fn open_with_wren_in(bar: Bar) -> BrowserTab {
+  var brood = Preset.first_light.brood()
+  brood.boost(Boost { name: :wren, bar, courage: 1 })
+  open_tab("/#{link.write(brood)}")
 }
 
 pub fn saved_brood(tab: BrowserTab) -> Brood {

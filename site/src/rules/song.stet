@@ -81,14 +81,33 @@ pub fn Song.first_lull(self) -> Lull? {
     }
   }
 
-  var empty_from = 1
+  @lulls().first()
+}
+
+// Each lull from its first bar to its last, in order.
+pub fn Song.lulls(self) -> List<Lull> {
+  claim every lull in result {
+    @is_lull(lull.first, lull.last) and (lull.first == 1 or @scenes[lull.first - 1].has_sound())
+  }
+
+  claim every first: Bar {
+    every last: Bar {
+      if @is_lull(first, last) {
+        any lull in result { lull.first <= first and lull.last == last }
+      }
+    }
+  }
+
+  claim result.strictly_sorted((one, later) => one.first < later.first)
+
+  var found = List<Lull>(), empty_from = 1
   for bar in 1..=last_bar {
     if not @scenes[bar].has_sound() { continue }
-    if bar - empty_from > longest_stay { return Lull { first: empty_from, last: bar - 1 } }
+    if bar - empty_from > longest_stay { found.push(Lull { first: empty_from, last: bar - 1 }) }
     empty_from = bar + 1
   }
 
-  none
+  found
 }
 
 pub spec fn Song.is_lull(self, first: Bar, last: Bar) -> Bool {

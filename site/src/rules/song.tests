@@ -1,5 +1,6 @@
+import random
 import ./duckling { Name }
-import ./helpers { lane }
+import ./helpers { lane, long_silence, pond, timid_brood }
 
 test "a duckling that needs nobody jumps as soon as it has rested" {
   pip = Duckling { name: :pip, swim_bars: 3, rest_bars: 2 }
@@ -78,3 +79,16 @@ fn lull_before(bar: Bar) -> Lull? {
 expect lull_before(10) is none
 expect lull_before(11) == Lull { first: 2, last: 10 }
 expect lull_before(480) == Lull { first: 2, last: 479 }
+
+test "the lulls are the long silences that a swimmer ends" (seed: Int) {
+  var rng = random.new(seed)
+  ducklings = timid_brood(edit rng)
+  gaps = pond(ducklings).split('x').list()
+  var expected = List<Lull>(), first = 1
+  for gap in gaps[..gaps.size - 1] {
+    if gap.contains(long_silence) { expected.push(Lull { first, last: first + gap.size - 1 }) }
+    first += gap.size + 1
+  }
+
+  expect forecast(ducklings).lulls() == expected
+}

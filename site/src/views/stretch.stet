@@ -1,5 +1,5 @@
 // What the timeline draws for a stretch of a song.
-import ../rules/duckling { Bar, Duckling, Name }
+import ../rules/duckling { Bar, BarOrStart, Duckling, Name, last_bar }
 import ../rules/song { Song }
 
 // The bars that are in view, including both ends.
@@ -9,9 +9,25 @@ pub fn Stretch.size(self) -> Int { @last - @first + 1 }
 
 pub fn Stretch.has(self, bar: Int) -> Bool { @first <= bar <= @last }
 
+// Those of these bars that are in the stretch.
+pub fn Stretch.clip(self, first: Bar, last: Bar) -> Stretch? {
+  if last < @first or first > @last { return none }
+  Stretch { first: max(first, @first), last: min(last, @last) }
+}
+
 // How far across the timeline a moment is, in percent. Bar 3.5 is the middle of bar 3.
 pub fn Stretch.percent(self, bar: F64) -> F64 {
   ((bar - F64(@first)) * 100.0 / F64(@size())).round_to(3)
+}
+
+// What's shaded: each lull, and the rest of the day once the song has died out.
+pub fn silences(song: Song, dies_out_after: BarOrStart?) -> List<Stretch> {
+  var found = song.lulls().map(lull => Stretch { first: lull.first, last: lull.last })
+  if dies_out_after is some(last_sound) {
+    found.push(Stretch { first: last_sound + 1, last: last_bar })
+  }
+
+  found
 }
 
 // One swim or one rest, or the part of it that's in view.

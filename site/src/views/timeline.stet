@@ -7,7 +7,11 @@ import ../state/nest
 import ../state/player
 import ./gesture { Gesture }
 import ./lanes { Badge, Boosts, Dares, Lane }
+import ./stretch { silences }
 import ./viewport { Spot, across, lanes_top, waves_height, width_of }
+
+// In fewer bars than this, a silence's label would run over its end.
+const bars_for_a_label = 5
 
 pub view Timeline() {
   <section class="timeline" aria-label="Forecast">
@@ -50,7 +54,7 @@ view Chart() {
   >
     <Ruler/>
     <Waves/>
-    <Silence/>
+    <Silences/>
     for duckling in nest.brood.ducklings { <Lane duckling={duckling}/> }
     for duckling in nest.brood.ducklings { <Dares duckling={duckling}/> }
     <Playhead/>
@@ -131,11 +135,18 @@ view Waves() {
   }
 }
 
-view Silence() {
-  if nest.dies_out_after is some(last_sound) and last_sound < viewport.shown.last {
-    x = across(F64(max(last_sound + 1, viewport.shown.first)))
-    <rect class="silence" x="{x}%" width="{100.0 - x}%" height={waves_height} rx="6"/>
-    if x < 88.0 {
+view Silences() {
+  for silence in silences(nest.song, nest.dies_out_after) key silence.first {
+    seen = viewport.shown.clip(silence.first, silence.last) else continue
+    x = across(F64(seen.first))
+    <rect
+      class="silence"
+      x="{x}%"
+      width="{width_of(F64(seen.size()))}%"
+      height={waves_height}
+      rx="6"
+    />
+    if seen.size() >= bars_for_a_label {
       <text class="silence-label" x="{x}%" dx="10" y="27">"silence"</text>
     }
   }

@@ -1,5 +1,5 @@
 import test_tabs { BrowserTab, css, open_tab }
-import ../helpers { bars_across, drawn_lane, now_shown, numbers, verdict_shown }
+import ../helpers { bars_across, drawn_lane, now_shown, numbers, open_with_wren_in, verdict_shown }
 
 with test_tabs
 
@@ -124,4 +124,25 @@ test "a change of width keeps the playhead in view, and doesn't go back to one t
   first = tab.texts(css(".bar-number"))[0]
   tab.resize(from, 800)
   expect tab.count(css(".playhead")) == 0 and tab.texts(css(".bar-number"))[0] == first
+}
+
+// Where each shape starts, in bars from the left edge, and how many bars wide it is.
+fn extents(tab: BrowserTab, shapes: Str) -> (List<F64>, List<F64>) {
+  (bars_across(tab, shapes, "x"), bars_across(tab, shapes, "width"))
+}
+
+test "a lull is shaded, as far as it's in view" {
+  tab = open_with_wren_in(143)
+  expect extents(tab, ".silence") == ([25.0], [15.0]) and tab.is_visible("silence")
+  for _ in 0..6 { tab.click("Later bars") }
+
+  // Bars 121 to 160 are in view.
+  expect extents(tab, ".silence") == ([0.0], [22.0])
+  tab.click("Later bars")
+  expect extents(tab, ".silence") == ([0.0], [2.0]) and not tab.is_visible("silence")
+}
+
+test "eight empty bars aren't shaded, and nine are" {
+  (bar, shaded) = each((34, 0), (35, 1))
+  expect extents(open_with_wren_in(bar), ".silence") == ([25.0][..shaded], [9.0][..shaded])
 }
