@@ -1,14 +1,20 @@
-// The whole document: the ducklings, and what they sing in.
+// The whole document: the ducklings, what they sing in, and any passage that's picked.
 import json { Json }
 import ../music/mood { Mood }
 import ./duckling { Boost, Duckling, Name, boosted, find, have_own_names }
+import ./passage { Passage }
 
 pub const slowest = 70
 pub const fastest = 160
 
 pub type Tempo = Int where slowest <= it <= fastest
 
-pub type Brood { pub readonly ducklings: List<Duckling>, pub mood: Mood, pub tempo: Tempo }
+pub type Brood {
+  pub readonly ducklings: List<Duckling>,
+  pub mood: Mood,
+  pub tempo: Tempo,
+  pub passage: Passage? = none,
+}
   // allow(slow-guard): there are eight names, so a longer list is soon found to repeat one.
   claim not @ducklings.is_empty() and have_own_names(@ducklings)
   // allow(slow-guard): the claim above leaves at most eight ducklings.
@@ -28,14 +34,20 @@ fn has_name(ducklings: [Duckling], name: Name) -> Bool {
 }
 
 // Each rule is trimmed to suit the ducklings that are there.
-pub fn Brood.new(ducklings: [Duckling], mood: Mood, tempo: Tempo) -> Brood {
+pub fn Brood.new(
+  ducklings: [Duckling],
+  mood: Mood,
+  tempo: Tempo,
+  passage: Passage? = none,
+) -> Brood {
   proved require not ducklings.is_empty() and have_own_names(ducklings)
-  claim result.mood == mood and result.tempo == tempo and result.ducklings.size == ducklings.size
+  claim result.mood == mood and result.tempo == tempo and result.passage == passage
+  claim result.ducklings.size == ducklings.size
   claim every at, duckling in ducklings {
     is_trimmed_from(result.ducklings[at], duckling, ducklings)
   }
 
-  Brood { ducklings: ducklings.map(duckling => trimmed(duckling, ducklings)), mood, tempo }
+  Brood { ducklings: ducklings.map(duckling => trimmed(duckling, ducklings)), mood, tempo, passage }
 }
 
 // It loses only itself and strangers from those it watches, and needs as many as it still can.
@@ -84,7 +96,7 @@ pub fn Brood.free_name(self) -> Name? {
 
 // Replaces the duckling of the same name, or else adds this one.
 pub fn Brood.put(edit self, duckling: Duckling) {
-  claim @mood == old @mood and @tempo == old @tempo
+  claim @mood == old @mood and @tempo == old @tempo and @passage == old @passage
   claim @ducklings.size
     == old @ducklings.size + if has_name(old @ducklings, duckling.name) { 0 } else { 1 }
   claim any placed in @ducklings { is_trimmed_from(placed, duckling, @ducklings) }
@@ -102,7 +114,7 @@ pub fn Brood.put(edit self, duckling: Duckling) {
   }
 
   prove every was in @ducklings { can_be_dared(was, ducklings) }
-  self = Brood(ducklings, @mood, @tempo)
+  self = Brood(ducklings, @mood, @tempo, @passage)
 }
 
 // They differ at most in the order in which they list those they watch.
@@ -115,7 +127,7 @@ spec fn is_alike(one: Duckling, other: Duckling) -> Bool {
 pub fn Brood.remove(edit self, name: Name) {
   // The others stay in their lanes, and only stop counting on the one that has gone.
   spec staying = without(old @ducklings, name)
-  claim @mood == old @mood and @tempo == old @tempo
+  claim @mood == old @mood and @tempo == old @tempo and @passage == old @passage
   claim if staying.is_empty() {
     identical(self, old self)
   } else {
@@ -124,7 +136,7 @@ pub fn Brood.remove(edit self, name: Name) {
   }
 
   others = @ducklings.filter(duckling => duckling.name != name)
-  if not others.is_empty() { self = Brood(others, @mood, @tempo) }
+  if not others.is_empty() { self = Brood(others, @mood, @tempo, @passage) }
 }
 
 // Lists a duckling just before another, or else last.
@@ -168,7 +180,7 @@ proof fn leaves_the_others(all: [Duckling], at: Size, others: [Duckling]) {
 pub fn Brood.boost(edit self, boost: Boost) {
   claim @ducklings == boosted(old @ducklings, boost)
 
-  // The lanes, the tempo and the time of day stay as they were.
+  // The lanes, the tempo, the time of day and the passage stay as they were.
   claim identical(self, Brood { ..old self, ducklings: @ducklings })
   claim @ducklings.size == old @ducklings.size
   claim every at, was in old @ducklings { identical(@ducklings[at], was.after(boost)) }

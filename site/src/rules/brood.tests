@@ -1,3 +1,5 @@
+import ./passage { Passage }
+
 fn trio() -> Brood {
   Brood(
     [
@@ -74,4 +76,15 @@ test "a brood with a number just past its limit isn't read" {
   brood.boost(Boost { name: :fen, bar: 9, courage: 2 })
   text = json.encode(brood)
   expect text.contains(good) and json.try_decode<Brood>(text.replace(good, bad)) is none
+}
+
+test "a passage keeps its bars through each kind of change" {
+  var brood = trio()
+  brood.passage = Passage { first: 20, last: 30 }
+  brood.put(Duckling { name: :otis, swim_bars: 1 })
+  brood.put(Duckling { name: :moss })
+  brood.remove(:fen)
+  brood.move(:moss, :pip)
+  brood.boost(Boost { name: :pip, bar: 9, courage: 2 })
+  expect brood.passage == Passage { first: 20, last: 30 }
 }
