@@ -16,6 +16,7 @@
   --font-size: 15px;
   --radius: 10px;
   --ink: #10201f;
+  --passage: #7fd4ff;
 }
 
 /* Each duckling has one color, for its cap, its lane and its notes. */

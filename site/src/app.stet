@@ -11,6 +11,7 @@ import ./views/timeline { Timeline }
 import ./views/toolbar { Toolbar }
 import ./views/transport { Transport }
 import ./views/verdict { Verdict }
+import ./views/whole_day { WholeDay }
 
 with Metronome = BrowserMetronome {}
 with Speaker = BrowserSpeaker {}
@@ -27,6 +28,7 @@ view Page() {
     <div class="stage">
       <Pond/>
       <div class="controls"><Transport/><Settings/></div>
+      <WholeDay/>
       <Timeline/>
       <Verdict/>
     </div>

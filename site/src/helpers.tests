@@ -63,6 +63,21 @@ pub fn now_shown(tab: BrowserTab) -> Text { tab.texts(css(".now"))[0] }
 
 pub fn verdict_shown(tab: BrowserTab) -> Text { tab.texts(css(".verdict p"))[0] }
 
+pub fn passage_shown(tab: BrowserTab) -> Text {
+  (first, last) = (tab.value("From bar"), tab.value("To bar"))
+  if first.is_empty() and last.is_empty() { "none" } else { "{first} to {last}" }
+}
+
+pub fn enter(tab: BrowserTab, field: Str, text: Str) {
+  tab.type(field, text)
+  tab.press("enter")
+}
+
+pub fn pick(tab: BrowserTab, first: Bar, last: Bar) {
+  enter(tab, "From bar", "{first}")
+  enter(tab, "To bar", "{last}")
+}
+
 pub fn open_brood(tab: BrowserTab, label: Str) {
   tab.click("Broods")
   tab.click(label)

@@ -7,6 +7,7 @@ import ../rules/brood { Brood }
 import ../rules/duckling { Boost, Duckling, Name }
 import ../rules/hatchery
 import ../rules/outlook
+import ../rules/passage { Passage }
 import ../rules/presets { Preset }
 import ../rules/song { forecast }
 
@@ -59,6 +60,8 @@ pub fn move_lane(name: Name, before: Name?) {
   select(@selected.name)
   change(brood => brood.move(name, before))
 }
+
+pub fn pick(passage: Passage?) { change(brood => brood.passage = passage) }
 
 pub fn new_rng() -> random.Rng { random.new(Random.below(1 << 40)) }
 

@@ -1,5 +1,5 @@
 import test_tabs { css, open_blank_tab, open_tab, role }
-import ../helpers { drawn_lane, now_shown, open_brood, saved_brood, verdict_shown }
+import ../helpers { drawn_lane, now_shown, open_brood, passage_shown, saved_brood, verdict_shown }
 
 with test_tabs
 
@@ -58,6 +58,13 @@ test "two tabs share the brood, and one can't undo the other's work" {
   first.click("Swims 2 bars")
   second.click("Rests 1 bar")
   expect drawn_lane(first, "pip").starts_with("Jsr.") and first.is_disabled("Undo")
+}
+
+test "a save from before there were passages opens with none" {
+  tab = open_blank_tab()
+  tab.store(:local, "brood", `{"ducklings":[{"name":"pip"}],"mood":"dusk","tempo":90}`)
+  tab.visit("/")
+  expect tab.count(css(".lane")) == 1 and passage_shown(tab) == "none"
 }
 
 test "a damaged save gives the first brood" {

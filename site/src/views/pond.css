@@ -1,4 +1,5 @@
-.pond { display: block; width: 100%; border-radius: 16px; user-select: none; }
+/* The picture is the middle 960 of its 1320 units, unless a short window needs the height. */
+.pond { display: block; width: 100%; aspect-ratio: 2.4; border-radius: 16px; user-select: none; }
 
 .morning {
   --sky-top: #8fd0ec; --sky-low: #fff1cf; --water-far: #86cfcd; --water-near: #23808c;
@@ -40,6 +41,11 @@ text { text-anchor: middle; }
 
 .call path { fill: #fffdf6; }
 .call text { fill: var(--ink); font-size: 15px; font-weight: 700; }
+
+/* That leaves room for eight lanes and a verdict of three lines. */
+@media (min-width: 1001px) {
+  .pond { max-height: max(265px, 100vh - 535px); }
+}
 
 /* A phone loses the picture's sides, so that the ducklings are larger. */
 @media (max-width: 700px) {

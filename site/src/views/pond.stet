@@ -25,7 +25,7 @@ live description = if player.scene.has_sound() {
 pub view Pond() {
   <svg
     class="pond {nest.brood.mood.name}"
-    viewBox="0 0 960 400"
+    viewBox="-180 0 1320 400"
     preserveAspectRatio="xMidYMid slice"
     role="img"
     aria-label={@description}

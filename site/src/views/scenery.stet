@@ -7,10 +7,10 @@ const stars: List<(Int, Int)> = [
 
 const leaves: List<(Int, Int, Int)> = [
   (20, 0, 70), (115, -12, 58), (215, -22, 52), (330, -26, 50), (690, -28, 50), (795, -16, 54),
-  (900, 8, 66), (955, 78, 52),
+  (900, 8, 66), (955, 78, 52), (-150, -10, 56), (-80, 6, 68), (1030, 20, 66), (1110, -14, 56),
 ]
 
-const lilies: List<(Int, Int)> = [(300, 384), (640, 388), (905, 352), (868, 296), (455, 288)]
+const lilies: List<(Int, Int)> = [(300, 384), (640, 388), (905, 352), (868, 296), (455, 288), (-70, 376), (1060, 330)]
 
 pub view Scenery() {
   <defs>
@@ -31,16 +31,16 @@ pub view Scenery() {
 }
 
 view Distance() {
-  <rect width="960" height="275" fill="url(#sky)"/>
+  <rect x="-180" width="1320" height="275" fill="url(#sky)"/>
   for (x, y) in stars key x { <circle class="star" cx={x} cy={y} r="1.3"/> }
   <circle class="sun halo" cx="838" cy="238" r="44"/>
   <circle class="sun" cx="838" cy="238" r="24"/>
-  <path class="far-hills" d="M 0 250 Q 150 222 300 248 T 580 246 T 800 258 T 960 236 V 275 H 0 Z"/>
-  <path class="near-hills" d="M 0 258 Q 200 244 380 262 T 700 260 T 960 262 V 275 H 0 Z"/>
+  <path class="far-hills" d="M -180 238 Q -90 266 0 250 Q 150 222 300 248 T 580 246 T 800 258 T 960 236 T 1140 250 V 275 H -180 Z"/>
+  <path class="near-hills" d="M -180 262 L 0 258 Q 200 244 380 262 T 700 260 T 960 262 Q 1050 250 1140 260 V 275 H -180 Z"/>
 }
 
 view Water() {
-  <rect y="272" width="960" height="128" fill="url(#water)"/>
+  <rect x="-180" y="272" width="1320" height="128" fill="url(#water)"/>
   <path
     class="glints"
     d="M 808 281 h 60 M 820 290 h 36 M 826 310 h 24 M 230 286 h 70 M 560 282 h 90 M 380 350 h 44 M 720 378 h 60 M 500 388 h 50"
@@ -60,10 +60,10 @@ view Water() {
 }
 
 view Tree() {
-  <path class="bank" d="M 0 300 Q 110 292 168 316 Q 120 338 0 348 Z"/>
+  <path class="bank" d="M 0 300 Q 110 292 168 316 Q 120 338 0 348 Q -90 354 -180 346 V 294 Z"/>
   <path
     class="bark"
-    d="M 0 0 H 104 Q 112 44 190 44 Q 500 26 800 46 Q 880 50 960 14 V 62 Q 915 96 902 140 Q 888 202 800 204 Q 500 214 210 204 Q 122 204 112 256 Q 112 298 142 318 Q 96 322 78 310 Q 50 334 0 326 Z"
+    d="M 0 0 H 104 Q 112 44 190 44 Q 500 26 800 46 Q 880 50 960 14 V 62 Q 915 96 902 140 Q 888 202 800 204 Q 500 214 210 204 Q 122 204 112 256 Q 112 298 142 318 Q 96 322 78 310 Q 50 334 0 326 Q -40 332 -76 320 Q -30 280 -34 170 Q -36 70 -56 0 Z"
   />
   <path
     class="grain"

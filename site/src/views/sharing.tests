@@ -1,5 +1,9 @@
+import codec
+import json
 import test_tabs { css, open_tab }
-import ../helpers { open_brood, verdict_shown }
+import ../helpers { open_brood, passage_shown, verdict_shown }
+import ../rules/passage { Passage }
+import ../rules/presets { Preset }
 
 with test_tabs
 
@@ -40,6 +44,16 @@ test "a damaged link says so, and changes nothing" {
   tab = open_tab(link_to_the_round()[..200])
   expect tab.is_visible("That link is damaged, so its brood can't be opened.")
   expect verdict_shown(tab).starts_with("The music stalls after bar 25.")
+}
+
+test "a link whose passage is 30 to 20, or 1 to 481, is damaged" {
+  (first, last, opened) = each((20, 30, "20 to 30"), (30, 20, "none"), (1, 481, "none"))
+  var brood = Preset.round.brood()
+  brood.passage = Passage { first: 1, last: 2 }
+  text = json.encode(brood).replace(`"first":1,"last":2`, "\"first\":{first},\"last\":{last}")
+  tab = open_tab("/#brood={codec.base64_url(text)}")
+  expect passage_shown(tab) == opened
+  expect tab.is_visible("That link is damaged, so its brood can't be opened.") == (opened == "none")
 }
 
 test "the question doesn't promise an Undo that another tab can take away" {

@@ -23,3 +23,6 @@
 
 .silence { fill: rgb(255 255 255 / 0.04); }
 .silence-label { fill: var(--muted-foreground); font-size: 13px; font-style: italic; }
+
+.passage { fill: var(--passage); opacity: 0.09; }
+.passage-ruler { fill: var(--passage); opacity: 0.25; }

@@ -52,6 +52,7 @@ view Chart() {
     on.pointerleave={@pointer = none}
     on.click={click(viewport.spot_under(event))}
   >
+    <PassageBand/>
     <Ruler/>
     <Waves/>
     <Silences/>
@@ -98,6 +99,21 @@ view Pager() {
       <Icon name={icons.chevron_right}/>
     </button>
   </div>
+}
+
+view PassageBand() {
+  if nest.brood.passage is some(passage)
+      and viewport.shown.clip(passage.first, passage.last) is some(seen) {
+    (x, width) = (across(F64(seen.first)), width_of(F64(seen.size())))
+    <rect class="passage" x="{x}%" width="{width}%" height={viewport.height}/>
+    <rect
+      class="passage-ruler"
+      x="{x}%"
+      y={waves_height + 4}
+      width="{width}%"
+      height={lanes_top - waves_height - 4}
+    />
+  }
 }
 
 view Ruler() {

@@ -1,5 +1,7 @@
 import test_tabs { BrowserTab, css, open_tab }
-import ../helpers { bars_across, drawn_lane, now_shown, numbers, open_with_wren_in, verdict_shown }
+import ../helpers {
+  bars_across, drawn_lane, now_shown, numbers, open_with_wren_in, pick, verdict_shown,
+}
 
 with test_tabs
 
@@ -145,4 +147,15 @@ test "a lull is shaded, as far as it's in view" {
 test "eight empty bars aren't shaded, and nine are" {
   (bar, shaded) = each((34, 0), (35, 1))
   expect extents(open_with_wren_in(bar), ".silence") == ([25.0][..shaded], [9.0][..shaded])
+}
+
+test "the passage is marked, as far as it's in view" {
+  tab = open_tab("/")
+  expect extents(tab, ".passage") == ([], [])
+  pick(tab, 12, 41)
+  expect extents(tab, ".passage") == ([11.0], [29.0])
+  for _ in 0..2 { tab.click("Later bars") }
+  expect extents(tab, ".passage") == ([0.0], [1.0])
+  tab.click("Later bars")
+  expect extents(tab, ".passage") == ([], [])
 }
