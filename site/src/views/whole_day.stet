@@ -1,5 +1,6 @@
 // The whole day at once, and the controls for a passage of it.
 import ./passage_editor { PassageEditor }
+import ./strip { Strip }
 
 pub view WholeDay() {
   <section class="whole-day" aria-label="The whole day">
@@ -7,5 +8,6 @@ pub view WholeDay() {
       <h2>"The whole day"</h2>
       <PassageEditor/>
     </header>
+    <Strip/>
   </section>
 }

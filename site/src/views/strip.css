@@ -1,0 +1,11 @@
+.strip { display: block; width: 100%; overflow: visible; user-select: none; cursor: pointer; }
+.strip:focus-visible { outline: 2px solid white; outline-offset: 2px; }
+
+.day-ground { fill: rgb(95 220 196 / 0.07); }
+.day-silence { fill: rgb(255 255 255 / 0.1); }
+.day-swimmers { fill: #5fdcc4; opacity: 0.8; }
+.day-number { fill: var(--muted-foreground); font-size: 10px; }
+.day-passage { fill: var(--passage); fill-opacity: 0.3; stroke: var(--passage); }
+.day-in-view { fill: none; stroke: rgb(255 255 255 / 0.6); }
+.day-boost { fill: var(--ink); stroke: var(--primary); stroke-width: 2; }
+.day-playhead { stroke: white; stroke-width: 2; stroke-linecap: round; }

@@ -1,0 +1,92 @@
+// A strip of all the day's bars, which shows how many swim in each.
+import ../rules/duckling { Bar, Name, last_bar }
+import ../state/nest
+import ../state/player
+import ./stretch { Stretch, silences }
+import ./viewport
+
+const day = Stretch { first: 1, last: last_bar }
+
+// These are in pixels. The bars' numbers go below the swimmers.
+const swimmers_height = 24
+const height = 36
+
+// Each bar is a step of the outline, as high as it has swimmers.
+live outline = nest.song.scenes[1..].map(scene => "V{-scene.swimmers().size}h1").join("")
+
+pub view Strip() {
+  <svg
+    class="strip"
+    height={height}
+    role="slider"
+    tabindex="0"
+    aria-label="Playhead"
+    aria-valuemin="0"
+    aria-valuemax={last_bar}
+    aria-valuenow={player.bar}
+    aria-valuetext="Bar {player.bar}, {player.scene.swimmers().size} in the pond"
+    on.keydown={press(event)}
+    on.pointerup={if event.button == 0 { player.go_to_bar(bar_under(event)) }}
+  >
+    <Drawing/>
+  </svg>
+}
+
+fn bar_under(pointer: PointerEvent) -> Bar {
+  (1.0 + pointer.x / pointer.width * F64(last_bar)).floor().to_int_clamped(1, last_bar)
+}
+
+fn press(key: KeyEvent) {
+  if key.alt or key.ctrl or key.meta { return }
+  bar = match key.key {
+    "ArrowLeft" | "ArrowDown" => player.bar - 1
+    "ArrowRight" | "ArrowUp" => player.bar + 1
+    "PageDown" => player.bar - viewport.shown.size()
+    "PageUp" => player.bar + viewport.shown.size()
+    "Home" => 1
+    "End" => last_bar
+    else => return
+  }
+
+  key.prevent_default()
+  player.go_to_bar(bar)
+}
+
+view Drawing() {
+  <rect class="day-ground" width="100%" height={swimmers_height}/>
+  for silence in silences(nest.song, nest.dies_out_after) key silence.first {
+    <Band class="day-silence" first={silence.first} last={silence.last} height={swimmers_height}/>
+  }
+  <svg
+    height={swimmers_height}
+    viewBox="0 {-Name.all.size} {last_bar} {Name.all.size}"
+    preserveAspectRatio="none"
+  >
+    <path class="day-swimmers" d="M0 0{@outline}V0Z"/>
+  </svg>
+  for bar in 1..=last_bar by 60 {
+    <text class="day-number" x="{day.percent(F64(bar))}%" dx="3" y={height - 2}>{bar}</text>
+  }
+  if nest.brood.passage is some(passage) {
+    <Band class="day-passage" first={passage.first} last={passage.last} height={height}/>
+  }
+  <Band
+    class="day-in-view"
+    first={viewport.shown.first}
+    last={viewport.shown.last}
+    height={swimmers_height}
+  />
+  if nest.suggestion is some(boost) {
+    <circle class="day-boost" cx="{middle_of(boost.bar)}%" cy="6" r="4"/>
+  }
+
+  x = middle_of(max(1, player.bar))
+
+  <line class="day-playhead" x1="{x}%" x2="{x}%" y1="0" y2={height}/>
+}
+
+fn middle_of(bar: Int) -> F64 { day.percent(F64(bar) + 0.5) }
+
+view Band(first: Bar, last: Bar, ...rect) {
+  <rect x="{day.percent(F64(first))}%" width="{day.percent(F64(last - first + 2))}%" .../>
+}

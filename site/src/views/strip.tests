@@ -1,0 +1,103 @@
+import test_tabs { BrowserTab, css, open_tab }
+import ../helpers { now_shown, numbers, open_brood, open_with_wren_in, passage_shown, pick }
+import ../rules/presets { Preset }
+import ../rules/song { forecast }
+
+with test_tabs
+
+// The outline's height in each bar, from bar 1.
+fn swimmers_drawn(tab: BrowserTab) -> List<Int> {
+  drawn = tab.attribute(css(".day-swimmers"), "d") else panic("there's no outline")
+  drawn
+    .replace("M0 0", "")
+    .replace("V0Z", "")
+    .split_text("h1")
+    .list()[..last_bar]
+    .map(step => -(step[1..].to_int() else panic("{step} isn't a step")))
+}
+
+fn in_bars(percent: F64) -> Int { (percent * 4.8).round().to_int_clamped() }
+
+// The first and last bar of each band.
+fn bands(tab: BrowserTab, shapes: Str) -> List<(Int, Int)> {
+  (starts, widths) = (numbers(tab, shapes, "x"), numbers(tab, shapes, "width"))
+  List.filled_by(starts.size, at => (in_bars(starts[at]) + 1, in_bars(starts[at] + widths[at])))
+}
+
+// The bar in whose middle each mark is.
+fn marks(tab: BrowserTab, shapes: Str, attribute: Str) -> List<Int> {
+  numbers(tab, shapes, attribute).map(percent => in_bars(percent + 0.5 / 4.8))
+}
+
+test "the strip shows First light's swimmers, its silence and its suggested boost" {
+  tab = open_tab("/")
+  swimmers = swimmers_drawn(tab)
+  expect (swimmers[0], swimmers[7], swimmers[24]) == (1, 8, 1) and swimmers[25..].sum() == 0
+  expect bands(tab, ".day-silence") == [(26, 480)] and marks(tab, ".day-boost", "cx") == [23]
+}
+
+test "the strip has the swimmers of every bar, and follows a change of brood" {
+  preset = each(Preset.all)
+  tab = open_tab("/")
+  open_brood(tab, preset.label)
+  expect swimmers_drawn(tab)
+    == forecast(preset.brood().ducklings).scenes[1..].map(scene => scene.swimmers().size)
+  expect tab.count(css(".day-boost")) == tab.count(css("button.boost"))
+}
+
+test "the strip shades a lull, and the silence at the end too" {
+  expect bands(open_with_wren_in(143), ".day-silence") == [(26, 142), (214, 480)]
+}
+
+test "the strip doesn't shade eight empty bars" {
+  expect bands(open_with_wren_in(34), ".day-silence") == [(105, 480)]
+}
+
+test "the strip marks the playhead, the bars in view and the passage" {
+  tab = open_tab("/")
+  expect bands(tab, ".day-in-view") == [(1, 40)] and bands(tab, ".day-passage").is_empty()
+  for _ in 0..7 { tab.click("Next bar") }
+  tab.click("Later bars")
+  pick(tab, 101, 108)
+  expect marks(tab, ".day-playhead", "x1") == [7]
+  expect bands(tab, ".day-in-view") == [(21, 60)] and bands(tab, ".day-passage") == [(101, 108)]
+}
+
+fn x_of(tab: BrowserTab, bar: Int) -> F64 {
+  (F64(bar) - 0.5) * tab.bounding_box(css(".strip")).width / 480.0
+}
+
+fn point_at(tab: BrowserTab, bar: Int) { tab.point_at(css(".strip"), x_of(tab, bar), 12.0) }
+
+fn click_at(tab: BrowserTab, bar: Int) {
+  point_at(tab, bar)
+  tab.pointer_down()
+  tab.pointer_up()
+}
+
+test "a click goes to that bar, and the forecast shows it" {
+  set_time_limit(120s)
+  tab = open_tab("/")
+  tab.click("Boost Wren by 1")
+  click_at(tab, 100)
+  expect now_shown(tab) == "Bar 100 2 in the pond" and tab.count(css(".playhead")) == 1
+  expect tab.attribute(css(".pond"), "aria-label") == "In the pond: Biscuit, Moss"
+  expect passage_shown(tab) == "none"
+  for bar in [1, 480, 2, 479] {
+    click_at(tab, bar)
+    expect now_shown(tab).starts_with("Bar {bar} ") and tab.count(css(".playhead")) == 1
+  }
+}
+
+test "the strip's keys go to any bar" {
+  tab = open_tab("/")
+  tab.focus("Playhead")
+  for (key, bar) in [
+    ("right", 1), ("pageup", 41), ("up", 42), ("end", 480), ("right", 480), ("left", 479),
+    ("pagedown", 439), ("down", 438), ("home", 1),
+  ] {
+    tab.press(key)
+    expect now_shown(tab).starts_with("Bar {bar} ")
+    expect tab.attribute("Playhead", "aria-valuenow") == "{bar}"
+  }
+}
