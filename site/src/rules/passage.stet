@@ -7,6 +7,12 @@ pub data Passage { first: Bar, last: Bar } where first <= last
 
 pub Passage is Json
 
+pub fn between(one: Bar, other: Bar) -> Passage {
+  claim (result.first, result.last) == (one, other) or (result.first, result.last) == (other, one)
+
+  Passage { first: min(one, other), last: max(one, other) }
+}
+
 // With no passage yet, it runs to the end of the day. A last bar that's passed moves to match.
 pub fn with_first(passage: Passage?, first: Bar) -> Passage {
   spec last = passage?.last else last_bar

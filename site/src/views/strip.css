@@ -1,5 +1,7 @@
-.strip { display: block; width: 100%; overflow: visible; user-select: none; cursor: pointer; }
+.strip { display: block; width: 100%; overflow: visible; user-select: none; cursor: pointer; touch-action: pan-y pinch-zoom; }
 .strip:focus-visible { outline: 2px solid white; outline-offset: 2px; }
+
+.day-hint { position: absolute; top: 0.1rem; left: 8.5rem; margin: 0; padding: 0.2rem 0.7rem; border-radius: 999px; background: var(--accent); font-size: 0.85rem; pointer-events: none; }
 
 .day-ground { fill: rgb(95 220 196 / 0.07); }
 .day-silence { fill: rgb(255 255 255 / 0.1); }

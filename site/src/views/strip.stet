@@ -1,9 +1,11 @@
 // A strip of all the day's bars, which shows how many swim in each.
 import ../rules/duckling { Bar, Name, last_bar }
+import ../rules/passage { Passage, between }
 import ../state/nest
 import ../state/player
 import ./stretch { Stretch, silences }
 import ./viewport
+import ./words
 
 const day = Stretch { first: 1, last: last_bar }
 
@@ -14,7 +16,34 @@ const height = 36
 // Each bar is a step of the outline, as high as it has swimmers.
 live outline = nest.song.scenes[1..].map(scene => "V{-scene.swimmers().size}h1").join("")
 
+// A pointer that's down on the strip. It has `picked` bars once it has moved enough to be a drag.
+data Hold { began: PointerEvent, picked: Passage? = none }
+
 pub view Strip() {
+  // A drag is saved only when it ends, so that it's one step to undo.
+  var hold: Hold? = none
+  var hovered: Bar? = none
+
+  fn move(pointer: PointerEvent) {
+    @hovered = if pointer.touch { none } else { bar_under(pointer) }
+    if edit @hold is some(hold) and hold.began.id == pointer.id {
+      if hold.picked is not none or is_drag(hold.began, pointer) {
+        hold.picked = between(bar_under(hold.began), bar_under(pointer))
+      }
+    }
+  }
+
+  fn let_go(pointer: PointerEvent) {
+    if @hold?.began.id != pointer.id { return }
+    move(pointer)
+    held = @hold.take() else return
+    if held.picked is some(picked) {
+      nest.pick(picked)
+    } else {
+      player.go_to_bar(bar_under(held.began))
+    }
+  }
+
   <svg
     class="strip"
     height={height}
@@ -26,10 +55,24 @@ pub view Strip() {
     aria-valuenow={player.bar}
     aria-valuetext="Bar {player.bar}, {player.scene.swimmers().size} in the pond"
     on.keydown={press(event)}
-    on.pointerup={if event.button == 0 { player.go_to_bar(bar_under(event)) }}
+    on.pointerdown={if event.button == 0 { @hold = Hold { began: event } }}
+    on.pointermove={move(event)}
+    on.pointerup={let_go(event)}
+    on.pointercancel={@hold = none}
+    on.pointerleave={@hovered = none}
   >
-    <Drawing/>
+    <Drawing passage={if @hold?.picked is some(picked) { picked } else { nest.brood.passage }}/>
   </svg>
+  if @hold?.picked is some(picked) {
+    <p class="day-hint">"Pick {words.passage(picked)}"</p>
+  } else if @hovered is some(bar) {
+    <p class="day-hint">"Go to bar {bar}, or drag"</p>
+  }
+}
+
+// A bar is less than two pixels wide, so a click that wobbles would otherwise pick a passage.
+fn is_drag(from: PointerEvent, to: PointerEvent) -> Bool {
+  (to.x - from.x).abs() >= if from.touch { 5.0 } else { 3.0 }
 }
 
 fn bar_under(pointer: PointerEvent) -> Bar {
@@ -52,7 +95,7 @@ fn press(key: KeyEvent) {
   player.go_to_bar(bar)
 }
 
-view Drawing() {
+view Drawing(passage: Passage?) {
   <rect class="day-ground" width="100%" height={swimmers_height}/>
   for silence in silences(nest.song, nest.dies_out_after) key silence.first {
     <Band class="day-silence" first={silence.first} last={silence.last} height={swimmers_height}/>
@@ -67,8 +110,8 @@ view Drawing() {
   for bar in 1..=last_bar by 60 {
     <text class="day-number" x="{day.percent(F64(bar))}%" dx="3" y={height - 2}>{bar}</text>
   }
-  if nest.brood.passage is some(passage) {
-    <Band class="day-passage" first={passage.first} last={passage.last} height={height}/>
+  if passage is some(picked) {
+    <Band class="day-passage" first={picked.first} last={picked.last} height={height}/>
   }
   <Band
     class="day-in-view"

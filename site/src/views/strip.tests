@@ -1,5 +1,7 @@
-import test_tabs { BrowserTab, css, open_tab }
-import ../helpers { now_shown, numbers, open_brood, open_with_wren_in, passage_shown, pick }
+import test_tabs { BrowserTab, css, open_blank_tab, open_tab }
+import ../helpers {
+  now_shown, numbers, open_brood, open_with_wren_in, passage_shown, pick, verdict_shown,
+}
 import ../rules/presets { Preset }
 import ../rules/song { forecast }
 
@@ -100,4 +102,79 @@ test "the strip's keys go to any bar" {
     expect now_shown(tab).starts_with("Bar {bar} ")
     expect tab.attribute("Playhead", "aria-valuenow") == "{bar}"
   }
+}
+
+fn drag(tab: BrowserTab, bars: [Int]) {
+  point_at(tab, bars[0])
+  tab.pointer_down()
+  for bar in bars[1..] { point_at(tab, bar) }
+  tab.pointer_up()
+}
+
+test "a drag picks a passage, which is saved, goes in links, and is one step of Undo" {
+  set_time_limit(120s)
+  verdict = "The music stalls after bar 142. The smallest boost is 1 for Wren, in bar 143. It keeps the music going to bar 228."
+  tab = open_tab("/")
+  tab.click("Boost Wren by 1")
+  click_at(tab, 100)
+  drag(tab, [108, 105, 90, 101])
+  expect passage_shown(tab) == "101 to 108" and verdict_shown(tab) == verdict
+  expect now_shown(tab) == "Bar 100 2 in the pond"
+  tab.click("Undo")
+  expect passage_shown(tab) == "none" and verdict_shown(tab) == verdict
+
+  tab.click("Redo")
+  tab.click("Copy a link")
+  friend = open_tab("/#{(tab.copied() else "").cut('#').1 else ""}", browser: "friend")
+  tab.reload()
+  expect passage_shown(tab) == "101 to 108" and passage_shown(friend) == "101 to 108"
+}
+
+test "a drag goes either way, stops at the strip's ends, and may come back to one bar" {
+  set_time_limit(120s)
+  tab = open_tab("/")
+  for (from, via, to, picked) in [
+    (101, 104, 108, "101 to 108"),
+    (20, 10, -5, "1 to 20"),
+    (470, 480, 520, "470 to 480"),
+    (50, 60, 50, "50 to 50"),
+  ] {
+    drag(tab, [from, via, to])
+    expect passage_shown(tab) == picked and now_shown(tab) == "Ready 0 in the pond"
+  }
+}
+
+test "the strip says what a click or a drag will do, and a click that wobbles keeps the passage" {
+  set_time_limit(120s)
+  tab = open_tab("/")
+  point_at(tab, 30)
+  expect tab.texts(css(".day-hint")) == ["Go to bar 30, or drag"]
+  tab.pointer_down()
+  point_at(tab, 12)
+  expect tab.texts(css(".day-hint")) == ["Pick bars 12 to 30"]
+  expect bands(tab, ".day-passage") == [(12, 30)] and tab.is_disabled("Undo")
+  tab.pointer_up()
+  drag(tab, [8, 9])
+  expect passage_shown(tab) == "12 to 30" and now_shown(tab) == "Bar 8 8 in the pond"
+}
+
+test "a finger taps and drags on a phone, and a drag that's canceled changes nothing" {
+  set_time_limit(120s)
+  tab = open_blank_tab()
+  tab.add_touch_screen()
+  tab.resize(390, 800)
+  tab.visit("/")
+  tab.finger_down(css(".strip"), x_of(tab, 100), 12.0)
+  tab.finger_up()
+  expect now_shown(tab) == "Bar 100 0 in the pond" and passage_shown(tab) == "none"
+
+  tab.finger_down(css(".strip"), x_of(tab, 200), 12.0)
+  for bar in [170, 140] { tab.finger_move(css(".strip"), x_of(tab, bar), 12.0) }
+  tab.finger_up()
+  expect passage_shown(tab) == "140 to 200"
+
+  tab.finger_down(css(".strip"), x_of(tab, 300), 12.0)
+  tab.finger_move(css(".strip"), x_of(tab, 400), 12.0)
+  tab.cancel_touch()
+  expect bands(tab, ".day-passage") == [(140, 200)] and now_shown(tab) == "Bar 100 0 in the pond"
 }

@@ -2,6 +2,7 @@
 import ../rules/duckling { Bar, Boost, Duckling, Name, have_own_names, last_bar }
 import ../rules/outlook { Outlook }
 import ../rules/outlook_laws
+import ../rules/passage { Passage }
 import ../rules/song { forecast }
 
 // Such as "Pip, Otis and Fen".
@@ -12,6 +13,10 @@ pub fn listed(names: [Name]) -> Text {
 }
 
 pub fn bars(count: Int) -> Text { count.with_noun("bar", "bars") }
+
+pub fn passage(picked: Passage) -> Text {
+  if picked.first == picked.last { "bar {picked.first}" } else { "bars {picked.first} to {picked.last}" }
+}
 
 pub fn verdict(fate: Outlook, stuck: [Name]) -> Text {
   left_out = "{listed(stuck)} {if stuck.size == 1 { "is" } else { "are" }} left waiting"
