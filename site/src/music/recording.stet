@@ -1,14 +1,18 @@
 // Mixes a song down to samples, and writes those as a WAV file.
 import math { pi }
 import ../rules/brood { Brood }
+import ../rules/passage { Passage }
 import ../rules/song { Song, forecast }
 import ./notes { Note }
 import ./part { steps }
 import ./score
 import ./synth { sample_rate }
 
-// A song that goes on is cut off here.
+// With no passage, a song that goes on is cut off here.
 pub const most_bars = 64
+
+// A passage is cut off after this many of its bars.
+const most_passage_bars = 160
 
 // This many seconds at the end leave room for the last notes and their echo.
 const tail = 3.0
@@ -18,19 +22,57 @@ const ceiling = 0.97
 
 pub data Stereo { left: List<F32>, right: List<F32> } where left.size == right.size
 
-// Whether anybody swims before the recording is cut off.
-pub fn has_music(song: Song) -> Bool { song.scenes[1..=most_bars].any(scene => scene.has_sound()) }
+// The bars that a recording holds.
+pub fn bars(song: Song, passage: Passage?) -> Passage {
+  claim if passage is some(picked) {
+    result.first == picked.first and result.size() == min(picked.size(), 160)
+  } else {
+    result.first == 1
+      and result.last <= 64
+      and (song.last_bar_with_sound() == 0 or result.last == min(song.last_bar_with_sound(), 64))
+  }
+
+  picked = passage
+    else return Passage { first: 1, last: song.last_bar_with_sound().clamp(1, most_bars) }
+  Passage { ..picked, last: min(picked.last, picked.first + most_passage_bars - 1) }
+}
+
+// Whether anybody swims in the bars that a recording holds.
+pub fn has_music(song: Song, passage: Passage?) -> Bool {
+  held = bars(song, passage)
+  song.scenes[held.first..=held.last].any(scene => scene.has_sound())
+}
+
+// The notes of each step of a recording.
+fn notes_held(brood: Brood) -> List<List<Note>> {
+  // It has each step of its bars once, in order, just as the whole song does.
+  spec whole = forecast(brood.ducklings)
+  spec wanted = bars(whole, brood.passage)
+  claim result.size == wanted.size() * steps
+  claim every bar in wanted.first..=wanted.last {
+    every step in 0..steps {
+      result[(bar - wanted.first) * steps + step]
+        == score.notes_at(brood, whole, bar * steps + step)
+    }
+  }
+
+  song = forecast(brood.ducklings)
+  held = bars(song, brood.passage)
+  List.filled_by(
+    held.size() * steps,
+    step => score.notes_at(brood, song, held.first * steps + step),
+  )
+}
 
 pub fn mix(brood: Brood) -> Stereo {
-  song = forecast(brood.ducklings)
+  sung = notes_held(brood)
   step_seconds = score.step_seconds(brood.tempo)
-  length = min(song.last_bar_with_sound(), most_bars) * steps
-  size = samples_in(F64(length) * step_seconds + tail)
+  size = samples_in(F64(sung.size) * step_seconds + tail)
   var left = List.filled(size, F32(0.0)), right = List.filled(size, F32(0.0))
   var sounds = Map<Note, List<F32>>()
-  for step in 0..length {
+  for step, heard in sung {
     start = samples_in(F64(step) * step_seconds)
-    for note in score.notes_at(brood, song, steps + step) {
+    for note in heard {
       if not sounds.has(note) { sounds[note] = synth.render(note, step_seconds) }
       sound = sounds.get(note) else panic("the note has just been rendered")
       angle = (note.pan() + 1.0) * pi / 4.0

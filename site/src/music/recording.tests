@@ -1,5 +1,6 @@
 import math
 import ../rules/duckling { Boost, Duckling }
+import ../rules/presets { Preset }
 
 fn energy(samples: [F32]) -> F64 { math.sum_of(samples, sample => F64(sample * sample)) }
 
@@ -21,6 +22,39 @@ test "a recording goes on through a lull" {
   expect mixed.left.size == (22 * 3 / 2 + 3) * sample_rate
   expect energy(mixed.left[10 * 48_000..20 * 48_000]) == 0.0
   expect energy(mixed.left[20 * 48_000..21 * 48_000]) > 1.0
+}
+
+fn first_light(first: Int, last: Int) -> Brood {
+  var brood = Preset.first_light.brood()
+  brood.passage = Passage { first, last }
+  brood
+}
+
+test "bars 12 to 14 of First light have only Wren and Moss, and no plop" {
+  heard = notes_held(first_light(12, 14)).flat_map(notes => notes)
+  expect heard.size == 3 * 9 and heard.all(note => note is :tone(:flute | :bells, ..))
+}
+
+test "a passage's samples are the whole song's, once its earlier bars have rung out" {
+  var brood = first_light(6, 11)
+
+  // A bar is 48,000 samples, and no note rings on for two.
+  brood.tempo = 160
+  passage = mix(brood).left
+  brood.passage = none
+  whole = mix(brood).left[5 * 48_000..]
+  expect passage.size == (6 * 3 / 2 + 3) * sample_rate
+  expect passage[2 * 48_000..6 * 48_000] == whole[2 * 48_000..6 * 48_000]
+}
+
+test "nothing rings on into a passage from the bar before it" {
+  expect energy(mix(first_light(25, 25)).left) > 1.0
+  expect energy(mix(first_light(26, 27)).left) == 0.0
+}
+
+test "a recording holds the first 160 bars of a passage, to the end of the day" {
+  (first, last, held) = each((1, 160, 160), (1, 161, 160), (321, 480, 480), (480, 480, 480))
+  expect notes_held(first_light(first, last)).size == 16 * (held - first + 1)
 }
 
 fn written(left: List<F32>, right: List<F32>) -> List<Int> {

@@ -7,6 +7,8 @@ pub data Passage { first: Bar, last: Bar } where first <= last
 
 pub Passage is Json
 
+pub fn Passage.size(self) -> Int { @last - @first + 1 }
+
 pub fn between(one: Bar, other: Bar) -> Passage {
   claim (result.first, result.last) == (one, other) or (result.first, result.last) == (other, one)
 

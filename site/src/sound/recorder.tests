@@ -1,4 +1,5 @@
-import test_tabs { becomes_true, open_tab }
+import test_tabs { BrowserTab, becomes_true, css, open_tab }
+import ../helpers { pick }
 import ../music/part { Part }
 import ../music/voice { Voice }
 import ../rules/duckling { Boost, Duckling, Name }
@@ -94,4 +95,55 @@ test "a song can be downloaded exactly when its recording has a sound in it" {
   tab = open_tab("/#{link.write(brood)}")
   has_sound = recording.mix(brood).left.any(sample => sample != 0.0)
   expect tab.is_enabled("Download the song") == has_sound
+}
+
+fn tip(tab: BrowserTab) -> Text? { tab.attribute("Download the song", "data-tip") }
+
+fn seconds_downloaded(tab: BrowserTab) -> Text {
+  earlier = tab.downloads().size
+  tab.set_frame_rate(2)
+  tab.click("Download the song")
+  expect becomes_true(120s, () => tab.downloads().size > earlier)
+  (F64(tab.downloads()[earlier].body.size - 44) / 4.0 / 32_000.0).to_fixed(1)
+}
+
+test "a download holds the passage, with its silent bars, and the song again once that's cleared" {
+  set_time_limit(120s)
+  tab = open_tab("/")
+  pick(tab, 12, 14)
+  expect tip(tab) == "Download bars 12 to 14 as a WAV file" and seconds_downloaded(tab) == "9.4"
+  pick(tab, 24, 31)
+  expect seconds_downloaded(tab) == "20.1"
+  tab.click("Clear the passage")
+  expect tip(tab) == "Download up to 64 bars as a WAV file" and seconds_downloaded(tab) == "56.6"
+}
+
+test "a passage can be downloaded only if somebody swims in the bars that would be held" {
+  var brood = Preset.first_light.brood()
+  brood.boost(Boost { name: :wren, bar: 200, courage: 1 })
+  tab = open_tab("/#{link.write(brood)}")
+  for (first, last, is_enabled) in [
+    (25, 40, true), (30, 40, false), (40, 480, false), (41, 480, true), (200, 200, true),
+  ] {
+    pick(tab, first, last)
+    expect tab.is_enabled("Download the song") == is_enabled
+  }
+
+  expect tip(tab) == "Download bar 200 as a WAV file"
+}
+
+test "after one suggestion, all 142 bars can be downloaded" {
+  set_time_limit(240s)
+  tab = open_tab("/")
+  tab.click(css("button.boost"))
+  pick(tab, 1, 142)
+  expect seconds_downloaded(tab) == "307.3"
+}
+
+test "a download of a longer passage has its first 160 bars, which the tip names" {
+  set_time_limit(240s)
+  tab = open_tab("/")
+  for _ in 0..2 { tab.click(css("button.boost")) }
+  pick(tab, 61, 480)
+  expect tip(tab) == "Download bars 61 to 220 as a WAV file" and seconds_downloaded(tab) == "345.9"
 }

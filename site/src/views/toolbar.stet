@@ -8,6 +8,13 @@ import ../state/nest
 import ./help
 import ./opening
 import ./sharing
+import ./words
+
+live download_holds = if nest.brood.passage is none {
+  "up to {most_bars} bars"
+} else {
+  words.passage(recording.bars(nest.song, nest.brood.passage))
+}
 
 pub view Toolbar() {
   <div class="toolbar">
@@ -56,9 +63,9 @@ pub view Toolbar() {
     <button
       class="ghost icon"
       aria-label="Download the song"
-      data-tip="Download up to {most_bars} bars as a WAV file"
+      data-tip="Download {@download_holds} as a WAV file"
       aria-busy={recorder.download.running}
-      disabled={not recording.has_music(nest.song)}
+      disabled={not recording.has_music(nest.song, nest.brood.passage)}
       on.click={recorder.download(nest.brood)}
     >
       <Icon name={icons.download}/>
