@@ -9,6 +9,8 @@ pub Passage is Json
 
 pub fn Passage.size(self) -> Int { @last - @first + 1 }
 
+pub fn Passage.has(self, bar: Int) -> Bool { @first <= bar <= @last }
+
 pub fn between(one: Bar, other: Bar) -> Passage {
   claim (result.first, result.last) == (one, other) or (result.first, result.last) == (other, one)
 

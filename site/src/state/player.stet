@@ -1,9 +1,9 @@
 // The playhead, and the task that moves it and cues the notes.
 import ../music/notes
 import ../music/part { Step, steps }
-import ../music/score { Position, last_position, opening }
+import ../music/score { Position, opening }
 import ../rules/advice
-import ../rules/duckling { Bar, Duckling, last_bar }
+import ../rules/duckling { Duckling, last_bar }
 import ../sound/metronome { Metronome }
 import ../sound/speaker { Speaker, now }
 import ./nest
@@ -14,19 +14,24 @@ const head_start = 0.1
 pub var is_playing = false
 pub var position: Position = opening
 pub var seeks = 0
+var is_looping = false
 var stepped_at: F64? = none
 var glide = 0.0
 
 pub live bar = @position / steps
 pub live scene = nest.song.scenes[@bar]
-pub live has_ended = @position >= score.ending(nest.dies_out_after)
+
+// The passage that's going round, while Loop is on.
+pub live looped = if @is_looping { nest.brood.passage } else { none }
+pub live next_bar = score.bar_after(@bar, @looped)
+pub live has_ended = @looped is none and @position >= score.ending(nest.dies_out_after)
 
 // The position with its fraction, for whatever moves smoothly.
 pub live moment = F64(@position) + @glide
 live step_seconds = score.step_seconds(nest.brood.tempo)
 
 // What would make the selected duckling jump in the coming bar.
-pub live next_bar_boost = if Bar.of(@bar + 1) is some(coming) {
+pub live next_bar_boost = if @next_bar is some(coming) {
   advice.just_enough(nest.song, nest.selected, coming)
 } else {
   none
@@ -53,29 +58,43 @@ pub fn toggle() {
   if @is_playing { pause() } else { play() }
 }
 
-pub fn rewind() { go_to_bar(0) }
+pub fn set_looping(is_on: Bool) { @is_looping = is_on and nest.brood.passage is not none }
+
+pub fn rewind() { go_to_bar(@looped?.first else 0) }
 
 pub fn go_to_bar(bar: Int) {
   Speaker.hush()
   @position = Position((bar * steps).clamp(opening, last_bar * steps))
+  if @looped is some(passage) and not passage.has(@bar) { @is_looping = false }
   @stepped_at = none
   @glide = 0.0
   @seeks += 1
 }
 
+// A passage may also be changed or lost by Undo, or in another tab. While the song is playing, a
+// playhead that's outside it is left to finish its bar.
+task keep_to_the_passage {
+  run while @is_looping
+  restart on @looped, @is_playing
+
+  passage = @looped else return set_looping(false)
+  if not @is_playing and not passage.has(@bar) { rewind() }
+}
+
 // Sounds are made a bar before they're cued. A change brings in other notes, so it starts over.
 task prepare_sounds {
   run while @is_playing
-  restart on @seeks, nest.brood
+  restart on @seeks, nest.brood, @looped
 
-  var prepared = @position
+  var prepared = List<Position>()
   loop {
     position_seen = @position
-    while prepared < min(position_seen + 1 + steps, last_position) {
-      prepared += 1
-      Speaker.prepare(score.notes_at(nest.brood, nest.song, prepared), @step_seconds)
+    coming = score.steps_after(position_seen, @looped, 1 + steps)
+    for step in coming.filter(step => not prepared.has(step)) {
+      Speaker.prepare(score.notes_at(nest.brood, nest.song, step), @step_seconds)
     }
 
+    prepared = coming
     await until @position != position_seen
   }
 }
@@ -92,7 +111,7 @@ task perform {
     @stepped_at = due
     @glide = 0.0
     if @has_ended { break }
-    next += 1
+    next = score.step_after(next, @looped) else break
 
     // If the page was held up, it goes on from here, and doesn't rush through what it missed.
     due = max(due + @step_seconds, Metronome.now())

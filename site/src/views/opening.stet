@@ -35,6 +35,7 @@ pub fn offer_wild_brood() {
 fn open(brood: Brood) {
   nest.change(it => it = copy brood)
   nest.select(brood.ducklings[0].name)
+  player.set_looping(false)
   player.rewind()
 }
 

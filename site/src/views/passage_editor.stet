@@ -1,9 +1,10 @@
-// The fields in which a passage's bars are typed, and the button that clears it.
+// The fields in which a passage's bars are typed, the button that clears it, and the Loop switch.
 import icons { Icon }
 import widgets/toasts
 import ../rules/duckling { Bar, last_bar }
 import ../rules/passage { with_first, with_last }
 import ../state/nest
+import ../state/player
 
 pub view PassageEditor() {
   live picked = nest.brood.passage
@@ -24,6 +25,16 @@ pub view PassageEditor() {
     >
       <Icon name={icons.x}/>
     </button>
+    <label>
+      <input
+        type="checkbox"
+        role="switch"
+        disabled={@picked is none}
+        checked={player.looped is not none}
+        on.change={player.set_looping(checked)}
+      />
+      "Loop"
+    </label>
   </div>
 }
 

@@ -10,7 +10,9 @@ const leaves: List<(Int, Int, Int)> = [
   (900, 8, 66), (955, 78, 52), (-150, -10, 56), (-80, 6, 68), (1030, 20, 66), (1110, -14, 56),
 ]
 
-const lilies: List<(Int, Int)> = [(300, 384), (640, 388), (905, 352), (868, 296), (455, 288), (-70, 376), (1060, 330)]
+const lilies: List<(Int, Int)> = [
+  (300, 384), (640, 388), (905, 352), (868, 296), (455, 288), (-70, 376), (1060, 330),
+]
 
 pub view Scenery() {
   <defs>
@@ -35,8 +37,14 @@ view Distance() {
   for (x, y) in stars key x { <circle class="star" cx={x} cy={y} r="1.3"/> }
   <circle class="sun halo" cx="838" cy="238" r="44"/>
   <circle class="sun" cx="838" cy="238" r="24"/>
-  <path class="far-hills" d="M -180 238 Q -90 266 0 250 Q 150 222 300 248 T 580 246 T 800 258 T 960 236 T 1140 250 V 275 H -180 Z"/>
-  <path class="near-hills" d="M -180 262 L 0 258 Q 200 244 380 262 T 700 260 T 960 262 Q 1050 250 1140 260 V 275 H -180 Z"/>
+  <path
+    class="far-hills"
+    d="M -180 238 Q -90 266 0 250 Q 150 222 300 248 T 580 246 T 800 258 T 960 236 T 1140 250 V 275 H -180 Z"
+  />
+  <path
+    class="near-hills"
+    d="M -180 262 L 0 258 Q 200 244 380 262 T 700 260 T 960 262 Q 1050 250 1140 260 V 275 H -180 Z"
+  />
 }
 
 view Water() {

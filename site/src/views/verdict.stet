@@ -17,10 +17,10 @@ live advice = nest.suggestion.map(boost => {
   "{words.advice(boost)} {prospect}"
 })
 
-// If the playhead has gone past the boost, it goes back to play the new jump.
+// If the playhead has gone past the boost, it goes back to play the new jump, unless Loop is on.
 fn accept(boost: Boost) {
   nest.give(boost)
-  if player.bar >= boost.bar {
+  if player.looped is none and player.bar >= boost.bar {
     player.go_to_bar(boost.bar - 1)
     player.play()
   }

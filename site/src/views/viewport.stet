@@ -31,7 +31,7 @@ task follow_the_playhead {
   loop {
     await until player.bar != last or player.seeks != seeks
     is_lost = if player.seeks == seeks {
-      @shown.has(last) and player.bar >= @first + @span * 3 / 4
+      @shown.has(last) and (not @shown.has(player.bar) or is_near_the_edge())
     } else {
       not @shown.has(player.bar)
     }
@@ -39,6 +39,12 @@ task follow_the_playhead {
     if is_lost { turn_to(player.bar) }
     (last, seeks) = (player.bar, player.seeks)
   }
+}
+
+// A loop that ends in view never takes the playhead over the edge.
+fn is_near_the_edge() -> Bool {
+  if player.looped is some(passage) and @shown.has(passage.last) { return false }
+  player.bar >= @first + @span * 3 / 4
 }
 
 // The first bar is kept on a multiple of four, so that the ruler's numbers stay in their places.

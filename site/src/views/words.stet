@@ -15,7 +15,11 @@ pub fn listed(names: [Name]) -> Text {
 pub fn bars(count: Int) -> Text { count.with_noun("bar", "bars") }
 
 pub fn passage(picked: Passage) -> Text {
-  if picked.first == picked.last { "bar {picked.first}" } else { "bars {picked.first} to {picked.last}" }
+  if picked.first == picked.last {
+    "bar {picked.first}"
+  } else {
+    "bars {picked.first} to {picked.last}"
+  }
 }
 
 pub fn verdict(fate: Outlook, stuck: [Name]) -> Text {
