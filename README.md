@@ -43,7 +43,7 @@ The brief left these choices open.
 - **A passage** is a first and a last bar, both included. A brood has one or none, which is saved, goes in links, and keeps its bars when rules change. Ready-made and wild broods have none. A link with an impossible one is damaged.
 - **A drag or a typed number** is one step of Undo. A number counts once Enter is pressed or its field is left. If there's no passage yet, the other end is 1 or 480, and an end that's typed past the other takes it along. Anything but a whole number from 1 to 480 is refused, even an empty field.
 - **Loop** needs a passage, and isn't saved. While it's on, the passage's first bar follows its last, on the beat, until you pause. Every round is the same bars of the same song, even silent ones. Playing never ends, so the Boost button doesn't pulse.
-- **A playhead that's left outside,** by switching Loop on or changing the passage, goes to the first bar at the next bar line, or as soon as the song is paused.
+- **A playhead that's left outside,** by switching Loop on or changing the passage, goes to the first bar at the next bar line, or as soon as the song is paused. That holds in a bar's last step too, when the next bar has been cued and has to be taken back. But in the last few hundredths of a second it's too late, so that bar is played first, and the beat doesn't move.
 - **While Loop is on,** "Back to the start" goes to the first bar, "Jump next bar" is for the bar that will be heard next, and taking a suggestion doesn't move the playhead.
 - **Loop is switched off** by going to a bar outside the passage, even with "Next bar" or "Previous bar", by losing the passage, and by opening a brood. If Undo, Redo or another tab brings a different passage, Loop stays on for that one.
 - **Neither a passage nor Loop** changes the song, what's said of it, or the suggestion.

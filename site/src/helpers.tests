@@ -47,7 +47,7 @@ pub fn drawn_lane(tab: BrowserTab, name: Str) -> Text {
   marks
 }
 
-pub data QuietSpeaker {}
+pub data QuietSpeaker { is_in_time: Bool = true }
 
 pub QuietSpeaker is Speaker {
   fn wake(self) {}
@@ -55,6 +55,8 @@ pub QuietSpeaker is Speaker {
   fn prepare(self, _notes: List<Note>, _step_seconds: F64) {}
 
   fn sing(self, _notes: List<Note>, _step_seconds: F64, _due: F64) {}
+
+  fn sing_instead(self, _notes: List<Note>, _step_seconds: F64, _due: F64) -> Bool { @is_in_time }
 
   fn hush(self) {}
 }

@@ -43,12 +43,13 @@ pub fn Mixer.hush(edit self) {
 }
 
 // `time` is on the context's clock.
-pub fn Mixer.play(edit self, note: Note, step_seconds: F64, time: F64) {
+pub fn Mixer.play(edit self, note: Note, step_seconds: F64, time: F64) -> AudioBufferSourceNode {
   source = AudioBufferSourceNode(@context, buffer: @sound_of(note, step_seconds))
   panner = StereoPannerNode(@context, pan: note.pan())
   source.connect(panner)
   panner.connect(@bus)
   source.start(time)
+  source
 }
 
 pub fn Mixer.play_mix(self, mix: Stereo) {
@@ -58,7 +59,7 @@ pub fn Mixer.play_mix(self, mix: Stereo) {
 }
 
 // A note that hasn't been prepared is rendered on the spot.
-fn Mixer.sound_of(edit self, note: Note, step_seconds: F64) -> AudioBuffer {
+pub fn Mixer.sound_of(edit self, note: Note, step_seconds: F64) -> AudioBuffer {
   if @kept.get(key_of(note, step_seconds)) is some(buffer) { return buffer }
   @keep(note, step_seconds, synth.render(note, step_seconds))
 }

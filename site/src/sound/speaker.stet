@@ -10,6 +10,9 @@ import ./mixer { Mixer }
 // the beat stays even.
 const largest_drift = 0.05
 
+// The audio is worked out about this many seconds ahead of its clock.
+const audio_lead = 0.015
+
 pub port Speaker {
   // Browsers only allow sound to start during a click or a key press, so call this from one.
   wake()
@@ -19,6 +22,10 @@ pub port Speaker {
 
   // Sings the notes at `due`, which is on the clock of `now`.
   sing(notes: List<Note>, step_seconds: F64, due: F64)
+
+  // Sings these notes in place of the last that `sing` was given, which are for the same `due`. If
+  // it's too late for that, it changes nothing and returns false.
+  sing_instead(notes: List<Note>, step_seconds: F64, due: F64) -> Bool
 
   // Fades out whatever is sounding, or is about to.
   hush()
@@ -38,6 +45,10 @@ pub BrowserSpeaker is Speaker {
 
   fn sing(self, notes: List<Note>, step_seconds: F64, due: F64) { cue(notes, step_seconds, due) }
 
+  fn sing_instead(self, notes: List<Note>, step_seconds: F64, due: F64) -> Bool {
+    cue_instead(notes, step_seconds, due)
+  }
+
   fn hush(self) {
     if edit speaker.mixer is some(mixer) { mixer.hush() }
   }
@@ -46,6 +57,7 @@ pub BrowserSpeaker is Speaker {
 var audio: AudioContext? = none
 var mixer: Mixer? = none
 var clock_offset = 0.0
+var last_cued = List<AudioBufferSourceNode>()
 
 fn open_audio() {
   if @audio is none and window.supports("AudioContext") {
@@ -58,6 +70,7 @@ fn open_audio() {
 }
 
 fn cue(notes: [Note], step_seconds: F64, due: F64) {
+  @last_cued.clear()
   context = @audio else return
 
   // The clock of audio that the browser has stopped stands still, so notes would pile up on one
@@ -67,8 +80,20 @@ fn cue(notes: [Note], step_seconds: F64, due: F64) {
   if (offset - @clock_offset).abs() > largest_drift { @clock_offset = offset }
   time = max(0.0, due + @clock_offset)
   if edit @mixer is some(mixer) {
-    for note in notes { mixer.play(note, step_seconds, time) }
+    for note in notes { @last_cued.push(mixer.play(note, step_seconds, time)) }
   }
+}
+
+fn cue_instead(notes: [Note], step_seconds: F64, due: F64) -> Bool {
+  // Making the sounds takes time, so that comes before the look at the clock.
+  if edit @mixer is some(mixer) {
+    for note in notes { _ = mixer.sound_of(note, step_seconds) }
+  }
+
+  if @audio is some(context) and context.current_time + audio_lead > due + @clock_offset { return false }
+  for source in @last_cued { source.stop() }
+  cue(notes, step_seconds, due)
+  true
 }
 
 // A long note takes tens of milliseconds to make, which on the page's own core would hold up the

@@ -11,10 +11,14 @@ import ./nest
 // The first notes are cued this many seconds ahead. After that, each step is cued during the last.
 const head_start = 0.1
 
+// The step that the speaker was given last, and when it's to be heard.
+data Cue { position: Position, due: F64 }
+
 pub var is_playing = false
 pub var position: Position = opening
 pub var seeks = 0
 var is_looping = false
+var cue = Cue { position: opening, due: 0.0 }
 var stepped_at: F64? = none
 var glide = 0.0
 
@@ -103,21 +107,35 @@ task perform {
   run while @is_playing
   restart on @seeks
 
-  var next = @position, due = Metronome.now() + head_start
+  @cue = Cue { position: @position, due: Metronome.now() + head_start }
   loop {
-    Speaker.sing(score.notes_at(nest.brood, nest.song, next), @step_seconds, due)
-    _ = await Metronome.wait_until(due)
-    @position = next
-    @stepped_at = due
+    Speaker.sing(score.notes_at(nest.brood, nest.song, @cue.position), @step_seconds, @cue.due)
+    _ = await Metronome.wait_until(@cue.due)
+    @position = @cue.position
+    @stepped_at = @cue.due
     @glide = 0.0
     if @has_ended { break }
-    next = score.step_after(next, @looped) else break
+    next = score.step_after(@position, @looped) else break
 
     // If the page was held up, it goes on from here, and doesn't rush through what it missed.
-    due = max(due + @step_seconds, Metronome.now())
+    @cue = Cue { position: next, due: max(@cue.due + @step_seconds, Metronome.now()) }
   }
 
   @is_playing = false
+  @stepped_at = none
+}
+
+// In a bar's last step the next bar has already been cued, and a change of loop may call for
+// another. Left alone, that would play a whole bar from outside the passage.
+task correct_the_cue {
+  restart on @looped
+
+  if @stepped_at is none { return }
+  next = score.step_after(@position, @looped) else return pause()
+  if next == @cue.position { return }
+  if Speaker.sing_instead(score.notes_at(nest.brood, nest.song, next), @step_seconds, @cue.due) {
+    @cue.position = next
+  }
 }
 
 task follow_frames {

@@ -333,10 +333,14 @@ fn expect_heard(brood: Brood, bars: [Int]) {
   song = forecast(brood.ducklings)
   expected =
     bars.flat_map(bar => List.filled_by(16, step => score.notes_at(brood, song, 16 * bar + step)))
-  sung = Speaker.sing.calls.map(call => call.args)
-  expect sung.first_items(expected.size).map(step => step.notes) == expected
-  expect sung.size < expected.size + 16
-  expect_even(sung.map(step => step.due), F64(brood.tempo))
+  times = Speaker.sing.calls.map(call => call.args.due)
+  var sung = Speaker.sing.calls.map(call => call.args.notes)
+  for call in Speaker.sing_instead.calls.filter(call => call.result == true) {
+    sung[times.find(call.args.due) else panic("no step is due then")] = call.args.notes
+  }
+
+  expect sung.first_items(expected.size) == expected and sung.size < expected.size + 16
+  expect_even(times, F64(brood.tempo))
 }
 
 test "Loop needs a passage, and playing is as before while it's off" {
@@ -534,4 +538,51 @@ test "the forecast follows a loop round, and stays still if that's all in view" 
   expect now_shown(tab).starts_with("Bar {last} ") and tab.texts(css(".bar-number"))[0] == pages[0]
   wait_bars(1.0)
   expect now_shown(tab).starts_with("Bar 2 ") and tab.texts(css(".bar-number"))[0] == pages[1]
+}
+
+// Plays from the first bar of the passage to the middle of one of its steps.
+fn play_to_step(tab: BrowserTab, step: Int) {
+  tab.click("Play")
+  wait(100ms)
+  wait_bars((F64(step) + 0.5) / 16.0)
+}
+
+test "a new passage begins at the next bar line, whichever step it's picked in" {
+  set_time_limit(120s)
+  brood = first_light(3, 4)
+  tab = open_looping(brood)
+  step = each(0, 1, 14, 15)
+  play_to_step(tab, step)
+  enter(tab, "From bar", "17")
+  wait_bars(3.0 - F64(step) / 16.0)
+  expect_heard(brood, [3, 17, 17])
+  expect now_shown(tab).starts_with("Bar 17 ")
+}
+
+test "the switch is obeyed even in the passage's last step" {
+  (presses, bars) = each((1, [3, 4, 5]), (2, [3, 3, 3]))
+  brood = first_light(3, 3)
+  tab = open_looping(brood)
+  play_to_step(tab, 15)
+  for _ in 0..presses { tab.click("Loop") }
+  wait_bars(2.0)
+  expect_heard(brood, bars)
+}
+
+test "a bar that has already begun to sound is finished, and the beat doesn't move"
+    with Speaker = QuietSpeaker { is_in_time: false } {
+  brood = first_light(3, 4)
+  tab = open_looping(brood)
+  play_to_step(tab, 15)
+  enter(tab, "From bar", "17")
+  wait_bars(3.0)
+  expect_heard(brood, [3, 4, 17, 17])
+}
+
+test "switching Loop off in the last step of the day ends the song" {
+  tab = open_looping(first_light(480, 480))
+  play_to_step(tab, 15)
+  tab.click("Loop")
+  wait(1s)
+  expect now_shown(tab) == "Bar 480 0 in the pond" and tab.is_visible("Play")
 }
