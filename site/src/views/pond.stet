@@ -13,7 +13,7 @@ const note_life = 6
 live seats = nest.brood.ducklings.size
 
 live poses = List.filled_by(@seats, seat => {
-  pose.of(nest.song, nest.brood.ducklings[seat], seat, @seats, player.moment)
+  pose.of(nest.song, nest.brood.ducklings[seat], seat, @seats, player.moment, player.looped)
 })
 
 live description = if player.scene.has_sound() {
@@ -51,7 +51,7 @@ pub view Pond() {
 // The mother calls out in the bar before a boost.
 view Call() {
   live cheered = nest.brood.ducklings
-    .filter(duckling => duckling.boosts.any((bar, _) => bar == player.bar + 1))
+    .filter(duckling => duckling.boosts.any((bar, _) => bar == player.next_bar))
     .map(duckling => duckling.name.label)
 
   if @cheered.first() is some(name) {
@@ -89,7 +89,7 @@ view Seat(duckling: Duckling, x: F64) {
     <text class="name" y="195.5">{duckling.name.label}</text>
     if player.scene.is_ready(duckling) {
       seen = player.scene.seen_by(duckling)
-      boost = duckling.boosts.get(player.bar + 1) else 0
+      boost = if player.next_bar is some(next) { duckling.boost_in(next) } else { 0 }
       for light in 0..duckling.needs {
         <circle
           class="light"
@@ -139,7 +139,14 @@ view Splash(progress: F64) {
 }
 
 view Notes(duckling: Duckling) {
-  for position in max(0, player.position - note_life + 1)..=player.position {
+  // The bar before a loop isn't heard, so none of its notes float up.
+  earliest = if player.looped is some(passage) and passage.has(player.bar) {
+    passage.first * steps
+  } else {
+    0
+  }
+
+  for position in max(earliest, player.position - note_life + 1)..=player.position {
     row = row_sung(duckling, position) else continue
     age = (player.moment - F64(position)) / F64(note_life)
     <path

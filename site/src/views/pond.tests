@@ -1,4 +1,5 @@
 import test_tabs { BrowserTab, css, open_tab, wait }
+import ../helpers { pick }
 
 with test_tabs
 
@@ -64,4 +65,22 @@ test "the selected duckling's lines end under those it watches" {
   // Wren has the seventh seat of eight, and Biscuit the sixth.
   line = tab.attribute(css(".gaze"), "d") else ""
   expect line.starts_with("M 720 ") and line.ends_with(" 636 202")
+}
+
+test "in a loop's last bar, the mother calls for a boost in its first, and not for one after it" {
+  (first, last, calls) = each((23, 25, 1), (20, 22, 0))
+  tab = open_at_bar(0)
+  tab.click("Boost Wren by 1")
+  pick(tab, first, last)
+  tab.click("Loop")
+  for _ in first..last { tab.click("Next bar") }
+  expect tab.count(css(".call")) == calls
+}
+
+test "no notes float up from the bar before a loop" {
+  tab = open_at_bar(2)
+  expect tab.count(css(".duck-pip .note")) == 3
+  pick(tab, 2, 4)
+  tab.click("Loop")
+  expect tab.count(css(".duck-pip .note")) == 1
 }

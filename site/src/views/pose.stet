@@ -1,7 +1,9 @@
 // Where a duckling is in the picture at any moment. It's worked out from the song alone, so the
 // picture can be paused or moved to any bar.
 import ../music/part { steps }
+import ../music/score
 import ../rules/duckling { Duckling, last_bar }
+import ../rules/passage { Passage }
 import ../rules/song { Song }
 
 pub const perch_y = 168.0
@@ -21,22 +23,31 @@ pub fn seat_x(seat: Int, seats: Int) -> F64 {
   510.0 + seat_gap * (F64(seat) - F64(seats - 1) / 2.0)
 }
 
-// `moment` counts steps from the start of bar 0.
-pub fn of(song: Song, duckling: Duckling, seat: Int, seats: Int, moment: F64) -> Pose {
+// `moment` counts steps from the start of bar 0. A duckling only sets off for where it will be in
+// the bar that's heard next, which depends on what's `looped`.
+pub fn of(
+  song: Song,
+  duckling: Duckling,
+  seat: Int,
+  seats: Int,
+  moment: F64,
+  looped: Passage? = none,
+) -> Pose {
   bar = (moment / F64(steps)).to_int_clamped(0, last_bar)
   steps_left = F64((bar + 1) * steps) - moment
   home = Pose { activity: :waiting, x: seat_x(seat, seats), y: perch_y }
   place = song.scenes[bar].place_of(duckling.name)
+  next_place = score.bar_after(bar, looped).map(next => song.scenes[next].place_of(duckling.name))
 
   if place is :swimming(bars) {
     afloat = swimming(home, seat, F64(bars * steps) - steps_left)
-    is_leaving = bars == duckling.swim_bars and steps_left < flying_steps
+    is_leaving = bars == duckling.swim_bars
+      and steps_left < flying_steps
+      and next_place is not some(:swimming(_))
     return if is_leaving { flying(afloat, home, 1.0 - steps_left / flying_steps) } else { afloat }
   }
 
-  if steps_left < falling_steps
-      and bar < last_bar
-      and song.scenes[bar + 1].has_jumped(duckling.name) {
+  if steps_left < falling_steps and next_place == :swimming(1) {
     return falling(home, swimming(home, seat, 0.0), 1.0 - steps_left / falling_steps)
   }
 

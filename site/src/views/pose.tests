@@ -23,3 +23,17 @@ test "a duckling goes all the way round without vanishing from one place to anot
 test "the last bar of the day can be drawn" {
   expect pose_at(F64((last_bar + 1) * steps) - 0.01).activity == :waking
 }
+
+test "at the end of a loop, a duckling only sets off for where the first bar has it" {
+  (first, last, activity) = each(
+    (1, 2, Activity.swimming),
+    (1, 4, Activity.falling),
+    (1, 3, Activity.falling),
+    (2, 4, Activity.waking),
+    (3, 6, Activity.flying),
+  )
+
+  pip = Duckling { name: :pip, swim_bars: 2, rest_bars: 2 }
+  moment = F64((last + 1) * steps) - 1.0
+  expect of(forecast([pip]), pip, 0, 1, moment, Passage { first, last }).activity == activity
+}
