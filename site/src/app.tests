@@ -1,5 +1,8 @@
 import test_tabs { css, open_blank_tab, open_tab }
-import ./helpers { QuietSpeaker }
+import ./helpers { QuietSpeaker, pick, verdict_shown }
+import ./rules/brood { Brood }
+import ./rules/duckling { Duckling, Name }
+import ./rules/link
 
 with test_tabs, Speaker = QuietSpeaker {}
 
@@ -25,6 +28,48 @@ test "the song and its verdict fit a laptop's window" {
   tab.resize(1280, 800)
   verdict = tab.bounding_box(css(".verdict"))
   expect verdict.y + verdict.height <= 800.0
+}
+
+// Moss swims alone, so the verdict names all seven others.
+fn seven_left_waiting() -> Brood {
+  ducklings = Name.all.map(name => Duckling {
+    name,
+    watches: copy Name.all,
+    needs: if name == :moss { 0 } else { 2 },
+  })
+
+  Brood(ducklings, :morning, 112)
+}
+
+test "at 1366 by 800, the suggestion and its button are in view, even with a long verdict" {
+  set_time_limit(120s)
+  tab = open_tab(each("/", "/#{link.write(seven_left_waiting())}"))
+  tab.resize(1366, 800)
+  pick(tab, 101, 480)
+  tab.click("Loop")
+  expect verdict_shown(tab).contains("The smallest boost is")
+  expect tab.bounding_box(css("h1")).y >= 0.0
+  for part in [".verdict p", "button.boost"] {
+    box = tab.bounding_box(css(part))
+    expect box.y + box.height <= 800.0
+  }
+}
+
+test "on a phone 390 wide, the strip and the passage's controls are all on the screen" {
+  set_time_limit(120s)
+  tab = open_blank_tab()
+  tab.add_touch_screen()
+  tab.resize(390, 800)
+  tab.visit("/")
+  pick(tab, 470, 480)
+  tab.tap("Loop")
+  expect tab.is_checked("Loop") and not tab.overflows_horizontally(css("html"))
+  for control in ["Playhead", "From bar", "To bar", "Clear the passage", "Loop"] {
+    box = tab.bounding_box(control)
+    expect box.x >= 0.0 and box.x + box.width <= 390.0
+  }
+
+  expect not tab.overflows_horizontally("From bar")
 }
 
 test "no run of clicks and keys breaks the page" {

@@ -12,7 +12,7 @@ import ./synth { sample_rate }
 pub const most_bars = 64
 
 // A passage is cut off after this many of its bars.
-const most_passage_bars = 160
+pub const most_passage_bars = 160
 
 // This many seconds at the end leave room for the last notes and their echo.
 const tail = 3.0

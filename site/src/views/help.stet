@@ -1,17 +1,19 @@
 // The keyboard's shortcuts, and the dialog that explains the page.
 import widgets/dialog
 import widgets/shortcuts { Command }
+import ../music/recording { most_bars, most_passage_bars }
 import ../rules/duckling { last_bar }
 import ../state/nest
 import ../state/player
 
-type Action = play | rewind | previous_bar | next_bar | boost | undo | redo | help
+type Action = play | rewind | previous_bar | next_bar | looping | boost | undo | redo | help
 
 const commands: List<Command<Action>> = [
   Command { id: :play, label: "Play or pause", keys: "p" },
   Command { id: :rewind, label: "Back to the start", keys: "0" },
   Command { id: :previous_bar, label: "Previous bar", keys: "," },
   Command { id: :next_bar, label: "Next bar", keys: "." },
+  Command { id: :looping, label: "Switch Loop on or off", keys: "l" },
   Command { id: :boost, label: "Boost the selected duckling into the next bar", keys: "j" },
   Command { id: :undo, label: "Undo", keys: "mod+z" },
   Command { id: :redo, label: "Redo", keys: "mod+shift+z" },
@@ -30,6 +32,7 @@ pub fn press(key: KeyEvent) {
     :rewind => player.rewind()
     :previous_bar => player.go_to_bar(player.bar - 1)
     :next_bar => player.go_to_bar(player.bar + 1)
+    :looping => player.set_looping(player.looped is none)
     :boost => player.boost_into_next_bar()
     :undo => nest.undo_change()
     :redo => nest.redo_change()
@@ -67,6 +70,18 @@ view Explanation() {
     "Solid stripes are swims, dotted ones are rests, and white lines show who dared whom. Click a "
     "gap in a lane to give a boost there, or click the ruler to go to that bar. Any change works out "
     "the whole day of {last_bar} bars again, from bar 1."
+  </p>
+  <p>
+    <strong>"The whole day. "</strong>
+    "The strip shows how many swim in each bar, and shades the long silences. Its frame is the bars "
+    "in the forecast, and its ring is the suggested boost. Click or tap it to go to a bar, or Tab to "
+    "it and use the arrows, Page Up, Page Down, Home and End."
+  </p>
+  <p>
+    <strong>"A passage. "</strong>
+    "Drag along the strip to pick one, or type in From bar and To bar. Loop plays it round and round "
+    "while you work on it, until you go to a bar outside it. The download holds the passage, up to "
+    "{most_passage_bars} bars of it, or with none the song's first {most_bars} bars."
   </p>
   <p>
     <strong>"A dare for you. "</strong>

@@ -1,5 +1,5 @@
-import test_tabs { open_tab }
-import ../helpers { QuietSpeaker, drawn_lane, now_shown }
+import test_tabs { css, open_tab }
+import ../helpers { QuietSpeaker, drawn_lane, now_shown, pick }
 import ../sound/speaker { Speaker }
 
 with test_tabs, Speaker = QuietSpeaker {}
@@ -33,4 +33,25 @@ test "the help opens and closes" {
   expect tab.is_visible("Play or pause")
   tab.press("escape")
   expect not tab.is_visible("Play or pause")
+}
+
+test "a key switches Loop, once there's a passage" {
+  tab = open_tab("/")
+  tab.press("l")
+  pick(tab, 12, 14)
+  tab.focus("Playhead")
+  expect not tab.is_checked("Loop")
+  tab.press("l")
+  for key in [".", "0"] { tab.press(key) }
+  expect tab.is_checked("Loop") and now_shown(tab) == "Bar 12 2 in the pond"
+  tab.press("l")
+  expect not tab.is_checked("Loop")
+}
+
+test "the help explains the strip, a passage, Loop and the download" {
+  tab = open_tab("/")
+  tab.click("How it works")
+  for phrase in ["go to a bar", "Drag along the strip", "Loop plays it", "up to 160 bars"] {
+    expect tab.has_text(css(".help"), phrase)
+  }
 }
