@@ -43,14 +43,26 @@ DROPOUTS = with_rules(
     biscuit={"watches": ["wren"], "needs": 1, "rest_bars": 8},
     wren={"watches": ["biscuit"], "needs": 1, "rest_bars": 8, "boosts": [[1, 1]]})
 
-# For each note, keeps when it's to begin and when it was cued, on the audio's clock.
+
+# Passages are typed in while this is playing, so its tempo and its drummers are the same.
+LOOPED = {**BROOD, "passage": {"first": 8, "last": 9}}
+
+# For each note, keeps when it's to begin and when it was cued, on the audio's clock. One that's
+# stopped before it has begun is never heard.
 LISTENER = """
   window.cues = [];
   const start = AudioBufferSourceNode.prototype.start;
   AudioBufferSourceNode.prototype.start = function (when) {
     window.audio = this.context;
-    cues.push([when, this.context.currentTime]);
+    if (this.context instanceof AudioContext) cues.push(this.cue = [when, audio.currentTime]);
     return start.call(this, when);
+  };
+  window.stops = [];
+  const stop = AudioBufferSourceNode.prototype.stop;
+  AudioBufferSourceNode.prototype.stop = function () {
+    stops.push(this.cue[0] - this.context.currentTime);
+    cues = cues.filter(cue => cue !== this.cue);
+    return stop.call(this);
   };
 """
 
@@ -78,6 +90,22 @@ def change_rules(browser):
             browser.click(f"[aria-label='{label}']")
 
 
+def loop_and_change_rules(browser):
+    browser.click("[role=switch]")
+    change_rules(browser)
+
+
+def change_passages(browser):
+    """The changes fall all through a bar, so some come after the next bar has been cued."""
+    browser.click("[role=switch]")
+    for round in range(60):
+        time.sleep(0.27)
+        browser.run(f"""for (const field of document.querySelectorAll("[aria-label=Passage] [inputmode]")) {{
+          field.value = {1 + 7 * round};
+          for (const kind of ["input", "change"]) field.dispatchEvent(new Event(kind, {{bubbles: true}}));
+        }}""")
+
+
 def hold_up(browser):
     time.sleep(1)
     browser.run("for (const end = performance.now() + 1500; performance.now() < end; );")
@@ -90,6 +118,10 @@ def stop_audio(browser):
     time.sleep(4)
     browser.run("audio.resume()")
     time.sleep(2)
+
+
+def is_even(gaps, lead):
+    return all(abs(gap - STEP) < 0.001 for gap in gaps) and lead >= 0
 
 
 def report(title, is_good, gaps, lead):
@@ -105,8 +137,16 @@ def check(browser):
     first = True
     for kind, brood in [("a pattern", BROOD), ("dropouts", DROPOUTS)]:
         gaps, lead = play(browser, change_rules, brood)
-        is_even = all(abs(gap - STEP) < 0.001 for gap in gaps) and lead >= 0
-        first &= report(f"with {kind}, the beat stays even while rules are changed", is_even, gaps, lead)
+        first &= report(f"with {kind}, the beat stays even while rules are changed", is_even(gaps, lead), gaps, lead)
+
+    gaps, lead = play(browser, loop_and_change_rules, LOOPED)
+    is_round = browser.run("document.querySelector('.now strong').textContent") in ["Bar 8", "Bar 9"]
+    first &= report("the beat stays even as a loop comes round", is_even(gaps, lead) and is_round, gaps, lead)
+
+    gaps, lead = play(browser, change_passages, LOOPED)
+    stops = browser.run("stops")
+    is_good = is_even(gaps, lead) and min(stops, default=0) > 0
+    first &= report(f"it stays even as the passage changes, with {len(stops)} notes taken back in time", is_good, gaps, lead)
 
     gaps, lead = play(browser, hold_up)
     odd = [gap for gap in gaps if abs(gap - STEP) >= 0.001]
