@@ -102,6 +102,22 @@ pub fn Song.lulls(self) -> List<Lull> {
 
   var found = List<Lull>(), empty_from = 1
   for bar in 1..=last_bar {
+    invariant 1 <= empty_from <= bar and (empty_from == 1 or @scenes[empty_from - 1].has_sound())
+    invariant every empty in empty_from..bar { not @scenes[empty].has_sound() }
+    invariant every lull in found {
+      lull.first < empty_from
+        and @is_lull(lull.first, lull.last)
+        and (lull.first == 1 or @scenes[lull.first - 1].has_sound())
+    }
+
+    invariant every first: Bar {
+      every last: Bar {
+        if last + 1 < bar and @is_lull(first, last) {
+          any lull in found { lull.first <= first and lull.last == last }
+        }
+      }
+    }
+
     if not @scenes[bar].has_sound() { continue }
     if bar - empty_from > longest_stay { found.push(Lull { first: empty_from, last: bar - 1 }) }
     empty_from = bar + 1

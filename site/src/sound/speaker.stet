@@ -90,7 +90,10 @@ fn cue_instead(notes: [Note], step_seconds: F64, due: F64) -> Bool {
     for note in notes { _ = mixer.sound_of(note, step_seconds) }
   }
 
-  if @audio is some(context) and context.current_time + audio_lead > due + @clock_offset { return false }
+  if @audio is some(context) and context.current_time + audio_lead > due + @clock_offset {
+    return false
+  }
+
   for source in @last_cued { source.stop() }
   cue(notes, step_seconds, due)
   true
