@@ -12,7 +12,9 @@ It's written in Stet, whose pages are experimental, and it has only been tried i
 - Press **Play**. The first brood makes two waves, and stalls. Take the **boost** that the page suggests, and it comes back to life.
 - Click a duckling to set whom it **watches**, how many of those it **needs** in the pond, and how long it **swims** and **rests**. Write its part in the grid, or have one made up.
 - The **forecast** shows what's coming. Click its ruler to go to a bar, click a gap in a lane to give a boost there, and drag a name to reorder the lanes.
-- **Broods** has ready-made and random ones. The toolbar also undoes changes, copies a link, downloads up to 64 bars as a WAV file, and lists the keys. The brood is saved in the browser. Only one is, so the menu and links ask before they replace one that you've changed.
+- **The whole day** is a strip of all 480 bars, with how many swim in each. Its frame is the bars in the forecast, and its ring is the suggested boost. Click it to go to a bar, or use the arrows, Page Up, Page Down, Home and End.
+- Drag along the strip, or type in **From bar** and **To bar**, to pick a **passage**. **Loop** plays it round and round.
+- **Broods** has ready-made and random ones. The toolbar also undoes changes, copies a link, downloads the passage or the first 64 bars as a WAV file, and lists the keys. The brood is saved in the browser. Only one is, so the menu and links ask before they replace one that you've changed.
 
 ## The rules
 
@@ -41,7 +43,7 @@ The brief left these choices open.
 **A passage, and Loop**
 
 - **A passage** is a first and a last bar, both included. A brood has one or none, which is saved, goes in links, and keeps its bars when rules change. Ready-made and wild broods have none. A link with an impossible one is damaged.
-- **A drag or a typed number** is one step of Undo. A number counts once Enter is pressed or its field is left. If there's no passage yet, the other end is 1 or 480, and an end that's typed past the other takes it along. Anything but a whole number from 1 to 480 is refused, even an empty field.
+- **A drag or a typed number** is one step of Undo. A press is a drag once it has moved 3 pixels, or 5 for a finger, so the shortest passages are easier to type. A number counts once Enter is pressed or its field is left. If there's no passage yet, the other end is 1 or 480, and an end that's typed past the other takes it along. Anything but a whole number from 1 to 480 is refused, even an empty field.
 - **Loop** needs a passage, and isn't saved. While it's on, the passage's first bar follows its last, on the beat, until you pause. Every round is the same bars of the same song, even silent ones. Playing never ends, so the Boost button doesn't pulse.
 - **A playhead that's left outside,** by switching Loop on or changing the passage, goes to the first bar at the next bar line, or as soon as the song is paused. That holds in a bar's last step too, when the next bar has been cued and has to be taken back. But in the last few hundredths of a second it's too late, so that bar is played first, and the beat doesn't move.
 - **While Loop is on,** "Back to the start" goes to the first bar, "Jump next bar" is for the bar that will be heard next, and taking a suggestion doesn't move the playhead.
@@ -68,7 +70,7 @@ These hold for every brood. They're in the files whose names end in laws.stet, i
 **How it ends**
 
 - A song is said to stall, or to repeat, exactly when the rules above say so. A stall's bars are the last with a swimmer before the silence, and that of the jump that ends it, if it's a lull. A pattern is the shortest, from its earliest bar.
-- If a song has any lull, the first is found, from its first bar to its last. Nothing else is taken for one.
+- Every lull is found, in order, from its first bar to its last. Nothing else is taken for one.
 - Wherever the pond is empty for more than 8 bars, the song is said to stall there or earlier.
 - In a song that doesn't stall, those said to be left waiting are exactly those that wait all through the pattern, or make no jump after bar 240 if there's none. That's never the whole brood, and each of the others jumps in every round of a pattern.
 
@@ -81,35 +83,49 @@ These hold for every brood. They're in the files whose names end in laws.stet, i
 - Every lull that's first in its song gets a suggestion, and so does every other stall, unless the last swimmer is still there after bar 471. So does every song that goes on and leaves somebody waiting.
 - Given the first stalls without a boost and with it, the sentence about the boost says that it keeps the music going exactly when the music lasts longer, and names the stall if that comes sooner. It never says that the music keeps going past more than 8 empty bars. That's claimed in [words.stet](site/src/views/words.stet).
 
+**A passage, looped or downloaded**
+
+- Every round of a loop has each step of the passage once, in order, and the next round follows at once.
+- From any step of the day, a loop finishes that bar, and goes to its first bar if it was outside. After that it takes no step from outside, and never runs out. With no loop, each step is followed by the next, to the end of the day.
+- The bar that's said to be next is the one whose first step follows this bar's last.
+- A recording has the first 160 bars of a passage, or all of a shorter one. The notes that it's mixed from are those of each step of its bars in the whole song, once each, in order. Mixing them is only tested.
+- A passage changes neither the song, its notes, how it ends, nor the suggestion. Loop is never given to the functions that work those out.
+- A typed end is the bar that was typed, and the other end stays unless it has been passed. With no passage yet, it's 1 or 480. A drag's passage has its two bars as its ends.
+
 **Changing a brood**
 
 - A brood has at least one duckling, no two share a name, and each watches only others who are there and needs no more than it watches.
 - Moving a lane puts it where it's told to go, and keeps the others in order. It changes nothing else in the brood, nor the song or the suggestion.
 - Changing or adding a duckling leaves the others' rules, parts and lanes as they were, though it may put the names that they watch in the fixed order. When one goes, the others only stop watching it, and need as many as they still can.
+- Changing, adding, removing, moving or boosting a duckling keeps the passage.
 - A boost adds courage for one duckling in one bar, up to 7 in all, and changes nothing else.
 
 The proofs stop at that sentence, and at the functions in rules/ and music/. That the page calls them with the right values, and shows and plays their answers, is only tested.
 
 ## What's checked as it runs
 
-A saved or linked brood is checked when it's read, against the first line of "Changing a brood" and the limits on its numbers and parts. One that fails isn't opened.
+A saved or linked brood is checked when it's read, against the first line of "Changing a brood" and the limits on its numbers, parts and passage. One that fails isn't opened.
 
 ## What's only tested
 
-- That the timeline, the picture and the sentences agree with the song, and that the player cues each step's notes in turn.
+- That the timeline, the strip, the picture and the sentences agree with the song, and that the player cues each step's notes in turn, looped or not.
+- When Loop is switched off, where the playhead goes, and which text is refused as a bar.
 - Which pitch or drum a mark stands for, and how long it's held.
 - The controls, including that a drag asks for the move that was made, and saving, undo, links, asking before a brood is replaced, and the layout.
-- The beat, on a simulated clock: that it stays even through changes of rule, follows a new tempo, and goes on properly after a hold-up.
+- The beat, on a simulated clock: that it stays even through changes of rule and as a loop comes round, follows a new tempo, and goes on properly after a hold-up.
 - The sound: that voices are in tune, that notes begin and end without a click, and that a recording follows the song and doesn't clip. Nobody has listened to it, so the voices were balanced by measuring them.
 
-`stet test` has a simulated clock, and can't hear the real speaker. So after `stet build`, two scripts play the page in Chromium, in real time. slow/beat.py checks that the page is quick enough for the beat, and that notes don't pile up while the audio is stopped. slow/loudness.py checks that live sound doesn't clip. Run them on an idle machine after changing the player, the sound or the search, since `stet test` doesn't. At 160 beats a minute a change has 94 ms to finish. With the page slowed three times, that isn't always enough, and the beat slips.
+`stet test` has a simulated clock, and can't hear the real speaker. So after `stet build`, two scripts play the page in Chromium, in real time. slow/beat.py checks that the page is quick enough for the beat, looped or not, that a cued bar is taken back before it sounds, and that notes don't pile up while the audio is stopped. slow/loudness.py checks that live sound doesn't clip. Run them on an idle machine after changing the player, the sound or the search, since `stet test` doesn't. At 160 beats a minute a change has 94 ms to finish. With the page slowed three times, that isn't always enough, and the beat slips.
+
+The largest download, 160 bars at 70 beats a minute, is a file of 71 MB. Making it took about 6 seconds and 800 MB of memory on a desktop, and it hasn't been tried on a real phone.
 
 ## The code
 
 In site/src, rules/ has the ducklings, the song and the boosts, and music/ has the parts and the synthesizer. Neither has any state. sound/ reaches the browser's audio and keeps time, state/ has the brood and the playhead, and views/ draws them.
 
-The page uses Stet's look, icons, tabs, menus, dialogs, toasts, tooltips, shortcuts, sortable list and undo. It leaves out three parts that might have fitted:
+The page uses Stet's look, icons, tabs, menus, dialogs, toasts, tooltips, shortcuts, sortable list and undo. It leaves out four parts that might have fitted:
 
 - combobox's MultiSelect, since a duckling has at most seven others to watch, and checkboxes show them all at once.
 - extra/data_table, since the note grid and the timeline aren't rows of records to sort or filter.
+- widgets/range_slider, since the strip may have no passage, a click on it goes to a bar, and a drag picks both ends at once.
 - widgets/list_keys, since it moves along one axis, and the note grid has two.
