@@ -222,7 +222,9 @@ test "9 empty bars are a stall" {
     == "The music stalls after bar 25, until bar 35. The smallest boost is 1 for Wren, in bar 23. It keeps the music going to bar 142."
 
   // The timeline still shows the swims that follow, and doesn't cover them with silence.
-  expect drawn_lane(tab, "wren")[34..] == "Jsssss" and tab.count(css(".silence")) == 0
+  expect drawn_lane(tab, "wren")[34..] == "Jsssss"
+  expect bars_across(tab, ".silence", "x") == [25.0]
+    and bars_across(tab, ".silence", "width") == [9.0]
 }
 
 test "a song that begins late gets a suggestion for its first bars" {
