@@ -1,6 +1,7 @@
 import test_tabs { BrowserTab, css, open_tab, role, wait }
 import ../helpers {
-  QuietSpeaker, bars_across, drawn_lane, now_shown, open_brood, saved_brood, verdict_shown,
+  QuietSpeaker, bars_across, drawn_lane, now_shown, open_brood, open_with_wren_in, saved_brood,
+  verdict_shown,
 }
 import ../rules/brood { Brood }
 import ../rules/duckling { Bar, Boost, Duckling, Name, boosted }
@@ -202,22 +203,18 @@ test "a stall isn't hidden by a boost that comes much later, whichever way the l
   expect other.texts(css(".lane-name"))[0] == "Moss" and verdict_shown(other) == verdict
 }
 
-fn first_light_with_wren_in(bar: Bar) -> BrowserTab {
-  open_with(Preset.first_light.brood().ducklings, [Boost { name: :wren, bar, courage: 1 }])
-}
-
 test "a song that's silent for most of the day isn't said to go on for all of it" {
-  expect verdict_shown(first_light_with_wren_in(478))
+  expect verdict_shown(open_with_wren_in(478))
     == "The music stalls after bar 25, until bar 478. The smallest boost is 1 for Wren, in bar 23. It keeps the music going to bar 142."
 }
 
 test "8 empty bars aren't a stall" {
-  expect verdict_shown(first_light_with_wren_in(34))
+  expect verdict_shown(open_with_wren_in(34))
     == "The music stalls after bar 104. The smallest boost is 1 for Wren, in bar 102. It keeps the music going to bar 221."
 }
 
 test "9 empty bars are a stall" {
-  tab = first_light_with_wren_in(35)
+  tab = open_with_wren_in(35)
   expect verdict_shown(tab)
     == "The music stalls after bar 25, until bar 35. The smallest boost is 1 for Wren, in bar 23. It keeps the music going to bar 142."
 
