@@ -50,6 +50,14 @@ The brief left these choices open.
 - **Loop is switched off** by going to a bar outside the passage, even with "Next bar" or "Previous bar", by losing the passage, and by opening a brood. If Undo, Redo or another tab brings a different passage, Loop stays on for that one.
 - **Neither a passage nor Loop** changes the song, what's said of it, or the suggestion.
 
+**Everybody in**
+
+- **A press is for the bar that will be heard next,** as "Jump next bar" is. Each duckling that would wait through that bar gets a boost there, of just the size that it lacks, on top of any that it has. They're ordinary boosts, and the whole press is one step of Undo.
+- **It can't cut a rest short,** or make a swim longer. The ticket asks for every duckling, but SPEC.md says that swims and rests last exactly their set bars, and that comes first. So a duckling that's due to rest in that bar stays at home, and gets no boost, then or later.
+- **The message** names those that were boosted, and then any that have to rest, each in the order of the lanes: "Boosted Pip into bar 15. Otis, Juno, Fen and Wren have to rest."
+- **The button is disabled,** and E does nothing, if everybody would be swimming or resting, or there's no next bar.
+- **A press moves nothing else:** not the playhead, the selected duckling, the passage or Loop.
+
 ## What's proved
 
 These hold for every brood. They're in the files whose names end in laws.stet, in [rules/](site/src/rules) and [music/](site/src/music), and in the claims of the functions beside them.
