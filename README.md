@@ -54,7 +54,7 @@ The brief left these choices open.
 
 - **A press is for the bar that will be heard next,** as "Jump next bar" is. Each duckling that would wait through that bar gets a boost there, of just the size that it lacks, on top of any that it has. They're ordinary boosts, and the whole press is one step of Undo.
 - **It can't cut a rest short,** or make a swim longer. The ticket asks for every duckling, but SPEC.md says that swims and rests last exactly their set bars, and that comes first. So a duckling that's due to rest in that bar stays at home, and gets no boost, then or later.
-- **The message** names those that were boosted, and then any that have to rest, each in the order of the lanes: "Boosted Pip into bar 15. Otis, Juno, Fen and Wren have to rest."
+- **The message** names those that were boosted, and then any that have to rest, each in the order of the lanes: "Boosted Pip and Mabel into bar 15. Otis, Juno, Fen and Wren have to rest."
 - **The button is disabled,** and E does nothing, if everybody would be swimming or resting, or there's no next bar.
 - **A press moves nothing else:** not the playhead, the selected duckling, the passage or Loop.
 

@@ -72,6 +72,45 @@ test "on a phone 390 wide, the strip and the passage's controls are all on the s
   expect not tab.overflows_horizontally("From bar")
 }
 
+test "at 1366 by 800, Everybody in is in the playback's row, and its message covers no suggestion" {
+  set_time_limit(120s)
+  tab = open_tab("/")
+  tab.resize(1366, 800)
+  tab.click("Everybody in")
+  tab.press_in("Playhead", "end")
+  (play, verdict) = (tab.bounding_box("Play"), tab.bounding_box(css(".verdict")))
+  for control in ["Everybody in", "Tempo"] {
+    expect tab.bounding_box(control).y < play.y + play.height
+  }
+
+  expect verdict.y + verdict.height <= 800.0
+  expect tab.bounding_box(css("[data-kind]")).x >= verdict.x + verdict.width
+}
+
+test "on a phone 390 wide, Everybody in and its message are all on the screen" {
+  set_time_limit(120s)
+  tab = open_blank_tab()
+  tab.add_touch_screen()
+  tab.resize(390, 800)
+  tab.visit("/")
+  tab.tap("Everybody in")
+  expect not tab.overflows_horizontally(css("html"))
+  for part in [".everybody", ".now", "[data-kind]"] {
+    box = tab.bounding_box(css(part))
+    expect box.x >= 0.0 and box.x + box.width <= 390.0 and not tab.overflows_horizontally(css(part))
+  }
+}
+
+test "the keys still work once a press has disabled the button that has the focus" {
+  set_time_limit(120s)
+  tab = open_tab("/")
+  expect tab.bounding_box("Everybody in").width > 0.0  // This takes the test to a real browser.
+  tab.press_in("Everybody in", "enter")
+  expect tab.is_disabled("Everybody in")
+  tab.press("ctrl+z")
+  expect not tab.is_disabled("Everybody in")
+}
+
 test "no run of clicks and keys breaks the page" {
   set_time_limit(240s)
   tab = open_tab("/")

@@ -5,8 +5,19 @@ import ../music/recording { most_bars, most_passage_bars }
 import ../rules/duckling { last_bar }
 import ../state/nest
 import ../state/player
+import ./everybody
 
-type Action = play | rewind | previous_bar | next_bar | looping | boost | undo | redo | help
+type Action =
+  | play
+  | rewind
+  | previous_bar
+  | next_bar
+  | looping
+  | boost
+  | everybody
+  | undo
+  | redo
+  | help
 
 const commands: List<Command<Action>> = [
   Command { id: :play, label: "Play or pause", keys: "p" },
@@ -15,6 +26,7 @@ const commands: List<Command<Action>> = [
   Command { id: :next_bar, label: "Next bar", keys: "." },
   Command { id: :looping, label: "Switch Loop on or off", keys: "l" },
   Command { id: :boost, label: "Boost the selected duckling into the next bar", keys: "j" },
+  Command { id: :everybody, label: "Boost everybody into the next bar", keys: "e" },
   Command { id: :undo, label: "Undo", keys: "mod+z" },
   Command { id: :redo, label: "Redo", keys: "mod+shift+z" },
   Command { id: :help, label: "How it works", keys: "?" },
@@ -34,6 +46,7 @@ pub fn press(key: KeyEvent) {
     :next_bar => player.go_to_bar(player.bar + 1)
     :looping => player.set_looping(player.looped is none)
     :boost => player.boost_into_next_bar()
+    :everybody => everybody.bring_in()
     :undo => nest.undo_change()
     :redo => nest.redo_change()
     :help => open()
@@ -64,6 +77,12 @@ view Explanation() {
     <strong>"Boosts. "</strong>
     "A boost stands in for missing swimmers, for one duckling in one bar. When the music stalls, the "
     "page suggests the smallest that works after the last jump, and leaves at most 8 empty bars."
+  </p>
+  <p>
+    <strong>"Everybody in. "</strong>
+    "This brings the brood in together, in the bar that you'll hear next. Each duckling that would "
+    "still be waiting gets just the boost that it lacks, but one that's due to rest stays at home. One "
+    "Undo takes them all back."
   </p>
   <p>
     <strong>"The forecast. "</strong>

@@ -55,3 +55,15 @@ test "the help explains the strip, a passage, Loop and the download" {
     expect tab.has_text(css(".help"), phrase)
   }
 }
+
+test "the help explains Everybody in, and lists its key" {
+  tab = open_tab("/")
+  tab.click("How it works")
+  for phrase in [
+    "Everybody in.",
+    "due to rest stays at home",
+    "Boost everybody into the next bar",
+  ] {
+    expect tab.has_text(css(".help"), phrase)
+  }
+}

@@ -1,4 +1,4 @@
-.transport { display: flex; align-items: center; gap: 0.15rem; }
+.transport { display: flex; flex-wrap: wrap; align-items: center; gap: 0.5rem 0.15rem; }
 .play { width: 6.25rem; margin-right: 0.4rem; border-radius: 999px; font-weight: 700; }
 .now { margin: 0 0 0 0.5rem; color: var(--muted-foreground); font-variant-numeric: tabular-nums; white-space: nowrap; }
 .now strong { margin-right: 0.3rem; color: var(--foreground); }

@@ -1,6 +1,7 @@
-// The buttons that move the playhead.
+// The buttons that move the playhead, and "Everybody in".
 import icons { Icon }
 import ../state/player
+import ./everybody { EverybodyIn }
 
 pub view Transport() {
   <div class="transport" role="group" aria-label="Playback">
@@ -35,6 +36,7 @@ pub view Transport() {
     >
       <Icon name={icons.step_forward}/>
     </button>
+    <EverybodyIn/>
     <p class="now">
       <strong>
         if player.bar == 0 { "Ready" } else { "Bar {player.bar}" }

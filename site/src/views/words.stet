@@ -41,6 +41,13 @@ pub fn advice(boost: Boost) -> Text {
   "The smallest boost is {boost.courage} for {boost.name.label}, in bar {boost.bar}."
 }
 
+// What "Everybody in" has done, and why anybody is still at home.
+pub fn brought_in(boosted: [Name], resting: [Name], bar: Bar) -> Text {
+  done = "Boosted {listed(boosted)} into bar {bar}."
+  if resting.is_empty() { return done }
+  "{done} {listed(resting)} {if resting.size == 1 { "has" } else { "have" }} to rest."
+}
+
 // What a boost would do to the song's first stall, given the outlooks without it and with it.
 pub fn prospect(before: Outlook, after: Outlook) -> Text? {
   // It never promises music that the boost doesn't add, or hides that the boost takes some away.

@@ -18,6 +18,8 @@ expect verdict(:stalls(18, 25, 39), [:pip]) == "The music stalls after bar 25, u
 
 expect prospect(:stalls(3, 8, none), :wanders) == "It keeps the music going all day."
 
+expect brought_in([:moss], [:fen], 7) == "Boosted Moss into bar 7. Fen has to rest."
+
 fn outlook_of(ducklings: [Duckling]) -> Outlook { outlook.of(ducklings, forecast(ducklings)) }
 
 test "a boost is never said to keep the music going past a long silence" (seed: Int) {
