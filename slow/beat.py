@@ -47,6 +47,12 @@ DROPOUTS = with_rules(
 # Passages are typed in while this is playing, so its tempo and its drummers are the same.
 LOOPED = {**BROOD, "passage": {"first": 8, "last": 9}}
 
+# Seven hums wait for each other, so "Everybody in" brings in the most long notes that it can.
+HUMMERS = ["otis", "mabel", "juno", "fen", "biscuit", "wren", "moss"]
+CHOIR = {**BROOD, "ducklings": [duckling("pip", "drums", "1777477717774777")] + [
+    duckling(name, "hum", f"{row}" + "." * 15, watches=[other for other in HUMMERS if other != name], needs=2)
+    for row, name in enumerate(HUMMERS, 1)]}
+
 # For each note, keeps when it's to begin and when it was cued, on the audio's clock. One that's
 # stopped before it has begun is never heard.
 LISTENER = """
@@ -106,6 +112,18 @@ def change_passages(browser):
         }}""")
 
 
+def bring_everybody_in(step):
+    """Presses the button so many steps into bar 3."""
+    def meanwhile(browser):
+        browser.run(f"""const watch = setInterval(() => {{
+          if (document.querySelector(".now strong").textContent !== "Bar 3") return;
+          clearInterval(watch);
+          setTimeout(() => document.querySelector(".everybody").click(), {step * STEP * 1000});
+        }}, 2)""")
+        time.sleep(2.5)
+    return meanwhile
+
+
 def hold_up(browser):
     time.sleep(1)
     browser.run("for (const end = performance.now() + 1500; performance.now() < end; );")
@@ -147,6 +165,12 @@ def check(browser):
     stops = browser.run("stops")
     is_good = is_even(gaps, lead) and min(stops, default=0) > 0
     first &= report(f"it stays even as the passage changes, with {len(stops)} notes taken back in time", is_good, gaps, lead)
+
+    # A sound is only slow the first time that it's made, so each press gets a page of its own.
+    for step in [8, 14.6, 14.8, 15.2, 15.7]:
+        gaps, lead = play(browser, bring_everybody_in(step), CHOIR)
+        are_in = browser.run("document.querySelector('.now').textContent").endswith(" 8 in the pond")
+        first &= report(f"it stays even as everybody is called in at step {step}", is_even(gaps, lead) and are_in, gaps, lead)
 
     gaps, lead = play(browser, hold_up)
     odd = [gap for gap in gaps if abs(gap - STEP) >= 0.001]

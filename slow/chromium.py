@@ -64,7 +64,7 @@ class Files(http.server.SimpleHTTPRequestHandler):
 def run(check):
     """Gives `check` a browser, and exits with 1 unless it returns true."""
     signal.signal(signal.SIGALRM, lambda *_: sys.exit("FAILED: Chromium stopped answering."))
-    signal.alarm(180)
+    signal.alarm(300)
     server = http.server.ThreadingHTTPServer(("127.0.0.1", 0), functools.partial(Files, directory=SITE))
     with tempfile.TemporaryDirectory(ignore_cleanup_errors=True) as profile:
         browser = Chromium(profile, f"http://127.0.0.1:{server.server_port}")

@@ -54,6 +54,8 @@ pub QuietSpeaker is Speaker {
 
   fn prepare(self, _notes: List<Note>, _step_seconds: F64) {}
 
+  fn stand_by(self, _notes: List<Note>, _step_seconds: F64) {}
+
   fn sing(self, _notes: List<Note>, _step_seconds: F64, _due: F64) {}
 
   fn sing_instead(self, _notes: List<Note>, _step_seconds: F64, _due: F64) -> Bool { @is_in_time }

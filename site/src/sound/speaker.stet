@@ -20,6 +20,9 @@ pub port Speaker {
   // Says that these notes are coming, so that their sounds can be made in good time.
   prepare(notes: List<Note>, step_seconds: F64)
 
+  // The same, for notes that may never come, but would have no warning if they did.
+  stand_by(notes: List<Note>, step_seconds: F64)
+
   // Sings the notes at `due`, which is on the clock of `now`.
   sing(notes: List<Note>, step_seconds: F64, due: F64)
 
@@ -42,6 +45,8 @@ pub BrowserSpeaker is Speaker {
   fn prepare(self, notes: List<Note>, step_seconds: F64) {
     for note in notes { render_ahead(note, step_seconds) }
   }
+
+  fn stand_by(self, notes: List<Note>, step_seconds: F64) { @prepare(notes, step_seconds) }
 
   fn sing(self, notes: List<Note>, step_seconds: F64, due: F64) { cue(notes, step_seconds, due) }
 

@@ -3,6 +3,7 @@ import ../music/notes
 import ../music/part { Step, steps }
 import ../music/score { Position, opening }
 import ../rules/advice
+import ../rules/chorus
 import ../rules/duckling { Duckling, last_bar }
 import ../sound/metronome { Metronome }
 import ../sound/speaker { Speaker, now }
@@ -43,6 +44,13 @@ pub live next_bar_boost = if @next_bar is some(coming) {
 
 pub fn boost_into_next_bar() {
   if @next_bar_boost is some(boost) { nest.give(boost) }
+}
+
+// Those that "Everybody in" would boost into the coming bar.
+pub live hanging_back = if @next_bar is some(coming) {
+  chorus.boosts(nest.brood.ducklings, nest.song, coming).map(boost => boost.name)
+} else {
+  []
 }
 
 pub fn play() {
@@ -100,6 +108,20 @@ task prepare_sounds {
 
     prepared = coming
     await until @position != position_seen
+  }
+}
+
+// "Everybody in" may be pressed just before the bar line. Seven long notes can't be made in the
+// time that's left then, so the first two steps of those it would bring in are kept ready.
+task prepare_entrances {
+  run while @is_playing
+  restart on @next_bar, nest.brood
+
+  coming = @next_bar else return
+  for duckling in nest.brood.ducklings.filter(duckling => @hanging_back.has(duckling.name)) {
+    for step in 0..2 {
+      Speaker.stand_by(notes.of(duckling, nest.brood.mood, coming, step), @step_seconds)
+    }
   }
 }
 

@@ -586,3 +586,44 @@ test "switching Loop off in the last step of the day ends the song" {
   wait(1s)
   expect now_shown(tab) == "Bar 480 0 in the pond" and tab.is_visible("Play")
 }
+
+test "Everybody in, from a loop's last bar, brings all eight into every later round on the beat" {
+  set_time_limit(120s)
+  before = first_light(3, 6)
+  tab = open_looping(before)
+  tab.click("Play")
+  wait_bars(3.5)
+  (cued, hushes) = (Speaker.sing.calls.size, Speaker.hush.calls.size)
+  tab.click("Everybody in")
+  expect tab.is_visible("Boosted Juno, Fen, Biscuit, Wren and Moss into bar 3.")
+  after = saved_brood(tab)
+  expect after.ducklings.map(duckling => duckling.boost_in(3)) == [0, 0, 0, 1, 1, 1, 1, 3]
+  for bar in [3, 4, 5, 6, 3, 4, 5, 6] {
+    wait_bars(1.0)
+    expect now_shown(tab) == "Bar {bar} 8 in the pond"
+  }
+
+  sung = Speaker.sing.calls.map(call => call.args)
+  (was, song) = (forecast(before.ducklings), forecast(after.ducklings))
+  for at, step in sung {
+    expect step.notes == score.notes_at(after, if at < cued { was } else { song }, 48 + at % 64)
+  }
+
+  expect_even(sung.map(step => step.due), 112.0)
+  expect Speaker.hush.calls.size == hushes and tab.is_checked("Loop")
+}
+
+test "the notes that Everybody in would open the next bar with are ready before it's pressed" {
+  var brood = first_light(1, 2)
+  brood.put(Duckling { ..brood.ducklings[7], voice: :hum, part: ".5.............." })
+  tab = open_looping(brood)
+  tab.click("Play")
+  wait_bars(0.75)
+  ready = Speaker.stand_by.calls.flat_map(call => call.args.notes)
+    + Speaker.prepare.calls.flat_map(call => call.args.notes)
+  tab.press("e")
+  wait_bars(0.5)
+  entrance = Speaker.sing.calls[16..18].flat_map(call => call.args.notes)
+  expect entrance.count(note => note.voice() == :hum) == 6
+  expect entrance.all(note => ready.has(note))
+}
