@@ -56,6 +56,7 @@ The brief left these choices open.
 - **It can't cut a rest short,** or make a swim longer. The ticket asks for every duckling, but SPEC.md says that swims and rests last exactly their set bars, and that comes first. So a duckling that's due to rest in that bar stays at home, and gets no boost, then or later.
 - **The message** names those that were boosted, and then any that have to rest, each in the order of the lanes: "Boosted Pip and Mabel into bar 15. Otis, Juno, Fen and Wren have to rest."
 - **The button is disabled,** and E does nothing, if everybody would be swimming or resting, or there's no next bar.
+- **They come in on the bar's first step,** even if the press is in the step before. Unlike other changes, it takes back a first step that has been cued. In the last few hundredths of a second that's too late, so they're heard from the second step, and the beat doesn't move.
 - **A press moves nothing else:** not the playhead, the selected duckling, the passage or Loop.
 
 ## What's proved

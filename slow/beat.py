@@ -170,7 +170,12 @@ def check(browser):
     for step in [8, 14.6, 14.8, 15.2, 15.7]:
         gaps, lead = play(browser, bring_everybody_in(step), CHOIR)
         are_in = browser.run("document.querySelector('.now').textContent").endswith(" 8 in the pond")
-        first &= report(f"it stays even as everybody is called in at step {step}", is_even(gaps, lead) and are_in, gaps, lead)
+
+        # The 21 notes of the hums all begin together, unless the press was too late for the first step.
+        starts = [when for when, _ in browser.run("cues")]
+        are_heard = step > 15.5 or max(map(starts.count, starts)) > 21
+        is_good = is_even(gaps, lead) and are_in and are_heard
+        first &= report(f"it stays even as everybody is called in at step {step}", is_good, gaps, lead)
 
     gaps, lead = play(browser, hold_up)
     odd = [gap for gap in gaps if abs(gap - STEP) >= 0.001]

@@ -53,6 +53,16 @@ pub live hanging_back = if @next_bar is some(coming) {
   []
 }
 
+pub fn bring_everybody_in() {
+  coming = @next_bar else return
+
+  // As one change, it's one step of Undo, and the day is only worked out again once.
+  nest.change(brood => chorus.bring_in(edit brood, nest.song, coming))
+
+  // In a bar's last step the next bar has been cued without them, so they'd miss its first note.
+  if @is_playing and @cue.position == coming * steps { _ = cue_again(@cue.position) }
+}
+
 pub fn play() {
   Speaker.wake()
   Speaker.hush()
@@ -155,9 +165,12 @@ task correct_the_cue {
   if @stepped_at is none { return }
   next = score.step_after(@position, @looped) else return pause()
   if next == @cue.position { return }
-  if Speaker.sing_instead(score.notes_at(nest.brood, nest.song, next), @step_seconds, @cue.due) {
-    @cue.position = next
-  }
+  if cue_again(next) { @cue.position = next }
+}
+
+// Puts this step's notes in place of those that were cued last. It's false if that's too late.
+fn cue_again(position: Position) -> Bool {
+  Speaker.sing_instead(score.notes_at(nest.brood, nest.song, position), @step_seconds, @cue.due)
 }
 
 task follow_frames {

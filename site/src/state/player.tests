@@ -328,19 +328,25 @@ fn wait_bars(bars: F64) {
   wait(Duration.from_float_seconds(bars * 240.0 / 112.0) else 0s)
 }
 
-// These bars have been cued, whole and in order, with no more than a bar after them.
-fn expect_heard(brood: Brood, bars: [Int]) {
-  song = forecast(brood.ducklings)
-  expected =
-    bars.flat_map(bar => List.filled_by(16, step => score.notes_at(brood, song, 16 * bar + step)))
+// The notes of each step that has been cued, or those that were put in their place in time.
+fn steps_heard() -> List<List<Note>> {
   times = Speaker.sing.calls.map(call => call.args.due)
   var sung = Speaker.sing.calls.map(call => call.args.notes)
   for call in Speaker.sing_instead.calls.filter(call => call.result == true) {
     sung[times.find(call.args.due) else panic("no step is due then")] = call.args.notes
   }
 
+  sung
+}
+
+// These bars have been cued, whole and in order, with no more than a bar after them.
+fn expect_heard(brood: Brood, bars: [Int]) {
+  song = forecast(brood.ducklings)
+  expected =
+    bars.flat_map(bar => List.filled_by(16, step => score.notes_at(brood, song, 16 * bar + step)))
+  sung = steps_heard()
   expect sung.first_items(expected.size) == expected and sung.size < expected.size + 16
-  expect_even(times, F64(brood.tempo))
+  expect_even(Speaker.sing.calls.map(call => call.args.due), F64(brood.tempo))
 }
 
 test "Loop needs a passage, and playing is as before while it's off" {
@@ -626,4 +632,41 @@ test "the notes that Everybody in would open the next bar with are ready before 
   entrance = Speaker.sing.calls[16..18].flat_map(call => call.args.notes)
   expect entrance.count(note => note.voice() == :hum) == 6
   expect entrance.all(note => ready.has(note))
+}
+
+test "everybody comes in on the bar's first step, whichever step before it they're called in" {
+  set_time_limit(120s)
+  (last, next, step) = each((4, 4, 0), (4, 4, 14), (4, 4, 15), (3, 3, 15))
+  tab = open_looping(first_light(3, last))
+  play_to_step(tab, step)
+  tab.press("e")
+  wait_bars(2.0 - F64(step) / 16.0)
+  brood = saved_brood(tab)
+  song = forecast(brood.ducklings)
+  expect song.scenes[next].swimmers().size == 8
+  expect steps_heard()[16..32]
+    == List.filled_by(16, at => score.notes_at(brood, song, 16 * next + at))
+  expect_even(Speaker.sing.calls.map(call => call.args.due), 112.0)
+}
+
+test "if the first step has begun to sound, they come in on the second, and the beat doesn't move"
+    with Speaker = QuietSpeaker { is_in_time: false } {
+  before = first_light(3, 4)
+  tab = open_looping(before)
+  play_to_step(tab, 15)
+  tab.press("e")
+  wait_bars(0.5)
+  after = saved_brood(tab)
+  expect steps_heard()[16] == score.notes_at(before, forecast(before.ducklings), 64)
+  expect steps_heard()[17..20]
+    == List.filled_by(3, at => score.notes_at(after, forecast(after.ducklings), 65 + at))
+  expect_even(Speaker.sing.calls.map(call => call.args.due), 112.0)
+}
+
+test "a press while paused in a bar's last step sounds nothing" {
+  tab = open_looping(first_light(3, 4))
+  play_to_step(tab, 15)
+  tab.click("Pause")
+  tab.press("e")
+  expect tab.is_disabled("Everybody in") and Speaker.sing_instead.calls.is_empty()
 }

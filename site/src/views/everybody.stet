@@ -11,9 +11,7 @@ pub fn bring_in() {
   if player.hanging_back.is_empty() { return }
   resting = chorus.resting(nest.brood.ducklings, nest.song, bar)
   toasts.show(words.brought_in(player.hanging_back, resting, bar))
-
-  // As one change, it's one step of Undo, and the day is only worked out again once.
-  nest.change(brood => chorus.bring_in(edit brood, nest.song, bar))
+  player.bring_everybody_in()
 }
 
 pub view EverybodyIn() {
