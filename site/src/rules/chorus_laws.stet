@@ -92,5 +92,4 @@ pub proof fn the_right_ones_are_named(press: Press, lane: Size) {
     == not scene_at(press.after, press.bar).is_swimming(name)
 
   nobody_is_left_waiting(press, name)
-  only_what_is_lacking_is_given(press, lane)
 }
