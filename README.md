@@ -12,6 +12,7 @@ It's written in Stet, whose pages are experimental, and it has only been tried i
 - Press **Play**. The first brood makes two waves, and stalls. Take the **boost** that the page suggests, and it comes back to life.
 - Click a duckling to set whom it **watches**, how many of those it **needs** in the pond, and how long it **swims** and **rests**. Write its part in the grid, or have one made up.
 - The **forecast** shows what's coming. Click its ruler to go to a bar, click a gap in a lane to give a boost there, and drag a name to reorder the lanes.
+- **Everybody in**, or E, boosts the brood into the next bar together, apart from any that have to rest.
 - **The whole day** is a strip of all 480 bars, with how many swim in each. Its frame is the bars in the forecast, and its ring is the suggested boost. Click it to go to a bar, or use the arrows, Page Up, Page Down, Home and End.
 - Drag along the strip, or type in **From bar** and **To bar**, to pick a **passage**. **Loop** plays it round and round.
 - **Broods** has ready-made and random ones. The toolbar also undoes changes, copies a link, downloads the passage or the first 64 bars as a WAV file, and lists the keys. The brood is saved in the browser. Only one is, so the menu and links ask before they replace one that you've changed.
@@ -34,7 +35,7 @@ The brief left these choices open.
 - **A duckling never needs more than it watches.** If it loses all of those, it needs nobody, and jumps whenever it has rested.
 - **Only swimmers sing,** and a bar in which anybody jumps begins with a plop. While the song is paused, editing a part sounds it, wherever its duckling is.
 - **A change doesn't move the beat.** It's heard from the first step that hasn't been cued yet, and steps are cued one ahead. A step is a sixteenth of a bar.
-- **The beat stays even through a change of rule** at full speed. It may slip on a page that's slowed three times.
+- **The beat stays even through a change of rule,** or a press of "Everybody in", at full speed. It may slip on a page that's slowed three times.
 - **If the page is held up** until a step is overdue, the song goes on from that step, at its tempo. Nothing is skipped or rushed.
 - **If the browser stops the audio,** as it may for a phone call, the song goes on in silence until the audio is back.
 - **One brood is saved.** One that's replaced is kept only by Undo, or by a link that was copied.
@@ -101,6 +102,13 @@ These hold for every brood. They're in the files whose names end in laws.stet, i
 - A passage changes neither the song, its notes, how it ends, nor the suggestion. Loop is never given to the functions that work those out.
 - A typed end is the bar that was typed, and the other end stays unless it has been passed. With no passage yet, it's 1 or 480. A drag's passage has its two bars as its ends.
 
+**Everybody in**
+
+- Every duckling that would have waited through the bar jumps in it. Those that would have swum or rested in it still do, and get nothing.
+- Each boost brings its duckling to exactly what it needs, and with any less it would wait.
+- No earlier bar of the song changes. Nor does any boost in another bar, any rule or part, the lanes, the tempo, the time of day or the passage.
+- The message's two lists have exactly the ducklings whose boost has changed, and those that still aren't in the pond. Their order and the wording are only tested.
+
 **Changing a brood**
 
 - A brood has at least one duckling, no two share a name, and each watches only others who are there and needs no more than it watches.
@@ -119,12 +127,13 @@ A saved or linked brood is checked when it's read, against the first line of "Ch
 
 - That the timeline, the strip, the picture and the sentences agree with the song, and that the player cues each step's notes in turn, looped or not.
 - When Loop is switched off, where the playhead goes, and which text is refused as a bar.
+- That "Everybody in" is for the right bar, is one step of Undo, moves nothing else, and is heard from the bar's first step.
 - Which pitch or drum a mark stands for, and how long it's held.
 - The controls, including that a drag asks for the move that was made, and saving, undo, links, asking before a brood is replaced, and the layout.
-- The beat, on a simulated clock: that it stays even through changes of rule and as a loop comes round, follows a new tempo, and goes on properly after a hold-up.
+- The beat, on a simulated clock: that it stays even through changes of rule, through "Everybody in" and as a loop comes round, follows a new tempo, and goes on properly after a hold-up.
 - The sound: that voices are in tune, that notes begin and end without a click, and that a recording follows the song and doesn't clip. Nobody has listened to it, so the voices were balanced by measuring them.
 
-`stet test` has a simulated clock, and can't hear the real speaker. So after `stet build`, two scripts play the page in Chromium, in real time. slow/beat.py checks that the page is quick enough for the beat, looped or not, that a cued bar is taken back before it sounds, and that notes don't pile up while the audio is stopped. slow/loudness.py checks that live sound doesn't clip. Run them on an idle machine after changing the player, the sound or the search, since `stet test` doesn't. At 160 beats a minute a change has 94 ms to finish. With the page slowed three times, that isn't always enough, and the beat slips.
+`stet test` has a simulated clock, and can't hear the real speaker. So after `stet build`, two scripts play the page in Chromium, in real time. slow/beat.py checks that the page is quick enough for the beat, looped or not, and when everybody is called in just before a bar line. It also checks that a cued bar is taken back before it sounds, and that notes don't pile up while the audio is stopped. slow/loudness.py checks that live sound doesn't clip. Run them on an idle machine after changing the player, the sound or the search, since `stet test` doesn't. At 160 beats a minute a change has 94 ms to finish. With the page slowed three times, that isn't always enough, and the beat slips.
 
 The largest download, 160 bars at 70 beats a minute, is a file of 71 MB. Making it took about 6 seconds and 800 MB of memory on a desktop, and it hasn't been tried on a real phone.
 
