@@ -1,4 +1,4 @@
-import test_tabs { BrowserTab, becomes_true, css, open_tab }
+import test_tabs { BrowserTab, becomes_true, css, open_tab, wait }
 import ../helpers { pick }
 import ../music/part { Part }
 import ../music/voice { Voice }
@@ -103,7 +103,11 @@ fn seconds_downloaded(tab: BrowserTab) -> Text {
   earlier = tab.downloads().size
   tab.set_frame_rate(2)
   tab.click("Download the song")
-  expect becomes_true(120s, () => tab.downloads().size > earlier)
+
+  // A long recording takes real seconds, in which any amount of the page's time may go by. So this
+  // waits for as long as the button is busy, up to the test's own limit.
+  while tab.attribute("Download the song", "aria-busy") == "true" { wait(1s) }
+  expect tab.downloads().size == earlier + 1
   (F64(tab.downloads()[earlier].body.size - 44) / 4.0 / 32_000.0).to_fixed(1)
 }
 
