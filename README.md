@@ -62,7 +62,9 @@ The brief left these choices open.
 
 ## What's proved
 
-These hold for every brood. They're in the files whose names end in laws.stet, in [rules/](site/src/rules) and [music/](site/src/music), and in the claims of the functions beside them.
+These rules hold for every brood. They're proved of the functions that work out the answers. That the page gives those functions the right values, and shows, plays and saves their answers, is only tested.
+
+The claims are in [rules/](site/src/rules) and [music/](site/src/music), in the files whose names end in laws.stet and in the functions themselves. Those about a boost's sentence are in [words.stet](site/src/views/words.stet).
 
 **The song**
 
@@ -79,35 +81,38 @@ These hold for every brood. They're in the files whose names end in laws.stet, i
 
 **How it ends**
 
-- A song is said to stall, or to repeat, exactly when the rules above say so. A stall's bars are the last with a swimmer before the silence, and that of the jump that ends it, if it's a lull. A pattern is the shortest, from its earliest bar.
+- A song is said to stall, or to repeat, exactly when the rules above say so.
+- The bar that's named for a stall is the last with a swimmer before the silence. For a lull, the bar of the jump that ends it is named too. A pattern that's named is the shortest, from its earliest bar.
 - Every lull is found, in order, from its first bar to its last. Nothing else is taken for one.
 - Wherever the pond is empty for more than 8 bars, the song is said to stall there or earlier.
-- In a song that doesn't stall, those said to be left waiting are exactly those that wait all through the pattern, or make no jump after bar 240 if there's none. That's never the whole brood, and each of the others jumps in every round of a pattern.
+- In a song that doesn't stall, a duckling is said to be left waiting exactly when it waits all through the pattern, or, with no pattern, makes no jump after bar 240. The whole brood is never left waiting. In a pattern, each of the others jumps in every round.
 
 **The suggestion**
 
 - A suggested boost always makes its duckling jump in a bar in which it wouldn't have, and changes nothing before that bar.
 - After a stall, the suggestion comes later than every jump before the silence, and by the ninth empty bar. No smaller boost in those bars would make its duckling jump. Once it's taken, the pond is never empty for more than 8 bars before its jump.
-- In any other song, it's for a duckling that's left waiting. It's no earlier than the pattern, or with no pattern, later than every jump by those left waiting. No smaller boost of that kind would make its duckling jump.
-- The suggestion is one of the first 32 equally small boosts that would work. None of those gives more music, and none before it gives as much.
-- Every lull that's first in its song gets a suggestion, and so does every other stall, unless the last swimmer is still there after bar 471. So does every song that goes on and leaves somebody waiting.
-- Given the first stalls without a boost and with it, the sentence about the boost says that it keeps the music going exactly when the music lasts longer, and names the stall if that comes sooner. It never says that the music keeps going past more than 8 empty bars. That's claimed in [words.stet](site/src/views/words.stet).
+- In a song that doesn't stall, it's for a duckling that's left waiting. It's no earlier than the pattern, or with no pattern, later than every jump by those left waiting. No smaller boost of that kind would make its duckling jump.
+- Among the first 32 equally small boosts, the suggestion gives the most music, and is the first to give that much. One after those 32 may give more.
+- There's always a suggestion if the song stalls or leaves somebody waiting. The one exception is a song that dies out after bar 471, which may get none.
+- A boost is said to keep the music going exactly when it puts off the first stall, or leaves none. The music that's promised never has more than 8 empty bars in a row. If a boost would bring a stall sooner, that stall is named.
 
 **A passage, looped or downloaded**
 
 - Every round of a loop has each step of the passage once, in order, and the next round follows at once.
-- From any step of the day, a loop finishes that bar, and goes to its first bar if it was outside. After that it takes no step from outside, and never runs out. With no loop, each step is followed by the next, to the end of the day.
+- A loop that starts outside the passage finishes the bar that it's in, and goes to the passage's first bar. Once inside, a loop never leaves the passage, and never ends. How soon the player obeys a change of loop is only tested, and one at the last moment is a bar late.
+- With no loop, each step is followed by the next, to the end of the day.
 - The bar that's said to be next is the one whose first step follows this bar's last.
 - A recording has the first 160 bars of a passage, or all of a shorter one. The notes that it's mixed from are those of each step of its bars in the whole song, once each, in order. Mixing them is only tested.
 - A passage changes neither the song, its notes, how it ends, nor the suggestion. Loop is never given to the functions that work those out.
-- A typed end is the bar that was typed, and the other end stays unless it has been passed. With no passage yet, it's 1 or 480. A drag's passage has its two bars as its ends.
+- Typing a bar moves that end of the passage there. The other end stays unless it has been passed, and is 1 or 480 if there was no passage. A drag picks the bars at its two ends, and those between.
 
 **Everybody in**
 
-- Every duckling that would have waited through the bar jumps in it. Those that would have swum or rested in it still do, and get nothing.
+- A press is for one bar, and every duckling that would have waited through that bar jumps in it. Those that would have swum or rested in it still do, and get nothing, so the whole brood is in only if nobody is due to rest.
 - Each boost brings its duckling to exactly what it needs, and with any less it would wait.
-- No earlier bar of the song changes. Nor does any boost in another bar, any rule or part, the lanes, the tempo, the time of day or the passage.
-- The message's two lists have exactly the ducklings whose boost has changed, and those that still aren't in the pond. Their order and the wording are only tested.
+- The song is the same before that bar. From there on it may change, and may stall sooner.
+- A press changes no boost in another bar, and no rule or part. Nor does it change the lanes, the tempo, the time of day or the passage.
+- The message names a duckling as boosted exactly when its boost has changed, and as resting exactly when it still isn't in the pond. The order of the names and the wording are only tested.
 
 **Changing a brood**
 
@@ -115,9 +120,7 @@ These hold for every brood. They're in the files whose names end in laws.stet, i
 - Moving a lane puts it where it's told to go, and keeps the others in order. It changes nothing else in the brood, nor the song or the suggestion.
 - Changing or adding a duckling leaves the others' rules, parts and lanes as they were, though it may put the names that they watch in the fixed order. When one goes, the others only stop watching it, and need as many as they still can.
 - Changing, adding, removing, moving or boosting a duckling keeps the passage.
-- A boost adds courage for one duckling in one bar, up to 7 in all, and changes nothing else.
-
-The proofs stop at that sentence, and at the functions in rules/ and music/. That the page calls them with the right values, and shows and plays their answers, is only tested.
+- Giving a boost adds courage for one duckling in one bar, up to 7 in all, and changes nothing else in the brood. Taking one back is only tested.
 
 ## What's checked as it runs
 
