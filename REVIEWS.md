@@ -35,3 +35,41 @@ All of it was on the built page, in Chromium.
 - Two tabs, a reload, twelve kinds of impossible link, typed and dragged passages, and a brood with all 3,840 boosts. Its 160-bar download took 7 seconds, had the right length, and didn't clip.
 
 Nobody listened to the sound, and no other browser or real phone was tried.
+
+## 2027-01-09, a second look
+
+The code is as it was for the review above, so that one's two bugs are still open.
+
+### Bugs, worst first
+
+**1. In a tab that's behind another, a long silence is played at an eighth of the tempo.**
+
+- **Input.** In First light, type 60 in To bar, switch Loop on, and press Play. Go to another tab, and leave it playing.
+- **The right answer.** The silence in bars 26 to 60 lasts 75 seconds, as it does with the tab in front. README.md says that the first bar follows the last on the beat, and that every round is the same bars, even silent ones. It does allow for a page that's held up, but says that the song then goes on at its tempo.
+- **What it did.** The silence lasted 195 seconds. It took 189 to 195 in each of three rounds of another run. After about half a minute without sound the song slows down, and stays slow until somebody sings, so it seems to have stopped. A lull does the same without Loop: at 120 beats a minute, a jump in bar 40 came after more than 190 seconds, and not 78. Bars with sound kept time.
+
+**2. In high-contrast mode, the rule's controls don't show what's picked (minor).**
+
+- **Input.** Open First light with forced colors on, as under a Windows contrast theme. This was Chromium's emulation of it, both light and dark.
+- **The right answer.** Pip's controls mark Fen, Biscuit, 1, 8 and 6, as the note grid and the time of day still mark theirs.
+- **What it did.** Every name under Watches looks the same, and so does every number under Needs, Swims and Rests. Only the sentence above them gives the rule.
+
+### For the owner to decide
+
+- **Just opening a link can lose a replaced brood, with no question.** Set Pip to swim 3 bars, open One egg, and then open a friend's link in a new tab. It opens unasked, since One egg is ready-made, and then neither tab's Undo reaches the changed First light. The earlier question did warn of "a change in another tab", but a person may not take following a link for one.
+- **In a loop's last bar, the lights can promise a jump that doesn't come.** Loop bars 3 to 6 of First light. In bar 6 Wren's one light is lit, but bar 3 follows, and Wren stays at home.
+- **The page needs a width of 335.** On a phone 320 wide, the Loop switch's label and the strip's end run off the side. The ticket asks only for 390.
+
+### What was tried, and found right
+
+All of it was on the built page, in Chromium, with mouse, key and touch events.
+
+- About 5,000 random edits, with hatching, letting go, Undo, Redo and 761 clicks that give or take back a boost in a lane. After each, the controls agreed with the saved brood, and the forecast and the pond with a separately written model.
+- Five downloads, at 70 to 160 beats a minute and from both ends of the day, had the right length and each drum hit in its place. A passage with no swimmer had none.
+- Night tide played all 480 bars at 160, without its heap growing. Its steps slipped now and then, nearly always while another browser kept the machine busy. Otherwise the beat was even on a first Play, and through changes of the time of day. No note was late while an arrow key was held on the tempo.
+- A page that was frozen, or brought back by Back, took up another tab's changes. Full storage is reported. A damaged save gives First light with no message, though a copy of it stays in storage.
+- Links pasted over each dialog, Back and Forward after one, and the copied links of 25 wild broods.
+- Odd text in From bar, typing while playing, typing in the voice list and the menu, double clicks, moving lanes by mouse and by key, and taps, drags and scrolls on the strip.
+- Large text, reduced motion, and widths from 320 to 1366.
+
+Nobody listened to the sound, and no other browser or real phone was tried.
