@@ -1,7 +1,10 @@
 import test_tabs { css, open_blank_tab, open_tab, role }
-import ../helpers { drawn_lane, now_shown, open_brood, passage_shown, saved_brood, verdict_shown }
+import ../helpers {
+  QuietSpeaker, drawn_lane, now_shown, open_brood, passage_shown, saved_brood, verdict_shown,
+}
+import ../sound/speaker { Speaker }
 
-with test_tabs
+with test_tabs, Speaker = QuietSpeaker {}
 
 test "each change can be undone and redone" {
   tab = open_tab("/")
@@ -115,4 +118,23 @@ test "moving the first lane doesn't select another duckling, after the chosen on
   for key in ["space", "down", "space"] { tab.press(key) }
   expect tab.texts(css(".lane-name"))[..2] == ["Mabel", "Otis"]
   expect tab.texts(css(".lane-name.selected")) == ["Otis"]
+}
+
+test "Undo brings back a replaced brood after a great many clicks, and Redo the new one" {
+  set_time_limit(240s)
+  clicks = each(200, 1500)
+  tab = open_tab("/")
+  tab.click("Swims 3 bars")
+  mine = saved_brood(tab)
+  open_brood(tab, "One egg")
+  tab.click("Open it")
+  for at in 0..clicks { tab.click(css("#cell-{at % 16}-{1 + at % 7}")) }
+  left = saved_brood(tab)
+
+  for _ in 0..=clicks { tab.click("Undo") }
+  expect saved_brood(tab) == mine and tab.is_checked("Swims 3 bars")
+  tab.click("Undo")
+  expect tab.is_checked("Swims 8 bars") and tab.is_disabled("Undo")
+  for _ in 0..clicks + 2 { tab.click("Redo") }
+  expect saved_brood(tab) == left and tab.is_disabled("Redo")
 }

@@ -69,3 +69,16 @@ test "the question doesn't promise an Undo that another tab can take away" {
   mine.click("Night")
   expect linked.is_disabled("Undo")
 }
+
+test "the question says that following a link in another tab ends Undo, as it does" {
+  address = link_to_the_round()
+  mine = open_tab("/")
+  mine.click("Swims 3 bars")
+  open_brood(mine, "One egg")
+  expect mine.texts(css(".confirm p")) == [
+    "It takes the place of yours. Undo brings yours back until you leave or reload the page, or change or open a brood in another tab, even by following a link. To keep yours for good, copy its link first.",
+  ]
+  mine.click("Open it")
+  _ = open_tab(address)
+  expect mine.is_checked("Swims 4 bars") and mine.is_disabled("Undo")
+}
