@@ -82,3 +82,13 @@ test "the question says that following a link in another tab ends Undo, as it do
   _ = open_tab(address)
   expect mine.is_checked("Swims 4 bars") and mine.is_disabled("Undo")
 }
+
+test "a second link that's pasted into the same tab doesn't end Undo" {
+  tab = open_tab("/")
+  tab.click("Swims 3 bars")
+  tab.visit(link_to_the_round())
+  tab.click("Open it")
+  tab.visit("/#{link.write(Preset.one_egg.brood())}")
+  for _ in 0..2 { tab.click("Undo") }
+  expect tab.is_checked("Swims 3 bars")
+}
