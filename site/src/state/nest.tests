@@ -1,7 +1,8 @@
-import test_tabs { css, open_blank_tab, open_tab, role }
+import test_tabs { BrowserTab, css, open_blank_tab, open_tab, role }
 import ../helpers {
   QuietSpeaker, drawn_lane, now_shown, open_brood, passage_shown, saved_brood, verdict_shown,
 }
+import ../rules/link
 import ../sound/speaker { Speaker }
 
 with test_tabs, Speaker = QuietSpeaker {}
@@ -137,4 +138,74 @@ test "Undo brings back a replaced brood after a great many clicks, and Redo the 
   expect tab.is_checked("Swims 8 bars") and tab.is_disabled("Undo")
   for _ in 0..clicks + 2 { tab.click("Redo") }
   expect saved_brood(tab) == left and tab.is_disabled("Redo")
+}
+
+// What a person may do between replacing a brood and wanting it back.
+type Deed =
+  | write(Clicks)
+  | replace
+  | undo
+  | redo
+  | look_in_another_tab
+  | change_in_another_tab
+  | follow_link_in_another_tab
+
+type Clicks = Int where 1 <= it <= 220
+
+// Opens a link, and agrees if it asks.
+fn follow_link(tab: BrowserTab, brood: Brood) {
+  tab.visit("/#{link.write(brood)}")
+  if tab.is_visible("Open it") { tab.click("Open it") }
+}
+
+test "Undo goes back through every brood since another tab last changed it" (deeds: [Deed; 4]) {
+  set_time_limit(240s)
+  (tab, other) = (open_tab("/"), open_blank_tab())
+  tab.click("Swims 3 bars")
+
+  // Every brood that Undo or Redo should reach, oldest first, and which of them is showing.
+  var broods: List<Brood> = [Preset.first_light.brood(), saved_brood(tab)]
+  var at = 1
+  for number, deed in deeds {
+    linked = Brood(Preset.one_egg.brood().ducklings, :night, 70 + number)
+    var made = List<Brood>()
+    match deed {
+      :write(clicks) => for click in 0..clicks {
+        tab.click(css("#cell-{click % 16}-{1 + click % 7}"))
+        made.push(saved_brood(tab))
+      }
+      :replace => {
+        follow_link(tab, linked)
+        made.push(linked)
+      }
+      :undo => {
+        tab.press("ctrl+z")
+        at = max(at - 1, 0)
+      }
+      :redo => {
+        tab.press("ctrl+shift+z")
+        at = min(at + 1, broods.size - 1)
+      }
+      :look_in_another_tab => follow_link(other, broods[at])
+      :change_in_another_tab => {
+        other.visit("/")
+        other.click(css("#cell-0-8"))
+        (broods, at) = ([saved_brood(other)], 0)
+      }
+      :follow_link_in_another_tab => {
+        follow_link(other, linked)
+        (broods, at) = ([linked], 0)
+      }
+    }
+
+    if not made.is_empty() { (broods, at) = (broods[..=at] + made, at + made.size) }
+    expect saved_brood(tab) == broods[at] and tab.is_enabled("Redo") == (at < broods.size - 1)
+  }
+
+  for earlier in reverse broods[..at] {
+    tab.click("Undo")
+    expect saved_brood(tab) == earlier
+  }
+
+  expect tab.is_disabled("Undo")
 }
