@@ -28,6 +28,7 @@ task open_links {
     toasts.show("That link is damaged, so its brood can't be opened.", kind: :error, duration: 0s)
   }
 
-  // With the link gone from the address, a reload keeps any later changes.
-  router.replace("?")
+  // With the link gone from the address, a reload keeps any later changes. With nothing else left
+  // there, the next link that's pasted in doesn't load the page afresh, which would end Undo.
+  router.replace("/")
 }
