@@ -12,7 +12,9 @@ import ../rules/presets { Preset }
 import ../rules/song { forecast }
 
 var chosen = Name.pip
-var history = undo.History<Brood>.new(max_steps: 200)
+
+// A brood that has been replaced is kept nowhere else, so no step is ever dropped for its age.
+var history = undo.History<Brood>.new(max_steps: Size.largest())
 
 // Undo is forgotten when another tab saves, or it would erase that tab's work.
 live saved = storage.slot("brood", Preset.first_light.brood(), on.outside_change: @history.clear())

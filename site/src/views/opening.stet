@@ -54,8 +54,9 @@ pub view Offer() {
     >
       <h2>"Open {offered.label}?"</h2>
       <p>
-        "It takes the place of yours. Undo brings yours back until you leave the page or make a "
-        "change in another tab. To keep yours for good, copy its link first."
+        "It takes the place of yours. Undo brings yours back until you leave or reload the page, "
+        "or change or open a brood in another tab, even by following a link. To keep yours for good, "
+        "copy its link first."
       </p>
       <div class="confirm-buttons">
         <button on.click={@offered = none}>"Keep mine"</button>

@@ -63,7 +63,7 @@ test "the question doesn't promise an Undo that another tab can take away" {
   linked = open_tab(address)
   expect linked.has_text(
     css(".confirm"),
-    "until you leave the page or make a change in another tab",
+    "until you leave or reload the page, or change or open a brood in another tab",
   )
   linked.click("Open it")
   mine.click("Night")
