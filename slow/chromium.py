@@ -1,8 +1,17 @@
-"""Opens the built page in a real Chromium, for the scripts beside this one."""
-import base64, fcntl, functools, http.server, json, os, pathlib, signal, subprocess, sys, tempfile
-import threading, time
+"""Opens the built page in a real Chromium, for the scripts here and in test/."""
+import base64, contextlib, fcntl, functools, http.server, json, os, pathlib, signal, subprocess, sys
+import tempfile, threading, time
 
 SITE = os.environ.get("SITE") or pathlib.Path(__file__).parent.parent / "site/tmp/site"
+
+# Keeps each bar that's shown, and when it first was, in seconds.
+BAR_TIMER = """
+  window.bars = [];
+  new MutationObserver(() => {
+    const bar = Number(document.querySelector(".strip")?.getAttribute("aria-valuenow"));
+    if (bar && bar !== bars.at(-1)?.[0]) bars.push([bar, performance.now() / 1000]);
+  }).observe(document, {subtree: true, attributeFilter: ["aria-valuenow"]});
+"""
 
 
 class Chromium:
@@ -55,16 +64,32 @@ class Chromium:
         time.sleep(2)
         self.run("document.querySelector('.confirm .primary')?.click()")
 
+    def open_afresh(self):
+        self.call("Page.navigate", url=self.address)
+        self.wait_for(".play")
+
+    def wait_for(self, selector):
+        while not self.run(f"!!document.querySelector({json.dumps(selector)})"):
+            time.sleep(0.05)
+
+    @contextlib.contextmanager
+    def behind_another_tab(self):
+        other = self.call("Target.createTarget", url="about:blank")
+        self.call("Target.activateTarget", **other)
+        yield
+        assert self.run("document.hidden"), "the tab wasn't hidden"
+        self.call("Target.closeTarget", **other)
+
 
 class Files(http.server.SimpleHTTPRequestHandler):
     def log_message(self, *_):
         pass
 
 
-def run(check):
+def run(check, seconds=300):
     """Gives `check` a browser, and exits with 1 unless it returns true."""
     signal.signal(signal.SIGALRM, lambda *_: sys.exit("FAILED: Chromium stopped answering."))
-    signal.alarm(300)
+    signal.alarm(seconds)
     server = http.server.ThreadingHTTPServer(("127.0.0.1", 0), functools.partial(Files, directory=SITE))
     with tempfile.TemporaryDirectory(ignore_cleanup_errors=True) as profile:
         browser = Chromium(profile, f"http://127.0.0.1:{server.server_port}")
