@@ -36,7 +36,8 @@ The brief left these choices open.
 - **Only swimmers sing,** and a bar in which anybody jumps begins with a plop. While the song is paused, editing a part sounds it, wherever its duckling is.
 - **A change doesn't move the beat.** It's heard from the first step that hasn't been cued yet, and steps are cued one ahead. A step is a sixteenth of a bar.
 - **The beat stays even through a change of rule,** or a press of "Everybody in", at full speed. It may slip on a page that's slowed three times.
-- **If the page is held up** until a step is overdue, the song goes on from that step, at its tempo. Nothing is skipped or rushed.
+- **The song keeps its tempo behind another tab,** in sound and in silence, and nothing is played in a silent bar to keep it going. That takes a worker, whose script is fetched the first time that the tab plays while hidden. If the fetch fails, as it may offline, a long silence in the hidden tab drags until the page is reloaded. It would also drag in a browser that slows a hidden tab's workers, which Chromium doesn't.
+- **If the page is held up,** or the browser freezes it, until a step is overdue, the song goes on from that step, at its tempo. Nothing is skipped or rushed.
 - **If the browser stops the audio,** as it may for a phone call, the song goes on in silence until the audio is back.
 - **One brood is saved.** One that's replaced is kept only by Undo, or by a link that was copied.
 - **Undo reaches back through every change,** however many, since the page was opened or another tab last changed the brood. Opening a brood in another tab is such a change, even by following a link, and a reload ends Undo too. The question that's asked before a brood is replaced says so.
