@@ -4,6 +4,7 @@ import ../helpers {
   verdict_shown,
 }
 import ../music/notes { Note }
+import ../music/voice { Voice }
 import ../rules/brood { Brood }
 import ../rules/duckling { Boost }
 import ../rules/link
@@ -669,4 +670,26 @@ test "a press while paused in a bar's last step sounds nothing" {
   tab.click("Pause")
   tab.press("e")
   expect tab.is_disabled("Everybody in") and Speaker.sing_instead.calls.is_empty()
+}
+
+test "Jump next bar, early in a bar's last step, brings the duckling in on the first, on the beat" {
+  set_time_limit(120s)
+  (has_loop, step) = each((false, 4 + 31), (true, 63))
+  tab = if has_loop { open_looping(first_light(3, 6)) } else { open_tab("/") }
+  tab.set_frame_rate(1)
+  tab.click(role(:tab, "Moss"))
+  tab.click("Play")
+  wait(100ms)
+  wait_bars((F64(step) + 0.1) / 16.0)
+  expect now_shown(tab).starts_with(if has_loop { "Bar 6 " } else { "Bar 2 " })
+  tab.click("Jump next bar")
+  expect tab.texts(css(".given")) == ["+3 in bar 3"]
+  wait_bars(0.5)
+
+  // A hum is a chord of three notes.
+  entrance = steps_heard()[step + 1]
+  voices: List<Voice> = [:marimba, :bass, :hum, :hum, :hum, :bells]
+  expect entrance[..6].map(note => note.voice()) == voices.map(voice => some(voice))
+  expect entrance[6..] == [:plop] and Set.of(entrance).size == 7
+  expect_even(Speaker.sing.calls.map(call => call.args.due), 112.0)
 }
