@@ -693,3 +693,57 @@ test "Jump next bar, early in a bar's last step, brings the duckling in on the f
   expect entrance[6..] == [:plop] and Set.of(entrance).size == 7
   expect_even(Speaker.sing.calls.map(call => call.args.due), 112.0)
 }
+
+// The ways in which Wren can be boosted into bar 23, which is also the suggestion.
+type Way = button | key | lane | suggestion | everybody | key_and_everybody
+
+fn boost_wren(tab: BrowserTab, way: Way) {
+  match way {
+    :button => tab.click("Jump next bar")
+    :key => tab.press("j")
+    :lane => {
+      tab.point_at(css(".chart"), 22.5 / 40.0 * tab.bounding_box(css(".chart")).width, 222.0)
+      tab.pointer_down()
+      tab.pointer_up()
+    }
+    :suggestion => tab.click("Boost Wren by 1")
+    :everybody => tab.press("e")
+    :key_and_everybody => for key in ["j", "e"] { tab.press(key) }
+  }
+}
+
+test "however a duckling is boosted into the next bar, that whole bar is heard, once and on the beat" {
+  set_time_limit(120s)
+  way = each(Way.all)
+  (first, step) = each((22, 14), (22, 15), (23, 15))
+  tab = open_looping(first_light(first, 23))
+  tab.click(role(:tab, "Wren"))
+  play_to_step(tab, step)
+  boost_wren(tab, way)
+  wait_bars(1.25)
+  brood = saved_brood(tab)
+  song = forecast(brood.ducklings)
+  expect song.scenes[23].has_jumped(:wren)
+  expect steps_heard()[16..32]
+    == List.filled_by(16, at => score.notes_at(brood, song, 16 * 23 + at))
+  expect_even(Speaker.sing.calls.map(call => call.args.due), 112.0)
+}
+
+test "however it's boosted, a first step that has begun to sound is left alone, as is the beat"
+    with Speaker = QuietSpeaker { is_in_time: false } {
+  set_time_limit(120s)
+  before = first_light(22, 23)
+  tab = open_looping(before)
+  tab.click(role(:tab, "Wren"))
+  play_to_step(tab, 15)
+  boost_wren(tab, each(Way.all))
+  wait_bars(1.25)
+  after = saved_brood(tab)
+  (was, song) = (forecast(before.ducklings), forecast(after.ducklings))
+  expect song.scenes[23].has_jumped(:wren)
+  expect steps_heard()[16..32] == List.filled_by(
+    16,
+    at => score.notes_at(after, if at == 0 { was } else { song }, 16 * 23 + at),
+  )
+  expect_even(Speaker.sing.calls.map(call => call.args.due), 112.0)
+}
