@@ -35,6 +35,7 @@ The brief left these choices open.
 - **A duckling never needs more than it watches.** If it loses all of those, it needs nobody, and jumps whenever it has rested.
 - **Only swimmers sing,** and a bar in which anybody jumps begins with a plop. While the song is paused, editing a part sounds it, wherever its duckling is.
 - **A change doesn't move the beat.** It's heard from the first step that hasn't been cued yet, and steps are cued one ahead. A step is a sixteenth of a bar.
+- **A duckling that's boosted into the next bar comes in on its first step,** even if the boost is given in the step before. That holds for "Jump next bar", "Everybody in", a click in a lane and the suggestion. Unlike other changes, these take back a first step that has been cued, so no note sounds twice. In the last few hundredths of a second that's too late, so the duckling is heard from the second step, and the beat doesn't move.
 - **The beat stays even through a change of rule,** or a press of "Everybody in", at full speed. It may slip on a page that's slowed three times.
 - **The song keeps its tempo behind another tab,** in sound and in silence, and nothing is played in a silent bar to keep it going. That takes a worker, whose script is fetched the first time that the tab plays while hidden. If the fetch fails, as it may offline, a long silence in the hidden tab drags until the page is reloaded. It would also drag in a browser that slows a hidden tab's workers, which Chromium doesn't.
 - **If the page is held up,** or the browser freezes it, until a step is overdue, the song goes on from that step, at its tempo. Nothing is skipped or rushed.
@@ -59,7 +60,6 @@ The brief left these choices open.
 - **It can't cut a rest short,** or make a swim longer. The ticket asks for every duckling, but SPEC.md says that swims and rests last exactly their set bars, and that comes first. So a duckling that's due to rest in that bar stays at home, and gets no boost, then or later.
 - **The message** names those that were boosted, and then any that have to rest, each in the order of the lanes: "Boosted Pip and Mabel into bar 15. Otis, Juno, Fen and Wren have to rest."
 - **The button is disabled,** and E does nothing, if everybody would be swimming or resting, or there's no next bar.
-- **They come in on the bar's first step,** even if the press is in the step before. Unlike other changes, it takes back a first step that has been cued. In the last few hundredths of a second that's too late, so they're heard from the second step, and the beat doesn't move.
 - **A press moves nothing else:** not the playhead, the selected duckling, the passage or Loop.
 
 ## What's proved

@@ -112,13 +112,13 @@ def change_passages(browser):
         }}""")
 
 
-def bring_everybody_in(step):
+def bring_in(button, step):
     """Presses the button so many steps into bar 3."""
     def meanwhile(browser):
         browser.run(f"""const watch = setInterval(() => {{
           if (document.querySelector(".now strong").textContent !== "Bar 3") return;
           clearInterval(watch);
-          setTimeout(() => document.querySelector(".everybody").click(), {step * STEP * 1000});
+          setTimeout(() => document.querySelector("{button}").click(), {step * STEP * 1000});
         }}, 2)""")
         time.sleep(2.5)
     return meanwhile
@@ -168,7 +168,7 @@ def check(browser):
 
     # A sound is only slow the first time that it's made, so each press gets a page of its own.
     for step in [8, 14.6, 14.8, 15.2, 15.7]:
-        gaps, lead = play(browser, bring_everybody_in(step), CHOIR)
+        gaps, lead = play(browser, bring_in(".everybody", step), CHOIR)
         are_in = browser.run("document.querySelector('.now').textContent").endswith(" 8 in the pond")
 
         # The 21 notes of the hums all begin together, unless the press was too late for the first step.
@@ -176,6 +176,14 @@ def check(browser):
         are_heard = step > 15.5 or max(map(starts.count, starts)) > 21
         is_good = is_even(gaps, lead) and are_in and are_heard
         first &= report(f"it stays even as everybody is called in at step {step}", is_good, gaps, lead)
+
+    # Otis is selected, since he's listed first. His chord, Pip's kick and the plop are five notes.
+    otis_first = {**CHOIR, "ducklings": CHOIR["ducklings"][1:] + CHOIR["ducklings"][:1]}
+    for step in [14.8, 15.2]:
+        gaps, lead = play(browser, bring_in(".boosts button", step), otis_first)
+        starts = [when for when, _ in browser.run("cues")]
+        is_good = is_even(gaps, lead) and max(map(starts.count, starts)) == 5
+        first &= report(f"Jump next bar at step {step} is heard once, from the first step", is_good, gaps, lead)
 
     gaps, lead = play(browser, hold_up)
     odd = [gap for gap in gaps if abs(gap - STEP) >= 0.001]

@@ -4,7 +4,7 @@ import storage
 import extra/undo
 import ../rules/advice
 import ../rules/brood { Brood }
-import ../rules/duckling { Boost, Duckling, Name }
+import ../rules/duckling { Duckling, Name }
 import ../rules/hatchery
 import ../rules/outlook
 import ../rules/passage { Passage }
@@ -72,9 +72,4 @@ pub fn hatch() {
   newcomer = hatchery.hatch(@brood, @selected.name, edit rng) else return
   change(brood => brood.put(newcomer))
   select(newcomer.name)
-}
-
-pub fn give(boost: Boost) {
-  change(brood => brood.boost(boost))
-  select(boost.name)
 }

@@ -4,7 +4,7 @@ import ../music/part { Step, steps }
 import ../music/score { Position, opening }
 import ../rules/advice
 import ../rules/chorus
-import ../rules/duckling { Duckling, last_bar }
+import ../rules/duckling { Bar, Boost, Duckling, last_bar }
 import ../sound/metronome { Metronome }
 import ../sound/speaker { Speaker, now }
 import ./nest
@@ -43,7 +43,13 @@ pub live next_bar_boost = if @next_bar is some(coming) {
 }
 
 pub fn boost_into_next_bar() {
-  if @next_bar_boost is some(boost) { nest.give(boost) }
+  if @next_bar_boost is some(boost) { give(boost) }
+}
+
+pub fn give(boost: Boost) {
+  nest.change(brood => brood.boost(boost))
+  nest.select(boost.name)
+  cue_entrances(boost.bar)
 }
 
 // Those that "Everybody in" would boost into the coming bar.
@@ -58,9 +64,13 @@ pub fn bring_everybody_in() {
 
   // As one change, it's one step of Undo, and the day is only worked out again once.
   nest.change(brood => chorus.bring_in(edit brood, nest.song, coming))
+  cue_entrances(coming)
+}
 
-  // In a bar's last step the next bar has been cued without them, so they'd miss its first note.
-  if @is_playing and @cue.position == coming * steps { _ = cue_again(@cue.position) }
+// In a bar's last step the next bar has already been cued, so those that have just been boosted
+// into it would miss their first notes.
+fn cue_entrances(bar: Bar) {
+  if @is_playing and @cue.position == bar * steps { _ = cue_again(@cue.position) }
 }
 
 pub fn play() {
@@ -121,8 +131,8 @@ task prepare_sounds {
   }
 }
 
-// "Everybody in" may be pressed just before the bar line. Seven long notes can't be made in the
-// time that's left then, so the first two steps of those it would bring in are kept ready.
+// A boost may be given just before the bar line. Long notes can't be made in the time that's left
+// then, so the first two steps of all those that could be brought in are kept ready.
 task prepare_entrances {
   run while @is_playing
   restart on @next_bar, nest.brood

@@ -74,7 +74,7 @@ fn click(spot: Spot) {
   if spot.lane is some(at) { nest.select(nest.brood.ducklings[at].name) }
   match gesture_at(spot) {
     :go_to(bar) => player.go_to_bar(bar)
-    :give(boost) => nest.give(boost)
+    :give(boost) => player.give(boost)
     :take_back(boost) => nest.change_selected(it => it.take_back_boost(boost.bar))
   }
 }

@@ -19,7 +19,7 @@ live advice = nest.suggestion.map(boost => {
 
 // If the playhead has gone past the boost, it goes back to play the new jump, unless Loop is on.
 fn accept(boost: Boost) {
-  nest.give(boost)
+  player.give(boost)
   if player.looped is none and player.bar >= boost.bar {
     player.go_to_bar(boost.bar - 1)
     player.play()
