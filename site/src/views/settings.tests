@@ -1,5 +1,5 @@
-import test_tabs { css, open_tab, wait }
-import ../helpers { QuietSpeaker, now_shown }
+import test_tabs { BrowserTab, css, open_tab, wait }
+import ../helpers { QuietSpeaker, enter, now_shown, saved_brood }
 import ../sound/speaker { Speaker }
 
 with test_tabs, Speaker = QuietSpeaker {}
@@ -24,4 +24,53 @@ test "Undo puts the slider back" {
   tab.type("Tempo", "70")
   tab.click("Undo")
   expect tab.value("Tempo") == "112" and tab.is_visible("112 bpm")
+}
+
+// Puts the pointer where the thumb is at this tempo. The thumb is 16 pixels wide.
+fn point_at_tempo(tab: BrowserTab, tempo: Int) {
+  box = tab.bounding_box("Tempo")
+  share = F64(tempo - slowest) / F64(fastest - slowest)
+  tab.point_at("Tempo", 8.0 + share * (box.width - 16.0), box.height / 2.0)
+}
+
+// Presses at the first of these tempos, and moves through the rest, without letting go.
+fn drag_through(tab: BrowserTab, tempos: [Int]) {
+  for at, tempo in tempos {
+    point_at_tempo(tab, tempo)
+    if at == 0 { tab.pointer_down() }
+    expect_shown(tab, tempo)
+  }
+}
+
+fn expect_shown(tab: BrowserTab, tempo: Int) {
+  expect (tab.value("Tempo"), tab.texts(css("output"))[0]) == ("{tempo}", "{tempo} bpm")
+}
+
+// Clicks the slider at 150, and then drags its thumb away and back.
+fn open_after_a_drag_to_nowhere() -> BrowserTab {
+  tab = open_tab("/")
+  drag_through(tab, [150])
+  tab.pointer_up()
+  drag_through(tab, [150, 100, 150])
+  tab.pointer_up()
+  tab
+}
+
+test "after a drag that ends where it began, Undo still puts the slider back" {
+  set_time_limit(120s)
+  tab = open_after_a_drag_to_nowhere()
+  tab.press("ctrl+z")
+  expect_shown(tab, 112)
+  expect saved_brood(tab).tempo == 112 and tab.is_disabled("Undo")
+  tab.press("right")
+  expect_shown(tab, 113)
+  expect saved_brood(tab).tempo == 113
+}
+
+test "after a drag that ends where it began, the slider still follows another tab" {
+  set_time_limit(120s)
+  other = open_tab("/")
+  tab = open_after_a_drag_to_nowhere()
+  enter(other, "Tempo", "90")
+  expect_shown(tab, 90)
 }
