@@ -1,3 +1,4 @@
+import json
 import test_tabs { BrowserTab, css, open_tab, wait }
 import ../helpers { QuietSpeaker, enter, now_shown, saved_brood }
 import ../sound/speaker { Speaker }
@@ -26,11 +27,16 @@ test "Undo puts the slider back" {
   expect tab.value("Tempo") == "112" and tab.is_visible("112 bpm")
 }
 
-// Puts the pointer where the thumb is at this tempo. The thumb is 16 pixels wide.
-fn point_at_tempo(tab: BrowserTab, tempo: Int) {
+// Where the middle of the thumb is at this tempo. The thumb is 16 pixels wide.
+fn spot_of(tab: BrowserTab, tempo: Int) -> (F64, F64) {
   box = tab.bounding_box("Tempo")
   share = F64(tempo - slowest) / F64(fastest - slowest)
-  tab.point_at("Tempo", 8.0 + share * (box.width - 16.0), box.height / 2.0)
+  (8.0 + share * (box.width - 16.0), box.height / 2.0)
+}
+
+fn point_at_tempo(tab: BrowserTab, tempo: Int) {
+  (x, y) = spot_of(tab, tempo)
+  tab.point_at("Tempo", x, y)
 }
 
 // Presses at the first of these tempos, and moves through the rest, without letting go.
@@ -73,4 +79,53 @@ test "after a drag that ends where it began, the slider still follows another ta
   tab = open_after_a_drag_to_nowhere()
   enter(other, "Tempo", "90")
   expect_shown(tab, 90)
+}
+
+type Ending = let_go | let_go_outside | undo_and_let_go | lift_finger | touch_interrupted
+
+fn drag(tab: BrowserTab, tempos: [Int], ending: Ending) {
+  if ending is :lift_finger | :touch_interrupted {
+    for at, tempo in tempos {
+      (x, y) = spot_of(tab, tempo)
+      if at == 0 { tab.finger_down("Tempo", x, y) } else { tab.finger_move("Tempo", x, y) }
+    }
+  } else {
+    drag_through(tab, tempos)
+  }
+
+  match ending {
+    :let_go => tab.pointer_up()
+    :let_go_outside => {
+      tab.point_at("Tempo", spot_of(tab, tempos[tempos.size - 1]).0, -80.0)
+      tab.pointer_up()
+    }
+    :undo_and_let_go => {
+      tab.press("ctrl+z")
+      tab.pointer_up()
+    }
+    :lift_finger => tab.finger_up()
+    :touch_interrupted => tab.cancel_touch()
+  }
+}
+
+test "however a drag ends, it's one step of Undo at most, and the brood's tempo is shown from then on" {
+  set_time_limit(120s)
+  ending = each(Ending.all)
+  (start, end) = each((150, 150), (150, 130), (80, 150))
+  tab = open_tab("/")
+  drag(tab, [150], :let_go)
+  drag(tab, [start, 100, end], ending)
+  expect_shown(tab, end)
+  expect saved_brood(tab).tempo == end
+
+  // The focus stays on the slider, since its loss could hide a stale tempo.
+  tab.press("ctrl+z")
+  expect_shown(tab, if end == 150 or ending == :undo_and_let_go { 112 } else { 150 })
+  expect_shown(tab, saved_brood(tab).tempo)
+  var brood = saved_brood(tab)
+  brood.tempo = 90
+  tab.store(:local, "brood", json.encode(brood))
+  expect_shown(tab, 90)
+  tab.press("right")
+  expect_shown(tab, 91)
 }
