@@ -34,6 +34,7 @@ The brief left these choices open.
 - **A suggestion may not make the song any longer,** and one for a duckling that's left waiting can even make an endless song stall, for good or in a lull. It's still suggested, and the page says so beforehand.
 - **A duckling never needs more than it watches.** If it loses all of those, it needs nobody, and jumps whenever it has rested.
 - **Only swimmers sing,** and a bar in which anybody jumps begins with a plop. While the song is paused, editing a part sounds it, wherever its duckling is.
+- **The tempo slider and its label show the brood's tempo,** however it was changed, except during a drag. A drag takes effect when it ends, as one step of Undo.
 - **A change doesn't move the beat.** It's heard from the first step that hasn't been cued yet, and steps are cued one ahead. A step is a sixteenth of a bar.
 - **A duckling that's boosted into the next bar comes in on its first step,** even if the boost is given in the step before. That holds for "Jump next bar", "Everybody in", a click in a lane and the suggestion. Unlike other changes, these take back a first step that has been cued, so no note sounds twice. In the last few hundredths of a second that's too late, so the duckling is heard from the second step, and the beat doesn't move.
 - **The beat stays even through a change of rule,** or a press of "Everybody in", at full speed. It may slip on a page that's slowed three times.

@@ -13,6 +13,11 @@ pub view Settings() {
     nest.change(brood => brood.tempo = Tempo(tempo))
   }
 
+  // The browser reports no change if the thumb is let go where it began.
+  fn end_drag() {
+    if @dragged_to is some(tempo) { set_tempo(tempo) }
+  }
+
   live tempo: Int = @dragged_to else nest.brood.tempo
 
   <div class="settings">
@@ -25,6 +30,8 @@ pub view Settings() {
         value={@tempo}
         on.input={@dragged_to = value}
         on.change={set_tempo(value)}
+        on.pointerup={end_drag()}
+        on.pointercancel={end_drag()}
         on.blur={@dragged_to = none}
       />
       <output>"{@tempo} bpm"</output>
