@@ -1,0 +1,89 @@
+#!/usr/bin/env python3
+"""Takes pictures of the built page with forced colors on, light and dark, and checks what can be seen.
+
+`stet test` can't force colors. Two colors count as different if their contrast is 3 to 1.
+"""
+import collections, json, pathlib, sys
+
+sys.path.insert(0, str(pathlib.Path(__file__).parent.parent / "slow"))
+import chromium
+
+
+def pixels(browser, selector):
+    """The brightness of each pixel of an element, and of a margin around it, from 0 to 1."""
+    x, y, width, height = browser.run(f"""(box => [box.x, box.y, box.width, box.height])(
+      document.querySelector({json.dumps(selector)}).getBoundingClientRect())""")
+    clip = {"x": x - 4, "y": y - 4, "width": width + 8, "height": height + 8, "scale": 1}
+    picture = browser.call("Page.captureScreenshot", clip=clip)["data"]
+    return browser.call("Runtime.evaluate", awaitPromise=True, returnByValue=True, expression=f"""(async () => {{
+      const image = await createImageBitmap(new Blob([Uint8Array.from(atob("{picture}"), c => c.charCodeAt(0))]));
+      const pen = new OffscreenCanvas(image.width, image.height).getContext("2d");
+      pen.drawImage(image, 0, 0);
+      const light = Array.from(pen.getImageData(0, 0, image.width, image.height).data,
+        level => level <= 10 ? level / 255 / 12.92 : ((level / 255 + 0.055) / 1.055) ** 2.4);
+      return Array.from({{length: light.length / 4}},
+        (_, at) => 0.2126 * light[4 * at] + 0.7152 * light[4 * at + 1] + 0.0722 * light[4 * at + 2]);
+    }})()""")["result"]["value"]
+
+
+def differ(one, other):
+    return (max(one, other) + 0.05) / (min(one, other) + 0.05) >= 3
+
+
+def main_color(picture):
+    return collections.Counter(picture).most_common(1)[0][0]
+
+
+def is_filled(browser, selector):
+    return differ(main_color(pixels(browser, selector)), main_color(pixels(browser, "hgroup")))
+
+
+def is_seen(browser, selector):
+    """Whether hiding it makes a plain difference to more than a few pixels."""
+    style = f"document.querySelector({json.dumps(selector)}).style"
+    shown = pixels(browser, selector)
+    browser.run(f"{style}.visibility = 'hidden'")
+    hidden = pixels(browser, selector)
+    browser.run(f"{style}.visibility = ''")
+    return sum(map(differ, shown, hidden)) >= 8
+
+
+def label_of(name):
+    return f"label:has([aria-label='{name}'])"
+
+
+def faults_in_first_light(browser):
+    names = browser.run("[...document.querySelectorAll('.setting input')].map(field => field.ariaLabel)")
+    marked = [name for name in names if is_filled(browser, label_of(name))]
+    if marked != ["Watches Fen", "Watches Biscuit", "Needs 1 swimmer", "Swims 8 bars", "Rests 6 bars"]:
+        yield f"those that look picked are {marked}"
+
+    # After a key press, the browser shows the focus.
+    browser.call("Input.dispatchKeyEvent", type="rawKeyDown", key="Tab", windowsVirtualKeyCode=9)
+    for name in ["Watches Otis", "Watches Fen", "Swims 8 bars"]:
+        before = pixels(browser, label_of(name))
+        browser.run(f"document.querySelector(\"[aria-label='{name}']\").focus()")
+        is_ringed = sum(map(differ, before, pixels(browser, label_of(name)))) > 100
+        if not is_ringed or is_filled(browser, label_of(name)) != (name in marked):
+            yield f"the focus on {name} can't be told from a pick"
+        browser.run("document.activeElement.blur()")
+
+    for mark in [".duck-biscuit > :nth-child(1 of .swim)", ".duck-biscuit > :nth-child(2 of .swim)", ".day-in-view"]:
+        if not is_seen(browser, mark):
+            yield f"{mark} can't be seen"
+
+
+def check(browser):
+    browser.call("Emulation.setDeviceMetricsOverride", width=1366, height=900, deviceScaleFactor=1, mobile=False)
+    is_good = True
+    for theme in ["light", "dark"]:
+        media = {"forced-colors": "active", "prefers-color-scheme": theme, "prefers-reduced-motion": "reduce"}
+        browser.call("Emulation.setEmulatedMedia", features=[{"name": name, "value": value} for name, value in media.items()])
+        browser.open_afresh()
+        faults = list(faults_in_first_light(browser))
+        print(f"{'FAILED' if faults else 'ok'}: the {theme} theme", *faults, sep="\n  ")
+        is_good &= not faults
+    return is_good
+
+
+chromium.run(check)
