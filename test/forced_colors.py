@@ -9,11 +9,11 @@ sys.path.insert(0, str(pathlib.Path(__file__).parent.parent / "slow"))
 import chromium
 
 
-def pixels(browser, selector):
+def pixels(browser, selector, margin=4):
     """The brightness of each pixel of an element, and of a margin around it, from 0 to 1."""
     x, y, width, height = browser.run(f"""(box => [box.x, box.y, box.width, box.height])(
       document.querySelector({json.dumps(selector)}).getBoundingClientRect())""")
-    clip = {"x": x - 4, "y": y - 4, "width": width + 8, "height": height + 8, "scale": 1}
+    clip = {"x": x - margin, "y": y - margin, "width": width + 2 * margin, "height": height + 2 * margin, "scale": 1}
     picture = browser.call("Page.captureScreenshot", clip=clip)["data"]
     return browser.call("Runtime.evaluate", awaitPromise=True, returnByValue=True, expression=f"""(async () => {{
       const image = await createImageBitmap(new Blob([Uint8Array.from(atob("{picture}"), c => c.charCodeAt(0))]));
@@ -35,7 +35,7 @@ def main_color(picture):
 
 
 def is_filled(browser, selector):
-    return differ(main_color(pixels(browser, selector)), main_color(pixels(browser, "hgroup")))
+    return differ(main_color(pixels(browser, selector, margin=0)), main_color(pixels(browser, "hgroup")))
 
 
 def is_seen(browser, selector):
@@ -73,6 +73,40 @@ def faults_in_first_light(browser):
             yield f"{mark} can't be seen"
 
 
+# Gives a selector for the last element of each kind that matches, with each duckling's as a kind of
+# its own. They're found in the page, so a new kind is checked too.
+SAMPLES = """(selector => {
+  const kinds = new Map();
+  for (const element of document.querySelectorAll(selector)) {
+    const owners = [element.parentElement, element].map(each => each.getAttribute("class") ?? "");
+    const kind = `${owners.join(" ")} ${element.tagName}`.replace(/ +/g, " ");
+    element.dataset.sample ??= window.samples = (window.samples ?? 0) + 1;
+    kinds.set(kind, `[data-sample="${element.dataset.sample}"]`);
+  }
+  return [...kinds];
+})"""
+PICKS = ".setting label:has(:checked), [aria-pressed=true]"
+
+# Washes and guide lines are faint on purpose, as are the dares of ducklings that aren't selected.
+FAINT = ".track, .bar-line, .silence, .passage, .passage-ruler, .day-ground, .day-silence, .dares:not(.selected) *"
+MARKS = f":is(.strip, .chart) :is(rect, line, circle, path, text):not({FAINT}), .names button"
+
+
+def faults_anywhere(browser):
+    browser.run("""const field = document.querySelector("[aria-label=Passage] [inputmode]");
+      field.value = 9;
+      for (const kind of ["input", "change"]) field.dispatchEvent(new Event(kind, {bubbles: true}));""")
+    marks = browser.run(f"{SAMPLES}({json.dumps(MARKS)})")
+    assert len(marks) > 40, marks
+    yield from (f"{kind} can't be seen" for kind, mark in marks if not is_seen(browser, mark))
+
+    for lane in range(8):
+        browser.run(f"document.querySelectorAll('[role=tab]')[{lane}].click()")
+        for kind, pick in browser.run(f"{SAMPLES}({json.dumps(PICKS)})"):
+            if not is_filled(browser, pick):
+                yield f"in lane {lane + 1}, {kind} doesn't look picked"
+
+
 def check(browser):
     browser.call("Emulation.setDeviceMetricsOverride", width=1366, height=900, deviceScaleFactor=1, mobile=False)
     is_good = True
@@ -80,7 +114,7 @@ def check(browser):
         media = {"forced-colors": "active", "prefers-color-scheme": theme, "prefers-reduced-motion": "reduce"}
         browser.call("Emulation.setEmulatedMedia", features=[{"name": name, "value": value} for name, value in media.items()])
         browser.open_afresh()
-        faults = list(faults_in_first_light(browser))
+        faults = [*faults_in_first_light(browser), *faults_anywhere(browser)]
         print(f"{'FAILED' if faults else 'ok'}: the {theme} theme", *faults, sep="\n  ")
         is_good &= not faults
     return is_good
