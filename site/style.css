@@ -28,3 +28,9 @@
 .duck-biscuit { --tint: #f2ece0; }
 .duck-wren { --tint: #ff9ccb; }
 .duck-moss { --tint: #a3dc6e; }
+
+/* Forced colors leave drawings alone, and the page may then be white. Mixed with the color of the
+   text, a duckling's own color stands out in any theme. */
+@media (forced-colors: active) {
+  [class*="duck-"] { --forced-tint: color-mix(in srgb, var(--tint) 45%, CanvasText); }
+}

@@ -60,11 +60,12 @@ def faults_in_first_light(browser):
 
     # After a key press, the browser shows the focus.
     browser.call("Input.dispatchKeyEvent", type="rawKeyDown", key="Tab", windowsVirtualKeyCode=9)
-    for name in ["Watches Otis", "Watches Fen", "Swims 8 bars"]:
-        before = pixels(browser, label_of(name))
+    for name in ["Watches Otis", "Watches Fen", "Swims 8 bars", "Playhead"]:
+        control = label_of(name) if name in names else ".strip"
+        before = pixels(browser, control)
         browser.run(f"document.querySelector(\"[aria-label='{name}']\").focus()")
-        is_ringed = sum(map(differ, before, pixels(browser, label_of(name)))) > 100
-        if not is_ringed or is_filled(browser, label_of(name)) != (name in marked):
+        is_ringed = sum(map(differ, before, pixels(browser, control))) > 100
+        if not is_ringed or is_filled(browser, control) != (name in marked):
             yield f"the focus on {name} can't be told from a pick"
         browser.run("document.activeElement.blur()")
 

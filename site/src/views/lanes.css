@@ -12,3 +12,11 @@
 .badge-given text { fill: var(--ink); }
 .badge-idle { opacity: 0.5; }
 .badge-suggested circle { stroke-dasharray: 3 2.2; }
+
+@media (forced-colors: active) {
+  .swim { fill: var(--forced-tint); }
+  .selected .track { fill: CanvasText; opacity: 0.08; }
+  .rest { stroke: var(--forced-tint); opacity: 1; }
+  .jump { fill: Canvas; }
+  .dares line { stroke: CanvasText; }
+}

@@ -19,3 +19,8 @@
   .tools label { grid-template-columns: 2.8rem minmax(0, 1fr); }
   .tools button { width: 2.4rem; min-width: 0; }
 }
+
+@media (forced-colors: active) {
+  .cell[aria-pressed="true"] { background: var(--forced-tint); }
+  .cell.sung[aria-pressed="true"] { background: Highlight; }
+}

@@ -15,3 +15,8 @@ label:hover { filter: brightness(1.25); }
 .pick { border-radius: 6px; background: var(--muted); color: var(--muted-foreground); line-height: 1.9rem; }
 .pick.below { background: color-mix(in srgb, var(--tint) 25%, var(--muted)); color: var(--foreground); }
 .watch:has(:checked), .pick:has(:checked) { background: var(--tint); color: var(--ink); }
+
+@media (forced-colors: active) {
+  .watch:has(:checked), .pick:has(:checked) { forced-color-adjust: none; background: Highlight; color: HighlightText; }
+  label:has(:focus-visible) { outline-color: CanvasText; }
+}

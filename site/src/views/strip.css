@@ -11,3 +11,13 @@
 .day-in-view { fill: none; stroke: rgb(255 255 255 / 0.6); }
 .day-boost { fill: var(--ink); stroke: var(--primary); stroke-width: 2; }
 .day-playhead { stroke: white; stroke-width: 2; stroke-linecap: round; }
+
+@media (forced-colors: active) {
+  .strip:focus-visible { outline-color: CanvasText; }
+  .day-ground { fill: CanvasText; opacity: 0.07; }
+  .day-silence { fill: CanvasText; opacity: 0.1; }
+  .day-swimmers { fill: CanvasText; opacity: 0.6; }
+  .day-number { fill: CanvasText; }
+  .day-passage { fill: Highlight; stroke: Highlight; }
+  .day-in-view, .day-playhead { stroke: CanvasText; stroke-width: 2; }
+}

@@ -26,3 +26,14 @@
 
 .passage { fill: var(--passage); opacity: 0.09; }
 .passage-ruler { fill: var(--passage); opacity: 0.25; }
+
+@media (forced-colors: active) {
+  .names :global(button) { color: CanvasText; opacity: 1; --sortable-dots: CanvasText; }
+  .bar-line, .bar-line.strong { stroke: CanvasText; opacity: 0.06; }
+  .bar-line.strong { opacity: 0.2; }
+  .bar-number, .silence-label { fill: CanvasText; }
+  .wave rect { fill: var(--forced-tint); }
+  .playhead { stroke: CanvasText; filter: none; }
+  .silence { fill: CanvasText; opacity: 0.08; }
+  .passage, .passage-ruler { fill: Highlight; }
+}
