@@ -5,7 +5,7 @@ A musical toy. Up to eight ducklings sit in a tree hollow, each with a one-bar p
     stet run --watch    # serves it at http://127.0.0.1:8080
     stet release        # writes the site to site/dist
 
-It's written in Stet, whose pages are experimental, and it has only been tried in Chromium.
+It's written in Stet, whose pages are experimental, and it has only been tried in Chromium. It needs a window at least 335 pixels wide.
 
 ## How to use it
 
@@ -53,6 +53,7 @@ The brief left these choices open.
 - **Loop** needs a passage, and isn't saved. While it's on, the passage's first bar follows its last, on the beat, until you pause. Every round is the same bars of the same song, even silent ones. Playing never ends, so the Boost button doesn't pulse.
 - **A playhead that's left outside,** by switching Loop on or changing the passage, goes to the first bar at the next bar line, or as soon as the song is paused. That holds in a bar's last step too, when the next bar has been cued and has to be taken back. But in the last few hundredths of a second it's too late, so that bar is played first, and the beat doesn't move.
 - **While Loop is on,** "Back to the start" goes to the first bar, "Jump next bar" is for the bar that will be heard next, and taking a suggestion doesn't move the playhead.
+- **In a loop's last bar, the lights count that bar's swimmers,** though the passage's first bar follows. So a duckling's lights may all be lit, and it still won't jump.
 - **Loop is switched off** by going to a bar outside the passage, even with "Next bar" or "Previous bar", by losing the passage, and by opening a brood. If Undo, Redo or another tab brings a different passage, Loop stays on for that one.
 - **Neither a passage nor Loop** changes the song, what's said of it, or the suggestion.
 
@@ -134,15 +135,17 @@ A saved or linked brood is checked when it's read, against the first line of "Ch
 
 - That the timeline, the strip, the picture and the sentences agree with the song, and that the player cues each step's notes in turn, looped or not.
 - When Loop is switched off, where the playhead goes, and which text is refused as a bar.
-- That "Everybody in" is for the right bar, is one step of Undo, moves nothing else, and is heard from the bar's first step.
+- That "Everybody in" is for the right bar, is one step of Undo, and moves nothing else.
+- That a boost into the next bar is heard from its first step, however it's given.
 - Which pitch or drum a mark stands for, and how long it's held.
-- The controls, including that a drag asks for the move that was made, and saving, undo, links, asking before a brood is replaced, and the layout.
+- The controls, including that a drag asks for the move that was made, and saving, undo, links, asking before a brood is replaced, and the layout. Undo is tested through 1,500 changes.
+- In Chromium, by the scripts in test/: that a hidden tab keeps its tempo in silence, and that picks and the charts can be seen with forced colors. That's Chromium's emulation of them, and not a real contrast theme.
 - The beat, on a simulated clock: that it stays even through changes of rule, through "Everybody in" and as a loop comes round, follows a new tempo, and goes on properly after a hold-up.
 - The sound: that voices are in tune, that notes begin and end without a click, and that a recording follows the song and doesn't clip. Nobody has listened to it, so the voices were balanced by measuring them.
 
-`stet test` has a simulated clock, and can't hear the real speaker. So after `stet build`, two scripts play the page in Chromium, in real time. slow/beat.py checks that the page is quick enough for the beat, looped or not, and when everybody is called in just before a bar line. It also checks that a cued bar is taken back before it sounds, and that notes don't pile up while the audio is stopped. slow/loudness.py checks that live sound doesn't clip. Run them on an idle machine after changing the player, the sound or the search, since `stet test` doesn't. At 160 beats a minute a change has 94 ms to finish. With the page slowed three times, that isn't always enough, and the beat slips.
+`stet test` has a simulated clock, and can't hear the real speaker. So after `stet build`, three scripts play the page in Chromium, in real time. slow/beat.py checks that the page is quick enough for the beat, looped or not, and when one duckling or everybody is called in just before a bar line. It also checks that a cued bar is taken back before it sounds, and that notes don't pile up while the audio is stopped. slow/loudness.py checks that live sound doesn't clip. slow/background.py times First light's long silences behind another tab, which takes nine minutes. Run them on an idle machine after changing the player, the sound or the search, since `stet test` doesn't. At 160 beats a minute a change has 94 ms to finish. With the page slowed three times, that isn't always enough, and the beat slips.
 
-The largest download, 160 bars at 70 beats a minute, is a file of 71 MB. Making it took about 6 seconds and 800 MB of memory on a desktop, and it hasn't been tried on a real phone.
+The largest download, 160 bars at 70 beats a minute, is a file of 71 MB. Making it took about 6 seconds and 800 MB of memory on a desktop, and it hasn't been tried on a real phone. Each step of Undo keeps about 2 KB.
 
 ## The code
 

@@ -3,7 +3,7 @@
 
     stet build && slow/background.py
 
-It takes about eight minutes, since a browser slows a hidden tab further after five.
+It takes about nine minutes, since a browser slows a hidden tab further after five.
 """
 import time
 

@@ -61,6 +61,7 @@ class Chromium:
         link = base64.urlsafe_b64encode(json.dumps(brood).encode()).decode().rstrip("=")
         self.call("Page.navigate", url="about:blank")
         self.call("Page.navigate", url=f"{self.address}/#brood={link}")
+        self.wait_for(".play")
         time.sleep(2)
         self.run("document.querySelector('.confirm .primary')?.click()")
 
