@@ -4,7 +4,7 @@
 A browser slows the timers of a hidden tab that makes no sound. It spares one that has sounded in the
 last half minute, so these songs are silent from the start. slow/background.py has some that aren't.
 """
-import pathlib, sys, time
+import multiprocessing, pathlib, sys, time
 
 sys.path.insert(0, str(pathlib.Path(__file__).parent.parent / "slow"))
 import chromium
@@ -31,6 +31,7 @@ SILENCES = [
 
 
 def keeps_time(browser, title, brood, beforehand):
+    browser.on_each_page(chromium.BAR_TIMER)
     browser.open({"mood": "morning", "tempo": TEMPO, **brood})
     browser.run(beforehand)
     browser.click(".play")
@@ -46,9 +47,15 @@ def keeps_time(browser, title, brood, beforehand):
     return is_good
 
 
-def check(browser):
-    browser.on_each_page(chromium.BAR_TIMER)
-    return all([keeps_time(browser, *silence) for silence in SILENCES])
+def play(silence):
+    chromium.run(lambda browser: keeps_time(browser, *silence))
 
 
-chromium.run(check)
+# Each has a browser of its own, so that they can be played at the same time.
+if __name__ == "__main__":
+    runs = [multiprocessing.Process(target=play, args=[silence]) for silence in SILENCES]
+    for run in runs:
+        run.start()
+    for run in runs:
+        run.join()
+    sys.exit(any(run.exitcode for run in runs))
