@@ -59,18 +59,18 @@ class Chromium:
 
     def open(self, brood):
         link = base64.urlsafe_b64encode(json.dumps(brood).encode()).decode().rstrip("=")
-        self.call("Page.navigate", url="about:blank")
-        self.call("Page.navigate", url=f"{self.address}/#brood={link}")
-        self.wait_for(".play")
+        self.visit("about:blank", "body:empty")
+        self.visit(f"{self.address}/#brood={link}", ".play")
         time.sleep(2)
         self.run("document.querySelector('.confirm .primary')?.click()")
 
     def open_afresh(self):
-        self.call("Page.navigate", url=self.address)
-        self.wait_for(".play")
+        self.visit(self.address, ".play")
 
-    def wait_for(self, selector):
-        while not self.run(f"!!document.querySelector({json.dumps(selector)})"):
+    # Chromium may never answer if it's sent to one page while it's still loading another.
+    def visit(self, url, selector):
+        self.call("Page.navigate", url=url)
+        while not self.run(f"document.readyState === 'complete' && !!document.querySelector({json.dumps(selector)})"):
             time.sleep(0.05)
 
     @contextlib.contextmanager
