@@ -43,6 +43,7 @@ The brief left these choices open.
 - **If the browser stops the audio,** as it may for a phone call, the song goes on in silence until the audio is back.
 - **One brood is saved.** One that's replaced is kept only by Undo, or by a link that was copied.
 - **Undo reaches back through every change,** however many, since the page was opened or another tab last changed the brood. Opening a brood in another tab is such a change, even by following a link, and a reload ends Undo too. The question that's asked before a brood is replaced says so.
+- **A link whose address differs before the #** loads the page afresh, which ends Undo.
 - **A recording** has the passage, or the first 160 bars of a longer one, whether or not Loop is on. It has each bar once, even a silent one, and nothing from earlier bars. With no passage it has the song's first 64 bars, or up to its last swimmer. Three seconds follow, to ring out. There's none if nobody swims in its bars. One that would clip is turned down as a whole. Live sound has its highest peaks rounded off instead.
 - **With forced colors,** light or dark, what's picked under Watches, Needs, Swims and Rests is filled with the theme's highlight, and the keyboard's focus is a ring. The strip, the forecast and the note grid follow the theme too. The picture of the pond keeps its own colors.
 
