@@ -1,5 +1,5 @@
 import test_tabs { BrowserTab, becomes_true, css, open_tab, wait }
-import ../helpers { pick }
+import ../helpers { enter, open_brood, pick }
 import ../music/part { Part }
 import ../music/voice { Voice }
 import ../rules/duckling { Boost, Duckling, Name }
@@ -150,4 +150,19 @@ test "a download of a longer passage has its first 160 bars, which the tip names
   for _ in 0..2 { tab.click(css("button.boost")) }
   pick(tab, 61, 480)
   expect tip(tab) == "Download bars 61 to 220 as a WAV file" and seconds_downloaded(tab) == "345.9"
+}
+
+test "a download of the day's last four bars has just those, at the brood's tempo" {
+  set_time_limit(120s)
+  tab = open_tab("/")
+  open_brood(tab, "Night tide")
+  enter(tab, "From bar", "477")
+  expect seconds_downloaded(tab) == "13.9"
+}
+
+test "with no passage, a download of a song that goes on has its first 64 bars" {
+  set_time_limit(120s)
+  tab = open_tab("/")
+  open_brood(tab, "Round the pond")
+  expect seconds_downloaded(tab) == "131.0"
 }

@@ -747,3 +747,40 @@ test "however it's boosted, a first step that has begun to sound is left alone, 
   )
   expect_even(Speaker.sing.calls.map(call => call.args.due), 112.0)
 }
+
+// Pip plays the hat on every step, and Moss is boosted into bar 3 to hum one chord.
+fn hat_and_hum() -> Brood {
+  var brood = Brood(
+    [
+      Duckling { name: :pip, swim_bars: 8, voice: :drums, part: "7777777777777777" },
+      Duckling { name: :moss, watches: [:wren], needs: 1, voice: :hum, part: "1..............." },
+      Duckling { name: :wren, watches: [:moss], needs: 1 },
+    ],
+    :morning,
+    70,
+  )
+
+  brood.boost(Boost { name: :moss, bar: 3, courage: 1 })
+  brood
+}
+
+test "taking back a boost silences a bar's first step, unless that has been cued" {
+  (steps_into_bar_2, is_cued) = each((8.0, false), (15.1, true))
+  tab = open_tab("/#{link.write(hat_and_hum())}")
+  tab.set_frame_rate(1)
+  tab.click(role(:tab, "Moss"))
+  tab.click("Play")
+  wait(100ms + (Duration.from_float_seconds((20.0 + steps_into_bar_2) * 15.0 / 70.0) else 0s))
+  expect now_shown(tab) == "Bar 2 1 in the pond"
+  tab.click("Take back the boost in bar 3")
+  wait(2s)
+  expect now_shown(tab) == "Bar 3 1 in the pond"
+
+  first_step = steps_heard()[4 + 2 * 16]
+  if is_cued {
+    expect first_step.size == 5 and first_step[0] == :hit(:hat) and first_step[4] == :plop
+    expect first_step[1..4].all(note => note.voice() == :hum)
+  } else {
+    expect first_step == [:hit(:hat)]
+  }
+}

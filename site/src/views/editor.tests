@@ -79,3 +79,17 @@ test "a wild brood has music in it" {
   open_brood(tab, "A wild brood")
   expect drawn_lane(tab, "otis").starts_with(".Js") and drawn_lane(tab, "otis") != before
 }
+
+test "a duckling that's hatched takes the name and voice of one that has gone, but not its place" {
+  tab = open_on("Mabel")
+  tab.click("Let Mabel go")
+  tab.click("Hatch a duckling")
+  expect tab.texts(css(".lane-name"))[7] == "Mabel"
+  expect tab.texts(css(".lane-name.selected")) == ["Mabel"] and tab.value("Sings") == "hum"
+  expect rule_shown(tab) == "Jumps once Pip is in the pond. Swims 4 bars, then rests 2."
+  tab.click(role(:tab, "Juno"))
+  expect rule_shown(tab)
+    == "Jumps once Pip, Otis and Biscuit are in the pond. Swims 8 bars, then rests 5."
+  expect verdict_shown(tab)
+    == "The music stalls after bar 11. The smallest boost is 1 for Wren, in bar 9. It keeps the music going to bar 112."
+}

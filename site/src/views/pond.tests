@@ -84,3 +84,12 @@ test "no notes float up from the bar before a loop" {
   tab.click("Loop")
   expect tab.count(css(".duck-pip .note")) == 1
 }
+
+test "the mother calls one duckling by its name, and several her dears" {
+  tab = open_tab("/")
+  expect tab.texts(css(".call")) == ["Go on, Pip!"]
+  tab.click("Everybody in")
+  expect tab.texts(css(".call")) == ["Go on, dears!"]
+  tab.click("Undo")
+  expect tab.texts(css(".call")) == ["Go on, Pip!"]
+}

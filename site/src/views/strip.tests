@@ -178,3 +178,18 @@ test "a finger taps and drags on a phone, and a drag that's canceled changes not
   tab.cancel_touch()
   expect bands(tab, ".day-passage") == [(140, 200)] and now_shown(tab) == "Bar 100 0 in the pond"
 }
+
+test "in a narrow window the Page keys go 16 bars, and a screen reader is told who is in each" {
+  tab = open_tab("/")
+  tab.resize(390, 800)
+  tab.focus("Playhead")
+  for (key, told) in [
+    ("home", "Bar 1, 1 in the pond"),
+    ("pageup", "Bar 17, 4 in the pond"),
+    ("pageup", "Bar 33, 0 in the pond"),
+    ("pagedown", "Bar 17, 4 in the pond"),
+  ] {
+    tab.press(key)
+    expect tab.attribute("Playhead", "aria-valuetext") == told
+  }
+}

@@ -309,3 +309,36 @@ test "a duckling whose last jump is in bar 241 isn't left waiting" {
   expect verdict_shown(open_dropouts(241))
     == "The music goes on for all 480 bars, with no short pattern."
 }
+
+test "README's first song goes from nobody daring, through a stall, to a pattern" {
+  tab = open_tab("/")
+  open_brood(tab, "One egg")
+  tab.click("Hatch a duckling")
+  tab.click(role(:tab, "Pip"))
+  tab.click("Watches Otis")
+  expect verdict_shown(tab)
+    == "Nobody dares to go first. The smallest boost is 1 for Pip, in bar 1. It keeps the music going to bar 5."
+
+  tab.click("Boost Pip by 1")
+  tab.click("Rests 1 bar")
+  expect verdict_shown(tab)
+    == "The music stalls after bar 24. The smallest boost is 1 for Pip, in bar 26. It keeps the music going to bar 49."
+
+  tab.click(role(:tab, "Otis"))
+  tab.click("Rests 1 bar")
+  expect verdict_shown(tab)
+    == "The music never stalls. From bar 2, the same jumps come round every 5 bars."
+}
+
+test "a song that dies out too late for anybody to rest gets no suggestion" {
+  tab = open_with(
+    [
+      Duckling { name: :pip, watches: [:otis], needs: 1, swim_bars: 8, rest_bars: 8 },
+      Duckling { name: :otis, watches: [:pip], needs: 1, swim_bars: 7, rest_bars: 8 },
+    ],
+    List.filled_by(30, round => Boost { name: :pip, bar: 7 + 16 * round, courage: 1 }),
+  )
+
+  expect verdict_shown(tab) == "The music stalls after bar 478."
+  expect tab.count(css("button.boost")) == 0 and tab.count(css(".day-boost")) == 0
+}
