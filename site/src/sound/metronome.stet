@@ -1,10 +1,9 @@
-// The clock that the player keeps time by. It's a port, so that tests can hold the page up.
+// The one clock that the player and the speaker go by. As a port, it lets tests hold the page up.
 import browser
 import tab
-import ./speaker
 
 pub port Metronome {
-  // Seconds, on the clock of `speaker.now`.
+  // Seconds, on a clock that never goes back.
   now() -> F64
 
   // Returns at that time, or later if the page is busy or has been frozen.
@@ -14,13 +13,15 @@ pub port Metronome {
 pub data BrowserMetronome {}
 
 pub BrowserMetronome is Metronome {
-  fn now(self) -> F64 { speaker.now() }
+  fn now(self) -> F64 { seconds_now() }
 
   fn wait_until(self, time: F64) -> Metronome.wait_until {
-    _ = await race(() => await sleep_for(time - speaker.now()), () => await wait_while_hidden(time))
+    _ = await race(() => await sleep_for(time - seconds_now()), () => await wait_while_hidden(time))
     :woke
   }
 }
+
+fn seconds_now() -> F64 { F64(Clock.monotonic_micros()) / 1_000_000.0 }
 
 fn sleep_for(seconds: F64) {
   await sleep(Duration.from_float_seconds(max(0.0, seconds)) else 0s)
@@ -37,8 +38,8 @@ fn wait_while_hidden(time: F64) {
   @alarm = worker
 
   // A ring may be left over from an earlier wait, so it's the clock that says when this one ends.
-  while speaker.now() < time {
-    worker.post_message(time - speaker.now())
+  while seconds_now() < time {
+    worker.post_message(time - seconds_now())
     _ = await worker.next_message()
   }
 }

@@ -4,6 +4,7 @@ import worker
 import ../music/notes { Note }
 import ../music/synth { sample_rate }
 import ./ceiling
+import ./metronome { Metronome }
 import ./mixer { Mixer }
 
 // The audio clock moves in small jumps. It's only followed when it's this many seconds out, so that
@@ -23,7 +24,7 @@ pub port Speaker {
   // The same, for notes that may never come, but would have no warning if they did.
   stand_by(notes: List<Note>, step_seconds: F64)
 
-  // Sings the notes at `due`, which is on the clock of `now`.
+  // Sings the notes at `due`, which is on the Metronome's clock.
   sing(notes: List<Note>, step_seconds: F64, due: F64)
 
   // Sings these notes in place of the last that `sing` was given, which are for the same `due`. If
@@ -33,9 +34,6 @@ pub port Speaker {
   // Fades out whatever is sounding, or is about to.
   hush()
 }
-
-// Seconds on the page's monotonic clock.
-pub fn now() -> F64 { F64(Clock.monotonic_micros()) / 1_000_000.0 }
 
 pub data BrowserSpeaker {}
 
@@ -81,7 +79,7 @@ fn cue(notes: [Note], step_seconds: F64, due: F64) {
   // The clock of audio that the browser has stopped stands still, so notes would pile up on one
   // moment. Audio that has yet to start does take them, or the first would never be heard.
   if context.state != :running and context.current_time > 0.0 { return }
-  offset = context.current_time - now()
+  offset = context.current_time - Metronome.now()
   if (offset - @clock_offset).abs() > largest_drift { @clock_offset = offset }
   time = max(0.0, due + @clock_offset)
   if edit @mixer is some(mixer) {

@@ -6,7 +6,7 @@ import ../rules/advice
 import ../rules/chorus
 import ../rules/duckling { Bar, Boost, Duckling, last_bar }
 import ../sound/metronome { Metronome }
-import ../sound/speaker { Speaker, now }
+import ../sound/speaker { Speaker }
 import ./nest
 
 // The first notes are cued this many seconds ahead. After that, each step is cued during the last.
@@ -188,7 +188,9 @@ task follow_frames {
 
   loop {
     _ = await Window.next_frame()
-    if @stepped_at is some(time) { @glide = ((now() - time) / @step_seconds).clamp(0.0, 0.99) }
+    if @stepped_at is some(time) {
+      @glide = ((Metronome.now() - time) / @step_seconds).clamp(0.0, 0.99)
+    }
   }
 }
 
@@ -196,7 +198,7 @@ task follow_frames {
 pub fn audition(duckling: Duckling, step: Step) {
   if @is_playing { return }
   Speaker.wake()
-  Speaker.sing(notes.of(duckling, nest.brood.mood, 1, step), @step_seconds, now())
+  Speaker.sing(notes.of(duckling, nest.brood.mood, 1, step), @step_seconds, Metronome.now())
 }
 
 // Sounds a whole part once, in the same way.
@@ -204,7 +206,7 @@ pub fn audition_part(duckling: Duckling) {
   if @is_playing { return }
   Speaker.wake()
   Speaker.hush()
-  start = now() + head_start
+  start = Metronome.now() + head_start
   for step in 0..steps {
     Speaker.sing(
       notes.of(duckling, nest.brood.mood, 1, step),
