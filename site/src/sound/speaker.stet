@@ -7,6 +7,9 @@ import ./ceiling
 import ./metronome { Metronome }
 import ./mixer { Mixer }
 
+// The first of a run of notes is given this many seconds ahead, so that it isn't late.
+pub const head_start = 0.1
+
 // The audio clock moves in small jumps. It's only followed when it's this many seconds out, so that
 // the beat stays even.
 const largest_drift = 0.05

@@ -2,6 +2,7 @@
 import random
 import storage
 import extra/undo
+import ../music/score
 import ../rules/advice
 import ../rules/brood { Brood }
 import ../rules/duckling { Duckling, Name }
@@ -22,6 +23,7 @@ live saved = storage.slot("brood", Preset.first_light.brood(), on.outside_change
 pub live brood = @saved.value
 pub live can_undo = @history.can_undo()
 pub live can_redo = @history.can_redo()
+pub live step_seconds = score.step_seconds(@brood.tempo)
 pub live song = forecast(@brood.ducklings)
 pub live fate = outlook.of(@brood.ducklings, @song)
 pub live dies_out_after = outlook.dies_out_after(@brood.ducklings, @song)

@@ -6,11 +6,10 @@ import ../rules/advice
 import ../rules/chorus
 import ../rules/duckling { Bar, Boost, Duckling, last_bar }
 import ../sound/metronome { Metronome }
-import ../sound/speaker { Speaker }
+import ../sound/speaker { Speaker, head_start }
+import ./looping
 import ./nest
-
-// The first notes are cued this many seconds ahead. After that, each step is cued during the last.
-const head_start = 0.1
+import ./preparation  // This starts its tasks, ahead of `perform`.
 
 // The step that the speaker was given last, and when it's to be heard.
 data Cue { position: Position, due: F64 }
@@ -18,22 +17,17 @@ data Cue { position: Position, due: F64 }
 pub var is_playing = false
 pub var position: Position = opening
 pub var seeks = 0
-var is_looping = false
 var cue = Cue { position: opening, due: 0.0 }
 var stepped_at: F64? = none
 var glide = 0.0
 
 pub live bar = @position / steps
 pub live scene = nest.song.scenes[@bar]
-
-// The passage that's going round, while Loop is on.
-pub live looped = if @is_looping { nest.brood.passage } else { none }
-pub live next_bar = score.bar_after(@bar, @looped)
-pub live has_ended = @looped is none and @position >= score.ending(nest.dies_out_after)
+pub live next_bar = score.bar_after(@bar, looping.passage)
+pub live has_ended = looping.passage is none and @position >= score.ending(nest.dies_out_after)
 
 // The position with its fraction, for whatever moves smoothly.
 pub live moment = F64(@position) + @glide
-live step_seconds = score.step_seconds(nest.brood.tempo)
 
 // What would make the selected duckling jump in the coming bar.
 pub live next_bar_boost = if @next_bar is some(coming) {
@@ -90,59 +84,15 @@ pub fn toggle() {
   if @is_playing { pause() } else { play() }
 }
 
-pub fn set_looping(is_on: Bool) { @is_looping = is_on and nest.brood.passage is not none }
-
-pub fn rewind() { go_to_bar(@looped?.first else 0) }
+pub fn rewind() { go_to_bar(looping.passage?.first else 0) }
 
 pub fn go_to_bar(bar: Int) {
   Speaker.hush()
   @position = Position((bar * steps).clamp(opening, last_bar * steps))
-  if @looped is some(passage) and not passage.has(@bar) { @is_looping = false }
+  if looping.passage is some(passage) and not passage.has(@bar) { looping.switch(false) }
   @stepped_at = none
   @glide = 0.0
   @seeks += 1
-}
-
-// A passage may also be changed or lost by Undo, or in another tab. While the song is playing, a
-// playhead that's outside it is left to finish its bar.
-task keep_to_the_passage {
-  run while @is_looping
-  restart on @looped, @is_playing
-
-  passage = @looped else return set_looping(false)
-  if not @is_playing and not passage.has(@bar) { rewind() }
-}
-
-// Sounds are made a bar before they're cued. A change brings in other notes, so it starts over.
-task prepare_sounds {
-  run while @is_playing
-  restart on @seeks, nest.brood, @looped
-
-  var prepared = List<Position>()
-  loop {
-    position_seen = @position
-    coming = score.steps_after(position_seen, @looped, 1 + steps)
-    for step in coming.filter(step => not prepared.has(step)) {
-      Speaker.prepare(score.notes_at(nest.brood, nest.song, step), @step_seconds)
-    }
-
-    prepared = coming
-    await until @position != position_seen
-  }
-}
-
-// A boost may be given just before the bar line. Long notes can't be made in the time that's left
-// then, so the first two steps of all those that could be brought in are kept ready.
-task prepare_entrances {
-  run while @is_playing
-  restart on @next_bar, nest.brood
-
-  coming = @next_bar else return
-  for duckling in nest.brood.ducklings.filter(duckling => @hanging_back.has(duckling.name)) {
-    for step in 0..2 {
-      Speaker.stand_by(notes.of(duckling, nest.brood.mood, coming, step), @step_seconds)
-    }
-  }
 }
 
 task perform {
@@ -151,16 +101,16 @@ task perform {
 
   @cue = Cue { position: @position, due: Metronome.now() + head_start }
   loop {
-    Speaker.sing(score.notes_at(nest.brood, nest.song, @cue.position), @step_seconds, @cue.due)
+    Speaker.sing(score.notes_at(nest.brood, nest.song, @cue.position), nest.step_seconds, @cue.due)
     _ = await Metronome.wait_until(@cue.due)
     @position = @cue.position
     @stepped_at = @cue.due
     @glide = 0.0
     if @has_ended { break }
-    next = score.step_after(@position, @looped) else break
+    next = score.step_after(@position, looping.passage) else break
 
     // If the page was held up, it goes on from here, and doesn't rush through what it missed.
-    @cue = Cue { position: next, due: max(@cue.due + @step_seconds, Metronome.now()) }
+    @cue = Cue { position: next, due: max(@cue.due + nest.step_seconds, Metronome.now()) }
   }
 
   @is_playing = false
@@ -170,17 +120,17 @@ task perform {
 // In a bar's last step the next bar has already been cued, and a change of loop may call for
 // another. Left alone, that would play a whole bar from outside the passage.
 task correct_the_cue {
-  restart on @looped
+  restart on looping.passage
 
   if @stepped_at is none { return }
-  next = score.step_after(@position, @looped) else return pause()
+  next = score.step_after(@position, looping.passage) else return pause()
   if next == @cue.position { return }
   if cue_again(next) { @cue.position = next }
 }
 
 // Puts this step's notes in place of those that were cued last. It's false if that's too late.
 fn cue_again(position: Position) -> Bool {
-  Speaker.sing_instead(score.notes_at(nest.brood, nest.song, position), @step_seconds, @cue.due)
+  Speaker.sing_instead(score.notes_at(nest.brood, nest.song, position), nest.step_seconds, @cue.due)
 }
 
 task follow_frames {
@@ -189,29 +139,7 @@ task follow_frames {
   loop {
     _ = await Window.next_frame()
     if @stepped_at is some(time) {
-      @glide = ((Metronome.now() - time) / @step_seconds).clamp(0.0, 0.99)
+      @glide = ((Metronome.now() - time) / nest.step_seconds).clamp(0.0, 0.99)
     }
-  }
-}
-
-// Sounds one note of a part. While the song is playing, that would only get in its way.
-pub fn audition(duckling: Duckling, step: Step) {
-  if @is_playing { return }
-  Speaker.wake()
-  Speaker.sing(notes.of(duckling, nest.brood.mood, 1, step), @step_seconds, Metronome.now())
-}
-
-// Sounds a whole part once, in the same way.
-pub fn audition_part(duckling: Duckling) {
-  if @is_playing { return }
-  Speaker.wake()
-  Speaker.hush()
-  start = Metronome.now() + head_start
-  for step in 0..steps {
-    Speaker.sing(
-      notes.of(duckling, nest.brood.mood, 1, step),
-      @step_seconds,
-      start + F64(step) * @step_seconds,
-    )
   }
 }

@@ -3,6 +3,7 @@ import widgets/dialog
 import widgets/shortcuts { Command }
 import ../music/recording { most_bars, most_passage_bars }
 import ../rules/duckling { last_bar }
+import ../state/looping
 import ../state/nest
 import ../state/player
 import ./everybody
@@ -44,7 +45,7 @@ pub fn press(key: KeyEvent) {
     :rewind => player.rewind()
     :previous_bar => player.go_to_bar(player.bar - 1)
     :next_bar => player.go_to_bar(player.bar + 1)
-    :looping => player.set_looping(player.looped is none)
+    :looping => looping.switch(looping.passage is none)
     :boost => player.boost_into_next_bar()
     :everybody => everybody.bring_in()
     :undo => nest.undo_change()

@@ -3,6 +3,7 @@ import widgets/dialog
 import ../rules/brood { Brood }
 import ../rules/hatchery
 import ../rules/presets { Preset }
+import ../state/looping
 import ../state/nest
 import ../state/player
 
@@ -35,7 +36,7 @@ pub fn offer_wild_brood() {
 fn open(brood: Brood) {
   nest.change(it => it = copy brood)
   nest.select(brood.ducklings[0].name)
-  player.set_looping(false)
+  looping.switch(false)
   player.rewind()
 }
 

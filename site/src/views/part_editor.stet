@@ -5,6 +5,7 @@ import ../music/notes
 import ../music/part { Row, Step, rows, steps }
 import ../music/voice { Voice }
 import ../rules/duckling { Duckling }
+import ../state/audition
 import ../state/nest
 import ../state/player
 
@@ -15,7 +16,7 @@ var cursor_row: Row = 1
 fn toggle(step: Step, row: Row) {
   (@cursor_step, @cursor_row) = (step, row)
   nest.change_selected(it => it.part = part.toggled(it.part, step, row))
-  player.audition(nest.selected, step)
+  audition.one_step(nest.selected, step)
 }
 
 fn move_cursor(key: KeyEvent) {
@@ -33,14 +34,14 @@ fn move_cursor(key: KeyEvent) {
 
 fn set_voice(voice: Voice) {
   nest.change_selected(it => it.voice = voice)
-  player.audition_part(nest.selected)
+  audition.whole_part(nest.selected)
 }
 
 fn make_up_a_part() {
   var rng = nest.new_rng()
   made_up = composer.compose(nest.selected.voice, edit rng)
   nest.change_selected(it => it.part = made_up)
-  player.audition_part(nest.selected)
+  audition.whole_part(nest.selected)
 }
 
 pub view PartEditor(duckling: Duckling) {
@@ -56,7 +57,7 @@ pub view PartEditor(duckling: Duckling) {
       aria-label="Hear this part"
       data-tip="Hear this part"
       disabled={player.is_playing}
-      on.click={player.audition_part(duckling)}
+      on.click={audition.whole_part(duckling)}
     >
       <Icon name={icons.volume_2}/>
     </button>

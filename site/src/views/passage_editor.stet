@@ -3,6 +3,7 @@ import icons { Icon }
 import widgets/toasts
 import ../rules/duckling { Bar, last_bar }
 import ../rules/passage { with_first, with_last }
+import ../state/looping
 import ../state/nest
 import ../state/player
 
@@ -30,8 +31,8 @@ pub view PassageEditor() {
         type="checkbox"
         role="switch"
         disabled={@picked is none}
-        checked={player.looped is not none}
-        on.change={player.set_looping(checked)}
+        checked={looping.passage is not none}
+        on.change={looping.switch(checked)}
       />
       "Loop"
     </label>

@@ -1,6 +1,7 @@
 // The picture of the brood at the playhead.
 import ../music/part { Step, steps }
 import ../rules/duckling { Duckling }
+import ../state/looping
 import ../state/nest
 import ../state/player
 import ./figure { Duck, Mother }
@@ -13,7 +14,7 @@ const note_life = 6
 live seats = nest.brood.ducklings.size
 
 live poses = List.filled_by(@seats, seat => {
-  pose.of(nest.song, nest.brood.ducklings[seat], seat, @seats, player.moment, player.looped)
+  pose.of(nest.song, nest.brood.ducklings[seat], seat, @seats, player.moment, looping.passage)
 })
 
 live description = if player.scene.has_sound() {
@@ -140,7 +141,7 @@ view Splash(progress: F64) {
 
 view Notes(duckling: Duckling) {
   // The bar before a loop isn't heard, so none of its notes float up.
-  earliest = if player.looped is some(passage) and passage.has(player.bar) {
+  earliest = if looping.passage is some(passage) and passage.has(player.bar) {
     passage.first * steps
   } else {
     0

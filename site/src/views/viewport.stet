@@ -1,5 +1,6 @@
 // Which bars the timeline has in view, and where it draws them.
 import ../rules/duckling { Bar, Name, last_bar }
+import ../state/looping
 import ../state/nest
 import ../state/player
 import ./stretch { Stretch }
@@ -43,7 +44,7 @@ task follow_the_playhead {
 
 // A loop that ends in view never takes the playhead over the edge.
 fn is_near_the_edge() -> Bool {
-  if player.looped is some(passage) and @shown.has(passage.last) { return false }
+  if looping.passage is some(passage) and @shown.has(passage.last) { return false }
   player.bar >= @first + @span * 3 / 4
 }
 
