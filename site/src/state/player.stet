@@ -4,20 +4,22 @@ import ../music/part { Step, steps }
 import ../music/score { Position, opening }
 import ../rules/advice
 import ../rules/chorus
-import ../rules/duckling { Bar, Boost, Duckling, last_bar }
+import ../rules/duckling { Boost, last_bar }
 import ../sound/metronome { Metronome }
 import ../sound/speaker { Speaker, head_start }
+import ./cue
 import ./looping
 import ./nest
 import ./preparation  // This starts its tasks, ahead of `perform`.
 
-// The step that the speaker was given last, and when it's to be heard.
-data Cue { position: Position, due: F64 }
-
 pub var is_playing = false
 pub var position: Position = opening
+
+// How many times the playhead has been sent to a bar, since that may be the one that it's in.
 pub var seeks = 0
-var cue = Cue { position: opening, due: 0.0 }
+
+// When the playhead's step was heard, and how far through it the song is. The first is none while
+// that step has yet to be played.
 var stepped_at: F64? = none
 var glide = 0.0
 
@@ -25,6 +27,13 @@ pub live bar = @position / steps
 pub live scene = nest.song.scenes[@bar]
 pub live next_bar = score.bar_after(@bar, looping.passage)
 pub live has_ended = looping.passage is none and @position >= score.ending(nest.dies_out_after)
+
+// The step that's to be heard next. There's none when the day is over.
+pub live next_step = if @stepped_at is none {
+  some(@position)
+} else {
+  score.step_after(@position, looping.passage)
+}
 
 // The position with its fraction, for whatever moves smoothly.
 pub live moment = F64(@position) + @glide
@@ -43,7 +52,7 @@ pub fn boost_into_next_bar() {
 pub fn give(boost: Boost) {
   nest.change(brood => brood.boost(boost))
   nest.select(boost.name)
-  cue_entrances(boost.bar)
+  cue.correct(boosted_into: boost.bar)
 }
 
 // Those that "Everybody in" would boost into the coming bar.
@@ -58,13 +67,7 @@ pub fn bring_everybody_in() {
 
   // As one change, it's one step of Undo, and the day is only worked out again once.
   nest.change(brood => chorus.bring_in(edit brood, nest.song, coming))
-  cue_entrances(coming)
-}
-
-// In a bar's last step the next bar has already been cued, so those that have just been boosted
-// into it would miss their first notes.
-fn cue_entrances(bar: Bar) {
-  if @is_playing and @cue.position == bar * steps { _ = cue_again(@cue.position) }
+  cue.correct(boosted_into: coming)
 }
 
 pub fn play() {
@@ -75,7 +78,7 @@ pub fn play() {
 }
 
 pub fn pause() {
-  Speaker.hush()
+  cue.cancel()
   @is_playing = false
   @stepped_at = none
 }
@@ -87,7 +90,7 @@ pub fn toggle() {
 pub fn rewind() { go_to_bar(looping.passage?.first else 0) }
 
 pub fn go_to_bar(bar: Int) {
-  Speaker.hush()
+  cue.cancel()
   @position = Position((bar * steps).clamp(opening, last_bar * steps))
   if looping.passage is some(passage) and not passage.has(@bar) { looping.switch(false) }
   @stepped_at = none
@@ -95,42 +98,23 @@ pub fn go_to_bar(bar: Int) {
   @seeks += 1
 }
 
+// Each step is cued as the one before it is heard.
 task perform {
   run while @is_playing
   restart on @seeks
 
-  @cue = Cue { position: @position, due: Metronome.now() + head_start }
-  loop {
-    Speaker.sing(score.notes_at(nest.brood, nest.song, @cue.position), nest.step_seconds, @cue.due)
-    _ = await Metronome.wait_until(@cue.due)
-    @position = @cue.position
-    @stepped_at = @cue.due
-    @glide = 0.0
+  var due = Metronome.now() + head_start
+  while @next_step is some(next) {
+    heard = await cue.sing(next, due)
+    (@position, @stepped_at, @glide) = (heard, due, 0.0)
     if @has_ended { break }
-    next = score.step_after(@position, looping.passage) else break
 
     // If the page was held up, it goes on from here, and doesn't rush through what it missed.
-    @cue = Cue { position: next, due: max(@cue.due + nest.step_seconds, Metronome.now()) }
+    due = max(due + nest.step_seconds, Metronome.now())
   }
 
   @is_playing = false
   @stepped_at = none
-}
-
-// In a bar's last step the next bar has already been cued, and a change of loop may call for
-// another. Left alone, that would play a whole bar from outside the passage.
-task correct_the_cue {
-  restart on looping.passage
-
-  if @stepped_at is none { return }
-  next = score.step_after(@position, looping.passage) else return pause()
-  if next == @cue.position { return }
-  if cue_again(next) { @cue.position = next }
-}
-
-// Puts this step's notes in place of those that were cued last. It's false if that's too late.
-fn cue_again(position: Position) -> Bool {
-  Speaker.sing_instead(score.notes_at(nest.brood, nest.song, position), nest.step_seconds, @cue.due)
 }
 
 task follow_frames {

@@ -6,7 +6,7 @@ import ../helpers {
 import ../music/notes { Note }
 import ../music/voice { Voice }
 import ../rules/brood { Brood }
-import ../rules/duckling { Boost }
+import ../rules/duckling { Boost, Duckling }
 import ../rules/link
 import ../rules/presets { Preset }
 import ../rules/song { forecast }
