@@ -1,10 +1,7 @@
-// The playhead, and the task that moves it and cues the notes.
-import ../music/notes
-import ../music/part { Step, steps }
+// The playhead, and the two tasks that move it: one from step to step, and one in between.
+import ../music/part { steps }
 import ../music/score { Position, opening }
-import ../rules/advice
-import ../rules/chorus
-import ../rules/duckling { Boost, last_bar }
+import ../rules/duckling { last_bar }
 import ../sound/metronome { Metronome }
 import ../sound/speaker { Speaker, head_start }
 import ./cue
@@ -37,38 +34,6 @@ pub live next_step = if @stepped_at is none {
 
 // The position with its fraction, for whatever moves smoothly.
 pub live moment = F64(@position) + @glide
-
-// What would make the selected duckling jump in the coming bar.
-pub live next_bar_boost = if @next_bar is some(coming) {
-  advice.just_enough(nest.song, nest.selected, coming)
-} else {
-  none
-}
-
-pub fn boost_into_next_bar() {
-  if @next_bar_boost is some(boost) { give(boost) }
-}
-
-pub fn give(boost: Boost) {
-  nest.change(brood => brood.boost(boost))
-  nest.select(boost.name)
-  cue.correct(boosted_into: boost.bar)
-}
-
-// Those that "Everybody in" would boost into the coming bar.
-pub live hanging_back = if @next_bar is some(coming) {
-  chorus.boosts(nest.brood.ducklings, nest.song, coming).map(boost => boost.name)
-} else {
-  []
-}
-
-pub fn bring_everybody_in() {
-  coming = @next_bar else return
-
-  // As one change, it's one step of Undo, and the day is only worked out again once.
-  nest.change(brood => chorus.bring_in(edit brood, nest.song, coming))
-  cue.correct(boosted_into: coming)
-}
 
 pub fn play() {
   Speaker.wake()

@@ -3,6 +3,7 @@ import ../music/notes
 import ../music/part { steps }
 import ../music/score { Position }
 import ../sound/speaker { Speaker }
+import ./boosts
 import ./looping
 import ./nest
 import ./player
@@ -31,10 +32,10 @@ task prepare_entrances {
   run while player.is_playing
   restart on player.next_bar, nest.brood
 
-  coming = player.next_bar else return
-  for duckling in nest.brood.ducklings.filter(duckling => player.hanging_back.has(duckling.name)) {
+  for boost in boosts.for_everybody {
+    duckling = nest.brood.get(boost.name) else panic("only the brood's ducklings are boosted")
     for step in 0..2 {
-      Speaker.stand_by(notes.of(duckling, nest.brood.mood, coming, step), nest.step_seconds)
+      Speaker.stand_by(notes.of(duckling, nest.brood.mood, boost.bar, step), nest.step_seconds)
     }
   }
 }

@@ -1,8 +1,8 @@
 // A duckling's boosts, and a button that gives it one for the coming bar.
 import icons { Icon }
 import ../rules/duckling { Duckling }
+import ../state/boosts
 import ../state/nest
-import ../state/player
 
 pub view BoostEditor(duckling: Duckling) {
   <div class="boosts" role="group" aria-label="Boosts" tabindex="-1">
@@ -10,8 +10,8 @@ pub view BoostEditor(duckling: Duckling) {
     <div class="chips">
       <button
         class="small"
-        disabled={player.next_bar_boost is none}
-        on.click={player.boost_into_next_bar()}
+        disabled={boosts.for_selected is none}
+        on.click={boosts.jump_next_bar()}
       >
         <Icon name={icons.sparkles}/>"Jump next bar"
       </button>

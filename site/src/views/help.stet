@@ -3,10 +3,11 @@ import widgets/dialog
 import widgets/shortcuts { Command }
 import ../music/recording { most_bars, most_passage_bars }
 import ../rules/duckling { last_bar }
+import ../state/boosts
 import ../state/looping
 import ../state/nest
 import ../state/player
-import ./everybody
+import ./everybody_in
 
 type Action =
   | play
@@ -15,7 +16,7 @@ type Action =
   | next_bar
   | looping
   | boost
-  | everybody
+  | everybody_in
   | undo
   | redo
   | help
@@ -27,7 +28,7 @@ const commands: List<Command<Action>> = [
   Command { id: :next_bar, label: "Next bar", keys: "." },
   Command { id: :looping, label: "Switch Loop on or off", keys: "l" },
   Command { id: :boost, label: "Boost the selected duckling into the next bar", keys: "j" },
-  Command { id: :everybody, label: "Boost everybody into the next bar", keys: "e" },
+  Command { id: :everybody_in, label: "Boost everybody into the next bar", keys: "e" },
   Command { id: :undo, label: "Undo", keys: "mod+z" },
   Command { id: :redo, label: "Redo", keys: "mod+shift+z" },
   Command { id: :help, label: "How it works", keys: "?" },
@@ -46,8 +47,8 @@ pub fn press(key: KeyEvent) {
     :previous_bar => player.go_to_bar(player.bar - 1)
     :next_bar => player.go_to_bar(player.bar + 1)
     :looping => looping.switch(looping.passage is none)
-    :boost => player.boost_into_next_bar()
-    :everybody => everybody.bring_in()
+    :boost => boosts.jump_next_bar()
+    :everybody_in => everybody_in.press()
     :undo => nest.undo_change()
     :redo => nest.redo_change()
     :help => open()

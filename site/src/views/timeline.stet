@@ -3,6 +3,7 @@ import icons { Icon }
 import extra/sortable { Sortable }
 import ../music/part { steps }
 import ../rules/duckling { last_bar }
+import ../state/boosts
 import ../state/nest
 import ../state/player
 import ./gesture { Gesture }
@@ -74,7 +75,7 @@ fn click(spot: Spot) {
   if spot.lane is some(at) { nest.select(nest.brood.ducklings[at].name) }
   match gesture_at(spot) {
     :go_to(bar) => player.go_to_bar(bar)
-    :give(boost) => player.give(boost)
+    :give(boost) => boosts.give(boost)
     :take_back(boost) => nest.change_selected(it => it.take_back_boost(boost.bar))
   }
 }

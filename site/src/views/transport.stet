@@ -1,7 +1,7 @@
 // The buttons that move the playhead, and "Everybody in".
 import icons { Icon }
 import ../state/player
-import ./everybody { EverybodyIn }
+import ./everybody_in { EverybodyIn }
 
 pub view Transport() {
   <div class="transport" role="group" aria-label="Playback">

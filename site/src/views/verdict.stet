@@ -3,6 +3,7 @@ import icons { Icon }
 import ../rules/duckling { Boost, boosted }
 import ../rules/outlook
 import ../rules/song { forecast }
+import ../state/boosts
 import ../state/looping
 import ../state/nest
 import ../state/player
@@ -20,7 +21,7 @@ live advice = nest.suggestion.map(boost => {
 
 // If the playhead has gone past the boost, it goes back to play the new jump, unless Loop is on.
 fn accept(boost: Boost) {
-  player.give(boost)
+  boosts.give(boost)
   if looping.passage is none and player.bar >= boost.bar {
     player.go_to_bar(boost.bar - 1)
     player.play()

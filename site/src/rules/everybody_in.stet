@@ -1,4 +1,4 @@
-// Brings the whole brood into the pond in one bar, as far as their rests allow.
+// "Everybody in": the whole brood is brought into the pond in one bar, as far as rests allow.
 import ./advice { just_enough }
 import ./brood { Brood }
 import ./duckling { Bar, Boost, Duckling, Name }
@@ -33,7 +33,7 @@ pub fn bring_in(edit brood: Brood, song: Song, bar: Bar) {
   }
 }
 
-// The laws in chorus_laws.stet are stated about this.
+// The laws in everybody_in_laws.stet are stated about this.
 pub spec fn is_brought_in(after: [Duckling], before: [Duckling], song: Song, bar: Bar) -> Bool {
   after.size == before.size and every at, was in before { is_topped_up(after[at], was, song, bar) }
 }

@@ -1,5 +1,5 @@
 // What's true of every press of "Everybody in". Nothing here runs.
-import ./chorus { is_brought_in, is_topped_up }
+import ./everybody_in { is_brought_in, is_topped_up }
 import ./duckling { Bar, Duckling, Name, find, have_own_names }
 import ./laws { place_at }
 import ./song { Song, scene_at }
@@ -86,9 +86,9 @@ pub proof fn the_right_ones_are_named(press: Press, lane: Size) {
   require press.is_real() and lane < press.before.size
 
   spec name = press.before[lane].name
-  claim chorus.boosts(press.before, press.song, press.bar).any(boost => boost.name == name)
+  claim everybody_in.boosts(press.before, press.song, press.bar).any(boost => boost.name == name)
     == (press.after[lane].boost_in(press.bar) != press.before[lane].boost_in(press.bar))
-  claim chorus.resting(press.before, press.song, press.bar).has(name)
+  claim everybody_in.resting(press.before, press.song, press.bar).has(name)
     == not scene_at(press.after, press.bar).is_swimming(name)
 
   nobody_is_left_waiting(press, name)
