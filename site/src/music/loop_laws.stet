@@ -3,19 +3,19 @@ import ../rules/advice { suggest }
 import ../rules/brood { Brood }
 import ../rules/duckling { BarOrStart }
 import ../rules/outlook
-import ../rules/passage { Passage }
+import ../rules/stretch { Stretch }
 import ../rules/song { forecast }
 import ./part { steps }
 import ./score { Position, bar_after, last_position, notes_at, step_after }
 
 // The step that's heard so many after this one.
-spec fn step_later(from: Position, looped: Passage?, count: Int) -> Position? {
+spec fn step_later(from: Position, looped: Stretch?, count: Int) -> Position? {
   if count <= 0 { return from }
   step_after(try step_later(from, looped, count - 1), looped)
 }
 
 // Every round has each step of the passage once, in order, and the next round follows at once.
-pub proof fn every_round_is_the_passage(passage: Passage, round: Size, step: Size) {
+pub proof fn every_round_is_the_passage(passage: Stretch, round: Size, step: Size) {
   spec start = passage.first * steps
   spec length = (passage.last - passage.first + 1) * steps
 
@@ -34,7 +34,7 @@ pub proof fn every_round_is_the_passage(passage: Passage, round: Size, step: Siz
 
 // From anywhere in the day, the bar is finished, and nothing after it is from outside the passage.
 // Nor does a loop ever run out of steps.
-pub proof fn nothing_is_taken_from_outside(from: Position, passage: Passage, count: Size) {
+pub proof fn nothing_is_taken_from_outside(from: Position, passage: Stretch, count: Size) {
   spec steps_left = steps - from % steps
   spec is_outside = from / steps < passage.first or from / steps > passage.last
   claim step_later(from, passage, count) is some(heard)
@@ -60,7 +60,7 @@ pub proof fn without_a_loop_the_day_goes_straight_on(position: Position) {
 }
 
 // "Jump next bar" is for the bar whose first step follows this one's last.
-pub proof fn the_next_bar_is_heard_next(bar: BarOrStart, looped: Passage?) {
+pub proof fn the_next_bar_is_heard_next(bar: BarOrStart, looped: Stretch?) {
   claim if step_after(bar * steps + steps - 1, looped) is some(next) {
     next % steps == 0 and bar_after(bar, looped) is some(named) and named == next / steps
   } else {
@@ -68,13 +68,13 @@ pub proof fn the_next_bar_is_heard_next(bar: BarOrStart, looped: Passage?) {
   }
 }
 
-fn with_passage(take brood: Brood, passage: Passage?) -> Brood {
+fn with_passage(take brood: Brood, passage: Stretch?) -> Brood {
   brood.passage = passage
   brood
 }
 
 // Whatever is picked, the song, its notes, how it ends and the suggestion stay as they were.
-pub proof fn a_passage_changes_nothing(brood: Brood, passage: Passage?, position: Position) {
+pub proof fn a_passage_changes_nothing(brood: Brood, passage: Stretch?, position: Position) {
   spec picked = with_passage(brood, passage)
   spec song = forecast(brood.ducklings)
   claim forecast(picked.ducklings) == song

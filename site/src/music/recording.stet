@@ -1,7 +1,7 @@
 // Mixes a song down to samples, and writes those as a WAV file.
 import math { pi }
 import ../rules/brood { Brood }
-import ../rules/passage { Passage }
+import ../rules/stretch { Stretch }
 import ../rules/song { Song, forecast }
 import ./notes { Note }
 import ./part { steps }
@@ -23,7 +23,7 @@ const ceiling = 0.97
 pub data Stereo { left: List<F32>, right: List<F32> } where left.size == right.size
 
 // The bars that a recording holds.
-pub fn bars(song: Song, passage: Passage?) -> Passage {
+pub fn bars(song: Song, passage: Stretch?) -> Stretch {
   claim if passage is some(picked) {
     result.first == picked.first and result.size() == min(picked.size(), 160)
   } else {
@@ -33,12 +33,12 @@ pub fn bars(song: Song, passage: Passage?) -> Passage {
   }
 
   picked = passage
-    else return Passage { first: 1, last: song.last_bar_with_sound().clamp(1, most_bars) }
-  Passage { ..picked, last: min(picked.last, picked.first + most_passage_bars - 1) }
+    else return Stretch { first: 1, last: song.last_bar_with_sound().clamp(1, most_bars) }
+  Stretch { ..picked, last: min(picked.last, picked.first + most_passage_bars - 1) }
 }
 
 // Whether anybody swims in the bars that a recording holds.
-pub fn has_music(song: Song, passage: Passage?) -> Bool {
+pub fn has_music(song: Song, passage: Stretch?) -> Bool {
   held = bars(song, passage)
   song.scenes[held.first..=held.last].any(scene => scene.has_sound())
 }

@@ -26,7 +26,7 @@ test "a recording goes on through a lull" {
 
 fn first_light(first: Int, last: Int) -> Brood {
   var brood = Preset.first_light.brood()
-  brood.passage = Passage { first, last }
+  brood.passage = Stretch { first, last }
   brood
 }
 

@@ -1,7 +1,7 @@
 // What's heard at each step of a song. A position counts steps from the start of bar 0.
 import ../rules/brood { Brood }
 import ../rules/duckling { Bar, BarOrStart, last_bar }
-import ../rules/passage { Passage }
+import ../rules/stretch { Stretch }
 import ../rules/song { Song }
 import ./notes { Note }
 import ./part { steps }
@@ -27,19 +27,19 @@ pub fn notes_at(brood: Brood, song: Song, position: Position) -> List<Note> {
 }
 
 // The bar that's heard after this one. `looped` is the passage while Loop is on, and else none.
-pub fn bar_after(bar: BarOrStart, looped: Passage?) -> Bar? {
+pub fn bar_after(bar: BarOrStart, looped: Stretch?) -> Bar? {
   if looped is some(passage) and not passage.first <= bar < passage.last { return passage.first }
   Bar.of(bar + 1)
 }
 
 // The step that's heard after this one. There's none when the day is over.
-pub fn step_after(position: Position, looped: Passage?) -> Position? {
+pub fn step_after(position: Position, looped: Stretch?) -> Position? {
   if position % steps < steps - 1 { return position + 1 }
   (try bar_after(position / steps, looped)) * steps
 }
 
 // So many of the steps that are heard after this one, or as many as the day has left.
-pub fn steps_after(position: Position, looped: Passage?, count: Size) -> List<Position> {
+pub fn steps_after(position: Position, looped: Stretch?, count: Size) -> List<Position> {
   var found = List<Position>()
   for _ in 0..count {
     found.push(step_after(found.last() else position, looped) else break)

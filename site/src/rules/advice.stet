@@ -1,7 +1,8 @@
 // The search for the smallest boost that gets somebody moving.
 import ./duckling { Bar, Boost, Duckling, Name, boosted, have_own_names, in_fixed_order, last_bar }
-import ./outlook { Span }
+import ./outlook
 import ./song { Song, forecast, music, swimmers_at }
+import ./stretch { Stretch }
 
 // Boosts of the same size are told apart by playing the whole day with each of the first so many.
 const ties_tried = 32
@@ -16,7 +17,7 @@ pub fn just_enough(song: Song, duckling: Duckling, bar: Bar) -> Boost? {
 }
 
 // Every boost that's just enough for one of these ducklings, in these bars, earliest first.
-fn chances(song: Song, stuck: [Duckling], bars: Span) -> List<Boost> {
+fn chances(song: Song, stuck: [Duckling], bars: Stretch) -> List<Boost> {
   claim every boost in result { is_chance(song, stuck, bars, boost) }
   claim every bar in bars.first..=bars.last {
     every duckling in stuck {
@@ -40,7 +41,7 @@ fn chances(song: Song, stuck: [Duckling], bars: Span) -> List<Boost> {
   found
 }
 
-pub spec fn is_chance(song: Song, stuck: [Duckling], bars: Span, boost: Boost) -> Bool {
+pub spec fn is_chance(song: Song, stuck: [Duckling], bars: Stretch, boost: Boost) -> Bool {
   bars.has(boost.bar) and any duckling in stuck { just_enough(song, duckling, boost.bar) == boost }
 }
 

@@ -2,7 +2,7 @@
 import json { Json }
 import ../music/mood { Mood }
 import ./duckling { Boost, Duckling, Name, boosted, find, have_own_names }
-import ./passage { Passage }
+import ./stretch { Stretch }
 
 pub const slowest = 70
 pub const fastest = 160
@@ -13,7 +13,7 @@ pub type Brood {
   pub readonly ducklings: List<Duckling>,
   pub mood: Mood,
   pub tempo: Tempo,
-  pub passage: Passage? = none,
+  pub passage: Stretch? = none,
 }
   // allow(slow-guard): there are eight names, so a longer list is soon found to repeat one.
   claim not @ducklings.is_empty() and have_own_names(@ducklings)
@@ -38,7 +38,7 @@ pub fn Brood.new(
   ducklings: [Duckling],
   mood: Mood,
   tempo: Tempo,
-  passage: Passage? = none,
+  passage: Stretch? = none,
 ) -> Brood {
   proved require not ducklings.is_empty() and have_own_names(ducklings)
   claim result.mood == mood and result.tempo == tempo and result.passage == passage

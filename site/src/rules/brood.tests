@@ -1,4 +1,4 @@
-import ./passage { Passage }
+import ./stretch { Stretch }
 
 fn trio() -> Brood {
   Brood(
@@ -80,11 +80,11 @@ test "a brood with a number just past its limit isn't read" {
 
 test "a passage keeps its bars through each kind of change" {
   var brood = trio()
-  brood.passage = Passage { first: 20, last: 30 }
+  brood.passage = Stretch { first: 20, last: 30 }
   brood.put(Duckling { name: :otis, swim_bars: 1 })
   brood.put(Duckling { name: :moss })
   brood.remove(:fen)
   brood.move(:moss, :pip)
   brood.boost(Boost { name: :pip, bar: 9, courage: 2 })
-  expect brood.passage == Passage { first: 20, last: 30 }
+  expect brood.passage == Stretch { first: 20, last: 30 }
 }

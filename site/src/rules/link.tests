@@ -1,7 +1,7 @@
 import ../music/mood { Mood }
 import ./brood { Tempo }
 import ./duckling { Duckling }
-import ./passage { Passage }
+import ./stretch { Stretch }
 import ./presets { Preset }
 
 test "a link holds the whole brood, and one that's cut short is refused" {
@@ -15,7 +15,7 @@ test "any brood comes back from its link" (
   drawn: List<Duckling>,
   mood: Mood,
   tempo: Tempo,
-  passage: Passage?,
+  passage: Stretch?,
 ) {
   var brood = Preset.one_egg.brood()
   (brood.mood, brood.tempo, brood.passage) = (mood, tempo, passage)
@@ -34,7 +34,7 @@ test "a link from before there were passages opens with none" {
 
 test "a link with an impossible passage is refused" {
   expect parse(link_with(`,"passage":{"first":1,"last":480}`))?.passage
-    == Passage { first: 1, last: 480 }
+    == Stretch { first: 1, last: 480 }
   impossible = each(
     `{"first":30,"last":20}`,
     `{"first":1,"last":481}`,

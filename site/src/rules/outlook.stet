@@ -1,6 +1,7 @@
 // What becomes of a song: where it first stalls, or else how it goes on.
 import ./duckling { Bar, BarOrStart, Duckling, Name, last_bar, longest_stay }
 import ./song { Song }
+import ./stretch { Stretch }
 
 // In a song with no pattern, a duckling that makes no jump after this bar is left waiting.
 const midday = 240
@@ -15,6 +16,7 @@ pub type Outlook =
 
 pub fn of(ducklings: [Duckling], song: Song) -> Outlook {
   claim (result is :stalls(..)) == has_stalled(ducklings, song)
+  claim if result is :stalls(last_jump, last_sound, _) { last_jump <= last_sound < last_bar }
   claim if not has_stalled(ducklings, song) { result == pattern_of(song) }
 
   if song.first_lull() is some(lull) { return stall_after(song, lull.first - 1, lull.last + 1) }
@@ -102,23 +104,22 @@ fn Outlook.is_stuck(self, name: Name, song: Song) -> Bool {
   }
 }
 
-// It has no bars if `first` is after `last`.
-pub data Span { first: Size, last: Bar } where first >= 1
-
-pub spec fn Span.has(self, bar: Int) -> Bool { @first <= bar <= @last }
-
 // The bars in which a boost may be suggested. After a stall they end with the ninth empty bar, by
 // which everyone has rested, and after which a boost would leave a lull.
-pub fn Outlook.boost_bars(self, song: Song) -> Span {
+pub fn Outlook.boost_bars(self, song: Song) -> Stretch {
+  // There's always at least one such bar.
+  proved require if self is :stalls(last_jump, last_sound, _) { last_jump <= last_sound < last_bar }
+  claim never panics
+
   match self {
-    :stalls(last_jump, last_sound, _) => Span {
+    :stalls(last_jump, last_sound, _) => Stretch {
       first: last_jump + 1,
       last: min(last_sound + longest_stay + 1, last_bar),
     }
-    :repeats(from, _) => Span { first: from, last: last_bar }
+    :repeats(from, _) => Stretch { first: from, last: last_bar }
     :wanders => {
       dropouts = Name.all.filter(name => @is_stuck(name, song))
-      Span { first: song.last_jump_by(dropouts) + 1, last: last_bar }
+      Stretch { first: song.last_jump_by(dropouts) + 1, last: last_bar }
     }
   }
 }

@@ -1,6 +1,7 @@
 // A brood's whole day, bar by bar. The sound, the picture and the timeline are all read from this.
 import ./duckling { Bar, BarOrStart, Duckling, Name, last_bar, longest_stay }
 import ./scene { Scene, all_waiting }
+import ./stretch { Stretch }
 
 // There's a scene for each bar, and one for bar 0.
 pub data Song { scenes: List<Scene> } where scenes.size == last_bar + 1
@@ -67,10 +68,7 @@ pub fn Song.has_jump_from(self, from: Size, name: Name) -> Bool {
   false
 }
 
-// The pond is empty in these bars, which is longer than any rest, and then somebody jumps in.
-pub data Lull { first: Bar, last: Bar }
-
-pub fn Song.first_lull(self) -> Lull? {
+pub fn Song.first_lull(self) -> Stretch? {
   claim if result is some(lull) {
     @is_lull(lull.first, lull.last) and (lull.first == 1 or @scenes[lull.first - 1].has_sound())
   }
@@ -85,7 +83,7 @@ pub fn Song.first_lull(self) -> Lull? {
 }
 
 // Each lull from its first bar to its last, in order.
-pub fn Song.lulls(self) -> List<Lull> {
+pub fn Song.lulls(self) -> List<Stretch> {
   claim every lull in result {
     @is_lull(lull.first, lull.last) and (lull.first == 1 or @scenes[lull.first - 1].has_sound())
   }
@@ -100,7 +98,7 @@ pub fn Song.lulls(self) -> List<Lull> {
 
   claim result.strictly_sorted((one, later) => one.first < later.first)
 
-  var found = List<Lull>(), empty_from = 1
+  var found = List<Stretch>(), empty_from = 1
   for bar in 1..=last_bar {
     invariant 1 <= empty_from <= bar and (empty_from == 1 or @scenes[empty_from - 1].has_sound())
     invariant every empty in empty_from..bar { not @scenes[empty].has_sound() }
@@ -119,13 +117,14 @@ pub fn Song.lulls(self) -> List<Lull> {
     }
 
     if not @scenes[bar].has_sound() { continue }
-    if bar - empty_from > longest_stay { found.push(Lull { first: empty_from, last: bar - 1 }) }
+    if bar - empty_from > longest_stay { found.push(Stretch { first: empty_from, last: bar - 1 }) }
     empty_from = bar + 1
   }
 
   found
 }
 
+// The pond is empty in these bars, which is longer than any rest, and then somebody jumps in.
 pub spec fn Song.is_lull(self, first: Bar, last: Bar) -> Bool {
   last - first + 1 > longest_stay
     and last < last_bar

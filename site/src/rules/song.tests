@@ -70,23 +70,23 @@ test "the song agrees with a plain model, in either order" (drawn: List<Duckling
 }
 
 // Pip swims in bar 1, and again in this bar.
-fn lull_before(bar: Bar) -> Lull? {
+fn lull_before(bar: Bar) -> Stretch? {
   var pip = Duckling { name: :pip, watches: [:otis], needs: 1, swim_bars: 1 }
   (pip.boosts[1], pip.boosts[bar]) = (1, 1)
   forecast([pip]).first_lull()
 }
 
 expect lull_before(10) is none
-expect lull_before(11) == Lull { first: 2, last: 10 }
-expect lull_before(480) == Lull { first: 2, last: 479 }
+expect lull_before(11) == Stretch { first: 2, last: 10 }
+expect lull_before(480) == Stretch { first: 2, last: 479 }
 
 test "the lulls are the long silences that a swimmer ends" (seed: Int) {
   var rng = random.new(seed)
   ducklings = timid_brood(edit rng)
   gaps = pond(ducklings).split('x').list()
-  var expected = List<Lull>(), first = 1
+  var expected = List<Stretch>(), first = 1
   for gap in gaps[..gaps.size - 1] {
-    if gap.contains(long_silence) { expected.push(Lull { first, last: first + gap.size - 1 }) }
+    if gap.contains(long_silence) { expected.push(Stretch { first, last: first + gap.size - 1 }) }
     first += gap.size + 1
   }
 

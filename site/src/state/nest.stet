@@ -8,7 +8,7 @@ import ../rules/brood { Brood }
 import ../rules/duckling { Duckling, Name }
 import ../rules/hatchery
 import ../rules/outlook
-import ../rules/passage { Passage }
+import ../rules/stretch { Stretch }
 import ../rules/presets { Preset }
 import ../rules/song { forecast }
 
@@ -65,7 +65,7 @@ pub fn move_lane(name: Name, before: Name?) {
   change(brood => brood.move(name, before))
 }
 
-pub fn pick(passage: Passage?) { change(brood => brood.passage = passage) }
+pub fn pick(passage: Stretch?) { change(brood => brood.passage = passage) }
 
 pub fn new_rng() -> random.Rng { random.new(Random.below(1 << 40)) }
 

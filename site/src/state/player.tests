@@ -10,7 +10,7 @@ import ../rules/duckling { Boost, Duckling }
 import ../rules/link
 import ../rules/presets { Preset }
 import ../rules/song { forecast }
-import ../rules/passage { Passage }
+import ../rules/stretch { Stretch }
 
 with test_tabs, Speaker = QuietSpeaker {}
 
@@ -313,7 +313,7 @@ test "the timeline still follows the playhead after a phone is turned upright" {
 
 fn first_light(first: Int, last: Int, tempo: Int = 112) -> Brood {
   var brood = Preset.first_light.brood()
-  (brood.passage, brood.tempo) = (Passage { first, last }, tempo)
+  (brood.passage, brood.tempo) = (Stretch { first, last }, tempo)
   brood
 }
 
@@ -402,7 +402,7 @@ test "a loop goes on past the song's end, until going outside it switches Loop o
 
 test "a loop comes round from the last bar of the day" {
   var brood = Preset.round.brood()
-  (brood.passage, brood.tempo) = (Passage { first: 479, last: 480 }, 112)
+  (brood.passage, brood.tempo) = (Stretch { first: 479, last: 480 }, 112)
   open_looping(brood).click("Play")
   wait_bars(5.0)
   expect_heard(brood, [479, 480, 479, 480, 479])

@@ -1,7 +1,7 @@
 // What the timeline draws for each duckling.
 import ../rules/duckling { Boost, Duckling }
 import ../state/nest
-import ./stretch { dares, runs }
+import ./marks { dares, runs }
 import ./viewport { across, lane_height, lane_middle, width_of }
 
 pub view Lane(duckling: Duckling) {
@@ -9,22 +9,28 @@ pub view Lane(duckling: Duckling) {
 
   <g class="lane duck-{duckling.name.name}" class.selected={duckling.name == nest.selected.name}>
     <rect class="track" y={@middle - lane_height / 2} width="100%" height={lane_height}/>
-    for run in runs(nest.song, duckling.name, viewport.shown) {
-      x = across(F64(run.first))
+    for run in runs(nest.song, duckling.name, viewport.shown) key run.bars.first {
+      x = across(F64(run.bars.first))
       if run.is_swim {
         <rect
           class="swim"
           x="{x}%"
           y={@middle - 8}
-          width="{width_of(F64(run.last - run.first + 1))}%"
+          width="{width_of(F64(run.bars.size()))}%"
           height="16"
           rx="8"
         />
       } else {
-        <line class="rest" x1="{x}%" x2="{across(F64(run.last + 1))}%" y1={@middle} y2={@middle}/>
+        <line
+          class="rest"
+          x1="{x}%"
+          x2="{across(F64(run.bars.last + 1))}%"
+          y1={@middle}
+          y2={@middle}
+        />
       }
       if run.starts_with_jump {
-        <circle class="jump" cx="{across(F64(run.first) + 0.5)}%" cy={@middle} r="3.5"/>
+        <circle class="jump" cx="{across(F64(run.bars.first) + 0.5)}%" cy={@middle} r="3.5"/>
       }
     }
   </g>

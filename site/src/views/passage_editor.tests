@@ -1,6 +1,6 @@
 import test_tabs { open_tab }
 import ../helpers { enter, open_brood, passage_shown, pick, saved_brood, verdict_shown }
-import ../rules/passage { Passage }
+import ../rules/stretch { Stretch }
 import ../rules/presets { Preset }
 
 with test_tabs
@@ -41,7 +41,7 @@ test "anything but a whole number from 1 to 480 is refused, and changes nothing"
   )
 
   expect tab.is_visible(refusal) and passage_shown(tab) == "20 to 20"
-  expect saved_brood(tab).passage == Passage { first: 20, last: 20 }
+  expect saved_brood(tab).passage == Stretch { first: 20, last: 20 }
   tab.click("Undo")
   expect passage_shown(tab) == "143 to 480"
 }

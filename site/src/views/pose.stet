@@ -3,7 +3,7 @@
 import ../music/part { steps }
 import ../music/score
 import ../rules/duckling { Duckling, last_bar }
-import ../rules/passage { Passage }
+import ../rules/stretch { Stretch }
 import ../rules/song { Song }
 
 pub const perch_y = 168.0
@@ -31,7 +31,7 @@ pub fn of(
   seat: Int,
   seats: Int,
   moment: F64,
-  looped: Passage? = none,
+  looped: Stretch? = none,
 ) -> Pose {
   bar = (moment / F64(steps)).to_int_clamped(0, last_bar)
   steps_left = F64((bar + 1) * steps) - moment

@@ -35,5 +35,5 @@ test "at the end of a loop, a duckling only sets off for where the first bar has
 
   pip = Duckling { name: :pip, swim_bars: 2, rest_bars: 2 }
   moment = F64((last + 1) * steps) - 1.0
-  expect of(forecast([pip]), pip, 0, 1, moment, Passage { first, last }).activity == activity
+  expect of(forecast([pip]), pip, 0, 1, moment, Stretch { first, last }).activity == activity
 }

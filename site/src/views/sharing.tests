@@ -2,7 +2,7 @@ import codec
 import json
 import test_tabs { css, open_tab }
 import ../helpers { open_brood, passage_shown, verdict_shown }
-import ../rules/passage { Passage }
+import ../rules/stretch { Stretch }
 import ../rules/presets { Preset }
 
 with test_tabs
@@ -49,7 +49,7 @@ test "a damaged link says so, and changes nothing" {
 test "a link whose passage is 30 to 20, or 1 to 481, is damaged" {
   (first, last, opened) = each((20, 30, "20 to 30"), (30, 20, "none"), (1, 481, "none"))
   var brood = Preset.round.brood()
-  brood.passage = Passage { first: 1, last: 2 }
+  brood.passage = Stretch { first: 1, last: 2 }
   text = json.encode(brood).replace(`"first":1,"last":2`, "\"first\":{first},\"last\":{last}")
   tab = open_tab("/#brood={codec.base64_url(text)}")
   expect passage_shown(tab) == opened

@@ -1,9 +1,11 @@
 // A strip of all the day's bars, which shows how many swim in each.
 import ../rules/duckling { Bar, Name, last_bar }
-import ../rules/passage { Passage, between }
+import ../rules/passage { between }
+import ../rules/stretch { Stretch }
 import ../state/nest
 import ../state/player
-import ./stretch { Stretch, silences }
+import ./marks { silences }
+import ./scale { across, width_of }
 import ./viewport
 import ./words
 
@@ -17,7 +19,7 @@ const height = 36
 live outline = nest.song.scenes[1..].map(scene => "V{-scene.swimmers().size}h1").join("")
 
 // A pointer that's down on the strip. It has `picked` bars once it has moved enough to be a drag.
-data Hold { began: PointerEvent, picked: Passage? = none }
+data Hold { began: PointerEvent, picked: Stretch? = none }
 
 pub view Strip() {
   // A drag is saved only when it ends, so that it's one step to undo.
@@ -95,10 +97,10 @@ fn press(key: KeyEvent) {
   player.go_to_bar(bar)
 }
 
-view Drawing(passage: Passage?) {
+view Drawing(passage: Stretch?) {
   <rect class="day-ground" width="100%" height={swimmers_height}/>
   for silence in silences(nest.song, nest.dies_out_after) key silence.first {
-    <Band class="day-silence" first={silence.first} last={silence.last} height={swimmers_height}/>
+    <Band class="day-silence" bars={silence} height={swimmers_height}/>
   }
   <svg
     height={swimmers_height}
@@ -108,17 +110,12 @@ view Drawing(passage: Passage?) {
     <path class="day-swimmers" d="M0 0{@outline}V0Z"/>
   </svg>
   for bar in 1..=last_bar by 60 {
-    <text class="day-number" x="{day.percent(F64(bar))}%" dx="3" y={height - 2}>{bar}</text>
+    <text class="day-number" x="{across(day, F64(bar))}%" dx="3" y={height - 2}>{bar}</text>
   }
   if passage is some(picked) {
-    <Band class="day-passage" first={picked.first} last={picked.last} height={height}/>
+    <Band class="day-passage" bars={picked} height={height}/>
   }
-  <Band
-    class="day-in-view"
-    first={viewport.shown.first}
-    last={viewport.shown.last}
-    height={swimmers_height}
-  />
+  <Band class="day-in-view" bars={viewport.shown} height={swimmers_height}/>
   if nest.suggestion is some(boost) {
     <circle class="day-boost" cx="{middle_of(boost.bar)}%" cy="6" r="4"/>
   }
@@ -128,8 +125,8 @@ view Drawing(passage: Passage?) {
   <line class="day-playhead" x1="{x}%" x2="{x}%" y1="0" y2={height}/>
 }
 
-fn middle_of(bar: Int) -> F64 { day.percent(F64(bar) + 0.5) }
+fn middle_of(bar: Int) -> F64 { across(day, F64(bar) + 0.5) }
 
-view Band(first: Bar, last: Bar, ...rect) {
-  <rect x="{day.percent(F64(first))}%" width="{day.percent(F64(last - first + 2))}%" .../>
+view Band(bars: Stretch, ...rect) {
+  <rect x="{across(day, F64(bars.first))}%" width="{width_of(day, F64(bars.size()))}%" .../>
 }

@@ -8,7 +8,7 @@ import ../state/nest
 import ../state/player
 import ./gesture { Gesture }
 import ./lanes { Badge, Boosts, Dares, Lane }
-import ./stretch { silences }
+import ./marks { silences }
 import ./viewport { Spot, across, lanes_top, waves_height, width_of }
 
 // In fewer bars than this, a silence's label would run over its end.
@@ -103,8 +103,7 @@ view Pager() {
 }
 
 view PassageBand() {
-  if nest.brood.passage is some(passage)
-      and viewport.shown.clip(passage.first, passage.last) is some(seen) {
+  if nest.brood.passage is some(passage) and viewport.shown.overlap(passage) is some(seen) {
     (x, width) = (across(F64(seen.first)), width_of(F64(seen.size())))
     <rect class="passage" x="{x}%" width="{width}%" height={viewport.height}/>
     <rect
@@ -154,7 +153,7 @@ view Waves() {
 
 view Silences() {
   for silence in silences(nest.song, nest.dies_out_after) key silence.first {
-    seen = viewport.shown.clip(silence.first, silence.last) else continue
+    seen = viewport.shown.overlap(silence) else continue
     x = across(F64(seen.first))
     <rect
       class="silence"

@@ -2,7 +2,7 @@
 import ../rules/duckling { Bar, Boost, Duckling, Name, have_own_names, last_bar }
 import ../rules/outlook { Outlook }
 import ../rules/outlook_laws
-import ../rules/passage { Passage }
+import ../rules/stretch { Stretch }
 import ../rules/song { forecast }
 
 // Such as "Pip, Otis and Fen".
@@ -14,7 +14,7 @@ pub fn listed(names: [Name]) -> Text {
 
 pub fn bars(count: Int) -> Text { count.with_noun("bar", "bars") }
 
-pub fn passage(picked: Passage) -> Text {
+pub fn passage(picked: Stretch) -> Text {
   if picked.first == picked.last {
     "bar {picked.first}"
   } else {

@@ -15,9 +15,9 @@ test "a lane's runs spell out the song, in any stretch of the day" (seed: Int, f
   for name in brood.names() {
     var drawn = ""
     for run in runs(song, name, stretch) {
-      drawn.add(".".repeat(run.first - first - drawn.size))
+      drawn.add(".".repeat(run.bars.first - first - drawn.size))
       mark = if run.is_swim { "s" } else { "r" }
-      drawn.add((if run.starts_with_jump { "J" } else { mark }) + mark.repeat(run.last - run.first))
+      drawn.add((if run.starts_with_jump { "J" } else { mark }) + mark.repeat(run.bars.size() - 1))
     }
 
     expect drawn.pad_end(stretch.size(), '.')
