@@ -1,5 +1,6 @@
-import test_tabs { css, open_blank_tab, open_tab }
-import ./helpers { QuietSpeaker, pick, verdict_shown }
+import test_tabs { css, open_tab }
+import ./helpers/hearing { QuietSpeaker }
+import ./helpers/page { open_on_phone, pick, verdict_shown }
 import ./rules/brood { Brood }
 import ./rules/duckling { Duckling, Name }
 import ./rules/link
@@ -13,10 +14,7 @@ test "the page opens on a brood of eight" {
 
 test "the page fits a small phone" {
   set_time_limit(120s)
-  tab = open_blank_tab()
-  tab.add_touch_screen()
-  tab.resize(360, 740)
-  tab.visit("/")
+  tab = open_on_phone(360, 740)
   expect not tab.overflows_horizontally(css("main"))
   for _ in 0..12 { tab.click("Next bar") }
   expect not tab.overflows_horizontally(css("html"))
@@ -57,10 +55,7 @@ test "at 1366 by 800, the suggestion and its button are in view, even with a lon
 
 test "on a phone 390 wide, the strip and the passage's controls are all on the screen" {
   set_time_limit(120s)
-  tab = open_blank_tab()
-  tab.add_touch_screen()
-  tab.resize(390, 800)
-  tab.visit("/")
+  tab = open_on_phone(390, 800)
   pick(tab, 470, 480)
   tab.tap("Loop")
   expect tab.is_checked("Loop") and not tab.overflows_horizontally(css("html"))
@@ -89,10 +84,7 @@ test "at 1366 by 800, Everybody in is in the playback's row, and its message cov
 
 test "on a phone 390 wide, Everybody in and its message are all on the screen" {
   set_time_limit(120s)
-  tab = open_blank_tab()
-  tab.add_touch_screen()
-  tab.resize(390, 800)
-  tab.visit("/")
+  tab = open_on_phone(390, 800)
   tab.tap("Everybody in")
   expect not tab.overflows_horizontally(css("html"))
   for part in [".everybody", ".now", "[data-kind]"] {

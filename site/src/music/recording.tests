@@ -1,6 +1,6 @@
 import math
+import ../helpers/songs { first_light }
 import ../rules/duckling { Boost, Duckling }
-import ../rules/presets { Preset }
 
 fn energy(samples: [F32]) -> F64 { math.sum_of(samples, sample => F64(sample * sample)) }
 
@@ -22,12 +22,6 @@ test "a recording goes on through a lull" {
   expect mixed.left.size == (22 * 3 / 2 + 3) * sample_rate
   expect energy(mixed.left[10 * 48_000..20 * 48_000]) == 0.0
   expect energy(mixed.left[20 * 48_000..21 * 48_000]) > 1.0
-}
-
-fn first_light(first: Int, last: Int) -> Brood {
-  var brood = Preset.first_light.brood()
-  brood.passage = Stretch { first, last }
-  brood
 }
 
 test "bars 12 to 14 of First light have only Wren and Moss, and no plop" {

@@ -1,7 +1,7 @@
 import random
+import ../helpers/songs { drifting_brood, lane, long_silence, outlook_of, pond, timid_brood }
 import ./duckling { Crowd, Name, find }
 import ./hatchery { wild_brood }
-import ./helpers { drifting_brood, lane, long_silence, pond, timid_brood }
 import ./presets { Preset }
 import ./song { forecast }
 
@@ -45,7 +45,7 @@ test "a boost is added to one that fell short" {
 }
 
 fn jumps(ducklings: [Duckling]) -> Int {
-  forecast(ducklings).scenes.sum(scene => scene.jumpers().size)
+  forecast(ducklings).scenes.sum(scene => Name.all.count(name => scene.has_jumped(name)))
 }
 
 test "a stall that nothing ends gets a suggestion that adds to its jumps" (drawn: List<Duckling>) {
@@ -54,8 +54,7 @@ test "a stall that nothing ends gets a suggestion that adds to its jumps" (drawn
     .values()
     .map(duckling => Duckling { ..duckling, needs: max(1, duckling.needs) })
   if ducklings.is_empty() { return }
-  if outlook.of(ducklings, forecast(ducklings)) is :stalls(_, last_sound, none)
-      and last_sound < last_bar - 8 {
+  if outlook_of(ducklings) is :stalls(_, last_sound, none) and last_sound < last_bar - 8 {
     boost = advice_for(ducklings) else panic("a stall has a suggestion")
     expect jumps(boosted(ducklings, boost)) > jumps(ducklings)
   }

@@ -1,6 +1,6 @@
 import random
-import ./duckling { Crowd, Courage, boosted, last_bar }
-import ./helpers { drifting_brood, lane, timid_brood }
+import ../helpers/songs { drifting_brood, lane, timid_brood }
+import ./duckling { Crowd, boosted, last_bar }
 import ./presets { Preset }
 import ./song { forecast }
 

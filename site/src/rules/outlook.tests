@@ -1,8 +1,7 @@
 import random
+import ../helpers/songs { outlook_of }
 import ./hatchery { wild_brood }
 import ./song { forecast }
-
-fn outlook_of(ducklings: [Duckling]) -> Outlook { of(ducklings, forecast(ducklings)) }
 
 fn stuck_names(ducklings: [Duckling]) -> List<Text> {
   outlook_of(ducklings).stuck(ducklings, forecast(ducklings)).map(duckling => duckling.name.label)

@@ -1,14 +1,11 @@
+import ../helpers/songs { lane, outlook_of }
 import ./advice
-import ./helpers { lane }
-import ./outlook
 import ./song { forecast }
 
-fn outlook_of(brood: Brood) -> outlook.Outlook {
-  outlook.of(brood.ducklings, forecast(brood.ducklings))
-}
-
 fn stuck_in(brood: Brood) -> List<Name> {
-  outlook_of(brood).stuck(brood.ducklings, forecast(brood.ducklings)).map(duckling => duckling.name)
+  outlook_of(brood.ducklings)
+    .stuck(brood.ducklings, forecast(brood.ducklings))
+    .map(duckling => duckling.name)
 }
 
 fn take_advice(edit brood: Brood) -> Boost {
@@ -20,13 +17,13 @@ fn take_advice(edit brood: Brood) -> Boost {
 test "First light has two waves and stalls, and one boost brings it back" {
   var brood = Preset.first_light.brood()
   expect lane(brood.ducklings, :pip, 26) == "Jsssssssrrrrrr.Jsssssssrrr"
-  expect outlook_of(brood) == :stalls(last_jump: 18, last_sound: 25, next_jump: none)
+  expect outlook_of(brood.ducklings) == :stalls(last_jump: 18, last_sound: 25, next_jump: none)
   expect take_advice(edit brood) == Boost { name: :wren, bar: 23, courage: 1 }
-  expect outlook_of(brood) == :stalls(last_jump: 137, last_sound: 142, next_jump: none)
+  expect outlook_of(brood.ducklings) == :stalls(last_jump: 137, last_sound: 142, next_jump: none)
 }
 
 test "Round the pond never stops" {
-  expect outlook_of(Preset.round.brood()) is :repeats(_, 6)
+  expect outlook_of(Preset.round.brood().ducklings) is :repeats(_, 6)
   expect stuck_in(Preset.round.brood()).is_empty()
 }
 

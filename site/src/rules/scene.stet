@@ -21,8 +21,6 @@ pub fn Scene.has_jumped(self, name: Name) -> Bool { @place_of(name) == :swimming
 
 pub fn Scene.swimmers(self) -> List<Name> { Name.all.filter(name => @is_swimming(name)) }
 
-pub fn Scene.jumpers(self) -> List<Name> { Name.all.filter(name => @has_jumped(name)) }
-
 pub fn Scene.has_sound(self) -> Bool { Name.all.any(name => @is_swimming(name)) }
 
 pub fn Scene.has_jump(self) -> Bool { Name.all.any(name => @has_jumped(name)) }

@@ -1,6 +1,6 @@
 import random
+import ../helpers/songs { lane, long_silence, pond, timid_brood }
 import ./duckling { Name }
-import ./helpers { lane, long_silence, pond, timid_brood }
 
 test "a duckling that needs nobody jumps as soon as it has rested" {
   pip = Duckling { name: :pip, swim_bars: 3, rest_bars: 2 }

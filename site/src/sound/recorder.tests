@@ -1,9 +1,9 @@
 import test_tabs { BrowserTab, becomes_true, css, open_tab, wait }
-import ../helpers { enter, open_brood, pick }
+import ../helpers/page { enter, open_brood, open_linked, pick }
+import ../helpers/songs { brood_of }
 import ../music/part { Part }
 import ../music/voice { Voice }
 import ../rules/duckling { Boost, Duckling, Name }
-import ../rules/link
 import ../rules/presets { Preset }
 
 with test_tabs
@@ -51,18 +51,12 @@ fn unison(voice: Voice, part: Part) -> Brood {
     part,
   })
 
-  var brood = Brood([ducklings[0]], :morning, 160)
-  for _ in 0..2 {
-    for duckling in ducklings { brood.put(duckling) }
-  }
-
-  for name in Name.all { brood.boost(Boost { name, bar: 1, courage: 1 }) }
-  brood
+  brood_of(ducklings, Name.all.map(name => Boost { name, bar: 1, courage: 1 }), tempo: 160)
 }
 
 test "a recording of eight in unison doesn't clip either" {
   set_time_limit(120s)
-  tab = open_tab("/#{link.write(unison(each(Voice.quack, Voice.drums), "1111111111111111"))}")
+  tab = open_linked(unison(each(Voice.quack, Voice.drums), "1111111111111111"))
   tab.set_frame_rate(2)
   tab.click("Download the song")
   expect becomes_true(60s, () => tab.downloads().size == 1)
@@ -92,7 +86,7 @@ test "a song can be downloaded exactly when its recording has a sound in it" {
   pip.boosts = Map()
   brood.put(pip)
   brood.boost(Boost { name: :pip, bar: each(1, 63, 64, 65, 480), courage: 1 })
-  tab = open_tab("/#{link.write(brood)}")
+  tab = open_linked(brood)
   has_sound = recording.mix(brood).left.any(sample => sample != 0.0)
   expect tab.is_enabled("Download the song") == has_sound
 }
@@ -125,7 +119,7 @@ test "a download holds the passage, with its silent bars, and the song again onc
 test "a passage can be downloaded only if somebody swims in the bars that would be held" {
   var brood = Preset.first_light.brood()
   brood.boost(Boost { name: :wren, bar: 200, courage: 1 })
-  tab = open_tab("/#{link.write(brood)}")
+  tab = open_linked(brood)
   for (first, last, is_enabled) in [
     (25, 40, true), (30, 40, false), (40, 480, false), (41, 480, true), (200, 200, true),
   ] {

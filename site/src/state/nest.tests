@@ -1,7 +1,7 @@
 import test_tabs { BrowserTab, css, open_blank_tab, open_tab, role }
-import ../helpers {
-  QuietSpeaker, drawn_lane, now_shown, open_brood, passage_shown, saved_brood, verdict_shown,
-}
+import ../helpers/chart { drawn_lane }
+import ../helpers/hearing { QuietSpeaker }
+import ../helpers/page { now_shown, open_brood, passage_shown, saved_brood, verdict_shown }
 import ../rules/link
 import ../sound/speaker { Speaker }
 

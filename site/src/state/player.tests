@@ -1,26 +1,23 @@
 import test_tabs { BrowserTab, css, open_tab, role, wait }
-import ../helpers {
-  QuietSpeaker, bars_across, drawn_lane, enter, now_shown, open_brood, passage_shown, saved_brood,
-  verdict_shown,
+import ../helpers/chart { bars_across, click_at, drawn_lane }
+import ../helpers/hearing {
+  QuietSpeaker, expect_even, expect_heard, expect_steady_beat, notes_heard, open_looping,
+  play_to_step, start_playing, steps_cued, steps_heard, steps_in, wait_bars,
 }
+import ../helpers/page {
+  enter, now_shown, open_brood, open_linked, passage_shown, saved_brood, verdict_shown,
+}
+import ../helpers/songs { brood_of, first_light }
 import ../music/notes { Note }
 import ../music/voice { Voice }
 import ../rules/brood { Brood }
-import ../rules/duckling { Boost, Duckling }
+import ../rules/duckling { Boost, Duckling, Name }
 import ../rules/link
 import ../rules/presets { Preset }
 import ../rules/song { forecast }
 import ../rules/stretch { Stretch }
 
 with test_tabs, Speaker = QuietSpeaker {}
-
-// The page opens at 112 beats a minute, so a bar lasts 2.143 seconds. Bar 1 begins after 0.636.
-fn start_playing() -> BrowserTab {
-  tab = open_tab("/")
-  tab.set_frame_rate(4)
-  tab.click("Play")
-  tab
-}
 
 test "nothing moves or sounds until Play is pressed" {
   tab = open_tab("/")
@@ -63,7 +60,7 @@ test "every step is cued in turn, and the voices in each bar are those of the la
 
   // The beat before bar 1, and then 26 bars, which is the whole of First light.
   wait(1m * (1 + 26 * 4) / brood.tempo + 100ms)
-  sung = Speaker.sing.calls.map(call => call.args.notes)
+  sung = steps_cued()
   song = forecast(brood.ducklings)
   for at, notes in sung { expect notes == score.notes_at(brood, song, opening + at) }
 
@@ -85,7 +82,7 @@ test "while the song plays, editing a duckling that's at home doesn't make it si
   tab.click("Make up a part")
   tab.type("Sings", "Quack")
   wait(1s)
-  heard = Speaker.sing.calls.flat_map(call => call.args.notes)
+  heard = notes_heard()
   expect heard.size == 6 and heard.all(note => note is :plop | :tone(:marimba, ..))
 }
 
@@ -116,7 +113,7 @@ test "playing goes on through a lull, and stops once the pond is empty for good"
   set_time_limit(120s)
   var brood = Preset.first_light.brood()
   brood.boost(Boost { name: :wren, bar: 143, courage: 1 })
-  tab = open_tab("/#{link.write(brood)}")
+  tab = open_linked(brood)
   tab.set_frame_rate(1)
   for _ in 0..25 { tab.press(".") }
   tab.click("Play")
@@ -138,16 +135,11 @@ test "a song that goes on is played to the last step of bar 480, and no further"
   for _ in 0..22 { tab.click("Later bars") }
 
   // That's the ruler, above the last of the forty bars in view.
-  tab.point_at(css(".chart"), tab.bounding_box(css(".chart")).width - 2.0, 54.0)
-  tab.pointer_down()
-  tab.pointer_up()
+  click_at(tab, 40, -1)
   tab.click("Play")
   wait(3s)
   expect now_shown(tab).starts_with("Bar 480 ") and tab.is_visible("Play")
-  brood = Preset.round.brood()
-  song = forecast(brood.ducklings)
-  expect Speaker.sing.calls.map(call => call.args.notes)
-    == List.filled_by(16, step => score.notes_at(brood, song, 480 * 16 + step))
+  expect steps_cued() == steps_in(Preset.round.brood(), [480])
 }
 
 test "stepping through the bars works while playing, and stops at the start" {
@@ -177,14 +169,8 @@ test "each note is announced before it's sung" {
   _ = start_playing()
   wait(3s)
   announced = Speaker.prepare.calls.map(call => call.args.notes)
-  sung = Speaker.sing.calls.map(call => call.args.notes)
+  sung = steps_cued()
   expect announced.size == sung.size + 15 and announced[..sung.size - 1] == sung[1..]
-}
-
-fn expect_even(times: [F64], tempo: F64) {
-  for at in 1..times.size {
-    expect (times[at] - times[at - 1]).is_near(15.0 / tempo, 0.000001)
-  }
 }
 
 test "the beat stays even while rules are changed, and each change is heard from the next cue" {
@@ -206,9 +192,8 @@ test "the beat stays even while rules are changed, and each change is heard from
     brood = saved_brood(tab)
   }
 
-  sung = Speaker.sing.calls.map(call => call.args)
-  expect sung.size > 40 and sung.map(step => step.notes) == expected
-  expect_even(sung.map(step => step.due), 112.0)
+  expect expected.size > 40 and steps_cued() == expected
+  expect_steady_beat()
   expect Speaker.hush.calls.size == 1
 }
 
@@ -253,35 +238,29 @@ LateMetronome is Metronome {
 
 // A step lasts 125 ms. Pip sings on every step of bar 1, and the song ends after bar 2.
 fn short_song() -> Brood {
-  var brood = Brood(
+  brood_of(
     [
       Duckling { name: :pip, watches: [:otis], needs: 1, swim_bars: 1, part: "1234567887654321" },
       Duckling { name: :otis, watches: [:fen], needs: 1 },
       Duckling { name: :fen, watches: [:otis], needs: 1 },
     ],
-    :morning,
-    120,
+    [Boost { name: :pip, bar: 1, courage: 1 }],
+    tempo: 120,
   )
-
-  brood.boost(Boost { name: :pip, bar: 1, courage: 1 })
-  brood
 }
 
 // Plays the short song through, and gives the time of each step in milliseconds.
 fn play_short_song() -> List<Int> {
   brood = short_song()
-  tab = open_tab("/#{link.write(brood)}")
+  tab = open_linked(brood)
   tab.set_frame_rate(1)
   tab.click("Play")
   wait(1s)
   expect now_shown(tab) == "Bar 2 0 in the pond" and tab.is_visible("Play")
 
   // However it was held up, no step is left out or sung twice.
-  sung = Speaker.sing.calls.map(call => call.args)
-  song = forecast(brood.ducklings)
-  expect sung.map(step => step.notes)
-    == List.filled_by(36, at => score.notes_at(brood, song, opening + at))
-  sung.map(step => (1000.0 * step.due).round().to_int_clamped())
+  expect steps_cued() == steps_in(brood, [0, 1, 2])[opening..]
+  Speaker.sing.calls.map(call => (1000.0 * call.args.due).round().to_int_clamped())
 }
 
 test "a hold-up that's shorter than a step doesn't move the beat"
@@ -311,48 +290,9 @@ test "the timeline still follows the playhead after a phone is turned upright" {
   expect now_shown(tab).starts_with("Bar 22 ") and tab.count(css(".playhead")) == 1
 }
 
-fn first_light(first: Int, last: Int, tempo: Int = 112) -> Brood {
-  var brood = Preset.first_light.brood()
-  (brood.passage, brood.tempo) = (Stretch { first, last }, tempo)
-  brood
-}
-
-fn open_looping(brood: Brood) -> BrowserTab {
-  tab = open_tab("/#{link.write(brood)}")
-  tab.set_frame_rate(1)
-  tab.click("Loop")
-  tab
-}
-
-// So many bars at 112 beats a minute.
-fn wait_bars(bars: F64) {
-  wait(Duration.from_float_seconds(bars * 240.0 / 112.0) else 0s)
-}
-
-// The notes of each step that has been cued, or those that were put in their place in time.
-fn steps_heard() -> List<List<Note>> {
-  times = Speaker.sing.calls.map(call => call.args.due)
-  var sung = Speaker.sing.calls.map(call => call.args.notes)
-  for call in Speaker.sing_instead.calls.filter(call => call.result == true) {
-    sung[times.find(call.args.due) else panic("no step is due then")] = call.args.notes
-  }
-
-  sung
-}
-
-// These bars have been cued, whole and in order, with no more than a bar after them.
-fn expect_heard(brood: Brood, bars: [Int]) {
-  song = forecast(brood.ducklings)
-  expected =
-    bars.flat_map(bar => List.filled_by(16, step => score.notes_at(brood, song, 16 * bar + step)))
-  sung = steps_heard()
-  expect sung.first_items(expected.size) == expected and sung.size < expected.size + 16
-  expect_even(Speaker.sing.calls.map(call => call.args.due), F64(brood.tempo))
-}
-
 test "Loop needs a passage, and playing is as before while it's off" {
   expect open_tab("/", browser: "other").is_disabled("Loop")
-  tab = open_tab("/#{link.write(first_light(2, 2))}")
+  tab = open_linked(first_light(2, 2))
   tab.set_frame_rate(1)
   tab.click("Play")
   wait_bars(3.0)
@@ -366,7 +306,7 @@ test "a passage's first bar follows its last, with the notes that those bars hav
   tab.click("Play")
   wait_bars(6.0)
   expect_heard(brood, [12, 13, 14, 12, 13, 14])
-  heard = Speaker.sing.calls.flat_map(call => call.args.notes)
+  heard = notes_heard()
   expect heard.all(note => note is :tone(:flute | :bells, ..)) and Speaker.hush.calls.size == 3
 }
 
@@ -410,8 +350,8 @@ test "a loop comes round from the last bar of the day" {
 
 test "Jump next bar boosts the first bar from the last, and a new passage waits for the bar line" {
   set_time_limit(120s)
-  var brood = first_light(7, 12)
-  tab = open_looping(brood)
+  before = first_light(7, 12)
+  tab = open_looping(before)
   tab.click(role(:tab, "Moss"))
   tab.click("Play")
   wait_bars(5.5)
@@ -424,24 +364,15 @@ test "Jump next bar boosts the first bar from the last, and a new passage waits 
   expect passage_shown(tab) == "17 to 17" and now_shown(tab).starts_with("Bar 9 ")
   wait_bars(3.5)
 
-  before = forecast(brood.ducklings)
-  brood = saved_brood(tab)
-  after = forecast(brood.ducklings)
-  sung = Speaker.sing.calls.map(call => call.args)
-  for at, bar in [7, 8, 9, 10, 11, 12, 7, 8, 9, 17, 17, 17] {
-    for step in 0..16 {
-      song = if at < 6 { before } else { after }
-      expect sung[16 * at + step].notes == score.notes_at(brood, song, 16 * bar + step)
-    }
-  }
-
-  expect_even(sung.map(step => step.due), 112.0)
+  expect steps_cued()[..12 * 16]
+    == steps_in(before, [7, 8, 9, 10, 11, 12]) + steps_in(saved_brood(tab), [7, 8, 9, 17, 17, 17])
+  expect_steady_beat()
 }
 
 test "switching Loop on while playing lets the bar finish, and moves only a playhead outside" {
   (first, last, bars) = each((12, 13, [1, 2, 12, 13, 12]), (1, 3, [1, 2, 3, 1, 2]))
   brood = first_light(first, last)
-  tab = open_tab("/#{link.write(brood)}")
+  tab = open_linked(brood)
   tab.set_frame_rate(1)
   tab.click("Next bar")
   tab.click("Play")
@@ -547,13 +478,6 @@ test "the forecast follows a loop round, and stays still if that's all in view" 
   expect now_shown(tab).starts_with("Bar 2 ") and tab.texts(css(".bar-number"))[0] == pages[1]
 }
 
-// Plays from the first bar of the passage to the middle of one of its steps.
-fn play_to_step(tab: BrowserTab, step: Int) {
-  tab.click("Play")
-  wait(100ms)
-  wait_bars((F64(step) + 0.5) / 16.0)
-}
-
 test "a new passage begins at the next bar line, whichever step it's picked in" {
   set_time_limit(120s)
   brood = first_light(3, 4)
@@ -610,13 +534,12 @@ test "Everybody in, from a loop's last bar, brings all eight into every later ro
     expect now_shown(tab) == "Bar {bar} 8 in the pond"
   }
 
-  sung = Speaker.sing.calls.map(call => call.args)
-  (was, song) = (forecast(before.ducklings), forecast(after.ducklings))
-  for at, step in sung {
-    expect step.notes == score.notes_at(after, if at < cued { was } else { song }, 48 + at % 64)
+  (was, round) = (steps_in(before, [3, 4, 5, 6]), steps_in(after, [3, 4, 5, 6]))
+  for at, notes in steps_cued() {
+    expect notes == if at < cued { was[at] } else { round[at % 64] }
   }
 
-  expect_even(sung.map(step => step.due), 112.0)
+  expect_steady_beat()
   expect Speaker.hush.calls.size == hushes and tab.is_checked("Loop")
 }
 
@@ -643,11 +566,9 @@ test "everybody comes in on the bar's first step, whichever step before it they'
   tab.press("e")
   wait_bars(2.0 - F64(step) / 16.0)
   brood = saved_brood(tab)
-  song = forecast(brood.ducklings)
-  expect song.scenes[next].swimmers().size == 8
-  expect steps_heard()[16..32]
-    == List.filled_by(16, at => score.notes_at(brood, song, 16 * next + at))
-  expect_even(Speaker.sing.calls.map(call => call.args.due), 112.0)
+  expect forecast(brood.ducklings).scenes[next].swimmers().size == 8
+  expect steps_heard()[16..32] == steps_in(brood, [next])
+  expect_steady_beat()
 }
 
 test "if the first step has begun to sound, they come in on the second, and the beat doesn't move"
@@ -657,11 +578,9 @@ test "if the first step has begun to sound, they come in on the second, and the 
   play_to_step(tab, 15)
   tab.press("e")
   wait_bars(0.5)
-  after = saved_brood(tab)
-  expect steps_heard()[16] == score.notes_at(before, forecast(before.ducklings), 64)
-  expect steps_heard()[17..20]
-    == List.filled_by(3, at => score.notes_at(after, forecast(after.ducklings), 65 + at))
-  expect_even(Speaker.sing.calls.map(call => call.args.due), 112.0)
+  expect steps_heard()[16] == steps_in(before, [4])[0]
+  expect steps_heard()[17..20] == steps_in(saved_brood(tab), [4])[1..4]
+  expect_steady_beat()
 }
 
 test "a press while paused in a bar's last step sounds nothing" {
@@ -691,7 +610,7 @@ test "Jump next bar, early in a bar's last step, brings the duckling in on the f
   voices: List<Voice> = [:marimba, :bass, :hum, :hum, :hum, :bells]
   expect entrance[..6].map(note => note.voice()) == voices.map(voice => some(voice))
   expect entrance[6..] == [:plop] and Set.of(entrance).size == 7
-  expect_even(Speaker.sing.calls.map(call => call.args.due), 112.0)
+  expect_steady_beat()
 }
 
 // The ways in which Wren can be boosted into bar 23, which is also the suggestion.
@@ -701,11 +620,7 @@ fn boost_wren(tab: BrowserTab, way: Way) {
   match way {
     :button => tab.click("Jump next bar")
     :key => tab.press("j")
-    :lane => {
-      tab.point_at(css(".chart"), 22.5 / 40.0 * tab.bounding_box(css(".chart")).width, 222.0)
-      tab.pointer_down()
-      tab.pointer_up()
-    }
+    :lane => click_at(tab, 23, Int(Name.wren))
     :suggestion => tab.click("Boost Wren by 1")
     :everybody => tab.press("e")
     :key_and_everybody => for key in ["j", "e"] { tab.press(key) }
@@ -722,11 +637,9 @@ test "however a duckling is boosted into the next bar, that whole bar is heard, 
   boost_wren(tab, way)
   wait_bars(1.25)
   brood = saved_brood(tab)
-  song = forecast(brood.ducklings)
-  expect song.scenes[23].has_jumped(:wren)
-  expect steps_heard()[16..32]
-    == List.filled_by(16, at => score.notes_at(brood, song, 16 * 23 + at))
-  expect_even(Speaker.sing.calls.map(call => call.args.due), 112.0)
+  expect forecast(brood.ducklings).scenes[23].has_jumped(:wren)
+  expect steps_heard()[16..32] == steps_in(brood, [23])
+  expect_steady_beat()
 }
 
 test "however it's boosted, a first step that has begun to sound is left alone, as is the beat"
@@ -739,34 +652,27 @@ test "however it's boosted, a first step that has begun to sound is left alone, 
   boost_wren(tab, each(Way.all))
   wait_bars(1.25)
   after = saved_brood(tab)
-  (was, song) = (forecast(before.ducklings), forecast(after.ducklings))
-  expect song.scenes[23].has_jumped(:wren)
-  expect steps_heard()[16..32] == List.filled_by(
-    16,
-    at => score.notes_at(after, if at == 0 { was } else { song }, 16 * 23 + at),
-  )
-  expect_even(Speaker.sing.calls.map(call => call.args.due), 112.0)
+  expect forecast(after.ducklings).scenes[23].has_jumped(:wren)
+  expect steps_heard()[16..32] == steps_in(before, [23])[..1] + steps_in(after, [23])[1..]
+  expect_steady_beat()
 }
 
 // Pip plays the hat on every step, and Moss is boosted into bar 3 to hum one chord.
 fn hat_and_hum() -> Brood {
-  var brood = Brood(
+  brood_of(
     [
       Duckling { name: :pip, swim_bars: 8, voice: :drums, part: "7777777777777777" },
       Duckling { name: :moss, watches: [:wren], needs: 1, voice: :hum, part: "1..............." },
       Duckling { name: :wren, watches: [:moss], needs: 1 },
     ],
-    :morning,
-    70,
+    [Boost { name: :moss, bar: 3, courage: 1 }],
+    tempo: 70,
   )
-
-  brood.boost(Boost { name: :moss, bar: 3, courage: 1 })
-  brood
 }
 
 test "taking back a boost silences a bar's first step, unless that has been cued" {
   (steps_into_bar_2, is_cued) = each((8.0, false), (15.1, true))
-  tab = open_tab("/#{link.write(hat_and_hum())}")
+  tab = open_linked(hat_and_hum())
   tab.set_frame_rate(1)
   tab.click(role(:tab, "Moss"))
   tab.click("Play")

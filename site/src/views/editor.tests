@@ -1,5 +1,6 @@
 import test_tabs { BrowserTab, css, open_tab, role }
-import ../helpers { drawn_lane, open_brood, verdict_shown }
+import ../helpers/chart { drawn_lane }
+import ../helpers/page { open_brood, verdict_shown }
 
 with test_tabs
 

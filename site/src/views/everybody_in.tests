@@ -1,6 +1,8 @@
 import test_tabs { BrowserTab, css, open_tab, role }
-import ../helpers {
-  QuietSpeaker, drawn_lane, now_shown, passage_shown, pick, saved_brood, verdict_shown,
+import ../helpers/chart { drawn_lane }
+import ../helpers/hearing { QuietSpeaker }
+import ../helpers/page {
+  copy_link, now_shown, open_at_bar, passage_shown, pick, saved_brood, verdict_shown,
 }
 import ../rules/duckling { Bar, Boost, Crowd, Name }
 import ../rules/link
@@ -8,12 +10,6 @@ import ../rules/presets { Preset }
 import ../sound/speaker { Speaker }
 
 with test_tabs, Speaker = QuietSpeaker {}
-
-fn open_in_bar(bar: Int, address: Str = "/") -> BrowserTab {
-  tab = open_tab(address)
-  for _ in 0..bar { tab.press(".") }
-  tab
-}
 
 // The saved boosts in one bar, from the top lane down.
 fn boosts_in(tab: BrowserTab, bar: Bar) -> List<Crowd> {
@@ -42,7 +38,7 @@ test "a press before playing brings all eight into bar 1" {
 }
 
 test "E boosts only those that lack something, and moves nothing else" {
-  tab = open_in_bar(4)
+  tab = open_at_bar(4)
   before = lanes(tab, 4)
   tab.press("e")
   expect boosts_in(tab, 5) == [0, 0, 0, 0, 0, 1, 1, 3]
@@ -53,7 +49,7 @@ test "E boosts only those that lack something, and moves nothing else" {
 }
 
 test "one Undo takes back a whole press, and after Redo it's saved and goes in links" {
-  tab = open_in_bar(4)
+  tab = open_at_bar(4)
   tab.press("e")
   pressed = lanes(tab, 40)
   tab.click("Undo")
@@ -62,14 +58,12 @@ test "one Undo takes back a whole press, and after Redo it's saved and goes in l
   tab.reload()
   expect lanes(tab, 40) == pressed and boosts_in(tab, 5) == [0, 0, 0, 0, 0, 1, 1, 3]
 
-  tab.click("Copy a link")
-  copied = tab.copied() else panic("nothing was copied")
-  friend = open_tab("/#{copied.cut('#').1 else ""}", browser: "friend")
+  friend = open_tab(copy_link(tab), browser: "friend")
   expect lanes(friend, 40) == pressed and boosts_in(friend, 5) == [0, 0, 0, 0, 0, 1, 1, 3]
 }
 
 test "its boosts can be taken back one at a time" {
-  tab = open_in_bar(4)
+  tab = open_at_bar(4)
   tab.click("Everybody in")
   tab.click(role(:tab, "Moss"))
   tab.click("Take back the boost in bar 5")
@@ -79,7 +73,7 @@ test "its boosts can be taken back one at a time" {
 test "it adds to a boost that fell short" {
   var brood = Preset.first_light.brood()
   brood.boost(Boost { name: :moss, bar: 5, courage: 1 })
-  tab = open_in_bar(4, "/#{link.write(brood)}")
+  tab = open_at_bar(4, "/#{link.write(brood)}")
   tab.click("Everybody in")
   expect boosts_in(tab, 5) == [0, 0, 0, 0, 0, 1, 1, 3]
   tab.click("Undo")
@@ -87,7 +81,7 @@ test "it adds to a boost that fell short" {
 }
 
 test "it's disabled when it would change nothing, and E then adds no step to Undo" {
-  tab = open_in_bar(7)
+  tab = open_at_bar(7)
   expect tab.is_disabled("Everybody in")
   tab.press("e")
   expect tab.is_disabled("Undo") and messages(tab).is_empty()
@@ -117,7 +111,7 @@ test "there's no next bar after bar 480, unless it's looped" {
 }
 
 test "a press in the silence after a stall makes it a lull" {
-  tab = open_in_bar(39)
+  tab = open_at_bar(39)
   tab.click("Everybody in")
   expect boosts_in(tab, 40) == [1, 1, 2, 3, 1, 1, 1, 4]
   tab.press(".")
@@ -139,7 +133,7 @@ test "a later boost stays where it is" {
 }
 
 test "those that are due to rest stay at home, and the message says so" {
-  tab = open_in_bar(14)
+  tab = open_at_bar(14)
   tab.click("Everybody in")
   expect boosts_in(tab, 15) == [1, 0, 1, 0, 0, 0, 0, 0] and tab.is_disabled("Everybody in")
   expect lanes(tab, 15).map(lane => lane[14..]).join("") == "JrJrrJrs"
@@ -148,14 +142,14 @@ test "those that are due to rest stay at home, and the message says so" {
 }
 
 test "it's disabled if all those at home have to rest" {
-  tab = open_in_bar(8)
+  tab = open_at_bar(8)
   expect drawn_lane(tab, "pip")[8] == 'r' and tab.is_disabled("Everybody in")
 }
 
 test "the message follows the order of the lanes" {
   var brood = Preset.first_light.brood()
   for name in [Name.mabel, Name.wren] { brood.move(name, :pip) }
-  tab = open_in_bar(14, "/#{link.write(brood)}")
+  tab = open_at_bar(14, "/#{link.write(brood)}")
   tab.press("e")
   expect messages(tab)
     == ["Boosted Mabel and Pip into bar 15. Wren, Otis, Juno and Fen have to rest."]

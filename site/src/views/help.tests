@@ -1,5 +1,7 @@
 import test_tabs { css, open_tab }
-import ../helpers { QuietSpeaker, drawn_lane, now_shown, pick }
+import ../helpers/chart { drawn_lane }
+import ../helpers/hearing { QuietSpeaker }
+import ../helpers/page { now_shown, pick }
 import ../sound/speaker { Speaker }
 
 with test_tabs, Speaker = QuietSpeaker {}

@@ -1,7 +1,7 @@
 import random
+import ../helpers/songs { lane }
 import ../rules/duckling { last_bar }
 import ../rules/hatchery { wild_brood }
-import ../rules/helpers { lane }
 import ../rules/song { forecast }
 
 test "a lane's runs spell out the song, in any stretch of the day" (seed: Int, first: Bar) {

@@ -1,6 +1,6 @@
 import test_tabs { BrowserTab, css, open_tab, role, wait }
-import ../helpers { QuietSpeaker, now_shown }
-import ../music/notes { Note }
+import ../helpers/hearing { QuietSpeaker, notes_heard }
+import ../helpers/page { now_shown }
 import ../sound/speaker { Speaker }
 
 with test_tabs, Speaker = QuietSpeaker {}
@@ -16,8 +16,6 @@ fn part_shown(tab: BrowserTab) -> Text {
     .join("")
 }
 
-fn heard() -> List<Note> { Speaker.sing.calls.flat_map(call => call.args.notes) }
-
 test "a press puts a note in a step, moves it or takes it away, and sounds it" {
   tab = open_tab("/")
   expect part_shown(tab) == "1.3.4..6..5.4.3."
@@ -25,7 +23,7 @@ test "a press puts a note in a step, moves it or takes it away, and sounds it" {
   tab.click("A5, step 3")
   tab.click("F4, step 1")
   expect part_shown(tab) == ".28.4..6..5.4.3."
-  expect heard() == [:tone(:marimba, 67, 0), :tone(:marimba, 81, 0)]
+  expect notes_heard() == [:tone(:marimba, 67, 0), :tone(:marimba, 81, 0)]
   tab.click(role(:tab, "Otis"))
   expect part_shown(tab) == "1..1..4.1..1.4.6"
 }
@@ -38,7 +36,7 @@ test "the song plays the part and the voice that were chosen" {
   tab.click("Play")
   tab.click("Snare, step 5")
   wait(2s)
-  expect heard() == [:plop, :hit(:snare)]
+  expect notes_heard() == [:plop, :hit(:snare)]
 }
 
 test "the arrows move round the grid, and stop at its edges" {
@@ -54,7 +52,7 @@ test "a part that's made up is heard at once" {
   tab.click("Clear the part")
   tab.click("Make up a part")
   written = part_shown(tab).replace(".", "").size
-  expect written > 0 and heard().size == written
+  expect written > 0 and notes_heard().size == written
 }
 
 test "the grid lights the step that's being sung" {
@@ -72,13 +70,15 @@ test "Hear this part sounds it once at the brood's tempo, changes nothing, and w
   tab.click(role(:tab, "Moss"))
   tab.click("Hear this part")
   sung = Speaker.sing.calls.map(call => call.args).filter(step => not step.notes.is_empty())
-  expect heard().size == 4 and heard().all(note => note.voice() == :bells)
+  expect notes_heard().size == 4 and notes_heard().all(note => note.voice() == :bells)
   expect sung.map(step => (1.0 + (step.due - sung[0].due) * 112.0 / 15.0).round_to(3))
     == [1.0, 4.0, 7.0, 13.0]
   expect sung.all(step => step.step_seconds == 15.0 / 112.0)
 
   wait(3s)
-  expect heard().size == 4 and now_shown(tab) == "Ready 0 in the pond" and tab.is_disabled("Undo")
+  expect notes_heard().size == 4
+    and now_shown(tab) == "Ready 0 in the pond"
+    and tab.is_disabled("Undo")
   tab.click("Play")
   expect tab.is_disabled("Hear this part")
 }

@@ -1,7 +1,7 @@
 import test_tabs { open_tab }
-import ../helpers { enter, open_brood, passage_shown, pick, saved_brood, verdict_shown }
-import ../rules/stretch { Stretch }
+import ../helpers/page { enter, open_brood, passage_shown, pick, saved_brood, verdict_shown }
 import ../rules/presets { Preset }
+import ../rules/stretch { Stretch }
 
 with test_tabs
 

@@ -1,13 +1,7 @@
 import test_tabs { BrowserTab, css, open_tab, wait }
-import ../helpers { pick }
+import ../helpers/page { open_at_bar, pick }
 
 with test_tabs
-
-fn open_at_bar(bar: Int) -> BrowserTab {
-  tab = open_tab("/")
-  for _ in 0..bar { tab.click("Next bar") }
-  tab
-}
 
 fn doing(tab: BrowserTab, activity: Str) -> List<Text> {
   tab.texts(css(".duckling:has(.duck.{activity}) .name"))

@@ -1,6 +1,7 @@
 import json
 import test_tabs { BrowserTab, css, open_tab, wait }
-import ../helpers { QuietSpeaker, enter, now_shown, saved_brood }
+import ../helpers/hearing { QuietSpeaker }
+import ../helpers/page { enter, now_shown, saved_brood }
 import ../sound/speaker { Speaker }
 
 with test_tabs, Speaker = QuietSpeaker {}

@@ -1,20 +1,18 @@
 import codec
 import json
 import test_tabs { css, open_tab }
-import ../helpers { open_brood, passage_shown, verdict_shown }
-import ../rules/stretch { Stretch }
+import ../helpers/page { copy_link, open_brood, passage_shown, verdict_shown }
 import ../rules/presets { Preset }
+import ../rules/stretch { Stretch }
 
 with test_tabs
 
 fn link_to_the_round() -> Text {
   tab = open_tab("/", browser: "sender")
   open_brood(tab, "Round the pond")
-  tab.click("Copy a link")
+  address = copy_link(tab)
   expect tab.is_visible("Copied a link to this brood.")
-  copied = tab.copied() else panic("nothing was copied")
-  expect copied.starts_with("http")
-  "/#{copied.cut('#').1 else ""}"
+  address
 }
 
 test "a friend who opens the link gets the brood, and keeps their changes to it" {

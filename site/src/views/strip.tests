@@ -1,6 +1,7 @@
-import test_tabs { BrowserTab, css, open_blank_tab, open_tab }
-import ../helpers {
-  now_shown, numbers, open_brood, open_with_wren_in, passage_shown, pick, verdict_shown,
+import test_tabs { BrowserTab, css, open_tab }
+import ../helpers/page {
+  copy_link, now_shown, numbers, open_brood, open_on_phone, open_with_wren_in, passage_shown, pick,
+  verdict_shown,
 }
 import ../rules/presets { Preset }
 import ../rules/song { forecast }
@@ -124,8 +125,7 @@ test "a drag picks a passage, which is saved, goes in links, and is one step of 
   expect passage_shown(tab) == "none" and verdict_shown(tab) == verdict
 
   tab.click("Redo")
-  tab.click("Copy a link")
-  friend = open_tab("/#{(tab.copied() else "").cut('#').1 else ""}", browser: "friend")
+  friend = open_tab(copy_link(tab), browser: "friend")
   tab.reload()
   expect passage_shown(tab) == "101 to 108" and passage_shown(friend) == "101 to 108"
 }
@@ -160,10 +160,7 @@ test "the strip says what a click or a drag will do, and a click that wobbles ke
 
 test "a finger taps and drags on a phone, and a drag that's canceled changes nothing" {
   set_time_limit(120s)
-  tab = open_blank_tab()
-  tab.add_touch_screen()
-  tab.resize(390, 800)
-  tab.visit("/")
+  tab = open_on_phone(390, 800)
   tab.finger_down(css(".strip"), x_of(tab, 100), 12.0)
   tab.finger_up()
   expect now_shown(tab) == "Bar 100 0 in the pond" and passage_shown(tab) == "none"

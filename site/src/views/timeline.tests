@@ -1,7 +1,6 @@
 import test_tabs { BrowserTab, css, open_tab }
-import ../helpers {
-  bars_across, drawn_lane, now_shown, numbers, open_with_wren_in, pick, verdict_shown,
-}
+import ../helpers/chart { bars_across, click_at, drawn_lane, point_at }
+import ../helpers/page { now_shown, numbers, open_with_wren_in, pick, verdict_shown }
 
 with test_tabs
 
@@ -41,18 +40,6 @@ test "a narrow window shows fewer bars" {
   tab = open_tab("/")
   tab.resize(390, 800)
   expect tab.texts(css(".bar-number")) == ["1", "5", "9", "13"]
-}
-
-// Lanes are counted from 0, and -1 is the ruler.
-fn point_at(tab: BrowserTab, bar: Int, lane: Int) {
-  width = tab.bounding_box(css(".chart")).width
-  tab.point_at(css(".chart"), (F64(bar) - 0.5) * width / 40.0, 78.0 + 24.0 * F64(lane))
-}
-
-fn click_at(tab: BrowserTab, bar: Int, lane: Int) {
-  point_at(tab, bar, lane)
-  tab.pointer_down()
-  tab.pointer_up()
 }
 
 test "a click on a waiting duckling's lane boosts it by just enough, and another takes that back" {

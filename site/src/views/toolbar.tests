@@ -1,5 +1,5 @@
 import test_tabs { css, open_tab, role }
-import ../helpers { open_brood, saved_brood }
+import ../helpers/page { open_brood, saved_brood }
 import ../rules/brood { Brood }
 
 with test_tabs

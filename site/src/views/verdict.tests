@@ -1,12 +1,12 @@
 import test_tabs { BrowserTab, css, open_tab, role, wait }
-import ../helpers {
-  QuietSpeaker, bars_across, drawn_lane, now_shown, open_brood, open_with_wren_in, saved_brood,
-  verdict_shown,
+import ../helpers/chart { bars_across, drawn_lane, move_lane_down }
+import ../helpers/hearing { QuietSpeaker }
+import ../helpers/page {
+  now_shown, open_brood, open_linked, open_with_wren_in, saved_brood, verdict_shown,
 }
+import ../helpers/songs { brood_of, long_silence, pond }
 import ../rules/brood { Brood }
 import ../rules/duckling { Bar, Boost, Duckling, Name, boosted }
-import ../rules/helpers as songs { long_silence, pond }
-import ../rules/link
 import ../rules/presets { Preset }
 import ../sound/speaker { Speaker }
 
@@ -46,13 +46,6 @@ test "the timeline turns to a boost that's out of view" {
   tab.click(css("button.boost"))
   expect (tab.texts(css(".bar-number"))[0].to_int() else 0) > 100
   expect tab.count(css(".badge-given")) == 1
-}
-
-fn move_lane_down(tab: BrowserTab, label: Str) {
-  was_at = tab.texts(css(".lane-name")).find(label) else panic("{label} has no lane")
-  tab.focus("Move {label}")
-  for key in ["space", "down", "space"] { tab.press(key) }
-  expect tab.texts(css(".lane-name"))[was_at + 1] == label
 }
 
 test "moving a lane doesn't change the suggestion after a stall" {
@@ -96,22 +89,14 @@ test "of two that would do as well, Pip is asked before Otis, though listed afte
     112,
   )
 
-  tab = open_tab("/#{link.write(brood)}")
+  tab = open_linked(brood)
   expect tab.texts(css(".lane-name")) == ["Otis", "Pip"]
   expect verdict_shown(tab)
     == "Nobody dares to go first. The smallest boost is 1 for Pip, in bar 1. It keeps the music going to bar 5."
 }
 
 fn open_with(ducklings: List<Duckling>, boosts: List<Boost>) -> BrowserTab {
-  var brood = Brood([ducklings[0]], :morning, 112)
-
-  // The first time round, those that a duckling watches may not be there yet.
-  for _ in 0..2 {
-    for duckling in ducklings { brood.put(duckling) }
-  }
-
-  for boost in boosts { brood.boost(boost) }
-  open_tab("/#{link.write(brood)}")
+  open_linked(brood_of(ducklings, boosts))
 }
 
 // The music goes on all day without Pip, and stalls after bar 89 if he's boosted in bar 51.
@@ -199,7 +184,7 @@ test "a stall isn't hidden by a boost that comes much later, whichever way the l
   expect verdict_shown(tab) == verdict
 
   reversed = Brood(saved_brood(tab).ducklings.reversed(), :morning, 112)
-  other = open_tab("/#{link.write(reversed)}", browser: "other")
+  other = open_linked(reversed, browser: "other")
   expect other.texts(css(".lane-name"))[0] == "Moss" and verdict_shown(other) == verdict
 }
 

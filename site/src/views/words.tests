@@ -1,8 +1,7 @@
 import random
+import ../helpers/songs { long_silence, outlook_of, pond, timid_brood }
 import ../rules/advice { suggest }
 import ../rules/duckling { boosted }
-import ../rules/helpers { long_silence, pond, timid_brood }
-import ../rules/outlook
 import ../rules/song { forecast }
 
 expect verdict(:stalls(0, 0, none), [:pip]) == "Nobody dares to go first."
@@ -19,8 +18,6 @@ expect verdict(:stalls(18, 25, 39), [:pip]) == "The music stalls after bar 25, u
 expect prospect(:stalls(3, 8, none), :wanders) == "It keeps the music going all day."
 
 expect brought_in([:moss], [:fen], 7) == "Boosted Moss into bar 7. Fen has to rest."
-
-fn outlook_of(ducklings: [Duckling]) -> Outlook { outlook.of(ducklings, forecast(ducklings)) }
 
 test "a boost is never said to keep the music going past a long silence" (seed: Int) {
   set_time_limit(120s)

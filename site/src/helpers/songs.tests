@@ -1,6 +1,11 @@
+// Makes broods, and spells out their songs, with no page.
 import random { Rng }
-import ./duckling { Bar, Boost, Courage, Crowd, Duckling, Name, Stay, boosted }
-import ./song { forecast }
+import ../rules/brood { Brood, Tempo }
+import ../rules/duckling { Bar, Boost, Courage, Crowd, Duckling, Name, Stay, boosted }
+import ../rules/outlook { Outlook }
+import ../rules/presets { Preset }
+import ../rules/song { forecast }
+import ../rules/stretch { Stretch }
 
 // A duckling's first bars, with J for a jump, s for the rest of a swim, r for rest and . for
 // waiting.
@@ -64,4 +69,19 @@ pub fn drifting_brood(edit rng: Rng) -> List<Duckling> {
   }
 
   ducklings
+}
+
+pub fn outlook_of(ducklings: [Duckling]) -> Outlook { outlook.of(ducklings, forecast(ducklings)) }
+
+pub fn brood_of(ducklings: [Duckling], boosts: [Boost], tempo: Tempo = 112) -> Brood {
+  var brood = Brood(ducklings, :morning, tempo)
+  for boost in boosts { brood.boost(boost) }
+  brood
+}
+
+// First light, with these bars as its passage.
+pub fn first_light(first: Bar, last: Bar, tempo: Tempo = 112) -> Brood {
+  var brood = Preset.first_light.brood()
+  (brood.passage, brood.tempo) = (Stretch { first, last }, tempo)
+  brood
 }
