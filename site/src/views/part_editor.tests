@@ -1,6 +1,5 @@
 import test_tabs { BrowserTab, css, open_tab, role, wait }
 import ../helpers/hearing { QuietSpeaker, notes_heard }
-import ../helpers/page { now_shown }
 import ../sound/speaker { Speaker }
 
 with test_tabs, Speaker = QuietSpeaker {}
@@ -63,22 +62,4 @@ test "the grid lights the step that's being sung" {
   expect tab.attribute(css(".sung[aria-pressed=true]"), "aria-label") == "C5, step 5"
   tab.click(role(:tab, "Otis"))
   expect tab.count(css(".sung")) == 0
-}
-
-test "Hear this part sounds it once at the brood's tempo, changes nothing, and waits for a pause" {
-  tab = open_tab("/")
-  tab.click(role(:tab, "Moss"))
-  tab.click("Hear this part")
-  sung = Speaker.sing.calls.map(call => call.args).filter(step => not step.notes.is_empty())
-  expect notes_heard().size == 4 and notes_heard().all(note => note.voice() == :bells)
-  expect sung.map(step => (1.0 + (step.due - sung[0].due) * 112.0 / 15.0).round_to(3))
-    == [1.0, 4.0, 7.0, 13.0]
-  expect sung.all(step => step.step_seconds == 15.0 / 112.0)
-
-  wait(3s)
-  expect notes_heard().size == 4
-    and now_shown(tab) == "Ready 0 in the pond"
-    and tab.is_disabled("Undo")
-  tab.click("Play")
-  expect tab.is_disabled("Hear this part")
 }

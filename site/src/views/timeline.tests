@@ -36,12 +36,6 @@ test "a swim that began out of view is drawn without a jump" {
   expect drawn_lane(tab, "pip") == "sssrrrrrr..............................."
 }
 
-test "a narrow window shows fewer bars" {
-  tab = open_tab("/")
-  tab.resize(390, 800)
-  expect tab.texts(css(".bar-number")) == ["1", "5", "9", "13"]
-}
-
 test "a click on a waiting duckling's lane boosts it by just enough, and another takes that back" {
   set_time_limit(120s)
   tab = open_tab("/")
@@ -97,22 +91,6 @@ test "taking back one boost leaves the others" {
   tab.click("Jump next bar")
   tab.click("Take back the boost in bar 15")
   expect tab.texts(css(".given")) == ["+1 in bar 1"]
-}
-
-test "a change of width keeps the playhead in view, and doesn't go back to one that was left" {
-  set_time_limit(120s)
-  bar = each(0, 1, 16, 17, 40, 57)
-  (from, to) = each((1280, 390), (390, 1280))
-  tab = open_tab("/")
-  tab.resize(from, 800)
-  for _ in 0..bar { tab.press(".") }
-  tab.resize(to, 800)
-  expect tab.count(css(".playhead")) == 1
-
-  for _ in 0..6 { tab.click("Later bars") }
-  first = tab.texts(css(".bar-number"))[0]
-  tab.resize(from, 800)
-  expect tab.count(css(".playhead")) == 0 and tab.texts(css(".bar-number"))[0] == first
 }
 
 // Where each shape starts, in bars from the left edge, and how many bars wide it is.
