@@ -1,4 +1,4 @@
-// Reads the forecast's chart back, and points at it.
+// Reads back the forecast's chart, points at it and moves its lanes.
 import test_tabs { BrowserTab, css }
 import ./page { numbers }
 
@@ -45,9 +45,11 @@ pub fn click_at(tab: BrowserTab, bar: Int, lane: Int) {
   tab.pointer_up()
 }
 
-pub fn move_lane_down(tab: BrowserTab, label: Str) {
+pub fn move_lane_down(tab: BrowserTab, label: Str, places: Int = 1) {
   was_at = tab.texts(css(".lane-name")).find(label) else panic("{label} has no lane")
   tab.focus("Move {label}")
-  for key in ["space", "down", "space"] { tab.press(key) }
-  expect tab.texts(css(".lane-name"))[was_at + 1] == label
+  tab.press("space")
+  for _ in 0..places { tab.press("down") }
+  tab.press("space")
+  expect tab.texts(css(".lane-name"))[was_at + places] == label
 }

@@ -75,3 +75,12 @@ pub fn copy_link(tab: BrowserTab) -> Text {
   expect copied.starts_with("http")
   "/#{copied.cut('#').1 else ""}"
 }
+
+// A link to Round the pond, which somebody else has copied.
+pub fn link_to_the_round() -> Text {
+  tab = open_tab("/", browser: "sender")
+  open_brood(tab, "Round the pond")
+  address = copy_link(tab)
+  expect tab.is_visible("Copied a link to this brood.")
+  address
+}

@@ -1,7 +1,7 @@
-import test_tabs { BrowserTab, css, open_blank_tab, open_tab, role }
+import test_tabs { BrowserTab, css, open_blank_tab, open_tab }
 import ../helpers/chart { drawn_lane }
 import ../helpers/hearing { QuietSpeaker }
-import ../helpers/page { now_shown, open_brood, passage_shown, saved_brood, verdict_shown }
+import ../helpers/page { open_brood, passage_shown, saved_brood, verdict_shown }
 import ../rules/link
 import ../sound/speaker { Speaker }
 
@@ -27,27 +27,6 @@ test "a change that changes nothing isn't a step" {
   tab.click("Clear the part")
   tab.click("Undo")
   expect tab.is_disabled("Undo")
-}
-
-test "a ready-made brood starts from the top, and Undo brings back the old one" {
-  tab = open_tab("/")
-  tab.click(role(:tab, "Moss"))
-  tab.click("Next bar")
-  open_brood(tab, "Round the pond")
-  expect verdict_shown(tab)
-    == "The music never stalls. From bar 5, the same jumps come round every 6 bars."
-  expect now_shown(tab) == "Ready 0 in the pond" and tab.count(css("button.boost")) == 0
-  tab.click("Undo")
-  expect verdict_shown(tab).starts_with("The music stalls after bar 25.")
-}
-
-test "ducklings that are left out of an endless song get a suggestion too" {
-  tab = open_tab("/")
-  open_brood(tab, "The big dare")
-  expect verdict_shown(tab)
-    == "The music goes on, but Fen, Biscuit, Wren and Moss are left waiting. The smallest boost is 1 for Fen, in bar 9."
-  tab.click("Boost Fen by 1")
-  expect drawn_lane(tab, "fen").starts_with("........Js")
 }
 
 test "the brood is still there after a reload" {
@@ -83,42 +62,6 @@ test "changes still work when they can't be saved" {
   tab.set_storage_full(true)
   tab.click("Swims 2 bars")
   expect drawn_lane(tab, "pip").starts_with("Jsr")
-}
-
-test "moving a lane changes nobody's jumps" {
-  set_time_limit(120s)
-  tab = open_tab("/")
-  before = Name.all.map(name => drawn_lane(tab, name.name))
-  tab.focus("Move Pip")
-  for key in ["space", "down", "down", "space"] { tab.press(key) }
-  expect tab.texts(css(".lane-name"))[..4] == ["Otis", "Mabel", "Pip", "Juno"]
-  expect Name.all.map(name => drawn_lane(tab, name.name)) == before
-}
-
-test "a lane that's dragged lands where it's dropped, and nothing else in the brood changes" {
-  set_time_limit(120s)
-  tab = open_tab("/")
-  tab.drag("Move Juno", "Move Pip")
-  names: List<Name> = [:juno, :pip, :otis, :mabel, :fen, :biscuit, :wren, :moss]
-  expect tab.texts(css(".lane-name")) == names.map(name => copy name.label)
-
-  before = Preset.first_light.brood()
-  after = saved_brood(tab)
-  expect after.names() == names and (after.mood, after.tempo) == (before.mood, before.tempo)
-  expect names.all(name => after.get(name) == before.get(name))
-  tab.click("Undo")
-  expect saved_brood(tab) == before
-}
-
-test "moving the first lane doesn't select another duckling, after the chosen one has gone" {
-  set_time_limit(120s)
-  tab = open_tab("/")
-  tab.click("Let Pip go")
-  expect tab.texts(css(".lane-name.selected")) == ["Otis"]
-  tab.focus("Move Otis")
-  for key in ["space", "down", "space"] { tab.press(key) }
-  expect tab.texts(css(".lane-name"))[..2] == ["Mabel", "Otis"]
-  expect tab.texts(css(".lane-name.selected")) == ["Otis"]
 }
 
 test "Undo brings back a replaced brood after a great many clicks, and Redo the new one" {

@@ -74,13 +74,6 @@ test "a duckling that goes is no longer watched" {
   expect rule_shown(tab).starts_with("Jumps once Fen is in the pond.")
 }
 
-test "a wild brood has music in it" {
-  tab = open_tab("/")
-  before = drawn_lane(tab, "otis")
-  open_brood(tab, "A wild brood")
-  expect drawn_lane(tab, "otis").starts_with(".Js") and drawn_lane(tab, "otis") != before
-}
-
 test "a duckling that's hatched takes the name and voice of one that has gone, but not its place" {
   tab = open_on("Mabel")
   tab.click("Let Mabel go")

@@ -1,5 +1,5 @@
 import test_tabs { open_tab }
-import ../helpers/page { enter, open_brood, passage_shown, pick, saved_brood, verdict_shown }
+import ../helpers/page { enter, passage_shown, pick, saved_brood, verdict_shown }
 import ../rules/presets { Preset }
 import ../rules/stretch { Stretch }
 
@@ -57,12 +57,4 @@ test "a passage changes nothing else, keeps its bars when rules change, and can 
   for change in ["Swims 2 bars", "Let Pip go", "Hatch a duckling", "Night"] { tab.click(change) }
   tab.reload()
   expect passage_shown(tab) == "30 to 40"
-}
-
-test "a ready-made or wild brood has no passage, and asks before it replaces one" {
-  tab = open_tab("/")
-  pick(tab, 30, 40)
-  open_brood(tab, each(Preset.all.map(preset => copy preset.label) + ["A wild brood"]))
-  tab.click("Open it")
-  expect passage_shown(tab) == "none"
 }

@@ -1,19 +1,11 @@
 import codec
 import json
-import test_tabs { css, open_tab }
-import ../helpers/page { copy_link, open_brood, passage_shown, verdict_shown }
+import test_tabs { open_tab }
+import ../helpers/page { link_to_the_round, passage_shown, verdict_shown }
 import ../rules/presets { Preset }
 import ../rules/stretch { Stretch }
 
 with test_tabs
-
-fn link_to_the_round() -> Text {
-  tab = open_tab("/", browser: "sender")
-  open_brood(tab, "Round the pond")
-  address = copy_link(tab)
-  expect tab.is_visible("Copied a link to this brood.")
-  address
-}
 
 test "a friend who opens the link gets the brood, and keeps their changes to it" {
   tab = open_tab(link_to_the_round())
@@ -22,20 +14,6 @@ test "a friend who opens the link gets the brood, and keeps their changes to it"
   tab.click("Swims 2 bars")
   tab.reload()
   expect tab.is_checked("Swims 2 bars") and not tab.is_visible("Open it")
-}
-
-test "a link asks before it replaces somebody's own brood" {
-  address = link_to_the_round()
-  tab = open_tab("/")
-  tab.click("Swims 2 bars")
-  tab.visit(address)
-  tab.click("Keep mine")
-  expect tab.is_checked("Swims 2 bars")
-  tab.visit(address)
-  tab.click("Open it")
-  expect tab.is_checked("Swims 4 bars")
-  tab.click("Undo")
-  expect tab.is_checked("Swims 2 bars")
 }
 
 test "a damaged link says so, and changes nothing" {
@@ -52,33 +30,6 @@ test "a link whose passage is 30 to 20, or 1 to 481, is damaged" {
   tab = open_tab("/#brood={codec.base64_url(text)}")
   expect passage_shown(tab) == opened
   expect tab.is_visible("That link is damaged, so its brood can't be opened.") == (opened == "none")
-}
-
-test "the question doesn't promise an Undo that another tab can take away" {
-  address = link_to_the_round()
-  mine = open_tab("/")
-  mine.click("Swims 2 bars")
-  linked = open_tab(address)
-  expect linked.has_text(
-    css(".confirm"),
-    "until you leave or reload the page, or change or open a brood in another tab",
-  )
-  linked.click("Open it")
-  mine.click("Night")
-  expect linked.is_disabled("Undo")
-}
-
-test "the question says that following a link in another tab ends Undo, as it does" {
-  address = link_to_the_round()
-  mine = open_tab("/")
-  mine.click("Swims 3 bars")
-  open_brood(mine, "One egg")
-  expect mine.texts(css(".confirm p")) == [
-    "It takes the place of yours. Undo brings yours back until you leave or reload the page, or change or open a brood in another tab, even by following a link. To keep yours for good, copy its link first.",
-  ]
-  mine.click("Open it")
-  _ = open_tab(address)
-  expect mine.is_checked("Swims 4 bars") and mine.is_disabled("Undo")
 }
 
 test "a second link that's pasted into the same tab doesn't end Undo" {

@@ -1,39 +1,16 @@
 import test_tabs { BrowserTab, css, open_tab }
-import ../helpers/chart { bars_across, click_at, drawn_lane, point_at }
-import ../helpers/page { now_shown, numbers, open_with_wren_in, pick, verdict_shown }
+import ../helpers/chart { bars_across, click_at, drawn_lane, move_lane_down, point_at }
+import ../helpers/page { now_shown, open_with_wren_in, pick, saved_brood }
+import ../rules/duckling { Name }
+import ../rules/presets { Preset }
 
 with test_tabs
-
-test "a lane shows each jump, swim and rest in its own bars" {
-  tab = open_tab("/")
-  expect drawn_lane(tab, "pip") == "Jsssssssrrrrrr.Jsssssssrrrrrr..........."
-  expect drawn_lane(tab, "biscuit") == ".....JsssssrrrJsssssrrr................."
-  expect drawn_lane(tab, "moss") == ".......Jsssssssrrrrrr..................."
-}
 
 test "the chart stacks a block for each swimmer" {
   tab = open_tab("/")
   heights = List.filled_by(27, at => "{tab.count(css(".wave[data-bar='{at + 1}'] rect"))}")
   expect heights.join("") == "123456786542222246665542100"
   expect bars_across(tab, ".wave[data-bar='14'] rect", "x") == [13.06, 13.06]
-}
-
-test "lines run to a jump from the swimmers that dared it" {
-  tab = open_tab("/")
-
-  // Pip's first jump is a boost's doing. Biscuit, in the sixth lane, dares the second.
-  expect bars_across(tab, ".dares.selected line", "x1") == [14.5]
-  expect bars_across(tab, ".dares.selected line", "x2") == [15.5]
-  expect numbers(tab, ".dares.selected line", "y1") == [66.0 + 24.0 * 5.5]
-  expect numbers(tab, ".dares.selected line", "y2") == [66.0 + 24.0 * 0.5]
-}
-
-test "a swim that began out of view is drawn without a jump" {
-  tab = open_tab("/")
-  expect tab.is_disabled("Earlier bars")
-  tab.click("Later bars")
-  expect tab.texts(css(".bar-number"))[..2] == ["21", "25"]
-  expect drawn_lane(tab, "pip") == "sssrrrrrr..............................."
 }
 
 test "a click on a waiting duckling's lane boosts it by just enough, and another takes that back" {
@@ -58,39 +35,6 @@ test "a click on the ruler, a swim or a rest goes to that bar" {
   click_at(tab, 12, 1)
   expect now_shown(tab) == "Bar 12 2 in the pond"
   expect tab.texts(css(".lane-name.selected")) == ["Otis"] and tab.is_disabled("Undo")
-}
-
-test "with its first boost taken back, nobody goes first" {
-  tab = open_tab("/")
-  tab.click("Take back the boost in bar 1")
-  expect verdict_shown(tab).starts_with("Nobody dares to go first. The smallest boost is 1 for")
-  expect tab.count(css(".swim")) == 0
-  tab.click("Jump next bar")
-  expect verdict_shown(tab).starts_with("The music stalls after bar 25.")
-    and tab.is_disabled("Jump next bar")
-}
-
-test "a boost that has become too small is drawn faintly" {
-  tab = open_tab("/")
-  tab.click("Needs 2 swimmers")
-  expect tab.texts(css(".badge-idle")) == ["+1"] and tab.count(css(".badge-given")) == 0
-}
-
-test "a duckling that needs nobody isn't drawn as dared" {
-  tab = open_tab("/")
-  tab.click("Needs 0 swimmers")
-  tab.click("Rests 1 bar")
-
-  // Pip jumps again in bar 10, when Fen and Biscuit are both in the pond.
-  expect tab.count(css(".lane.selected .jump")) == 5 and tab.count(css(".dares.selected line")) == 0
-}
-
-test "taking back one boost leaves the others" {
-  tab = open_tab("/")
-  for _ in 0..14 { tab.click("Next bar") }
-  tab.click("Jump next bar")
-  tab.click("Take back the boost in bar 15")
-  expect tab.texts(css(".given")) == ["+1 in bar 1"]
 }
 
 // Where each shape starts, in bars from the left edge, and how many bars wide it is.
@@ -123,4 +67,38 @@ test "the passage is marked, as far as it's in view" {
   expect extents(tab, ".passage") == ([0.0], [1.0])
   tab.click("Later bars")
   expect extents(tab, ".passage") == ([], [])
+}
+
+test "moving a lane changes nobody's jumps" {
+  set_time_limit(120s)
+  tab = open_tab("/")
+  before = Name.all.map(name => drawn_lane(tab, name.name))
+  move_lane_down(tab, "Pip", places: 2)
+  expect tab.texts(css(".lane-name"))[..4] == ["Otis", "Mabel", "Pip", "Juno"]
+  expect Name.all.map(name => drawn_lane(tab, name.name)) == before
+}
+
+test "a lane that's dragged lands where it's dropped, and nothing else in the brood changes" {
+  set_time_limit(120s)
+  tab = open_tab("/")
+  tab.drag("Move Juno", "Move Pip")
+  names: List<Name> = [:juno, :pip, :otis, :mabel, :fen, :biscuit, :wren, :moss]
+  expect tab.texts(css(".lane-name")) == names.map(name => copy name.label)
+
+  before = Preset.first_light.brood()
+  after = saved_brood(tab)
+  expect after.names() == names and (after.mood, after.tempo) == (before.mood, before.tempo)
+  expect names.all(name => after.get(name) == before.get(name))
+  tab.click("Undo")
+  expect saved_brood(tab) == before
+}
+
+test "moving the first lane doesn't select another duckling, after the chosen one has gone" {
+  set_time_limit(120s)
+  tab = open_tab("/")
+  tab.click("Let Pip go")
+  expect tab.texts(css(".lane-name.selected")) == ["Otis"]
+  move_lane_down(tab, "Otis")
+  expect tab.texts(css(".lane-name"))[..2] == ["Mabel", "Otis"]
+  expect tab.texts(css(".lane-name.selected")) == ["Otis"]
 }

@@ -327,3 +327,12 @@ test "a song that dies out too late for anybody to rest gets no suggestion" {
   expect verdict_shown(tab) == "The music stalls after bar 478."
   expect tab.count(css("button.boost")) == 0 and tab.count(css(".day-boost")) == 0
 }
+
+test "ducklings that are left out of an endless song get a suggestion too" {
+  tab = open_tab("/")
+  open_brood(tab, "The big dare")
+  expect verdict_shown(tab)
+    == "The music goes on, but Fen, Biscuit, Wren and Moss are left waiting. The smallest boost is 1 for Fen, in bar 9."
+  tab.click("Boost Fen by 1")
+  expect drawn_lane(tab, "fen").starts_with("........Js")
+}
