@@ -1,5 +1,5 @@
 // What's true of the order in which steps are heard, with Loop on or off. Nothing here runs.
-import ../rules/advice { suggest }
+import ../rules/suggestion { suggest }
 import ../rules/brood { Brood }
 import ../rules/duckling { BarOrStart }
 import ../rules/outlook

@@ -1,6 +1,6 @@
 // What's true of every change to a brood. Nothing here runs.
-import ./advice { suggest }
-import ./advice_laws
+import ./suggestion { suggest }
+import ./suggestion_laws
 import ./brood { Brood }
 import ./duckling { Name }
 import ./song { forecast }
@@ -17,5 +17,5 @@ pub proof fn moving_a_lane_keeps_the_song(brood: Brood, name: Name, before: Name
   claim forecast(shuffled) == forecast(listed)
   claim suggest(shuffled, forecast(shuffled)) == suggest(listed, forecast(listed))
 
-  advice_laws.suggestion_ignores_order(listed, shuffled)
+  suggestion_laws.suggestion_ignores_order(listed, shuffled)
 }

@@ -1,8 +1,7 @@
 // "Everybody in": the whole brood is brought into the pond in one bar, as far as rests allow.
-import ./advice { just_enough }
 import ./brood { Brood }
 import ./duckling { Bar, Boost, Duckling, Name }
-import ./song { Song }
+import ./song { Song, just_enough }
 
 // What each duckling that would wait through `bar` lacks, in the order of the lanes. They all
 // decide from the bar before, so none of these boosts changes what another has to be.

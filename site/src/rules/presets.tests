@@ -1,5 +1,5 @@
 import ../helpers/songs { lane, outlook_of }
-import ./advice
+import ./suggestion
 import ./song { forecast }
 
 fn stuck_in(brood: Brood) -> List<Name> {
@@ -8,8 +8,8 @@ fn stuck_in(brood: Brood) -> List<Name> {
     .map(duckling => duckling.name)
 }
 
-fn take_advice(edit brood: Brood) -> Boost {
-  boost = advice.suggest(brood.ducklings, forecast(brood.ducklings)) else panic("no suggestion")
+fn take_suggestion(edit brood: Brood) -> Boost {
+  boost = suggestion.suggest(brood.ducklings, forecast(brood.ducklings)) else panic("no suggestion")
   brood.boost(boost)
   boost
 }
@@ -18,7 +18,7 @@ test "First light has two waves and stalls, and one boost brings it back" {
   var brood = Preset.first_light.brood()
   expect lane(brood.ducklings, :pip, 26) == "Jsssssssrrrrrr.Jsssssssrrr"
   expect outlook_of(brood.ducklings) == :stalls(last_jump: 18, last_sound: 25, next_jump: none)
-  expect take_advice(edit brood) == Boost { name: :wren, bar: 23, courage: 1 }
+  expect take_suggestion(edit brood) == Boost { name: :wren, bar: 23, courage: 1 }
   expect outlook_of(brood.ducklings) == :stalls(last_jump: 137, last_sound: 142, next_jump: none)
 }
 
@@ -30,7 +30,7 @@ test "Round the pond never stops" {
 test "half of The big dare hangs back, and one boost brings two of them in for good" {
   var brood = Preset.big_dare.brood()
   expect stuck_in(brood) == [:fen, :biscuit, :wren, :moss]
-  expect take_advice(edit brood).courage == 1
+  expect take_suggestion(edit brood).courage == 1
   expect stuck_in(brood) == [:wren, :moss]
 }
 

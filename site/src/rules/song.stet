@@ -1,5 +1,5 @@
 // A brood's whole day, bar by bar. The sound, the picture and the timeline are all read from this.
-import ./duckling { Bar, BarOrStart, Duckling, Name, last_bar, longest_stay }
+import ./duckling { Bar, BarOrStart, Boost, Duckling, Name, last_bar, longest_stay }
 import ./scene { Scene, all_waiting }
 import ./stretch { Stretch }
 
@@ -130,4 +130,13 @@ pub spec fn Song.is_lull(self, first: Bar, last: Bar) -> Bool {
     and last < last_bar
     and @scenes[last + 1].has_sound()
     and every bar in first..=last { not @scenes[bar].has_sound() }
+}
+
+// The boost that's just enough for a jump in `bar`. There's none if the duckling isn't free to
+// jump then, or will jump anyway.
+pub fn just_enough(song: Song, duckling: Duckling, bar: Bar) -> Boost? {
+  before = song.scenes[bar - 1]
+  courage = before.shortfall(duckling, bar)
+  if courage == 0 or not before.is_ready(duckling) { return none }
+  Boost { name: duckling.name, bar, courage }
 }

@@ -1,5 +1,5 @@
 // The boosts that are on offer for the bar that's heard next, and the giving of one.
-import ../rules/advice
+import ../rules/song { just_enough }
 import ../rules/duckling { Boost }
 import ../rules/everybody_in
 import ./cue
@@ -8,7 +8,7 @@ import ./player
 
 // What "Jump next bar" would give.
 pub live for_selected = if player.next_bar is some(bar) {
-  advice.just_enough(nest.song, nest.selected, bar)
+  just_enough(nest.song, nest.selected, bar)
 } else {
   none
 }

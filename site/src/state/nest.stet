@@ -3,7 +3,7 @@ import random
 import storage
 import extra/undo
 import ../music/score
-import ../rules/advice
+import ../rules/suggestion { suggest }
 import ../rules/brood { Brood }
 import ../rules/duckling { Duckling, Name }
 import ../rules/hatchery
@@ -28,7 +28,7 @@ pub live song = forecast(@brood.ducklings)
 pub live fate = outlook.of(@brood.ducklings, @song)
 pub live dies_out_after = outlook.dies_out_after(@brood.ducklings, @song)
 pub live stuck = @fate.stuck(@brood.ducklings, @song).map(duckling => duckling.name)
-pub live suggestion = advice.suggest(@brood.ducklings, @song)
+pub live suggestion = suggest(@brood.ducklings, @song)
 
 // The chosen duckling may have left the brood, and then the first one stands in.
 pub live selected: Duckling = @brood.get(@chosen) else @brood.ducklings[0]

@@ -1,7 +1,6 @@
 // What a click on the timeline does, and the hint that says so beforehand.
-import ../rules/advice
 import ../rules/duckling { Bar, Boost, Duckling }
-import ../rules/song { Song }
+import ../rules/song { Song, just_enough }
 
 pub type Gesture = go_to(Bar) | give(Boost) | take_back(Boost)
 
@@ -12,7 +11,7 @@ pub fn at(song: Song, lane: Duckling?, bar: Bar) -> Gesture {
     return :take_back(Boost { name: duckling.name, bar, courage })
   }
 
-  :give(advice.just_enough(song, duckling, bar) else return :go_to(bar))
+  :give(just_enough(song, duckling, bar) else return :go_to(bar))
 }
 
 pub fn Gesture.hint(self) -> Text {

@@ -12,11 +12,12 @@ import ./words
 
 live is_stalled = nest.fate is :stalls(..)
 
-live advice = nest.suggestion.map(boost => {
+// What's said of the suggestion, after the verdict.
+live suggestion_said = nest.suggestion.map(boost => {
   braver = boosted(nest.brood.ducklings, boost)
-  prospect =
-    words.prospect(nest.fate, outlook.of(braver, forecast(braver))) else return words.advice(boost)
-  "{words.advice(boost)} {prospect}"
+  smallest = words.smallest_boost(boost)
+  prospect = words.prospect(nest.fate, outlook.of(braver, forecast(braver))) else return smallest
+  "{smallest} {prospect}"
 })
 
 // If the playhead has gone past the boost, it goes back to play the new jump, unless Loop is on.
@@ -39,7 +40,7 @@ pub view Verdict() {
   >
     <p role="status">
       <strong>{words.verdict(nest.fate, nest.stuck)}</strong>
-      if @advice is some(advice) { " " <span>{advice}</span> }
+      if @suggestion_said is some(said) { " " <span>{said}</span> }
     </p>
     if nest.suggestion is some(boost) {
       <button class="boost" on.click={accept(boost)}>

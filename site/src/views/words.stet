@@ -37,7 +37,7 @@ pub fn verdict(fate: Outlook, stuck: [Name]) -> Text {
   }
 }
 
-pub fn advice(boost: Boost) -> Text {
+pub fn smallest_boost(boost: Boost) -> Text {
   "The smallest boost is {boost.courage} for {boost.name.label}, in bar {boost.bar}."
 }
 

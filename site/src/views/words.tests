@@ -1,6 +1,6 @@
 import random
 import ../helpers/songs { long_silence, outlook_of, pond, timid_brood }
-import ../rules/advice { suggest }
+import ../rules/suggestion { suggest }
 import ../rules/duckling { boosted }
 import ../rules/song { forecast }
 

@@ -5,21 +5,21 @@ import ./hatchery { wild_brood }
 import ./presets { Preset }
 import ./song { forecast }
 
-fn advice_for(ducklings: [Duckling]) -> Boost? { suggest(ducklings, forecast(ducklings)) }
+fn suggestion_for(ducklings: [Duckling]) -> Boost? { suggest(ducklings, forecast(ducklings)) }
 
 test "in an empty pond, the least timid duckling gets all that it needs" {
   brood = [
     Duckling { name: :pip, watches: [:otis, :fen, :wren], needs: 3 },
     Duckling { name: :otis, watches: [:pip, :fen, :wren], needs: 2 },
   ]
-  expect advice_for(brood) == Boost { name: :otis, bar: 1, courage: 2 }
+  expect suggestion_for(brood) == Boost { name: :otis, bar: 1, courage: 2 }
 }
 
 test "a boost is smaller while the last swimmer is still there to be seen" {
   var pip = Duckling { name: :pip, watches: [:otis, :fen], needs: 2, swim_bars: 3 }
   pip.boosts[1] = 2
   brood = [pip, Duckling { name: :otis, watches: [:pip, :fen], needs: 2 }]
-  boost = advice_for(brood) else panic("a stall has a suggestion")
+  boost = suggestion_for(brood) else panic("a stall has a suggestion")
   expect boost.name == :otis and boost.courage == 1 and 2 <= boost.bar <= 4
 }
 
@@ -28,19 +28,19 @@ test "of two boosts that are as small, the one that starts a chain wins" {
     Duckling { name: :pip, watches: [:otis], needs: 1 },
     Duckling { name: :otis, watches: [:fen], needs: 1 },
   ]
-  boost = advice_for(brood) else panic("a stall has a suggestion")
+  boost = suggestion_for(brood) else panic("a stall has a suggestion")
   expect boost == Boost { name: :otis, bar: 1, courage: 1 }
   expect lane(boosted(brood, boost), :pip, 3) == ".Js"
 }
 
 test "a song in which everyone keeps jumping needs no boost" {
-  expect advice_for([Duckling { name: :pip }]) is none
+  expect suggestion_for([Duckling { name: :pip }]) is none
 }
 
 test "a boost is added to one that fell short" {
   var pip = Duckling { name: :pip, watches: [:otis, :fen, :wren], needs: 3 }
   pip.boosts[5] = 2
-  expect advice_for([pip]) == Boost { name: :pip, bar: 5, courage: 1 }
+  expect suggestion_for([pip]) == Boost { name: :pip, bar: 5, courage: 1 }
   expect lane(boosted([pip], Boost { name: :pip, bar: 5, courage: 1 }), :pip, 6) == "....Js"
 }
 
@@ -55,7 +55,7 @@ test "a stall that nothing ends gets a suggestion that adds to its jumps" (drawn
     .map(duckling => Duckling { ..duckling, needs: max(1, duckling.needs) })
   if ducklings.is_empty() { return }
   if outlook_of(ducklings) is :stalls(_, last_sound, none) and last_sound < last_bar - 8 {
-    boost = advice_for(ducklings) else panic("a stall has a suggestion")
+    boost = suggestion_for(ducklings) else panic("a stall has a suggestion")
     expect jumps(boosted(ducklings, boost)) > jumps(ducklings)
   }
 }
@@ -66,7 +66,7 @@ test "the first long silence gets a suggestion that comes in time, and makes a j
   for _ in 0..10 {
     ducklings = timid_brood(edit rng)
     if not pond(ducklings).contains(long_silence) { continue }
-    boost = advice_for(ducklings) else panic("a stall has a suggestion")
+    boost = suggestion_for(ducklings) else panic("a stall has a suggestion")
     braver = boosted(ducklings, boost)
     expect not pond(braver)[..boost.bar].contains(long_silence)
     expect lane(braver, boost.name, boost.bar).ends_with("J")
@@ -86,7 +86,7 @@ test "while the music goes on, nobody sits out half the day overlooked" (seed: I
       if not lane(ducklings, duckling.name, 480)[240..].has('J') { expect stuck.has(duckling) }
     }
 
-    expect advice_for(ducklings).map(boost => find(stuck, boost.name) is not none)
+    expect suggestion_for(ducklings).map(boost => find(stuck, boost.name) is not none)
       == if stuck.is_empty() { none } else { some(true) }
   }
 }
@@ -102,12 +102,12 @@ test "the boost that gives the most music in the whole day wins, and then the ea
   expect music_of(boosted(first, wren_in(23))) == 574
   expect music_of(boosted(first, wren_in(24))) == 566
   expect music_of(boosted(first, wren_in(25))) == 448
-  expect advice_for(first) == wren_in(23)
+  expect suggestion_for(first) == wren_in(23)
 
   second = boosted(first, wren_in(23))
   expect music_of(boosted(second, wren_in(143))) == 922
   expect music_of(boosted(second, wren_in(144))) == 922
-  expect advice_for(second) == wren_in(143)
+  expect suggestion_for(second) == wren_in(143)
 }
 
 test "with a bolder Moss, First light's best boost is Pip's, whichever way the lanes run" {
@@ -115,8 +115,8 @@ test "with a bolder Moss, First light's best boost is Pip's, whichever way the l
     if duckling.name == :moss { Duckling { ..duckling, needs: 1 } } else { duckling }
   })
 
-  expect advice_for(ducklings) == Boost { name: :pip, bar: 101, courage: 1 }
-  expect advice_for(ducklings.reversed()) == Boost { name: :pip, bar: 101, courage: 1 }
+  expect suggestion_for(ducklings) == Boost { name: :pip, bar: 101, courage: 1 }
+  expect suggestion_for(ducklings.reversed()) == Boost { name: :pip, bar: 101, courage: 1 }
 }
 
 // The first and last bars in which a boost may come, and whom it may be for.
@@ -182,7 +182,7 @@ test "the suggestion agrees with a plain model, in any order" (seed: Int, boosts
 
   var shuffled = copy brood.ducklings
   rng.shuffle(edit shuffled)
-  expect advice_for(shuffled) == model_advice(brood.ducklings)
+  expect suggestion_for(shuffled) == model_advice(brood.ducklings)
 }
 
 test "with lulls and dropouts too, the suggestion agrees with the model, in any order" (seed: Int) {
@@ -191,7 +191,7 @@ test "with lulls and dropouts too, the suggestion agrees with the model, in any 
   for ducklings in [timid_brood(edit rng), drifting_brood(edit rng)] {
     var shuffled = copy ducklings
     rng.shuffle(edit shuffled)
-    expect advice_for(shuffled) == model_advice(ducklings)
+    expect suggestion_for(shuffled) == model_advice(ducklings)
   }
 }
 
@@ -204,8 +204,8 @@ fn with_otis_half_dared(bar: Bar) -> List<Duckling> {
 }
 
 test "the 32nd tie is tried, and the 33rd isn't" {
-  expect advice_for(with_otis_half_dared(33)) == Boost { name: :pip, bar: 32, courage: 1 }
-  expect advice_for(with_otis_half_dared(34)) == Boost { name: :pip, bar: 1, courage: 1 }
+  expect suggestion_for(with_otis_half_dared(33)) == Boost { name: :pip, bar: 32, courage: 1 }
+  expect suggestion_for(with_otis_half_dared(34)) == Boost { name: :pip, bar: 1, courage: 1 }
 }
 
 test "of those left waiting, the one that gives the most music is boosted" {
@@ -214,5 +214,5 @@ test "of those left waiting, the one that gives the most music is boosted" {
     Duckling { name: :otis, watches: [:pip, :wren], needs: 2, swim_bars: 2 },
     Duckling { name: :moss, watches: [:pip, :wren], needs: 2, swim_bars: 3 },
   ]
-  expect advice_for(brood) == Boost { name: :moss, bar: 2, courage: 1 }
+  expect suggestion_for(brood) == Boost { name: :moss, bar: 2, courage: 1 }
 }

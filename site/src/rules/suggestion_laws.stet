@@ -1,5 +1,5 @@
 // What's true of every boost, and of every suggestion. Nothing here runs.
-import ./advice { comes_before, is_chance, just_enough, suggest }
+import ./suggestion { comes_before, is_chance, suggest }
 import ./duckling {
   Bar, Boost, Duckling, Name, boosted, find, have_own_names, in_fixed_order, last_bar, longest_stay,
 }
@@ -7,7 +7,7 @@ import ./laws
 import ./outlook
 import ./outlook_laws { follows_the_dropouts, is_left_waiting, is_long_silence }
 import ./scene { Scene }
-import ./song { Song, forecast, music, scene_at, swimmers_at }
+import ./song { Song, forecast, just_enough, music, scene_at, swimmers_at }
 
 proof fn finds_the_boosted(ducklings: [Duckling], boost: Boost, name: Name) {
   claim identical(
@@ -226,7 +226,7 @@ pub proof fn suggestion_gives_most_music(
   }
 
   // Only one list has those boosts in that order, so it's the one that the search goes through.
-  spec found = advice.ties(ducklings, song)
+  spec found = suggestion.ties(ducklings, song)
   prove every other in ties { found.has(other) }
   same_members_sorted(ties, found, comes_before)
 }
@@ -255,8 +255,8 @@ pub proof fn suggestion_ignores_order(listed: [Duckling], shuffled: [Duckling]) 
   prove identical(in_fixed_order(listed), in_fixed_order(shuffled))
 
   // So the same boosts are tried, and each gives as much music either way.
-  spec first = advice.ties(listed, forecast(listed))
-  prove identical(first, advice.ties(shuffled, forecast(shuffled)))
+  spec first = suggestion.ties(listed, forecast(listed))
+  prove identical(first, suggestion.ties(shuffled, forecast(shuffled)))
   prove every boost in first {
     music(boosted(listed, boost)) == music(boosted(shuffled, boost))
   } by {

@@ -1,20 +1,11 @@
 // The search for the smallest boost that gets somebody moving.
 import ./duckling { Bar, Boost, Duckling, Name, boosted, have_own_names, in_fixed_order, last_bar }
 import ./outlook
-import ./song { Song, forecast, music, swimmers_at }
+import ./song { Song, forecast, just_enough, music, swimmers_at }
 import ./stretch { Stretch }
 
 // Boosts of the same size are told apart by playing the whole day with each of the first so many.
 const ties_tried = 32
-
-// The boost that's just enough for a jump in `bar`. There's none if the duckling isn't free to
-// jump then, or will jump anyway.
-pub fn just_enough(song: Song, duckling: Duckling, bar: Bar) -> Boost? {
-  before = song.scenes[bar - 1]
-  courage = before.shortfall(duckling, bar)
-  if courage == 0 or not before.is_ready(duckling) { return none }
-  Boost { name: duckling.name, bar, courage }
-}
 
 // Every boost that's just enough for one of these ducklings, in these bars, earliest first.
 fn chances(song: Song, stuck: [Duckling], bars: Stretch) -> List<Boost> {
