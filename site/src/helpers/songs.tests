@@ -56,7 +56,7 @@ pub fn timid_brood(edit rng: Rng) -> List<Duckling> {
 }
 
 // Two of these need nobody and drift out of step, so the song goes on with no pattern, and the
-// others drop out early, late or never.
+// others stop jumping early, late or never.
 pub fn drifting_brood(edit rng: Rng) -> List<Duckling> {
   var ducklings = timid_brood(edit rng)
   ducklings[0] = Duckling { ..ducklings[0], needs: 0, swim_bars: 7, rest_bars: 6 }
@@ -71,7 +71,11 @@ pub fn drifting_brood(edit rng: Rng) -> List<Duckling> {
   ducklings
 }
 
-pub fn outlook_of(ducklings: [Duckling]) -> Outlook { outlook.of(ducklings, forecast(ducklings)) }
+pub fn outlook_of(ducklings: [Duckling]) -> Outlook { Outlook.of(ducklings, forecast(ducklings)) }
+
+pub fn names_left_waiting(ducklings: [Duckling]) -> List<Name> {
+  outlook_of(ducklings).left_waiting(ducklings, forecast(ducklings)).map(duckling => duckling.name)
+}
 
 pub fn brood_of(ducklings: [Duckling], boosts: [Boost], tempo: Tempo = 112) -> Brood {
   var brood = Brood(ducklings, :morning, tempo)

@@ -1,10 +1,10 @@
 // What's true of the order in which steps are heard, with Loop on or off. Nothing here runs.
-import ../rules/suggestion { suggest }
 import ../rules/brood { Brood }
 import ../rules/duckling { BarOrStart }
-import ../rules/outlook
-import ../rules/stretch { Stretch }
+import ../rules/outlook { Outlook }
 import ../rules/song { forecast }
+import ../rules/stretch { Stretch }
+import ../rules/suggestion { suggest }
 import ./part { steps }
 import ./score { Position, bar_after, last_position, notes_at, step_after }
 
@@ -79,6 +79,6 @@ pub proof fn a_passage_changes_nothing(brood: Brood, passage: Stretch?, position
   spec song = forecast(brood.ducklings)
   claim forecast(picked.ducklings) == song
   claim notes_at(picked, song, position) == notes_at(brood, song, position)
-  claim outlook.of(picked.ducklings, song) == outlook.of(brood.ducklings, song)
+  claim Outlook.of(picked.ducklings, song) == Outlook.of(brood.ducklings, song)
   claim suggest(picked.ducklings, song) == suggest(brood.ducklings, song)
 }

@@ -1,8 +1,8 @@
 // Mixes a song down to samples, and writes those as a WAV file.
 import math { pi }
 import ../rules/brood { Brood }
-import ../rules/stretch { Stretch }
 import ../rules/song { Song, forecast }
+import ../rules/stretch { Stretch }
 import ./notes { Note }
 import ./part { steps }
 import ./score

@@ -1,8 +1,8 @@
 // What's heard at each step of a song. A position counts steps from the start of bar 0.
 import ../rules/brood { Brood }
 import ../rules/duckling { Bar, BarOrStart, last_bar }
-import ../rules/stretch { Stretch }
 import ../rules/song { Song }
+import ../rules/stretch { Stretch }
 import ./notes { Note }
 import ./part { steps }
 
@@ -48,8 +48,8 @@ pub fn steps_after(position: Position, looped: Stretch?, count: Size) -> List<Po
   found
 }
 
-// A song that dies out ends after one silent bar, and any other goes on until the day is over.
-pub fn ending(dies_out_after: BarOrStart?) -> Position {
+// Playing stops one silent bar after a song dies out, or else when the day is over.
+pub fn stopping_point(dies_out_after: BarOrStart?) -> Position {
   if dies_out_after is some(last_sound) {
     min((last_sound + 2) * steps - 1, last_position)
   } else {

@@ -2,11 +2,10 @@
 import ../rules/brood { Brood }
 import ../rules/duckling { BarOrStart, Duckling, Name }
 import ../rules/laws { place_at }
-import ../rules/outlook
 import ../rules/song { forecast }
 import ./notes { Note }
 import ./part { Step, steps }
-import ./score { Position, ending, notes_at }
+import ./score { Position, notes_at, stopping_point }
 
 spec fn heard(brood: Brood, bar: BarOrStart, step: Step) -> [Note] {
   notes_at(brood, forecast(brood.ducklings), bar * steps + step)
@@ -58,11 +57,11 @@ pub proof fn plops_mark_jumps(brood: Brood, bar: BarOrStart, step: Step) {
   prove heard(brood, bar, step) == if step == 0 and has_jump { sung + [Note.plop] } else { sung }
 }
 
-// Stopping at a song's ending cuts off no note.
-pub proof fn nothing_follows_the_ending(brood: Brood, position: Position) {
+// No note is cut off when playing stops.
+pub proof fn nothing_follows_the_stopping_point(brood: Brood, position: Position) {
   spec song = forecast(brood.ducklings)
 
-  require position > ending(outlook.dies_out_after(brood.ducklings, song))
+  require position > stopping_point(song.dies_out_after(brood.ducklings))
 
   claim notes_at(brood, song, position).is_empty()
 }

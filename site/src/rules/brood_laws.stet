@@ -1,9 +1,9 @@
 // What's true of every change to a brood. Nothing here runs.
-import ./suggestion { suggest }
-import ./suggestion_laws
 import ./brood { Brood }
 import ./duckling { Name }
 import ./song { forecast }
+import ./suggestion { suggest }
+import ./suggestion_laws
 
 fn moved(take brood: Brood, name: Name, before: Name?) -> Brood {
   brood.move(name, before)

@@ -1,6 +1,6 @@
 // What's true of every press of "Everybody in". Nothing here runs.
-import ./everybody_in { is_brought_in, is_topped_up }
 import ./duckling { Bar, Duckling, Name, find, have_own_names }
+import ./everybody_in { is_brought_in, is_topped_up }
 import ./laws { place_at }
 import ./song { Song, scene_at }
 

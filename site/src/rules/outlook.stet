@@ -14,13 +14,13 @@ pub type Outlook =
   // It's still finding new patterns when the day ends.
   | wanders
 
-pub fn of(ducklings: [Duckling], song: Song) -> Outlook {
+pub fn Outlook.of(ducklings: [Duckling], song: Song) -> Outlook {
   claim (result is :stalls(..)) == has_stalled(ducklings, song)
   claim if result is :stalls(last_jump, last_sound, _) { last_jump <= last_sound < last_bar }
   claim if not has_stalled(ducklings, song) { result == pattern_of(song) }
 
   if song.first_lull() is some(lull) { return stall_after(song, lull.first - 1, lull.last + 1) }
-  if dies_out_after(ducklings, song) is some(last_sound) {
+  if song.dies_out_after(ducklings) is some(last_sound) {
     return stall_after(song, last_sound, none)
   }
 
@@ -32,17 +32,7 @@ fn stall_after(song: Song, last_sound: BarOrStart, next_jump: Bar?) -> Outlook {
 }
 
 pub spec fn has_stalled(ducklings: [Duckling], song: Song) -> Bool {
-  song.first_lull() is not none or dies_out_after(ducklings, song) is not none
-}
-
-// The last bar with a swimmer, if the pond is then empty for good. An empty pond is only a pause if
-// some duckling needs nobody.
-pub fn dies_out_after(ducklings: [Duckling], song: Song) -> BarOrStart? {
-  if song.scenes[last_bar].has_sound() or ducklings.any(duckling => duckling.needs == 0) {
-    return none
-  }
-
-  song.last_bar_with_sound()
+  song.first_lull() is not none or song.dies_out_after(ducklings) is not none
 }
 
 pub spec fn comes_round(song: Song, from: Bar, period: Bar) -> Bool {
@@ -91,17 +81,22 @@ fn repeats_from(song: Song, period: Bar) -> Bar {
   1
 }
 
-// Those that a boost may be for: everyone after a stall, and otherwise those left waiting.
-pub fn Outlook.stuck(self, ducklings: [Duckling], song: Song) -> List<Duckling> {
-  ducklings.filter(duckling => @is_stuck(duckling.name, song))
+// Those that the music goes on without. That's only said of a song that doesn't stall.
+pub fn Outlook.left_waiting(self, ducklings: [Duckling], song: Song) -> List<Duckling> {
+  ducklings.filter(duckling => @leaves_waiting(duckling.name, song))
 }
 
-fn Outlook.is_stuck(self, name: Name, song: Song) -> Bool {
+fn Outlook.leaves_waiting(self, name: Name, song: Song) -> Bool {
   match self {
-    :stalls(..) => true
+    :stalls(..) => false
     :repeats(from, _) => not song.has_jump_from(from, name)
     :wanders => not song.has_jump_from(midday + 1, name)
   }
+}
+
+// Those that a boost may be suggested for.
+pub fn Outlook.candidates(self, ducklings: [Duckling], song: Song) -> List<Duckling> {
+  if self is :stalls(..) { ducklings } else { @left_waiting(ducklings, song) }
 }
 
 // The bars in which a boost may be suggested. After a stall they end with the ninth empty bar, by
@@ -118,8 +113,8 @@ pub fn Outlook.boost_bars(self, song: Song) -> Stretch {
     }
     :repeats(from, _) => Stretch { first: from, last: last_bar }
     :wanders => {
-      dropouts = Name.all.filter(name => @is_stuck(name, song))
-      Stretch { first: song.last_jump_by(dropouts) + 1, last: last_bar }
+      left_waiting = Name.all.filter(name => @leaves_waiting(name, song))
+      Stretch { first: song.last_jump_by(left_waiting) + 1, last: last_bar }
     }
   }
 }

@@ -1,11 +1,7 @@
 import random
-import ../helpers/songs { outlook_of }
+import ../helpers/songs { names_left_waiting, outlook_of }
 import ./hatchery { wild_brood }
 import ./song { forecast }
-
-fn stuck_names(ducklings: [Duckling]) -> List<Text> {
-  outlook_of(ducklings).stuck(ducklings, forecast(ducklings)).map(duckling => duckling.name.label)
-}
 
 // Pip and Otis watch each other, and Pip is boosted into the first bar.
 fn pair(rest_bars: Int) -> List<Duckling> {
@@ -16,9 +12,10 @@ fn pair(rest_bars: Int) -> List<Duckling> {
 
 test "a pair keeps going only if one has rested while the other still swims" {
   expect outlook_of(pair(1)) == :repeats(from: 2, period: 3)
-  expect stuck_names(pair(1)).is_empty()
+  expect names_left_waiting(pair(1)).is_empty()
   expect outlook_of(pair(2)) == :stalls(last_jump: 2, last_sound: 3, next_jump: none)
-  expect stuck_names(pair(2)) == ["Pip", "Otis"]
+  expect names_left_waiting(pair(2)).is_empty()
+  expect outlook_of(pair(2)).candidates(pair(2), forecast(pair(2))) == pair(2)
 }
 
 test "a brood in which nobody goes first stalls at once" {
@@ -27,13 +24,13 @@ test "a brood in which nobody goes first stalls at once" {
   expect outlook_of(brood) == :stalls(last_jump: 0, last_sound: 0, next_jump: none)
 }
 
-test "a fearless duckling's rest isn't a stall, though others may be stuck" {
+test "a fearless duckling's rest isn't a stall, though others may be left waiting" {
   brood = [
     Duckling { name: :pip, swim_bars: 2, rest_bars: 8 },
     Duckling { name: :fen, watches: [:pip, :otis], needs: 2 },
   ]
   expect outlook_of(brood) == :repeats(from: 1, period: 10)
-  expect stuck_names(brood) == ["Fen"]
+  expect names_left_waiting(brood) == [:fen]
 }
 
 test "a pattern too long to hear three times in a day isn't called a repeat" {
@@ -82,7 +79,7 @@ test "the pattern agrees with a plain model" (seed: Int) {
   expect outlook_of(brood.ducklings) == model_pattern(forecast(brood.ducklings), 1)
 }
 
-test "with no pattern, a duckling that drops out is left waiting, as is one that never jumps" {
+test "with no pattern, a duckling that stops jumping is left waiting, as is one that never jumps" {
   var wren = Duckling { name: :wren, watches: [:otis], needs: 1 }
   wren.boosts[1] = 1
   brood = [
@@ -91,11 +88,11 @@ test "with no pattern, a duckling that drops out is left waiting, as is one that
     wren,
     Duckling { name: :moss, watches: [:otis], needs: 1 },
   ]
-  expect outlook_of(brood) == :wanders and stuck_names(brood) == ["Wren", "Moss"]
+  expect outlook_of(brood) == :wanders and names_left_waiting(brood) == [:wren, :moss]
 }
 
-test "a duckling that has jumped once, and never will again, is stuck" {
+test "a duckling that has jumped once, and never will again, is left waiting" {
   var fen = Duckling { name: :fen, watches: [:pip, :otis], needs: 2 }
   fen.boosts[20] = 2
-  expect stuck_names([Duckling { name: :pip }, fen]) == ["Fen"]
+  expect names_left_waiting([Duckling { name: :pip }, fen]) == [:fen]
 }

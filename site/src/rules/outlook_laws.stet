@@ -1,7 +1,7 @@
 // What's true of every outlook, and of those it leaves waiting. Nothing here runs.
 import ./duckling { Bar, Duckling, Name, find, have_own_names, last_bar, longest_stay }
 import ./laws { place_at }
-import ./outlook { Outlook }
+import ./outlook { Outlook, comes_round, has_stalled }
 import ./song { Song, scene_at }
 
 // From that bar to the end of the day, the duckling neither swims nor rests.
@@ -14,8 +14,8 @@ pub spec fn never_jumps_from(ducklings: [Duckling], name: Name, from: Int) -> Bo
 }
 
 // It waits in every bar of the pattern, or makes no jump after bar 240 if there's none.
-pub spec fn is_left_waiting(ducklings: [Duckling], fate: Outlook, name: Name) -> Bool {
-  if fate is :repeats(from, _) { return waits_from(ducklings, name, from) }
+pub spec fn is_left_waiting(ducklings: [Duckling], outlook: Outlook, name: Name) -> Bool {
+  if outlook is :repeats(from, _) { return waits_from(ducklings, name, from) }
   never_jumps_from(ducklings, name, 241)
 }
 
@@ -24,29 +24,29 @@ pub spec fn is_left_waiting(ducklings: [Duckling], fate: Outlook, name: Name) ->
 pub proof fn stalls_when_silent(ducklings: [Duckling], song: Song) {
   require song.is_sung_by(ducklings)
 
-  spec fate = outlook.of(ducklings, song)
+  spec outlook = Outlook.of(ducklings, song)
   spec has_lull = any first: Bar {
     any last: Bar { song.is_lull(first, last) }
   }
 
   spec dies_out = is_empty_in(ducklings, last_bar)
     and every duckling in ducklings { duckling.needs > 0 }
-  claim (fate is :stalls(..)) == (has_lull or dies_out)
-  claim (fate is :stalls(_, _, some(_))) == has_lull
-  claim (outlook.dies_out_after(ducklings, song) is not none) == dies_out
+  claim (outlook is :stalls(..)) == (has_lull or dies_out)
+  claim (outlook is :stalls(_, _, some(_))) == has_lull
+  claim (song.dies_out_after(ducklings) is not none) == dies_out
 
   // The bars that the page names are the last with a swimmer before the silence, and the next jump.
-  claim if fate is :stalls(_, last_sound, next_jump) {
+  claim if outlook is :stalls(_, last_sound, next_jump) {
     (last_sound == 0 or not is_empty_in(ducklings, last_sound))
       and every bar in last_sound + 1..(next_jump else last_bar + 1) { is_empty_in(ducklings, bar) }
   }
 
-  claim if fate is :stalls(_, last_sound, some(next_jump)) {
+  claim if outlook is :stalls(_, last_sound, some(next_jump)) {
     next_jump > last_sound + 9 and song.scenes[next_jump].has_jump()
   }
 
   // The search starts from the last jump before the silence.
-  claim if fate is :stalls(last_jump, last_sound, _) {
+  claim if outlook is :stalls(last_jump, last_sound, _) {
     last_jump <= last_sound
       and (last_jump == 0 or song.scenes[last_jump].has_jump())
       and every bar in last_jump + 1..=last_sound { not song.scenes[bar].has_jump() }
@@ -66,7 +66,7 @@ pub spec fn is_long_silence(ducklings: [Duckling], first: Bar) -> Bool {
 pub proof fn long_silence_is_a_stall(ducklings: [Duckling], song: Song, first: Bar) {
   require have_own_names(ducklings) and song.is_sung_by(ducklings)
   claim if is_long_silence(ducklings, first) {
-    outlook.of(ducklings, song) is :stalls(_, last_sound, _) and last_sound < first
+    Outlook.of(ducklings, song) is :stalls(_, last_sound, _) and last_sound < first
   }
 
   if is_long_silence(ducklings, first) {
@@ -100,15 +100,16 @@ pub proof fn rest_follows_a_swim(ducklings: [Duckling], name: Name, bar: Size) {
 }
 
 // In a song that doesn't stall, a duckling is said to be left waiting exactly when it is.
-pub proof fn stuck_ones_wait(ducklings: [Duckling], song: Song, duckling: Duckling) {
+pub proof fn left_waiting_is_exact(ducklings: [Duckling], song: Song, duckling: Duckling) {
   require song.is_sung_by(ducklings) and ducklings.has(duckling)
-  require not outlook.has_stalled(ducklings, song)
+  require not has_stalled(ducklings, song)
 
-  spec fate = outlook.of(ducklings, song)
+  spec outlook = Outlook.of(ducklings, song)
   spec name = duckling.name
-  claim fate.stuck(ducklings, song).has(duckling) == is_left_waiting(ducklings, fate, name)
+  claim outlook.left_waiting(ducklings, song).has(duckling)
+    == is_left_waiting(ducklings, outlook, name)
 
-  if fate is :repeats(from, period) and not song.has_jump_from(from, name) {
+  if outlook is :repeats(from, period) and not song.has_jump_from(from, name) {
     // Without a jump it only gets staler, so if it's ever where it was, that's waiting.
     grows_stale(ducklings, name, from, from + period)
 
@@ -119,16 +120,16 @@ pub proof fn stuck_ones_wait(ducklings: [Duckling], song: Song, duckling: Duckli
 }
 
 // None of those that make no jump after bar 240 jumps in this bar, or later.
-pub spec fn follows_the_dropouts(ducklings: [Duckling], bar: Bar) -> Bool {
+pub spec fn follows_their_last_jump(ducklings: [Duckling], bar: Bar) -> Bool {
   every name: Name {
     if never_jumps_from(ducklings, name, 241) { never_jumps_from(ducklings, name, bar) }
   }
 }
 
 // With no pattern, those are the bars in which a boost is looked for.
-pub proof fn search_follows_the_dropouts(ducklings: [Duckling], song: Song, bar: Bar) {
+pub proof fn search_follows_their_last_jump(ducklings: [Duckling], song: Song, bar: Bar) {
   require song.is_sung_by(ducklings)
-  claim Outlook.wanders.boost_bars(song).has(bar) == follows_the_dropouts(ducklings, bar)
+  claim Outlook.wanders.boost_bars(song).has(bar) == follows_their_last_jump(ducklings, bar)
 
   prove every name: Name {
     song.has_jump_from(241, name) != never_jumps_from(ducklings, name, 241)
@@ -138,10 +139,10 @@ pub proof fn search_follows_the_dropouts(ducklings: [Duckling], song: Song, bar:
 // Whoever is left waiting has long since rested when the day ends.
 pub proof fn waits_to_the_end(ducklings: [Duckling], song: Song, name: Name) {
   require song.is_sung_by(ducklings)
-    and is_left_waiting(ducklings, outlook.of(ducklings, song), name)
+    and is_left_waiting(ducklings, Outlook.of(ducklings, song), name)
   claim waits_from(ducklings, name, last_bar - 1)
 
-  if outlook.of(ducklings, song) is not :repeats(..) {
+  if Outlook.of(ducklings, song) is not :repeats(..) {
     grows_stale(ducklings, name, 241, last_bar - 1)
   }
 }
@@ -172,15 +173,15 @@ pub proof fn the_others_keep_jumping(
   duckling: Duckling,
   start: Bar,
 ) {
-  spec fate = outlook.of(ducklings, song)
+  spec outlook = Outlook.of(ducklings, song)
 
-  require ducklings.has(duckling) and not fate.stuck(ducklings, song).has(duckling)
+  require ducklings.has(duckling) and not outlook.left_waiting(ducklings, song).has(duckling)
 
-  claim if fate is :repeats(from, period) and from <= start and start + period - 1 <= last_bar {
+  claim if outlook is :repeats(from, period) and from <= start and start + period - 1 <= last_bar {
     jumps_within(song, duckling.name, start, period)
   }
 
-  if fate is :repeats(from, period) and from <= start and start + period - 1 <= last_bar {
+  if outlook is :repeats(from, period) and from <= start and start + period - 1 <= last_bar {
     prove every bar in from..=last_bar {
       if song.scenes[bar].has_jumped(duckling.name) {
         jumps_within(song, duckling.name, start, period)
@@ -196,7 +197,7 @@ spec fn jumps_within(song: Song, name: Name, start: Int, bars: Int) -> Bool {
 }
 
 proof fn jump_comes_round(song: Song, name: Name, from: Bar, period: Bar, start: Bar, jump: Bar) {
-  require outlook.comes_round(song, from, period) and song.scenes[jump].has_jumped(name)
+  require comes_round(song, from, period) and song.scenes[jump].has_jumped(name)
   require from <= jump and from <= start and start + period - 1 <= last_bar
   claim jumps_within(song, name, start, period)
   decreases max(0, max(start - jump, jump - (start + period - 1)))
@@ -211,18 +212,18 @@ proof fn jump_comes_round(song: Song, name: Name, from: Bar, period: Bar, start:
 // If the page says that the music goes on, somebody isn't left waiting.
 pub proof fn somebody_carries_on(ducklings: [Duckling], song: Song) {
   require have_own_names(ducklings) and song.is_sung_by(ducklings)
-  require not outlook.has_stalled(ducklings, song)
+  require not has_stalled(ducklings, song)
 
-  spec stuck = outlook.of(ducklings, song).stuck(ducklings, song)
-  claim any duckling in ducklings { not stuck.has(duckling) }
+  spec left_waiting = Outlook.of(ducklings, song).left_waiting(ducklings, song)
+  claim any duckling in ducklings { not left_waiting.has(duckling) }
 
   prove every duckling in ducklings {
-    if stuck.has(duckling) {
+    if left_waiting.has(duckling) {
       place_at(ducklings, duckling.name, last_bar) == :waiting and duckling.needs > 0
     }
   } by {
-    stuck_ones_wait(ducklings, song, duckling)
-    if stuck.has(duckling) { waits_to_the_end(ducklings, song, duckling.name) }
+    left_waiting_is_exact(ducklings, song, duckling)
+    if left_waiting.has(duckling) { waits_to_the_end(ducklings, song, duckling.name) }
     prove identical(find(ducklings, duckling.name), some(duckling))
   }
 }

@@ -1,12 +1,6 @@
-import ../helpers/songs { lane, outlook_of }
-import ./suggestion
+import ../helpers/songs { lane, names_left_waiting, outlook_of }
 import ./song { forecast }
-
-fn stuck_in(brood: Brood) -> List<Name> {
-  outlook_of(brood.ducklings)
-    .stuck(brood.ducklings, forecast(brood.ducklings))
-    .map(duckling => duckling.name)
-}
+import ./suggestion
 
 fn take_suggestion(edit brood: Brood) -> Boost {
   boost = suggestion.suggest(brood.ducklings, forecast(brood.ducklings)) else panic("no suggestion")
@@ -24,14 +18,16 @@ test "First light has two waves and stalls, and one boost brings it back" {
 
 test "Round the pond never stops" {
   expect outlook_of(Preset.round.brood().ducklings) is :repeats(_, 6)
-  expect stuck_in(Preset.round.brood()).is_empty()
+  expect names_left_waiting(Preset.round.brood().ducklings).is_empty()
 }
 
-test "half of The big dare hangs back, and one boost brings two of them in for good" {
+test "half of The big dare is left waiting, and one boost brings two of them in for good" {
   var brood = Preset.big_dare.brood()
-  expect stuck_in(brood) == [:fen, :biscuit, :wren, :moss]
+  expect names_left_waiting(brood.ducklings) == [:fen, :biscuit, :wren, :moss]
   expect take_suggestion(edit brood).courage == 1
-  expect stuck_in(brood) == [:wren, :moss]
+  expect names_left_waiting(brood.ducklings) == [:wren, :moss]
 }
 
-test "everyone keeps joining Night tide" { expect stuck_in(Preset.night_tide.brood()).is_empty() }
+test "everyone keeps joining Night tide" {
+  expect names_left_waiting(Preset.night_tide.brood().ducklings).is_empty()
+}

@@ -58,6 +58,14 @@ pub fn Song.last_bar_with_sound(self) -> BarOrStart {
   @scenes.find_last_where(scene => scene.has_sound()) else 0
 }
 
+// The last bar with a swimmer, if the pond is then empty for good. An empty pond is only a pause if
+// some duckling needs nobody.
+pub fn Song.dies_out_after(self, ducklings: [Duckling]) -> BarOrStart? {
+  if @scenes[last_bar].has_sound() or ducklings.any(duckling => duckling.needs == 0) { return none }
+
+  @last_bar_with_sound()
+}
+
 pub fn Song.has_jump_from(self, from: Size, name: Name) -> Bool {
   claim result == any bar in from..=last_bar { @scenes[bar].has_jumped(name) }
 

@@ -1,6 +1,6 @@
 // The search for the smallest boost that gets somebody moving.
 import ./duckling { Bar, Boost, Duckling, Name, boosted, have_own_names, in_fixed_order, last_bar }
-import ./outlook
+import ./outlook { Outlook }
 import ./song { Song, forecast, just_enough, music, swimmers_at }
 import ./stretch { Stretch }
 
@@ -8,32 +8,33 @@ import ./stretch { Stretch }
 const ties_tried = 32
 
 // Every boost that's just enough for one of these ducklings, in these bars, earliest first.
-fn chances(song: Song, stuck: [Duckling], bars: Stretch) -> List<Boost> {
-  claim every boost in result { is_chance(song, stuck, bars, boost) }
+fn chances(song: Song, candidates: [Duckling], bars: Stretch) -> List<Boost> {
+  claim every boost in result { is_chance(song, candidates, bars, boost) }
   claim every bar in bars.first..=bars.last {
-    every duckling in stuck {
+    every duckling in candidates {
       if just_enough(song, duckling, bar) is some(boost) { result.has(boost) }
     }
   }
 
-  claim if is_in_order(stuck) { result.strictly_sorted(comes_before) }
+  claim if is_in_order(candidates) { result.strictly_sorted(comes_before) }
 
   var found = List<Boost>()
   for bar in bars.first..=bars.last {
     // Each bar's boosts follow all of the earlier ones, so the list stays in order.
     invariant every boost in found { boost.bar < bar }
 
-    in_bar = stuck.filter_map(duckling => just_enough(song, duckling, bar))
+    in_bar = candidates.filter_map(duckling => just_enough(song, duckling, bar))
     prove every boost in in_bar { boost.bar == bar }
-    prove if is_in_order(stuck) { in_bar.strictly_sorted(comes_before) }
+    prove if is_in_order(candidates) { in_bar.strictly_sorted(comes_before) }
     found.append(in_bar)
   }
 
   found
 }
 
-pub spec fn is_chance(song: Song, stuck: [Duckling], bars: Stretch, boost: Boost) -> Bool {
-  bars.has(boost.bar) and any duckling in stuck { just_enough(song, duckling, boost.bar) == boost }
+pub spec fn is_chance(song: Song, candidates: [Duckling], bars: Stretch, boost: Boost) -> Bool {
+  bars.has(boost.bar)
+    and any duckling in candidates { just_enough(song, duckling, boost.bar) == boost }
 }
 
 spec fn is_in_order(ducklings: [Duckling]) -> Bool {
@@ -46,12 +47,12 @@ pub spec fn comes_before(boost: Boost, other: Boost) -> Bool {
 
 // The smallest boosts that may be suggested, by bar and then by name.
 pub fn ties(ducklings: [Duckling], song: Song) -> List<Boost> {
-  spec ending = outlook.of(ducklings, song)
-  spec stuck = ending.stuck(ducklings, song)
-  spec bars = ending.boost_bars(song)
-  claim every boost in result { is_chance(song, stuck, bars, boost) }
+  spec as_listed = Outlook.of(ducklings, song)
+  spec candidates = as_listed.candidates(ducklings, song)
+  spec bars = as_listed.boost_bars(song)
+  claim every boost in result { is_chance(song, candidates, bars, boost) }
   claim every bar in bars.first..=bars.last {
-    every duckling in stuck {
+    every duckling in candidates {
       if just_enough(song, duckling, bar) is some(other) {
         not result.is_empty() and every boost in result {
           boost.courage < other.courage or (boost.courage == other.courage and result.has(other))
@@ -63,16 +64,16 @@ pub fn ties(ducklings: [Duckling], song: Song) -> List<Boost> {
   claim if have_own_names(ducklings) { result.strictly_sorted(comes_before) }
 
   brood = in_fixed_order(ducklings)
-  fate = outlook.of(brood, song)
-  prove fate == ending
-  prove is_permutation(fate.stuck(brood, song), stuck)
+  outlook = Outlook.of(brood, song)
+  prove outlook == as_listed
+  prove is_permutation(outlook.candidates(brood, song), candidates)
   prove if have_own_names(ducklings) { have_own_names(brood) and is_in_order(brood) }
-  proof stuck_keep_their_order(fate, brood, song)
-  smallest(chances(song, fate.stuck(brood, song), fate.boost_bars(song)))
+  proof candidates_keep_their_order(outlook, brood, song)
+  smallest(chances(song, outlook.candidates(brood, song), outlook.boost_bars(song)))
 }
 
-proof fn stuck_keep_their_order(fate: outlook.Outlook, ducklings: [Duckling], song: Song) {
-  claim if is_in_order(ducklings) { is_in_order(fate.stuck(ducklings, song)) }
+proof fn candidates_keep_their_order(outlook: Outlook, ducklings: [Duckling], song: Song) {
+  claim if is_in_order(ducklings) { is_in_order(outlook.candidates(ducklings, song)) }
 }
 
 fn smallest(boosts: [Boost]) -> List<Boost> {
@@ -92,12 +93,12 @@ fn smallest(boosts: [Boost]) -> List<Boost> {
 
 // Of the smallest boosts that are tried, the first that gives the most music.
 pub fn suggest(ducklings: [Duckling], song: Song) -> Boost? {
-  spec ending = outlook.of(ducklings, song)
-  spec stuck = ending.stuck(ducklings, song)
-  spec bars = ending.boost_bars(song)
-  claim if result is some(boost) { is_chance(song, stuck, bars, boost) }
+  spec outlook = Outlook.of(ducklings, song)
+  spec candidates = outlook.candidates(ducklings, song)
+  spec bars = outlook.boost_bars(song)
+  claim if result is some(boost) { is_chance(song, candidates, bars, boost) }
   claim every bar in bars.first..=bars.last {
-    every duckling in stuck {
+    every duckling in candidates {
       if just_enough(song, duckling, bar) is some(other) {
         result is some(boost) and boost.courage <= other.courage
       }

@@ -1,4 +1,5 @@
 import random
+import ./outlook { pattern_of }
 import ../helpers/songs { drifting_brood, lane, long_silence, outlook_of, pond, timid_brood }
 import ./duckling { Crowd, Name, find }
 import ./hatchery { wild_brood }
@@ -79,15 +80,17 @@ test "while the music goes on, nobody sits out half the day overlooked" (seed: I
   var rng = random.new(seed)
   for ducklings in [drifting_brood(edit rng), timid_brood(edit rng)] {
     song = forecast(ducklings)
-    fate = outlook.of(ducklings, song)
-    if fate is :stalls(..) { continue }
-    stuck = fate.stuck(ducklings, song)
+    outlook = Outlook.of(ducklings, song)
+    if outlook is :stalls(..) { continue }
+    left_waiting = outlook.left_waiting(ducklings, song)
     for duckling in ducklings {
-      if not lane(ducklings, duckling.name, 480)[240..].has('J') { expect stuck.has(duckling) }
+      if not lane(ducklings, duckling.name, 480)[240..].has('J') {
+        expect left_waiting.has(duckling)
+      }
     }
 
-    expect suggestion_for(ducklings).map(boost => find(stuck, boost.name) is not none)
-      == if stuck.is_empty() { none } else { some(true) }
+    expect suggestion_for(ducklings).map(boost => find(left_waiting, boost.name) is not none)
+      == if left_waiting.is_empty() { none } else { some(true) }
   }
 }
 
@@ -129,7 +132,7 @@ fn model_search(ducklings: [Duckling]) -> (Int, Int, List<Duckling>) {
     return (last_jump + 1, min(last_sound + 9, 480), ducklings)
   }
 
-  if outlook.pattern_of(forecast(ducklings)) is :repeats(from, _) {
+  if pattern_of(forecast(ducklings)) is :repeats(from, _) {
     return (from, 480, without_jumps_after(ducklings, from - 1))
   }
 
@@ -146,16 +149,17 @@ fn last_jump_in(lanes: [Text]) -> Int {
 }
 
 // The rule for ties, played out in full for each boost.
-fn model_advice(ducklings: [Duckling]) -> Boost? {
+fn model_suggestion(ducklings: [Duckling]) -> Boost? {
   song = forecast(ducklings)
-  (first, last, stuck) = model_search(ducklings)
+  (first, last, candidates) = model_search(ducklings)
   names: List<Name> = [:pip, :otis, :mabel, :juno, :fen, :biscuit, :wren, :moss]
   for courage in 1..=7 {
     var best: Boost? = none, most = -1, tried = 0
     for bar in first..=last {
       for name in names {
         boost = Boost { name, bar: Bar(bar), courage }
-        if tried == 32 or just_enough(song, find(stuck, name) else continue, boost.bar) != boost {
+        if tried == 32
+            or just_enough(song, find(candidates, name) else continue, boost.bar) != boost {
           continue
         }
 
@@ -182,16 +186,18 @@ test "the suggestion agrees with a plain model, in any order" (seed: Int, boosts
 
   var shuffled = copy brood.ducklings
   rng.shuffle(edit shuffled)
-  expect suggestion_for(shuffled) == model_advice(brood.ducklings)
+  expect suggestion_for(shuffled) == model_suggestion(brood.ducklings)
 }
 
-test "with lulls and dropouts too, the suggestion agrees with the model, in any order" (seed: Int) {
+test "with lulls, and with no pattern too, the suggestion agrees with the model, in any order" (
+  seed: Int,
+) {
   set_time_limit(120s)
   var rng = random.new(seed)
   for ducklings in [timid_brood(edit rng), drifting_brood(edit rng)] {
     var shuffled = copy ducklings
     rng.shuffle(edit shuffled)
-    expect suggestion_for(shuffled) == model_advice(ducklings)
+    expect suggestion_for(shuffled) == model_suggestion(ducklings)
   }
 }
 

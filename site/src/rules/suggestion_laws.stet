@@ -1,13 +1,13 @@
 // What's true of every boost, and of every suggestion. Nothing here runs.
-import ./suggestion { comes_before, is_chance, suggest }
 import ./duckling {
   Bar, Boost, Duckling, Name, boosted, find, have_own_names, in_fixed_order, last_bar, longest_stay,
 }
 import ./laws
-import ./outlook
-import ./outlook_laws { follows_the_dropouts, is_left_waiting, is_long_silence }
+import ./outlook { Outlook, has_stalled }
+import ./outlook_laws { follows_their_last_jump, is_left_waiting, is_long_silence }
 import ./scene { Scene }
 import ./song { Song, forecast, just_enough, music, scene_at, swimmers_at }
+import ./suggestion { comes_before, is_chance, suggest }
 
 proof fn finds_the_boosted(ducklings: [Duckling], boost: Boost, name: Name) {
   claim identical(
@@ -59,25 +59,23 @@ pub proof fn suggestion_causes_a_jump(ducklings: [Duckling], song: Song, boost: 
   require suggest(ducklings, song) == boost
   claim causes_a_jump(ducklings, boost)
 
-  if find(ducklings, boost.name) is some(duckling) {
-    works_when_enough(ducklings, song, duckling, boost)
-  }
+  chances_are_wanted(ducklings, song, boost)
 }
 
 // After a stall, no smaller boost than the suggested one makes anybody jump, in any bar from the
 // one after the last jump through the ninth empty one.
 pub proof fn suggestion_is_smallest(ducklings: [Duckling], song: Song, other: Boost) {
-  require song.is_sung_by(ducklings) and outlook.has_stalled(ducklings, song)
+  require song.is_sung_by(ducklings) and has_stalled(ducklings, song)
   require is_wanted(ducklings, song, other) and causes_a_jump(ducklings, other)
   claim suggest(ducklings, song) is some(boost) and boost.courage <= other.courage
 
   finds_the_boosted(ducklings, other, other.name)
   if find(ducklings, other.name) is some(duckling) {
     works_when_enough(ducklings, song, duckling, other)
-    prove outlook.of(ducklings, song).stuck(ducklings, song).has(duckling)
+    prove Outlook.of(ducklings, song).candidates(ducklings, song).has(duckling)
 
     // That makes the least boost for this duckling in this bar one of those that were compared.
-    prove outlook.of(ducklings, song).boost_bars(song).has(other.bar)
+    prove Outlook.of(ducklings, song).boost_bars(song).has(other.bar)
     prove just_enough(song, duckling, other.bar) is some(least) and least.courage <= other.courage
   }
 }
@@ -86,7 +84,7 @@ pub proof fn suggestion_is_smallest(ducklings: [Duckling], song: Song, other: Bo
 // undo one of those.
 pub proof fn suggestion_spoils_nothing(ducklings: [Duckling], song: Song, boost: Boost) {
   require suggest(ducklings, song) == boost
-  claim if outlook.of(ducklings, song) is :stalls(_, _, next_jump) {
+  claim if Outlook.of(ducklings, song) is :stalls(_, _, next_jump) {
     every bar in boost.bar..(next_jump else last_bar + 1) { not song.scenes[bar].has_jump() }
   }
 }
@@ -94,7 +92,7 @@ pub proof fn suggestion_spoils_nothing(ducklings: [Duckling], song: Song, boost:
 // Once a stall's suggestion is taken, no long silence comes before its jump.
 pub proof fn suggestion_comes_in_time(ducklings: [Duckling], song: Song, boost: Boost, first: Bar) {
   require have_own_names(ducklings) and song.is_sung_by(ducklings)
-  require outlook.has_stalled(ducklings, song) and suggest(ducklings, song) == boost
+  require has_stalled(ducklings, song) and suggest(ducklings, song) == boost
   require first <= boost.bar
   claim not is_long_silence(boosted(ducklings, boost), first)
 
@@ -111,13 +109,13 @@ pub proof fn suggestion_comes_in_time(ducklings: [Duckling], song: Song, boost: 
 // empty bar. In any other song it has to be for a duckling that's left waiting, and no earlier than
 // the pattern. With no pattern, it has to come after every jump by those left waiting.
 spec fn is_wanted(ducklings: [Duckling], song: Song, boost: Boost) -> Bool {
-  fate = outlook.of(ducklings, song)
-  if fate is :stalls(last_jump, last_sound, _) { return last_jump < boost.bar <= last_sound + 9 }
-  if not is_left_waiting(ducklings, fate, boost.name) { return false }
-  if fate is :repeats(from, _) {
+  outlook = Outlook.of(ducklings, song)
+  if outlook is :stalls(last_jump, last_sound, _) { return last_jump < boost.bar <= last_sound + 9 }
+  if not is_left_waiting(ducklings, outlook, boost.name) { return false }
+  if outlook is :repeats(from, _) {
     boost.bar >= from
   } else {
-    follows_the_dropouts(ducklings, boost.bar)
+    follows_their_last_jump(ducklings, boost.bar)
   }
 }
 
@@ -126,12 +124,12 @@ spec fn is_wanted(ducklings: [Duckling], song: Song, boost: Boost) -> Bool {
 proof fn chances_are_wanted(ducklings: [Duckling], song: Song, boost: Boost) {
   require have_own_names(ducklings) and song.is_sung_by(ducklings)
 
-  spec fate = outlook.of(ducklings, song)
-  spec stuck = fate.stuck(ducklings, song)
+  spec outlook = Outlook.of(ducklings, song)
+  spec candidates = outlook.candidates(ducklings, song)
   spec is_useful = is_wanted(ducklings, song, boost) and causes_a_jump(ducklings, boost)
-  claim if is_chance(song, stuck, fate.boost_bars(song), boost) { is_useful }
+  claim if is_chance(song, candidates, outlook.boost_bars(song), boost) { is_useful }
   claim if is_useful {
-    fate.boost_bars(song).has(boost.bar) and any duckling in stuck {
+    outlook.boost_bars(song).has(boost.bar) and any duckling in candidates {
       duckling.name == boost.name
         and just_enough(song, duckling, boost.bar) is some(least)
         and least.courage <= boost.courage
@@ -141,15 +139,15 @@ proof fn chances_are_wanted(ducklings: [Duckling], song: Song, boost: Boost) {
   finds_the_boosted(ducklings, boost, boost.name)
   if find(ducklings, boost.name) is some(duckling) {
     works_when_enough(ducklings, song, duckling, boost)
-    if not outlook.has_stalled(ducklings, song) {
-      outlook_laws.stuck_ones_wait(ducklings, song, duckling)
-      outlook_laws.search_follows_the_dropouts(ducklings, song, boost.bar)
+    if not has_stalled(ducklings, song) {
+      outlook_laws.left_waiting_is_exact(ducklings, song, duckling)
+      outlook_laws.search_follows_their_last_jump(ducklings, song, boost.bar)
     }
 
     // So what's wanted is just what the search goes through.
     prove is_wanted(ducklings, song, boost)
-      == (stuck.has(duckling) and fate.boost_bars(song).has(boost.bar))
-    prove every other in stuck {
+      == (candidates.has(duckling) and outlook.boost_bars(song).has(boost.bar))
+    prove every other in candidates {
       if other.name == boost.name { identical(other, duckling) }
     }
   }
@@ -170,16 +168,16 @@ pub proof fn suggestion_is_smallest_wanted(ducklings: [Duckling], song: Song, ot
 
 // If the music goes on and leaves anybody waiting, there's a suggestion.
 pub proof fn waiting_gets_a_suggestion(ducklings: [Duckling], song: Song, name: Name) {
-  require song.is_sung_by(ducklings) and not outlook.has_stalled(ducklings, song)
+  require song.is_sung_by(ducklings) and not has_stalled(ducklings, song)
   require find(ducklings, name) is not none
-  require is_left_waiting(ducklings, outlook.of(ducklings, song), name)
+  require is_left_waiting(ducklings, Outlook.of(ducklings, song), name)
   claim suggest(ducklings, song) is not none
 
   if find(ducklings, name) is some(duckling) {
-    outlook_laws.stuck_ones_wait(ducklings, song, duckling)
+    outlook_laws.left_waiting_is_exact(ducklings, song, duckling)
     outlook_laws.waits_to_the_end(ducklings, song, name)
-    outlook_laws.search_follows_the_dropouts(ducklings, song, last_bar)
-    prove outlook.of(ducklings, song).boost_bars(song).has(last_bar)
+    outlook_laws.search_follows_their_last_jump(ducklings, song, last_bar)
+    prove Outlook.of(ducklings, song).boost_bars(song).has(last_bar)
     prove just_enough(song, duckling, last_bar) is not none
   }
 }
@@ -190,8 +188,8 @@ pub proof fn ties_are_wanted(ducklings: [Duckling], song: Song, boost: Boost, ot
   require have_own_names(ducklings) and song.is_sung_by(ducklings)
   require suggest(ducklings, song) == boost and other.courage == boost.courage
 
-  spec fate = outlook.of(ducklings, song)
-  claim is_chance(song, fate.stuck(ducklings, song), fate.boost_bars(song), other)
+  spec outlook = Outlook.of(ducklings, song)
+  claim is_chance(song, outlook.candidates(ducklings, song), outlook.boost_bars(song), other)
     == (is_wanted(ducklings, song, other) and causes_a_jump(ducklings, other))
 
   chances_are_wanted(ducklings, song, other)
@@ -199,11 +197,11 @@ pub proof fn ties_are_wanted(ducklings: [Duckling], song: Song, boost: Boost, ot
 
 // `ties` has every boost of this size that may be suggested, by bar and then by name.
 spec fn are_the_ties(ducklings: [Duckling], song: Song, courage: Int, ties: [Boost]) -> Bool {
-  fate = outlook.of(ducklings, song)
+  outlook = Outlook.of(ducklings, song)
   ties.strictly_sorted(comes_before) and every boost: Boost {
     ties.has(boost)
       == (boost.courage == courage
-        and is_chance(song, fate.stuck(ducklings, song), fate.boost_bars(song), boost))
+        and is_chance(song, outlook.candidates(ducklings, song), outlook.boost_bars(song), boost))
   }
 }
 
@@ -269,16 +267,16 @@ pub proof fn suggestion_ignores_order(listed: [Duckling], shuffled: [Duckling]) 
 // ends before the last swimmer could have rested.
 pub proof fn stall_gets_a_suggestion(ducklings: [Duckling], song: Song) {
   require song.is_sung_by(ducklings) and not ducklings.is_empty()
-  require outlook.of(ducklings, song) is :stalls(_, last_sound, next_jump)
+  require Outlook.of(ducklings, song) is :stalls(_, last_sound, next_jump)
     and (next_jump is not none or last_sound + longest_stay < last_bar)
   claim suggest(ducklings, song) is not none
 
-  if outlook.of(ducklings, song) is :stalls(_, last_sound, _) {
+  if Outlook.of(ducklings, song) is :stalls(_, last_sound, _) {
     spec first = ducklings[0]
     spec eighth_empty = last_sound + longest_stay
     outlook_laws.rest_follows_a_swim(ducklings, first.name, eighth_empty)
     prove song.scenes[eighth_empty].is_ready(first)
-    prove outlook.of(ducklings, song).boost_bars(song).has(eighth_empty + 1)
+    prove Outlook.of(ducklings, song).boost_bars(song).has(eighth_empty + 1)
 
     // It's free to jump in the ninth empty bar and doesn't, so a boost would make it.
     prove identical(find(ducklings, first.name), some(first))

@@ -1,7 +1,7 @@
 // The boosts that are on offer for the bar that's heard next, and the giving of one.
-import ../rules/song { just_enough }
 import ../rules/duckling { Boost }
 import ../rules/everybody_in
+import ../rules/song { just_enough }
 import ./cue
 import ./nest
 import ./player

@@ -3,14 +3,14 @@ import random
 import storage
 import extra/undo
 import ../music/score
-import ../rules/suggestion { suggest }
 import ../rules/brood { Brood }
 import ../rules/duckling { Duckling, Name }
 import ../rules/hatchery
-import ../rules/outlook
-import ../rules/stretch { Stretch }
+import ../rules/outlook { Outlook }
 import ../rules/presets { Preset }
 import ../rules/song { forecast }
+import ../rules/stretch { Stretch }
+import ../rules/suggestion { suggest }
 
 var chosen = Name.pip
 
@@ -25,9 +25,12 @@ pub live can_undo = @history.can_undo()
 pub live can_redo = @history.can_redo()
 pub live step_seconds = score.step_seconds(@brood.tempo)
 pub live song = forecast(@brood.ducklings)
-pub live fate = outlook.of(@brood.ducklings, @song)
-pub live dies_out_after = outlook.dies_out_after(@brood.ducklings, @song)
-pub live stuck = @fate.stuck(@brood.ducklings, @song).map(duckling => duckling.name)
+pub live outlook = Outlook.of(@brood.ducklings, @song)
+pub live dies_out_after = @song.dies_out_after(@brood.ducklings)
+
+pub live left_waiting =
+  @outlook.left_waiting(@brood.ducklings, @song).map(duckling => duckling.name)
+
 pub live suggestion = suggest(@brood.ducklings, @song)
 
 // The chosen duckling may have left the brood, and then the first one stands in.

@@ -23,7 +23,9 @@ var glide = 0.0
 pub live bar = @position / steps
 pub live scene = nest.song.scenes[@bar]
 pub live next_bar = score.bar_after(@bar, looping.passage)
-pub live has_ended = looping.passage is none and @position >= score.ending(nest.dies_out_after)
+
+pub live has_ended =
+  looping.passage is none and @position >= score.stopping_point(nest.dies_out_after)
 
 // The step that's to be heard next. There's none when the day is over.
 pub live next_step = if @stepped_at is none {

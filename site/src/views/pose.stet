@@ -3,8 +3,8 @@
 import ../music/part { steps }
 import ../music/score
 import ../rules/duckling { Duckling, last_bar }
-import ../rules/stretch { Stretch }
 import ../rules/song { Song }
+import ../rules/stretch { Stretch }
 
 pub const perch_y = 168.0
 const seat_gap = 84.0

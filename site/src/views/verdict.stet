@@ -1,7 +1,7 @@
 // What becomes of the song, and the boost that's suggested for it.
 import icons { Icon }
 import ../rules/duckling { Boost, boosted }
-import ../rules/outlook
+import ../rules/outlook { Outlook }
 import ../rules/song { forecast }
 import ../state/boosts
 import ../state/looping
@@ -10,13 +10,13 @@ import ../state/player
 import ./viewport
 import ./words
 
-live is_stalled = nest.fate is :stalls(..)
+live is_stalled = nest.outlook is :stalls(..)
 
 // What's said of the suggestion, after the verdict.
 live suggestion_said = nest.suggestion.map(boost => {
   braver = boosted(nest.brood.ducklings, boost)
   smallest = words.smallest_boost(boost)
-  prospect = words.prospect(nest.fate, outlook.of(braver, forecast(braver))) else return smallest
+  prospect = words.prospect(nest.outlook, Outlook.of(braver, forecast(braver))) else return smallest
   "{smallest} {prospect}"
 })
 
@@ -39,7 +39,7 @@ pub view Verdict() {
     tabindex="-1"
   >
     <p role="status">
-      <strong>{words.verdict(nest.fate, nest.stuck)}</strong>
+      <strong>{words.verdict(nest.outlook, nest.left_waiting)}</strong>
       if @suggestion_said is some(said) { " " <span>{said}</span> }
     </p>
     if nest.suggestion is some(boost) {

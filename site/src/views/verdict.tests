@@ -268,7 +268,7 @@ test "a boost isn't looked for in the tenth empty bar" {
 
 // Pip and Otis need nobody, and make no short pattern. Mabel jumps in this bar and Juno in the
 // next, and neither does again.
-fn open_dropouts(bar: Bar) -> BrowserTab {
+fn open_without_a_pattern(bar: Bar) -> BrowserTab {
   open_with(
     [
       Duckling { name: :pip, swim_bars: 7, rest_bars: 6 },
@@ -280,18 +280,18 @@ fn open_dropouts(bar: Bar) -> BrowserTab {
   )
 }
 
-test "with no pattern, ducklings that drop out are left waiting, and get a suggestion" {
-  expect verdict_shown(open_dropouts(1))
+test "with no pattern, ducklings that stop jumping are left waiting, and get a suggestion" {
+  expect verdict_shown(open_without_a_pattern(1))
     == "The music goes on, but Mabel and Juno are left waiting. The smallest boost is 1 for Mabel, in bar 7."
 }
 
 test "a duckling whose last jump is in bar 240 is left waiting" {
-  expect verdict_shown(open_dropouts(240))
+  expect verdict_shown(open_without_a_pattern(240))
     == "The music goes on, but Mabel is left waiting. The smallest boost is 1 for Mabel, in bar 246."
 }
 
 test "a duckling whose last jump is in bar 241 isn't left waiting" {
-  expect verdict_shown(open_dropouts(241))
+  expect verdict_shown(open_without_a_pattern(241))
     == "The music goes on for all 480 bars, with no short pattern."
 }
 
@@ -328,7 +328,7 @@ test "a song that dies out too late for anybody to rest gets no suggestion" {
   expect tab.count(css("button.boost")) == 0 and tab.count(css(".day-boost")) == 0
 }
 
-test "ducklings that are left out of an endless song get a suggestion too" {
+test "ducklings that are left waiting in an endless song get a suggestion too" {
   tab = open_tab("/")
   open_brood(tab, "The big dare")
   expect verdict_shown(tab)

@@ -2,8 +2,8 @@
 import ../rules/duckling { Bar, Boost, Duckling, Name, have_own_names, last_bar }
 import ../rules/outlook { Outlook }
 import ../rules/outlook_laws
-import ../rules/stretch { Stretch }
 import ../rules/song { forecast }
+import ../rules/stretch { Stretch }
 
 // Such as "Pip, Otis and Fen".
 pub fn listed(names: [Name]) -> Text {
@@ -22,15 +22,16 @@ pub fn passage(picked: Stretch) -> Text {
   }
 }
 
-pub fn verdict(fate: Outlook, stuck: [Name]) -> Text {
-  left_out = "{listed(stuck)} {if stuck.size == 1 { "is" } else { "are" }} left waiting"
-  match fate {
+pub fn verdict(outlook: Outlook, left_waiting: [Name]) -> Text {
+  verb = if left_waiting.size == 1 { "is" } else { "are" }
+  match outlook {
     :stalls(0, _, none) => "Nobody dares to go first."
     :stalls(0, _, some(next_jump)) => "Nobody dares to go first until bar {next_jump}."
     :stalls(_, last_sound, none) => "The music stalls after bar {last_sound}."
     :stalls(_, last_sound, some(next_jump)) =>
       "The music stalls after bar {last_sound}, until bar {next_jump}."
-    _ if not stuck.is_empty() => "The music goes on, but {left_out}."
+    _ if not left_waiting.is_empty() =>
+      "The music goes on, but {listed(left_waiting)} {verb} left waiting."
     :repeats(from, period) =>
       "The music never stalls. From bar {from}, the same jumps come round every {bars(period)}."
     :wanders => "The music goes on for all {last_bar} bars, with no short pattern."
@@ -81,13 +82,13 @@ pub fn prospect(before: Outlook, after: Outlook) -> Text? {
 // So the music is never said to keep going past a lull, or any other long silence.
 pub proof fn no_promise_spans_a_silence(braver: [Duckling], first: Bar) {
   require have_own_names(braver) and outlook_laws.is_long_silence(braver, first)
-  claim last_music(outlook.of(braver, forecast(braver))) < first
+  claim last_music(Outlook.of(braver, forecast(braver))) < first
 
   outlook_laws.long_silence_is_a_stall(braver, forecast(braver), first)
 }
 
-spec fn last_music(fate: Outlook) -> Int {
-  if fate is :stalls(_, last_sound, _) { last_sound } else { last_bar + 1 }
+spec fn last_music(outlook: Outlook) -> Int {
+  if outlook is :stalls(_, last_sound, _) { last_sound } else { last_bar + 1 }
 }
 
 pub fn rule(duckling: Duckling) -> Text {
