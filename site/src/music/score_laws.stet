@@ -1,8 +1,8 @@
 // What's true of all that's heard in a song. Nothing here runs.
 import ../rules/brood { Brood }
 import ../rules/duckling { BarOrStart, Duckling, Name }
-import ../rules/laws { place_at }
 import ../rules/song { forecast }
+import ../rules/song_laws { place_at }
 import ./notes { Note }
 import ./part { Step, steps }
 import ./score { Position, notes_at, stopping_point }

@@ -1,8 +1,10 @@
 // What's true of every press of "Everybody in". Nothing here runs.
 import ./duckling { Bar, Duckling, Name, find, have_own_names }
 import ./everybody_in { is_brought_in, is_topped_up }
-import ./laws { place_at }
 import ./song { Song, scene_at }
+import ./song_laws { place_at }
+
+part lemmas/everybody_in
 
 // The ducklings and their song before a press, the bar that it's for, and the ducklings after it.
 data Press { before: List<Duckling>, song: Song, bar: Bar, after: List<Duckling> }
@@ -13,32 +15,8 @@ spec fn Press.is_real(self) -> Bool {
     and is_brought_in(@after, @before, @song, @bar)
 }
 
-proof fn finds_the_topped_up(press: Press, name: Name) {
-  require press.is_real()
-  claim if find(press.before, name) is some(was) {
-    find(press.after, name) is some(now) and is_topped_up(now, was, press.song, press.bar)
-  } else {
-    find(press.after, name) is none
-  }
-}
-
-// No earlier bar of the song changes.
-pub proof fn earlier_bars_are_kept(press: Press, bar: Size) {
-  require press.is_real() and bar < press.bar
-  claim scene_at(press.after, bar) == scene_at(press.before, bar)
-
-  if bar > 0 {
-    earlier_bars_are_kept(press, bar - 1)
-    prove every name: Name {
-      place_at(press.after, name, bar) == place_at(press.before, name, bar)
-    } by {
-      finds_the_topped_up(press, name)
-    }
-  }
-}
-
 // Whoever would have waited through the bar jumps in it. Every swim and rest goes on as it would.
-pub proof fn nobody_is_left_waiting(press: Press, name: Name) {
+pub proof fn whoever_would_wait_jumps(press: Press, name: Name) {
   require press.is_real() and find(press.before, name) is not none
 
   spec was = place_at(press.before, name, press.bar)
@@ -80,6 +58,21 @@ pub proof fn less_would_not_do(press: Press, lane: Size, meaner: Duckling) {
   earlier_bars_are_kept(press, press.bar - 1)
 }
 
+// No earlier bar of the song changes.
+pub proof fn earlier_bars_are_kept(press: Press, bar: Size) {
+  require press.is_real() and bar < press.bar
+  claim scene_at(press.after, bar) == scene_at(press.before, bar)
+
+  if bar > 0 {
+    earlier_bars_are_kept(press, bar - 1)
+    prove every name: Name {
+      place_at(press.after, name, bar) == place_at(press.before, name, bar)
+    } by {
+      finds_the_topped_up(press, name)
+    }
+  }
+}
+
 // The message's two lists are those whose boost has changed, and those that still aren't in the
 // pond. The button is disabled when the first is empty.
 pub proof fn the_right_ones_are_named(press: Press, lane: Size) {
@@ -91,5 +84,5 @@ pub proof fn the_right_ones_are_named(press: Press, lane: Size) {
   claim everybody_in.resting(press.before, press.song, press.bar).has(name)
     == not scene_at(press.after, press.bar).is_swimming(name)
 
-  nobody_is_left_waiting(press, name)
+  whoever_would_wait_jumps(press, name)
 }

@@ -1,8 +1,19 @@
 // What's true of every outlook, and of those it leaves waiting. Nothing here runs.
 import ./duckling { Bar, Duckling, Name, find, have_own_names, last_bar, longest_stay }
-import ./laws { place_at }
 import ./outlook { Outlook, comes_round, has_stalled }
 import ./song { Song, scene_at }
+import ./song_laws { place_at }
+
+part lemmas/outlook
+
+spec fn is_empty_in(ducklings: [Duckling], bar: Int) -> Bool {
+  every name: Name { place_at(ducklings, name, bar) is not :swimming(_) }
+}
+
+// The pond is empty for 9 bars from this one, which a listener takes for a stall.
+pub spec fn is_long_silence(ducklings: [Duckling], first: Bar) -> Bool {
+  first + 8 <= last_bar and every bar in first..=first + 8 { is_empty_in(ducklings, bar) }
+}
 
 // From that bar to the end of the day, the duckling neither swims nor rests.
 pub spec fn waits_from(ducklings: [Duckling], name: Name, from: Int) -> Bool {
@@ -17,6 +28,17 @@ pub spec fn never_jumps_from(ducklings: [Duckling], name: Name, from: Int) -> Bo
 pub spec fn is_left_waiting(ducklings: [Duckling], outlook: Outlook, name: Name) -> Bool {
   if outlook is :repeats(from, _) { return waits_from(ducklings, name, from) }
   never_jumps_from(ducklings, name, 241)
+}
+
+// With no pattern, none of those left waiting jumps in this bar, or later.
+pub spec fn follows_their_last_jump(ducklings: [Duckling], bar: Bar) -> Bool {
+  every name: Name {
+    if never_jumps_from(ducklings, name, 241) { never_jumps_from(ducklings, name, bar) }
+  }
+}
+
+spec fn jumps_within(song: Song, name: Name, start: Int, bars: Int) -> Bool {
+  any bar in start..start + bars { song.scenes[bar].has_jumped(name) }
 }
 
 // A song stalls exactly when it has a lull, or everyone needs somebody and the pond stays empty
@@ -53,15 +75,6 @@ pub proof fn stalls_when_silent(ducklings: [Duckling], song: Song) {
   }
 }
 
-spec fn is_empty_in(ducklings: [Duckling], bar: Int) -> Bool {
-  every name: Name { place_at(ducklings, name, bar) is not :swimming(_) }
-}
-
-// The pond is empty for 9 bars from this one, which a listener takes for a stall.
-pub spec fn is_long_silence(ducklings: [Duckling], first: Bar) -> Bool {
-  first + 8 <= last_bar and every bar in first..=first + 8 { is_empty_in(ducklings, bar) }
-}
-
 // No long silence is overlooked. The song is said to stall there, if it hasn't already.
 pub proof fn long_silence_is_a_stall(ducklings: [Duckling], song: Song, first: Bar) {
   require have_own_names(ducklings) and song.is_sung_by(ducklings)
@@ -74,29 +87,10 @@ pub proof fn long_silence_is_a_stall(ducklings: [Duckling], song: Song, first: B
 
     // One that needed nobody would have rested by the ninth bar, and jumped.
     prove every duckling in ducklings { duckling.needs > 0 } by {
-      rest_follows_a_swim(ducklings, duckling.name, first + 7)
-      laws.jumps_when_dared(ducklings, duckling, first + 8)
+      song_laws.rest_follows_a_swim(ducklings, duckling.name, first + 7)
+      song_laws.jumps_when_dared(ducklings, duckling, first + 8)
     }
   }
-}
-
-proof fn silence_is_a_lull_or_lasts(song: Song, first: Bar, last: Bar) {
-  require last >= first + 8 and every bar in first..=last { not song.scenes[bar].has_sound() }
-  claim song.last_bar_with_sound() < first
-    or (song.first_lull() is some(lull) and lull.first <= first)
-  decreases last_bar - last
-
-  if last < last_bar and not song.is_lull(first, last) {
-    silence_is_a_lull_or_lasts(song, first, last + 1)
-  }
-}
-
-pub proof fn rest_follows_a_swim(ducklings: [Duckling], name: Name, bar: Size) {
-  claim if scene_at(ducklings, bar).place_of(name) is :resting(bars) {
-    bar > bars and scene_at(ducklings, bar - bars).is_swimming(name)
-  }
-
-  if bar > 0 { rest_follows_a_swim(ducklings, name, bar - 1) }
 }
 
 // In a song that doesn't stall, a duckling is said to be left waiting exactly when it is.
@@ -119,51 +113,23 @@ pub proof fn left_waiting_is_exact(ducklings: [Duckling], song: Song, duckling: 
   }
 }
 
-// None of those that make no jump after bar 240 jumps in this bar, or later.
-pub spec fn follows_their_last_jump(ducklings: [Duckling], bar: Bar) -> Bool {
-  every name: Name {
-    if never_jumps_from(ducklings, name, 241) { never_jumps_from(ducklings, name, bar) }
+// If the page says that the music goes on, somebody isn't left waiting.
+pub proof fn somebody_carries_on(ducklings: [Duckling], song: Song) {
+  require have_own_names(ducklings) and song.is_sung_by(ducklings)
+  require not has_stalled(ducklings, song)
+
+  spec left_waiting = Outlook.of(ducklings, song).left_waiting(ducklings, song)
+  claim any duckling in ducklings { not left_waiting.has(duckling) }
+
+  prove every duckling in ducklings {
+    if left_waiting.has(duckling) {
+      place_at(ducklings, duckling.name, last_bar) == :waiting and duckling.needs > 0
+    }
+  } by {
+    left_waiting_is_exact(ducklings, song, duckling)
+    if left_waiting.has(duckling) { waits_to_the_end(ducklings, song, duckling.name) }
+    prove identical(find(ducklings, duckling.name), some(duckling))
   }
-}
-
-// With no pattern, those are the bars in which a boost is looked for.
-pub proof fn search_follows_their_last_jump(ducklings: [Duckling], song: Song, bar: Bar) {
-  require song.is_sung_by(ducklings)
-  claim Outlook.wanders.boost_bars(song).has(bar) == follows_their_last_jump(ducklings, bar)
-
-  prove every name: Name {
-    song.has_jump_from(241, name) != never_jumps_from(ducklings, name, 241)
-  }
-}
-
-// Whoever is left waiting has long since rested when the day ends.
-pub proof fn waits_to_the_end(ducklings: [Duckling], song: Song, name: Name) {
-  require song.is_sung_by(ducklings)
-    and is_left_waiting(ducklings, Outlook.of(ducklings, song), name)
-  claim waits_from(ducklings, name, last_bar - 1)
-
-  if Outlook.of(ducklings, song) is not :repeats(..) {
-    grows_stale(ducklings, name, 241, last_bar - 1)
-  }
-}
-
-const stalest = 2 * longest_stay + 1
-
-// How far a duckling has come since its last jump.
-spec fn staleness(ducklings: [Duckling], name: Name, bar: Int) -> Int {
-  match place_at(ducklings, name, bar) {
-    :swimming(bars) => bars
-    :resting(bars) => longest_stay + bars
-    :waiting => stalest
-  }
-}
-
-proof fn grows_stale(ducklings: [Duckling], name: Name, from: Size, to: Size) {
-  require from <= to <= last_bar
-  require every bar in from + 1..=to { place_at(ducklings, name, bar) != :swimming(1) }
-  claim staleness(ducklings, name, to) >= min(staleness(ducklings, name, from) + to - from, stalest)
-
-  if to > from { grows_stale(ducklings, name, from, to - 1) }
 }
 
 // Anyone who isn't left waiting jumps in every round of the pattern.
@@ -189,41 +155,5 @@ pub proof fn the_others_keep_jumping(
     } by {
       jump_comes_round(song, duckling.name, from, period, start, bar)
     }
-  }
-}
-
-spec fn jumps_within(song: Song, name: Name, start: Int, bars: Int) -> Bool {
-  any bar in start..start + bars { song.scenes[bar].has_jumped(name) }
-}
-
-proof fn jump_comes_round(song: Song, name: Name, from: Bar, period: Bar, start: Bar, jump: Bar) {
-  require comes_round(song, from, period) and song.scenes[jump].has_jumped(name)
-  require from <= jump and from <= start and start + period - 1 <= last_bar
-  claim jumps_within(song, name, start, period)
-  decreases max(0, max(start - jump, jump - (start + period - 1)))
-
-  if jump < start {
-    jump_comes_round(song, name, from, period, start, jump + period)
-  } else if jump >= start + period {
-    jump_comes_round(song, name, from, period, start, jump - period)
-  }
-}
-
-// If the page says that the music goes on, somebody isn't left waiting.
-pub proof fn somebody_carries_on(ducklings: [Duckling], song: Song) {
-  require have_own_names(ducklings) and song.is_sung_by(ducklings)
-  require not has_stalled(ducklings, song)
-
-  spec left_waiting = Outlook.of(ducklings, song).left_waiting(ducklings, song)
-  claim any duckling in ducklings { not left_waiting.has(duckling) }
-
-  prove every duckling in ducklings {
-    if left_waiting.has(duckling) {
-      place_at(ducklings, duckling.name, last_bar) == :waiting and duckling.needs > 0
-    }
-  } by {
-    left_waiting_is_exact(ducklings, song, duckling)
-    if left_waiting.has(duckling) { waits_to_the_end(ducklings, song, duckling.name) }
-    prove identical(find(ducklings, duckling.name), some(duckling))
   }
 }

@@ -2,18 +2,51 @@
 import ./duckling {
   Bar, Boost, Duckling, Name, boosted, find, have_own_names, in_fixed_order, last_bar, longest_stay,
 }
-import ./laws
 import ./outlook { Outlook, has_stalled }
 import ./outlook_laws { follows_their_last_jump, is_left_waiting, is_long_silence }
-import ./scene { Scene }
 import ./song { Song, forecast, just_enough, music, scene_at, swimmers_at }
+import ./song_laws
 import ./suggestion { comes_before, is_chance, suggest }
 
-proof fn finds_the_boosted(ducklings: [Duckling], boost: Boost, name: Name) {
-  claim identical(
-    find(boosted(ducklings, boost), name),
-    find(ducklings, name).map(duckling => duckling.after(boost)),
-  )
+part lemmas/suggestion
+
+// The boost's duckling jumps in its bar, and wouldn't have without it.
+spec fn causes_a_jump(ducklings: [Duckling], boost: Boost) -> Bool {
+  scene_at(boosted(ducklings, boost), boost.bar).has_jumped(boost.name)
+    and not scene_at(ducklings, boost.bar).has_jumped(boost.name)
+}
+
+// After a stall, a boost has to come later than the last jump before the silence, and by the ninth
+// empty bar. In any other song it has to be for a duckling that's left waiting, and no earlier than
+// the pattern. With no pattern, it has to come after every jump by those left waiting.
+spec fn is_wanted(ducklings: [Duckling], song: Song, boost: Boost) -> Bool {
+  outlook = Outlook.of(ducklings, song)
+  if outlook is :stalls(last_jump, last_sound, _) { return last_jump < boost.bar <= last_sound + 9 }
+  if not is_left_waiting(ducklings, outlook, boost.name) { return false }
+  if outlook is :repeats(from, _) {
+    boost.bar >= from
+  } else {
+    follows_their_last_jump(ducklings, boost.bar)
+  }
+}
+
+// `ties` has every boost of this size that may be suggested, by bar and then by name.
+spec fn are_the_ties(ducklings: [Duckling], song: Song, courage: Int, ties: [Boost]) -> Bool {
+  outlook = Outlook.of(ducklings, song)
+  ties.strictly_sorted(comes_before) and every boost: Boost {
+    ties.has(boost)
+      == (boost.courage == courage
+        and is_chance(song, outlook.candidates(ducklings, song), outlook.boost_bars(song), boost))
+  }
+}
+
+// A suggested boost always causes a jump that wouldn't have happened without it.
+pub proof fn suggestion_causes_a_jump(ducklings: [Duckling], song: Song, boost: Boost) {
+  require have_own_names(ducklings) and song.is_sung_by(ducklings)
+  require suggest(ducklings, song) == boost
+  claim causes_a_jump(ducklings, boost)
+
+  chances_are_wanted(ducklings, song, boost)
 }
 
 // A boost changes nothing before its own bar.
@@ -32,52 +65,17 @@ pub proof fn past_is_kept(ducklings: [Duckling], boost: Boost, bar: Size) {
   }
 }
 
-// A boost makes a new jump in its bar exactly when it's at least what `just_enough` gives. So the
-// search, which only looks at those, can't miss a smaller boost that would work.
-pub proof fn works_when_enough(
-  ducklings: [Duckling],
-  song: Song,
-  duckling: Duckling,
-  boost: Boost,
-) {
-  require song.is_sung_by(ducklings) and identical(find(ducklings, boost.name), some(duckling))
-  claim causes_a_jump(ducklings, boost)
-    == (just_enough(song, duckling, boost.bar) is some(least) and boost.courage >= least.courage)
-
-  past_is_kept(ducklings, boost, boost.bar - 1)
-  finds_the_boosted(ducklings, boost, boost.name)
-}
-
-spec fn causes_a_jump(ducklings: [Duckling], boost: Boost) -> Bool {
-  scene_at(boosted(ducklings, boost), boost.bar).has_jumped(boost.name)
-    and not scene_at(ducklings, boost.bar).has_jumped(boost.name)
-}
-
-// A suggested boost always causes a jump that wouldn't have happened without it.
-pub proof fn suggestion_causes_a_jump(ducklings: [Duckling], song: Song, boost: Boost) {
-  require have_own_names(ducklings) and song.is_sung_by(ducklings)
-  require suggest(ducklings, song) == boost
-  claim causes_a_jump(ducklings, boost)
-
-  chances_are_wanted(ducklings, song, boost)
-}
-
-// After a stall, no smaller boost than the suggested one makes anybody jump, in any bar from the
-// one after the last jump through the ninth empty one.
+// Whether or not the song stalls, the suggestion is wanted, and no smaller boost that's wanted
+// would make its duckling jump.
 pub proof fn suggestion_is_smallest(ducklings: [Duckling], song: Song, other: Boost) {
-  require song.is_sung_by(ducklings) and has_stalled(ducklings, song)
-  require is_wanted(ducklings, song, other) and causes_a_jump(ducklings, other)
-  claim suggest(ducklings, song) is some(boost) and boost.courage <= other.courage
-
-  finds_the_boosted(ducklings, other, other.name)
-  if find(ducklings, other.name) is some(duckling) {
-    works_when_enough(ducklings, song, duckling, other)
-    prove Outlook.of(ducklings, song).candidates(ducklings, song).has(duckling)
-
-    // That makes the least boost for this duckling in this bar one of those that were compared.
-    prove Outlook.of(ducklings, song).boost_bars(song).has(other.bar)
-    prove just_enough(song, duckling, other.bar) is some(least) and least.courage <= other.courage
+  require have_own_names(ducklings) and song.is_sung_by(ducklings)
+  claim if suggest(ducklings, song) is some(boost) { is_wanted(ducklings, song, boost) }
+  claim if is_wanted(ducklings, song, other) and causes_a_jump(ducklings, other) {
+    suggest(ducklings, song) is some(boost) and boost.courage <= other.courage
   }
+
+  chances_are_wanted(ducklings, song, other)
+  if suggest(ducklings, song) is some(boost) { chances_are_wanted(ducklings, song, boost) }
 }
 
 // After a stall, the suggestion comes later than every jump before the silence, so taking it can't
@@ -105,106 +103,6 @@ pub proof fn suggestion_comes_in_time(ducklings: [Duckling], song: Song, boost: 
   }
 }
 
-// After a stall, a boost has to come later than the last jump before the silence, and by the ninth
-// empty bar. In any other song it has to be for a duckling that's left waiting, and no earlier than
-// the pattern. With no pattern, it has to come after every jump by those left waiting.
-spec fn is_wanted(ducklings: [Duckling], song: Song, boost: Boost) -> Bool {
-  outlook = Outlook.of(ducklings, song)
-  if outlook is :stalls(last_jump, last_sound, _) { return last_jump < boost.bar <= last_sound + 9 }
-  if not is_left_waiting(ducklings, outlook, boost.name) { return false }
-  if outlook is :repeats(from, _) {
-    boost.bar >= from
-  } else {
-    follows_their_last_jump(ducklings, boost.bar)
-  }
-}
-
-// The search looks at the boosts that are wanted and work, and of those only the ones with no
-// courage to spare.
-proof fn chances_are_wanted(ducklings: [Duckling], song: Song, boost: Boost) {
-  require have_own_names(ducklings) and song.is_sung_by(ducklings)
-
-  spec outlook = Outlook.of(ducklings, song)
-  spec candidates = outlook.candidates(ducklings, song)
-  spec is_useful = is_wanted(ducklings, song, boost) and causes_a_jump(ducklings, boost)
-  claim if is_chance(song, candidates, outlook.boost_bars(song), boost) { is_useful }
-  claim if is_useful {
-    outlook.boost_bars(song).has(boost.bar) and any duckling in candidates {
-      duckling.name == boost.name
-        and just_enough(song, duckling, boost.bar) is some(least)
-        and least.courage <= boost.courage
-    }
-  }
-
-  finds_the_boosted(ducklings, boost, boost.name)
-  if find(ducklings, boost.name) is some(duckling) {
-    works_when_enough(ducklings, song, duckling, boost)
-    if not has_stalled(ducklings, song) {
-      outlook_laws.left_waiting_is_exact(ducklings, song, duckling)
-      outlook_laws.search_follows_their_last_jump(ducklings, song, boost.bar)
-    }
-
-    // So what's wanted is just what the search goes through.
-    prove is_wanted(ducklings, song, boost)
-      == (candidates.has(duckling) and outlook.boost_bars(song).has(boost.bar))
-    prove every other in candidates {
-      if other.name == boost.name { identical(other, duckling) }
-    }
-  }
-}
-
-// Whether or not the song stalls, the suggestion is wanted, and no smaller boost that's wanted
-// would make its duckling jump.
-pub proof fn suggestion_is_smallest_wanted(ducklings: [Duckling], song: Song, other: Boost) {
-  require have_own_names(ducklings) and song.is_sung_by(ducklings)
-  claim if suggest(ducklings, song) is some(boost) { is_wanted(ducklings, song, boost) }
-  claim if is_wanted(ducklings, song, other) and causes_a_jump(ducklings, other) {
-    suggest(ducklings, song) is some(boost) and boost.courage <= other.courage
-  }
-
-  chances_are_wanted(ducklings, song, other)
-  if suggest(ducklings, song) is some(boost) { chances_are_wanted(ducklings, song, boost) }
-}
-
-// If the music goes on and leaves anybody waiting, there's a suggestion.
-pub proof fn waiting_gets_a_suggestion(ducklings: [Duckling], song: Song, name: Name) {
-  require song.is_sung_by(ducklings) and not has_stalled(ducklings, song)
-  require find(ducklings, name) is not none
-  require is_left_waiting(ducklings, Outlook.of(ducklings, song), name)
-  claim suggest(ducklings, song) is not none
-
-  if find(ducklings, name) is some(duckling) {
-    outlook_laws.left_waiting_is_exact(ducklings, song, duckling)
-    outlook_laws.waits_to_the_end(ducklings, song, name)
-    outlook_laws.search_follows_their_last_jump(ducklings, song, last_bar)
-    prove Outlook.of(ducklings, song).boost_bars(song).has(last_bar)
-    prove just_enough(song, duckling, last_bar) is not none
-  }
-}
-
-// The boosts that tie with the suggestion, as `are_the_ties` picks them, are all those of its size
-// that are wanted and work.
-pub proof fn ties_are_wanted(ducklings: [Duckling], song: Song, boost: Boost, other: Boost) {
-  require have_own_names(ducklings) and song.is_sung_by(ducklings)
-  require suggest(ducklings, song) == boost and other.courage == boost.courage
-
-  spec outlook = Outlook.of(ducklings, song)
-  claim is_chance(song, outlook.candidates(ducklings, song), outlook.boost_bars(song), other)
-    == (is_wanted(ducklings, song, other) and causes_a_jump(ducklings, other))
-
-  chances_are_wanted(ducklings, song, other)
-}
-
-// `ties` has every boost of this size that may be suggested, by bar and then by name.
-spec fn are_the_ties(ducklings: [Duckling], song: Song, courage: Int, ties: [Boost]) -> Bool {
-  outlook = Outlook.of(ducklings, song)
-  ties.strictly_sorted(comes_before) and every boost: Boost {
-    ties.has(boost)
-      == (boost.courage == courage
-        and is_chance(song, outlook.candidates(ducklings, song), outlook.boost_bars(song), boost))
-  }
-}
-
 // The suggestion is one of the first 32 boosts that are as small. None of those gives more music,
 // and none before it gives as much.
 pub proof fn suggestion_gives_most_music(
@@ -229,19 +127,17 @@ pub proof fn suggestion_gives_most_music(
   same_members_sorted(ties, found, comes_before)
 }
 
-proof fn music_ignores_order(listed: [Duckling], shuffled: [Duckling]) {
-  require have_own_names(listed) and is_permutation(listed, shuffled)
-  claim music(listed) == music(shuffled)
+// The boosts that tie with the suggestion, as `are_the_ties` picks them, are all those of its size
+// that are wanted and work.
+pub proof fn ties_are_wanted(ducklings: [Duckling], song: Song, boost: Boost, other: Boost) {
+  require have_own_names(ducklings) and song.is_sung_by(ducklings)
+  require suggest(ducklings, song) == boost and other.courage == boost.courage
 
-  prove every bar in 0..=last_bar { identical(scene_at(listed, bar), scene_at(shuffled, bar)) } by {
-    laws.order_never_matters(listed, shuffled, bar)
-  }
+  spec outlook = Outlook.of(ducklings, song)
+  claim is_chance(song, outlook.candidates(ducklings, song), outlook.boost_bars(song), other)
+    == (is_wanted(ducklings, song, other) and causes_a_jump(ducklings, other))
 
-  sum_same(
-    range_list(0, last_bar + 1),
-    bar => swimmers_at(listed, bar),
-    bar => swimmers_at(shuffled, bar),
-  )
+  chances_are_wanted(ducklings, song, other)
 }
 
 // The brood may be listed in any order, and it gets the same suggestion.
@@ -249,7 +145,7 @@ pub proof fn suggestion_ignores_order(listed: [Duckling], shuffled: [Duckling]) 
   require have_own_names(listed) and is_permutation(listed, shuffled)
   claim suggest(listed, forecast(listed)) == suggest(shuffled, forecast(shuffled))
 
-  laws.forecast_ignores_order(listed, shuffled)
+  song_laws.forecast_ignores_order(listed, shuffled)
   prove identical(in_fixed_order(listed), in_fixed_order(shuffled))
 
   // So the same boosts are tried, and each gives as much music either way.
@@ -274,7 +170,7 @@ pub proof fn stall_gets_a_suggestion(ducklings: [Duckling], song: Song) {
   if Outlook.of(ducklings, song) is :stalls(_, last_sound, _) {
     spec first = ducklings[0]
     spec eighth_empty = last_sound + longest_stay
-    outlook_laws.rest_follows_a_swim(ducklings, first.name, eighth_empty)
+    song_laws.rest_follows_a_swim(ducklings, first.name, eighth_empty)
     prove song.scenes[eighth_empty].is_ready(first)
     prove Outlook.of(ducklings, song).boost_bars(song).has(eighth_empty + 1)
 
@@ -285,12 +181,18 @@ pub proof fn stall_gets_a_suggestion(ducklings: [Duckling], song: Song) {
   }
 }
 
-// Only a boost ends a stall: without one, nobody would ever swim again.
-pub proof fn silence_lasts(ducklings: [Duckling], scene: Scene, bar: Bar) {
-  require not scene.has_sound()
-  require every duckling in ducklings { duckling.needs > 0 and duckling.boost_in(bar) == 0 }
-  claim not scene.next(ducklings, bar).has_sound()
+// If the music goes on and leaves anybody waiting, there's a suggestion.
+pub proof fn waiting_gets_a_suggestion(ducklings: [Duckling], song: Song, name: Name) {
+  require song.is_sung_by(ducklings) and not has_stalled(ducklings, song)
+  require find(ducklings, name) is not none
+  require is_left_waiting(ducklings, Outlook.of(ducklings, song), name)
+  claim suggest(ducklings, song) is not none
 
-  prove every name: Name { not scene.is_swimming(name) }
-  prove every duckling in ducklings { scene.seen_by(duckling) == 0 }
+  if find(ducklings, name) is some(duckling) {
+    outlook_laws.left_waiting_is_exact(ducklings, song, duckling)
+    outlook_laws.waits_to_the_end(ducklings, song, name)
+    outlook_laws.search_follows_their_last_jump(ducklings, song, last_bar)
+    prove Outlook.of(ducklings, song).boost_bars(song).has(last_bar)
+    prove just_enough(song, duckling, last_bar) is not none
+  }
 }
