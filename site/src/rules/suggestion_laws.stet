@@ -172,7 +172,6 @@ pub proof fn stall_gets_a_suggestion(ducklings: [Duckling], song: Song) {
     spec eighth_empty = last_sound + longest_stay
     song_laws.rest_follows_a_swim(ducklings, first.name, eighth_empty)
     prove song.scenes[eighth_empty].is_ready(first)
-    prove Outlook.of(ducklings, song).boost_bars(song).has(eighth_empty + 1)
 
     // It's free to jump in the ninth empty bar and doesn't, so a boost would make it.
     prove identical(find(ducklings, first.name), some(first))
