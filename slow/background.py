@@ -7,19 +7,9 @@ It takes about nine minutes, since a browser slows a hidden tab further after fi
 """
 import time
 
-import chromium
+from shared import NOTE_TIMER, chromium
 
 BAR = 240 / 112
-
-# Keeps when each note is to begin, in seconds of real time.
-LISTENER = """
-  window.notes = [];
-  const start = AudioBufferSourceNode.prototype.start;
-  AudioBufferSourceNode.prototype.start = function (when) {
-    notes.push(performance.now() / 1000 + when - this.context.currentTime);
-    return start.call(this, when);
-  };
-"""
 
 
 def first_light(browser):
@@ -33,7 +23,7 @@ def play_behind(browser, seconds):
     browser.click(".play")
     with browser.behind_another_tab():
         time.sleep(seconds)
-    return browser.run("bars"), browser.run("notes")
+    return browser.run("bars"), [note["heard"] for note in browser.run("notes")]
 
 
 def lasts(title, seconds, expected):
@@ -44,7 +34,7 @@ def lasts(title, seconds, expected):
 
 
 def check(browser):
-    browser.on_each_page(LISTENER + chromium.BAR_TIMER)
+    browser.on_each_page(NOTE_TIMER + chromium.BAR_TIMER)
     brood = first_light(browser)
 
     browser.open({**brood, "passage": {"first": 1, "last": 60}})

@@ -6,9 +6,9 @@
 The gate's tests have a simulated clock, so they can't see the page being too slow for the beat. This
 can, but it needs a machine that's otherwise idle. SLOWDOWN makes the page that many times slower.
 """
-import sys, time
+import collections, sys, time
 
-import chromium
+from shared import NOTE_TIMER, chromium
 
 TEMPO = 160
 STEP = 15 / TEMPO
@@ -37,8 +37,8 @@ def with_rules(**rules):
 
 
 # With Mabel's longer rest there's no pattern, so every period is tried. Biscuit and Wren swim once
-# and drop out, which leaves more ties than are played out.
-DROPOUTS = with_rules(
+# and are left waiting, which leaves more ties than are played out.
+NO_PATTERN = with_rules(
     mabel={"rest_bars": 3},
     biscuit={"watches": ["wren"], "needs": 1, "rest_bars": 8},
     wren={"watches": ["biscuit"], "needs": 1, "rest_bars": 8, "boosts": [[1, 1]]})
@@ -53,41 +53,47 @@ CHOIR = {**BROOD, "ducklings": [duckling("pip", "drums", "1777477717774777")] + 
     duckling(name, "hum", f"{row}" + "." * 15, watches=[other for other in HUMMERS if other != name], needs=2)
     for row, name in enumerate(HUMMERS, 1)]}
 
-# For each note, keeps when it's to begin and when it was cued, on the audio's clock. One that's
-# stopped before it has begun is never heard.
-LISTENER = """
-  window.cues = [];
-  const start = AudioBufferSourceNode.prototype.start;
-  AudioBufferSourceNode.prototype.start = function (when) {
-    window.audio = this.context;
-    if (this.context instanceof AudioContext) cues.push(this.cue = [when, audio.currentTime]);
-    return start.call(this, when);
-  };
-  window.stops = [];
-  const stop = AudioBufferSourceNode.prototype.stop;
-  AudioBufferSourceNode.prototype.stop = function () {
-    stops.push(this.cue[0] - this.context.currentTime);
-    cues = cues.filter(cue => cue !== this.cue);
-    return stop.call(this);
-  };
-"""
+# Otis is selected, since he's listed first.
+OTIS_FIRST = {**CHOIR, "ducklings": CHOIR["ducklings"][1:] + CHOIR["ducklings"][:1]}
 
 
-def play(browser, meanwhile, brood=BROOD):
-    """Gives the gaps between the steps, and the least time by which a note was cued ahead."""
-    browser.open(brood)
-    browser.click(".play")
+class Take:
+    """Plays a brood while `meanwhile` does something to the page, and keeps what was heard."""
 
-    # The audio's clock takes a moment to start.
-    time.sleep(3)
-    browser.run("cues.length = 0")
-    meanwhile(browser)
-    time.sleep(2)
-    cues = browser.run("cues")
-    steps = sorted({when for when, _ in cues})
-    assert len(steps) > 40, "too little was played"
-    return [b - a for a, b in zip(steps, steps[1:])], min(when - cued for when, cued in cues)
+    def __init__(self, browser, brood, meanwhile):
+        browser.open(brood)
+        browser.click(".play")
 
+        # The audio's clock takes a moment to start.
+        time.sleep(3)
+        browser.run("notes.length = 0")
+        meanwhile(browser)
+        time.sleep(2)
+        notes = browser.run("notes")
+        self.shown = browser.run("document.querySelector('.now').textContent")
+
+        heard = [note for note in notes if "stopped" not in note]
+        notes_in_step = collections.Counter(note["due"] for note in heard)
+        steps = sorted(notes_in_step)
+        assert len(steps) > 40, "too little was played"
+        self.gaps = [b - a for a, b in zip(steps, steps[1:])]
+        self.most_at_once = max(notes_in_step.values())
+        self.least_lead = min(note["due"] - note["cued"] for note in heard)
+        self.taken_back = [note for note in notes if "stopped" in note]
+
+    def odd_gaps(self):
+        return [gap for gap in self.gaps if abs(gap - STEP) >= 0.001]
+
+    def is_even(self):
+        return not self.odd_gaps() and self.least_lead >= 0
+
+    def report(self, title, is_good):
+        print(f"{'ok' if is_good else 'FAILED'}: {title}. Steps were {min(self.gaps) * 1000:.1f} to "
+              f"{max(self.gaps) * 1000:.1f} ms apart, and the closest cue was {self.least_lead * 1000:.0f} ms ahead.")
+        return is_good
+
+
+# What's done to the page while it plays.
 
 def change_rules(browser):
     for round in range(4):
@@ -112,7 +118,7 @@ def change_passages(browser):
         }}""")
 
 
-def bring_in(button, step):
+def press_in_bar_3(button, step):
     """Presses the button so many steps into bar 3."""
     def meanwhile(browser):
         browser.run(f"""const watch = setInterval(() => {{
@@ -138,63 +144,73 @@ def stop_audio(browser):
     time.sleep(2)
 
 
-def is_even(gaps, lead):
-    return all(abs(gap - STEP) < 0.001 for gap in gaps) and lead >= 0
+# The cases. Each prints a line, and returns whether it passed.
+
+def rules_change(browser, kind, brood):
+    take = Take(browser, brood, change_rules)
+    return take.report(f"with {kind}, the beat stays even while rules are changed", take.is_even())
 
 
-def report(title, is_good, gaps, lead):
-    print(f"{'ok' if is_good else 'FAILED'}: {title}. Steps were {min(gaps) * 1000:.1f} to "
-          f"{max(gaps) * 1000:.1f} ms apart, and the closest cue was {lead * 1000:.0f} ms ahead.")
-    return is_good
+def loop_comes_round(browser):
+    take = Take(browser, LOOPED, loop_and_change_rules)
+    is_round = take.shown.startswith(("Bar 8 ", "Bar 9 "))
+    return take.report("the beat stays even as a loop comes round", take.is_even() and is_round)
+
+
+def passage_changes(browser):
+    take = Take(browser, LOOPED, change_passages)
+    are_in_time = all(note["stopped"] < note["due"] for note in take.taken_back)
+    title = f"it stays even as the passage changes, with {len(take.taken_back)} notes taken back in time"
+    return take.report(title, take.is_even() and are_in_time)
+
+
+def everybody_comes_in(browser, step):
+    take = Take(browser, CHOIR, press_in_bar_3(".everybody", step))
+    are_in = take.shown.endswith(" 8 in the pond")
+
+    # The 21 notes of the hums all begin together, unless the press was too late for the first step.
+    are_heard = step > 15.5 or take.most_at_once > 21
+    title = f"it stays even as everybody is called in at step {step}"
+    return take.report(title, take.is_even() and are_in and are_heard)
+
+
+def one_comes_in(browser, step):
+    take = Take(browser, OTIS_FIRST, press_in_bar_3(".boosts button", step))
+
+    # Otis's chord, Pip's kick and the plop are five notes.
+    title = f"Jump next bar at step {step} is heard once, from the first step"
+    return take.report(title, take.is_even() and take.most_at_once == 5)
+
+
+def page_is_held_up(browser):
+    take = Take(browser, BROOD, hold_up)
+    odd = take.odd_gaps()
+    return take.report("a hold-up makes one gap, and no rush", len(odd) == 1 and 1.3 < odd[0] < 1.7)
+
+
+def audio_is_stopped(browser):
+    take = Take(browser, BROOD, stop_audio)
+
+    # The step after the stop may come a little early, since the audio's clock is found afresh.
+    is_spread = sum(gap < STEP - 0.001 for gap in take.gaps) <= 1
+    return take.report("notes don't pile up while the browser stops the audio", is_spread)
 
 
 def check(browser):
-    browser.on_each_page(LISTENER)
+    browser.on_each_page(NOTE_TIMER)
     browser.call("Emulation.setCPUThrottlingRate", rate=float(sys.argv[1]) if sys.argv[1:] else 1)
 
-    first = True
-    for kind, brood in [("a pattern", BROOD), ("dropouts", DROPOUTS)]:
-        gaps, lead = play(browser, change_rules, brood)
-        first &= report(f"with {kind}, the beat stays even while rules are changed", is_even(gaps, lead), gaps, lead)
-
-    gaps, lead = play(browser, loop_and_change_rules, LOOPED)
-    is_round = browser.run("document.querySelector('.now strong').textContent") in ["Bar 8", "Bar 9"]
-    first &= report("the beat stays even as a loop comes round", is_even(gaps, lead) and is_round, gaps, lead)
-
-    gaps, lead = play(browser, change_passages, LOOPED)
-    stops = browser.run("stops")
-    is_good = is_even(gaps, lead) and min(stops, default=0) > 0
-    first &= report(f"it stays even as the passage changes, with {len(stops)} notes taken back in time", is_good, gaps, lead)
-
-    # A sound is only slow the first time that it's made, so each press gets a page of its own.
-    for step in [8, 14.6, 14.8, 15.2, 15.7]:
-        gaps, lead = play(browser, bring_in(".everybody", step), CHOIR)
-        are_in = browser.run("document.querySelector('.now').textContent").endswith(" 8 in the pond")
-
-        # The 21 notes of the hums all begin together, unless the press was too late for the first step.
-        starts = [when for when, _ in browser.run("cues")]
-        are_heard = step > 15.5 or max(map(starts.count, starts)) > 21
-        is_good = is_even(gaps, lead) and are_in and are_heard
-        first &= report(f"it stays even as everybody is called in at step {step}", is_good, gaps, lead)
-
-    # Otis is selected, since he's listed first. His chord, Pip's kick and the plop are five notes.
-    otis_first = {**CHOIR, "ducklings": CHOIR["ducklings"][1:] + CHOIR["ducklings"][:1]}
-    for step in [14.8, 15.2]:
-        gaps, lead = play(browser, bring_in(".boosts button", step), otis_first)
-        starts = [when for when, _ in browser.run("cues")]
-        is_good = is_even(gaps, lead) and max(map(starts.count, starts)) == 5
-        first &= report(f"Jump next bar at step {step} is heard once, from the first step", is_good, gaps, lead)
-
-    gaps, lead = play(browser, hold_up)
-    odd = [gap for gap in gaps if abs(gap - STEP) >= 0.001]
-    is_resumed = len(odd) == 1 and 1.3 < odd[0] < 1.7
-    second = report("a hold-up makes one gap, and no rush", is_resumed, gaps, lead)
-
-    # The step after the stop may come a little early, since the audio's clock is found afresh.
-    gaps, lead = play(browser, stop_audio)
-    is_spread = sum(gap < STEP - 0.001 for gap in gaps) <= 1
-    third = report("notes don't pile up while the browser stops the audio", is_spread, gaps, lead)
-    return first and second and third
+    # A sound is only slow the first time that it's made, so each case opens a page of its own.
+    return all([
+        rules_change(browser, "a pattern", BROOD),
+        rules_change(browser, "no pattern", NO_PATTERN),
+        loop_comes_round(browser),
+        passage_changes(browser),
+        *(everybody_comes_in(browser, step) for step in [8, 14.6, 14.8, 15.2, 15.7]),
+        *(one_comes_in(browser, step) for step in [14.8, 15.2]),
+        page_is_held_up(browser),
+        audio_is_stopped(browser),
+    ])
 
 
 chromium.run(check)

@@ -5,7 +5,7 @@
 """
 import time
 
-import chromium
+from shared import chromium
 
 NAMES = ["pip", "otis", "mabel", "juno", "fen", "biscuit", "wren", "moss"]
 VOICES = ["drums", "bass", "hum", "harp", "marimba", "quack", "flute", "bells", "drips"]

@@ -3,9 +3,8 @@
 
 `stet test` can't force colors. Two colors count as different if their contrast is 3 to 1.
 """
-import collections, json, pathlib, sys
+import collections, json
 
-sys.path.insert(0, str(pathlib.Path(__file__).parent.parent / "slow"))
 import chromium
 
 

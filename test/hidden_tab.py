@@ -4,9 +4,8 @@
 A browser slows the timers of a hidden tab that makes no sound. It spares one that has sounded in the
 last half minute, so these songs are silent from the start. slow/background.py has some that aren't.
 """
-import multiprocessing, pathlib, sys, time
+import multiprocessing, sys, time
 
-sys.path.insert(0, str(pathlib.Path(__file__).parent.parent / "slow"))
 import chromium
 
 # Steps are longest at the slowest tempo, so a busy machine is least likely to hold one up.

@@ -1,4 +1,7 @@
-"""Opens the built page in a real Chromium, for the scripts here and in test/."""
+"""Opens the built page in a real Chromium, for the scripts here and in slow/.
+
+It has no #! line, so `stet test` doesn't take it for a script.
+"""
 import base64, contextlib, fcntl, functools, http.server, json, os, pathlib, signal, subprocess, sys
 import tempfile, threading, time
 
