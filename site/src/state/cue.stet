@@ -29,10 +29,9 @@ pub fn cancel() {
   @due = none
 }
 
-// Most changes leave the cued step alone. But in a bar's last step it's the next bar's first, so
-// it's taken back and cued again if the loop now calls for another bar, or if somebody has just
-// been boosted into that one. Left alone, it would start a whole wrong bar, or miss their first
-// notes.
+// Most changes leave the cued step alone. But in a bar's last step, that's the first of the next
+// bar. So it's taken back and cued again if the loop now calls for another bar, or if somebody has
+// just been boosted into this one. Otherwise a whole wrong bar would play, or they'd come in late.
 pub fn correct(boosted_into: Bar? = none) {
   time = @due else return
   wanted = player.next_step else return player.pause()
